@@ -1,0 +1,39 @@
+# Notes
+
+## Open questions
+The brief is silent on these. Each says what the app does until the owner decides.
+
+- **May the planner edit a supplier's tasks?** Only while nobody holds that supplier's seat on the team. A planner can take a supplier off the team, and so can always get at their tasks that way.
+- **Is a change refused if it makes a fixed moment be missed?** No. It's saved, and everyone sees which moment is missed and by how much, since a plan has to be able to say that it doesn't fit.
+- **Can a fixed moment run over?** In a trial, one that has a length can, as a long ceremony does. It still starts at its own time.
+- **What if the clocks change during the night?** That's ignored. Times are the venue's wall clock, and every hour has 60 minutes.
+
+## Rules that always hold
+The timetable:
+1. A task starts when the last thing that it follows has ended.
+2. A fixed moment never moves, whatever runs late. Only the planner can give it another time.
+3. Links never form a loop, even when two people add the halves at once.
+4. A link never points at something that's gone.
+5. If I run over by no more than my spare minutes, I make nothing fixed be missed. One minute more, and something is.
+6. Trying a delay changes nothing for anyone else.
+
+Who may see and do what:
+
+7. Only a wedding's team can see it. To anyone else, the site's staff and admins included, it doesn't exist.
+8. A supplier adds, edits and removes their own tasks, and nobody else can.
+9. Only the planner changes the fixed moments, the wedding's details and its list of suppliers, or deletes the wedding.
+10. Nobody joins a team without a link from its planner. Only the planner sees a link, and it works once.
+
+## Other rules
+- Anyone with an account can start a wedding, and is then its planner, who can have tasks too.
+- Everyone on a team sees the whole timetable, notes included, and can try a delay on anyone's task.
+- A task follows at least one thing, so the day begins with a fixed moment, such as the venue opening.
+- A task has to be over by a fixed moment if its supplier says so, if the planner has that moment wait for it, or if the moment ends the day, as the hall's closing does. Each of those counts as a link, so no task can follow a moment that ends the day.
+- A task that ends on the very minute that a fixed moment starts is in time.
+- A task that leads to no fixed moment has no deadline, and no count of spare minutes.
+- Tasks in a chain share their spare minutes. Each figure assumes that nothing else runs late.
+- Something can't be removed while a task or a moment names it. The refusal says which.
+- When a supplier leaves, their tasks stay. The planner looks after them until someone else takes the seat.
+- A person has one seat in a wedding. A seat can be deleted once it has no holder and no tasks.
+- A wedding whose date has passed is listed apart, and can still be read and changed.
+- A wedding has up to 200 tasks and moments, and 30 seats. A task or a moment lasts up to 24 hours.
