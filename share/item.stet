@@ -1,0 +1,89 @@
+// The two kinds of thing on a run sheet, tasks and fixed moments, and the links between them.
+import time
+import ./wedding { Place, SeatId }
+
+// An item's number within its wedding. It's never used again.
+pub type ItemId = Size
+
+pub const minutes_per_day = 24 * 60
+pub const max_items = 200
+
+pub type Title = Text
+  where not it.is_blank() and it.char_count() <= 80, "Enter a name of up to 80 characters."
+
+pub type Notes = Text where it.char_count() <= 500, "Keep the notes to 500 characters."
+pub type TaskLength = Int where 1 <= it <= minutes_per_day, "Enter from 1 to 1,440 minutes."
+pub type MomentLength = Int where 0 <= it <= minutes_per_day, "Enter from 0 to 1,440 minutes."
+
+pub type Follows = List<ItemId>
+  where 1 <= it.size <= max_items, "Choose at least one thing for it to follow."
+
+pub type WaitsFor = List<ItemId> where it.size <= max_items, "That's too many things to wait for."
+
+// `due_by` is a fixed moment that the task has to be over by.
+pub data Task {
+  title: Title,
+  minutes: TaskLength,
+  follows: Follows,
+  due_by: ItemId? = none,
+  place: Place = "",
+  notes: Notes = "",
+}
+
+// A moment that `ends_day`, as the hall's closing does, waits for every task.
+pub data FixedMoment {
+  title: Title,
+  at: time.TimeOfDay,
+  is_next_day: Bool = false,
+  minutes: MomentLength = 0,
+  waits_for: WaitsFor = [],
+  ends_day: Bool = false,
+  place: Place = "",
+  notes: Notes = "",
+}
+
+pub type Plan = task(Task) | moment(FixedMoment)
+
+pub data Item { key id: ItemId, owner: SeatId, plan: Plan }
+
+// Every time is a number of minutes since the midnight that begins the wedding day.
+pub fn FixedMoment.start(self) -> Int {
+  (if @is_next_day { minutes_per_day } else { 0 }) + @at.hour * 60 + @at.minute
+}
+
+pub fn Item.is_fixed(self) -> Bool { @plan is :moment(_) }
+
+pub fn Item.title(self) -> Str {
+  match @plan {
+    :task(task) => task.title
+    :moment(moment) => moment.title
+  }
+}
+
+pub fn Item.minutes(self) -> MomentLength {
+  match @plan {
+    :task(task) => task.minutes
+    :moment(moment) => moment.minutes
+  }
+}
+
+// The ids that this item names as coming before it.
+pub fn Item.follows(self) -> [ItemId] {
+  match @plan {
+    :task(task) => task.follows[..]
+    :moment(moment) => moment.waits_for[..]
+  }
+}
+
+pub fn Item.due_by(self) -> ItemId? {
+  if @plan is :task(task) { task.due_by } else { none }
+}
+
+// Whether there's a link that says `first` has to be over before `second` starts. A task's
+// `due_by` only counts for a fixed moment, or a supplier could make another's task wait for theirs.
+pub fn precedes(first: Item, second: Item) -> Bool {
+  if second.follows().has(first.id) { return true }
+  :moment(moment) = second.plan else return false
+  :task(task) = first.plan else return false
+  moment.ends_day or task.due_by == second.id
+}
