@@ -79,6 +79,13 @@ pub fn Item.due_by(self) -> ItemId? {
   if @plan is :task(task) { task.due_by } else { none }
 }
 
+// Every id that this item links to.
+pub fn Item.named_ids(self) -> List<ItemId> {
+  var ids: List<ItemId> = @follows()
+  if @due_by() is some(id) { ids.push(id) }
+  ids
+}
+
 // Whether there's a link that says `first` has to be over before `second` starts. A task's
 // `due_by` only counts for a fixed moment, or a supplier could make another's task wait for theirs.
 pub fn precedes(first: Item, second: Item) -> Bool {

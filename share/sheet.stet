@@ -1,0 +1,75 @@
+// One wedding's tasks and fixed moments. A Sheet can't hold a loop or a link to nothing, so neither
+// can be saved.
+import ./item { Item, ItemId, max_items }
+import ./order { is_in_order }
+
+pub data Sheet { items: List<Item> = [], next_id: ItemId = 1 }
+  where is_in_order(items)
+    and has_unique_ids(items)
+    and items.all(item => links_resolve(item, items))
+
+fn has_unique_ids(items: [Item]) -> Bool {
+  items.all(item => items.count(other => other.id == item.id) == 1)
+}
+
+fn links_resolve(item: Item, items: [Item]) -> Bool {
+  item.named_ids().all(id => items.any(other => other.id == id))
+}
+
+// Each item in a `circular` list waits for the next, and the last for the first.
+pub type Refusal = circular(List<Item>) | broken_link | full | named_by(List<Item>)
+
+pub fn Sheet.get(self, id: ItemId) -> Item? { @items.first_where(item => item.id == id) }
+
+// Returns the sheet with `item` added, in place of any that has its id.
+pub fn Sheet.with_item(self, item: Item) -> Sheet fails Refusal {
+  claim if succeeds {
+    every other: Item {
+      result.items.has(other) == (other == item or (@items.has(other) and other.id != item.id))
+    }
+  }
+
+  var items = @items.filter(other => other.id != item.id)
+  items.push(item)
+  if items.size > max_items { fail Refusal.full }
+  if not links_resolve(item, items) { fail Refusal.broken_link }
+  if item.due_by() is some(id) and @get(id)?.is_fixed() != true { fail Refusal.broken_link }
+
+  match order.sort(items) {
+    :in_order(sorted) => Sheet { items: sorted, next_id: max(@next_id, item.id + 1) }
+    :stuck(stuck) => fail Refusal.circular(order.find_loop(stuck))
+  }
+}
+
+// Dropping the links to an item would change other people's tasks, so they have to go first.
+pub fn Sheet.without(self, id: ItemId) -> Sheet fails Refusal {
+  claim if succeeds {
+    every other: Item {
+      result.items.has(other) == (@items.has(other) and other.id != id)
+    }
+  }
+
+  naming = @items.filter(item => item.named_ids().has(id))
+  if not naming.is_empty() { fail Refusal.named_by(naming) }
+  Sheet { items: @items.filter(item => item.id != id), next_id: @next_id }
+}
+
+pub fn Refusal.message(self) -> Text {
+  match self {
+    :circular(items) => loop_message(items.map(quoted))
+    :broken_link => "Something that this links to is no longer on the run sheet. Choose again."
+    :full => "A run sheet can have up to {max_items} tasks and fixed moments."
+    :named_by(items) => {
+      names = items.map(quoted).join(", ")
+      "This can't be removed yet. Its link has to be taken off {names} first."
+    }
+  }
+}
+
+fn loop_message(names: [Text]) -> Text {
+  [first, _, ..] = names else return "That would make a loop, since nothing can wait for itself."
+  chain = names[1..].join(", which waits for ")
+  "That would make a loop: {first} waits for {chain}, which waits for {first}."
+}
+
+fn quoted(item: Item) -> Text { "“{item.title()}”" }
