@@ -1,0 +1,75 @@
+// Works out when everything ends, going forward from the fixed moments.
+import ./item { Item, ItemId, minutes_per_day, precedes }
+import ./sheet { Sheet }
+
+pub type DelayLength = Int where 0 <= it <= minutes_per_day
+
+// One item takes this much longer than planned.
+pub data Delay { item: ItemId, minutes: DelayLength }
+
+pub const no_delay = Delay { item: 0, minutes: 0 }
+
+pub fn length(item: Item, delay: Delay) -> Int {
+  item.minutes() + (if item.id == delay.item { delay.minutes } else { 0 })
+}
+
+// Whether `time` is when the last of the things that `item` waits for ends.
+pub spec fn is_last_end(time: Int, item: Item, items: [Item], ends: [Int]) -> Bool {
+  (every i in 0..ends.size {
+    if precedes(items[i], item) { ends[i] <= time }
+  }) and (any i in 0..ends.size { precedes(items[i], item) and ends[i] == time })
+}
+
+// The brief's rule. A task starts when the last thing that it follows has ended, and a fixed moment
+// never moves.
+pub spec fn is_start(time: Int, item: Item, items: [Item], ends: [Int]) -> Bool {
+  match item.plan {
+    :moment(moment) => time == moment.start()
+    :task(_) => is_last_end(time, item, items, ends)
+  }
+}
+
+pub spec fn are_ends(ends: [Int], items: [Item], delay: Delay) -> Bool {
+  ends.size == items.size and every i in 0..items.size {
+    is_start(ends[i] - length(items[i], delay), items[i], items, ends)
+  }
+}
+
+// Gives a time for each of the sheet's items, in their order.
+pub fn end_times(sheet: Sheet, delay: Delay) -> List<Int> {
+  claim are_ends(result, sheet.items, delay)
+
+  items = sheet.items[..]
+  var ends = List<Int>()
+  for done, item in items {
+    invariant ends.size == done
+    invariant every i in 0..done {
+      is_start(ends[i] - length(items[i], delay), items[i], items, ends)
+    }
+
+    start = match item.plan {
+      :moment(moment) => moment.start()
+      :task(_) => last_end(item, items, ends) else panic("a task follows something earlier")
+    }
+
+    ends.push(start + length(item, delay))
+  }
+
+  ends
+}
+
+// When the last thing that `item` waits for ends, out of the items that `ends` has times for.
+pub fn last_end(item: Item, items: [Item], ends: [Int]) -> Int? {
+  require ends.size <= items.size
+  claim match result {
+    some(time) => is_last_end(time, item, items, ends)
+    none => every i in 0..ends.size { not precedes(items[i], item) }
+  }
+
+  var last: Int? = none
+  for i, end in ends {
+    if precedes(items[i], item) { last = max(end, last else end) }
+  }
+
+  last
+}
