@@ -1,0 +1,78 @@
+import ./item { moment, task }
+import ./timing { morning }
+
+fn spares(day: Timetable) -> List<(Int, Int)?> {
+  day.slots.map(slot => slot.spare.map(spare => (spare.minutes, Int(spare.moment))))
+}
+
+test "a task's spare minutes include the time that it would only spend waiting" {
+  day = Timetable(morning())
+  expect spares(day) == [some((15, 5)), some((15, 5)), some((55, 5)), some((15, 5)), none, none]
+  expect day.missed().is_empty()
+}
+
+test "the tightest fixed moment decides, even if it isn't the first" {
+  sheet = morning().with_item(task(7, 175, [2])).with_item(moment(8, "13:00", ends_day: true))
+  day = Timetable(sheet)
+  expect day.get(2)?.spare == Spare { minutes: 5, moment: 8 }
+  expect day.get(3)?.spare == Spare { minutes: 55, moment: 5 }
+  expect day.get(6)?.spare == Spare { minutes: 75, moment: 8 }
+}
+
+test "a plan that doesn't fit has negative spare minutes" {
+  day = Timetable(morning().with_item(task(2, 85, [1])))
+  expect day.get(2)?.spare == Spare { minutes: -10, moment: 5 }
+  expect day.missed().map(slot => (slot.item.id, slot.missed_by())) == [(5, 10)]
+}
+
+type SmallId = Int where 1 <= it <= 9
+type ShortLength = Int where 1 <= it <= 90
+
+type Step =
+  | put_task(id: SmallId, minutes: ShortLength, first: SmallId, second: SmallId, due_by: SmallId?)
+  | put_moment(id: SmallId, hour: SmallId, waits_for: SmallId?, ends_day: Bool)
+  | remove(id: SmallId)
+
+fn after_step(sheet: Sheet, step: Step) -> Sheet {
+  match step {
+    :put_task(id, minutes, first, second, due_by) =>
+      sheet.with_item(task(id, minutes, [first, second], due_by))
+    :put_moment(id, hour, waits_for, ends_day) => {
+      waits: item.WaitsFor = if waits_for is some(other) { [other] } else { [] }
+      sheet.with_item(moment(id, "1{hour}:00", 10, waits, ends_day))
+    }
+    :remove(id) => sheet.without(id)
+  }
+}
+
+// A slow model of the start rule, which needs no order. It wouldn't end if there were a loop.
+fn model_start(sheet: Sheet, id: ItemId) -> Int {
+  match (sheet.get(id) else panic("a broken link")).plan {
+    :moment(fixed) => fixed.at.ms_since_midnight() / 60_000
+    :task(work) => work.follows
+        .map(other => model_start(sheet, other) + (sheet.get(other) else never).minutes())
+        .max()
+      else never
+  }
+}
+
+test "after any edits, the starts match a model and the spare minutes are exact" (
+  steps: List<Step>,
+) {
+  var sheet = morning()
+  for step in steps {
+    sheet = after_step(sheet, step) catch _ { continue }
+  }
+
+  day = Timetable(sheet)
+  for slot in day.slots {
+    id = slot.item.id
+    expect slot.start == model_start(sheet, id)
+
+    spare = slot.spare else continue
+    minutes = timing.DelayLength.of(spare.minutes) else continue
+    expect Timetable(sheet, Delay { item: id, minutes }).missed().size == day.missed().size
+    too_late = Timetable(sheet, Delay { item: id, minutes: minutes + 1 })
+    expect too_late.missed().any(missed => missed.item.id == spare.moment)
+  }
+}
