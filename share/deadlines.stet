@@ -1,22 +1,25 @@
 // Works out how late everything can end, going backward from the fixed moments.
-import ./item { Item, precedes }
+import ./item { Item, ItemId, precedes }
 import ./sheet { Sheet }
 import ./timing { Delay, length }
 
-// The latest that an item can end, and the position of the fixed moment that's missed otherwise.
-pub data Deadline { time: Int, moment: Size }
+// The latest that an item can end, and the fixed moment that's missed otherwise.
+pub data Deadline { time: Int, moment: ItemId }
 
-// The deadline that the item at `next` sets for whatever it waits for.
-pub fn latest_start(items: [Item], delay: Delay, next: Size, its_own: Deadline?) -> Deadline? {
-  require next < items.size
-
-  if items[next].plan is :moment(moment) { return Deadline { time: moment.start(), moment: next } }
-  deadline = try its_own
-  Deadline { time: deadline.time - length(items[next], delay), moment: deadline.moment }
+// The time and the moment of the deadline that `next` sets for whatever it waits for.
+spec fn set_by(next: Item, its_own: Deadline?, delay: Delay) -> (Int, Int)? {
+  match next.plan {
+    :moment(moment) => (moment.start(), next.id)
+    :task(_) => if its_own is some(own) {
+      (own.time - length(next, delay), own.moment)
+    } else {
+      none
+    }
+  }
 }
 
 // Whether `found` is the earliest of the deadlines that the things which wait for `item` set.
-pub spec fn is_tightest(
+spec fn is_tightest(
   found: Deadline?,
   item: Item,
   items: [Item],
@@ -24,12 +27,13 @@ pub spec fn is_tightest(
   all: [Deadline?],
 ) -> Bool {
   (every j in 0..items.size {
-    if precedes(item, items[j]) and latest_start(items, delay, j, all[j]) is some(other) {
-      found is some(deadline) and deadline.time <= other.time
+    if precedes(item, items[j]) and set_by(items[j], all[j], delay) is some((time, _)) {
+      found is some(deadline) and deadline.time <= time
     }
   })
-    and (found is none or any j in 0..items.size {
-      precedes(item, items[j]) and latest_start(items, delay, j, all[j]) == found
+    and (found is not some(chosen) or any j in 0..items.size {
+      precedes(item, items[j])
+        and set_by(items[j], all[j], delay) == (chosen.time, Int(chosen.moment))
     })
 }
 
@@ -61,10 +65,16 @@ fn tightest(item: Item, items: [Item], delay: Delay, all: [Deadline?]) -> Deadli
   var found: Deadline? = none
   for j, next in items {
     if not precedes(item, next) { continue }
-    other = latest_start(items, delay, j, all[j]) else continue
+    other = latest_start(next, all[j], delay) else continue
     if found is some(deadline) and deadline.time <= other.time { continue }
     found = other
   }
 
   found
+}
+
+fn latest_start(item: Item, its_own: Deadline?, delay: Delay) -> Deadline? {
+  if item.plan is :moment(moment) { return Deadline { time: moment.start(), moment: item.id } }
+  deadline = try its_own
+  Deadline { ..deadline, time: deadline.time - length(item, delay) }
 }

@@ -36,7 +36,9 @@ pub fn sort(items: [Item]) -> Sorted {
   var placed = List<Item>(), left: List<Item> = items
   while not left.is_empty() {
     invariant is_permutation(placed + left, items) and is_in_order(placed)
-    invariant every done in placed { every item in left { not precedes(item, done) } }
+    invariant every done in placed {
+      every item in left { not precedes(item, done) }
+    }
 
     ready = left.find_where(item => not is_waiting(item, left)) else return :stuck(left)
     placed.push(left.remove(ready))

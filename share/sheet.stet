@@ -9,7 +9,15 @@ pub data Sheet { items: List<Item> = [], next_id: ItemId = 1 }
     and items.all(item => links_resolve(item, items))
 
 fn has_unique_ids(items: [Item]) -> Bool {
-  items.all(item => items.count(other => other.id == item.id) == 1)
+  claim result == every i in 0..items.size {
+    every j in 0..i { items[j].id != items[i].id }
+  }
+
+  for i, item in items {
+    if items[..i].any(earlier => earlier.id == item.id) { return false }
+  }
+
+  true
 }
 
 fn links_resolve(item: Item, items: [Item]) -> Bool {

@@ -1,33 +1,48 @@
 // The day as the screens show it: each item with its times and its spare minutes.
-import ./deadlines { deadlines_of }
+import ./deadlines { Deadline, are_deadlines, deadlines_of }
 import ./item { Item, ItemId }
 import ./sheet { Sheet }
-import ./timing { Delay, no_delay }
-
-// How far an item can run over before `moment` is missed. It's negative if that's missed already.
-pub data Spare { minutes: Int, moment: ItemId }
+import ./timing { Delay, are_ends, length, no_delay }
 
 // `ready` is when the last thing that the item waits for ends.
-pub data Slot { item: Item, start: Int, end: Int, ready: Int?, spare: Spare? }
+pub data Slot { item: Item, start: Int, end: Int, ready: Int?, deadline: Deadline? }
+
+// How far the item can run over before a fixed moment is missed. It's negative if one already is.
+pub fn Slot.spare(self) -> Int? { (try @deadline).time - @end }
 
 // How long after a fixed moment has begun the work that it waits for is done.
 pub fn Slot.missed_by(self) -> Int { max(0, (@ready else @start) - @start) }
 
+pub spec fn ends_in(day: [Slot]) -> [Int] { day.map(slot => slot.end) }
+pub spec fn deadlines_in(day: [Slot]) -> [Deadline?] { day.map(slot => slot.deadline) }
+
+pub spec fn are_slots(day: [Slot], items: [Item], delay: Delay) -> Bool {
+  are_ends(ends_in(day), items, delay)
+    and are_deadlines(deadlines_in(day), items, delay)
+    and every i in 0..day.size {
+      identical(day[i].item, items[i])
+        and day[i].start == day[i].end - length(items[i], delay)
+        and timing.is_ready_at(day[i].ready, items[i], items, ends_in(day))
+    }
+}
+
 // Gives a slot for each of the sheet's items, in their order.
-pub fn slots(sheet: Sheet, delay: Delay) -> List<Slot> {
+fn slots_of(sheet: Sheet, delay: Delay) -> List<Slot> {
+  claim are_slots(result, sheet.items, delay)
+
   items = sheet.items[..]
   ends = timing.end_times(sheet, delay)
   due = deadlines_of(sheet, delay)
-  List.filled_by(items.size, i => Slot {
+  day = List.filled_by(items.size, i => Slot {
     item: items[i],
-    start: ends[i] - timing.length(items[i], delay),
+    start: ends[i] - length(items[i], delay),
     end: ends[i],
     ready: timing.last_end(items[i], items, ends),
-    spare: due[i].map(deadline => Spare {
-      minutes: deadline.time - ends[i],
-      moment: items[deadline.moment].id,
-    }),
+    deadline: due[i],
   })
+
+  prove ends_in(day) == ends and deadlines_in(day) == due
+  day
 }
 
 // The slots are in order of time.
@@ -36,7 +51,7 @@ pub data Timetable { slots: List<Slot> }
 // A fixed moment goes above the tasks that start with it.
 pub fn Timetable.new(sheet: Sheet, delay: Delay = no_delay) -> Timetable {
   Timetable {
-    slots: slots(sheet, delay)
+    slots: slots_of(sheet, delay)
       .sorted_by(slot => (slot.start, not slot.item.is_fixed(), slot.item.id)),
   }
 }

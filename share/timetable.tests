@@ -1,27 +1,31 @@
 import ./item { moment, task }
 import ./timing { morning }
 
-fn spares(day: Timetable) -> List<(Int, Int)?> {
-  day.slots.map(slot => slot.spare.map(spare => (spare.minutes, Int(spare.moment))))
+// An item's spare minutes, and the fixed moment that limits them.
+fn spare_of(day: Timetable, id: ItemId) -> (Int, Int)? {
+  slot = day.get(id) else panic("no such item")
+  (try slot.spare(), (try slot.deadline).moment)
 }
 
 test "a task's spare minutes include the time that it would only spend waiting" {
   day = Timetable(morning())
-  expect spares(day) == [some((15, 5)), some((15, 5)), some((55, 5)), some((15, 5)), none, none]
+  expect spare_of(day, 3) == (55, 5)
+  expect spare_of(day, each(1, 2, 4)) == (15, 5)
+  expect spare_of(day, 5) is none and spare_of(day, 6) is none
   expect day.missed().is_empty()
 }
 
 test "the tightest fixed moment decides, even if it isn't the first" {
   sheet = morning().with_item(task(7, 175, [2])).with_item(moment(8, "13:00", ends_day: true))
   day = Timetable(sheet)
-  expect day.get(2)?.spare == Spare { minutes: 5, moment: 8 }
-  expect day.get(3)?.spare == Spare { minutes: 55, moment: 5 }
-  expect day.get(6)?.spare == Spare { minutes: 75, moment: 8 }
+  expect spare_of(day, 2) == (5, 8)
+  expect spare_of(day, 3) == (55, 5)
+  expect spare_of(day, 6) == (75, 8)
 }
 
 test "a plan that doesn't fit has negative spare minutes" {
   day = Timetable(morning().with_item(task(2, 85, [1])))
-  expect day.get(2)?.spare == Spare { minutes: -10, moment: 5 }
+  expect spare_of(day, 2) == (-10, 5)
   expect day.missed().map(slot => (slot.item.id, slot.missed_by())) == [(5, 10)]
 }
 
@@ -69,10 +73,10 @@ test "after any edits, the starts match a model and the spare minutes are exact"
     id = slot.item.id
     expect slot.start == model_start(sheet, id)
 
-    spare = slot.spare else continue
-    minutes = timing.DelayLength.of(spare.minutes) else continue
+    (spare, limit) = spare_of(day, id) else continue
+    minutes = timing.DelayLength.of(spare) else continue
     expect Timetable(sheet, Delay { item: id, minutes }).missed().size == day.missed().size
     too_late = Timetable(sheet, Delay { item: id, minutes: minutes + 1 })
-    expect too_late.missed().any(missed => missed.item.id == spare.moment)
+    expect too_late.missed().any(missed => missed.item.id == limit)
   }
 }

@@ -20,6 +20,14 @@ pub spec fn is_last_end(time: Int, item: Item, items: [Item], ends: [Int]) -> Bo
   }) and (any i in 0..ends.size { precedes(items[i], item) and ends[i] == time })
 }
 
+// The same, where none means that it waits for nothing.
+pub spec fn is_ready_at(ready: Int?, item: Item, items: [Item], ends: [Int]) -> Bool {
+  match ready {
+    some(time) => is_last_end(time, item, items, ends)
+    none => every i in 0..ends.size { not precedes(items[i], item) }
+  }
+}
+
 // The brief's rule. A task starts when the last thing that it follows has ended, and a fixed moment
 // never moves.
 pub spec fn is_start(time: Int, item: Item, items: [Item], ends: [Int]) -> Bool {
@@ -61,10 +69,7 @@ pub fn end_times(sheet: Sheet, delay: Delay) -> List<Int> {
 // When the last thing that `item` waits for ends, out of the items that `ends` has times for.
 pub fn last_end(item: Item, items: [Item], ends: [Int]) -> Int? {
   require ends.size <= items.size
-  claim match result {
-    some(time) => is_last_end(time, item, items, ends)
-    none => every i in 0..ends.size { not precedes(items[i], item) }
-  }
+  claim is_ready_at(result, item, items, ends)
 
   var last: Int? = none
   for i, end in ends {
