@@ -14,3 +14,9 @@ pub data Details { couple: Couple, date: time.Date, venue: Place }
 pub type SeatId = Size
 
 pub const planner_seat: SeatId = 0
+pub const max_seats = 30
+
+pub type SeatName = Text
+  where not it.is_blank() and it.char_count() <= 40, "Say what they do, in up to 40 characters."
+
+pub data Seat { key id: SeatId, name: SeatName }

@@ -3,7 +3,8 @@
 import calls
 import server/backend { User }
 import server/private_rows { Reader }
-import ../share/wedding { SeatId }
+import ../share/wedding { Details, SeatId, planner_seat }
+import ./account
 import ./state { State, Wedding }
 
 // Someone on a wedding's team. Only this module can make one, so an export can't skip the test.
@@ -22,6 +23,17 @@ pub fn member(db: State, user: User, wedding_id: Str) -> Member {
   Member { reader: private_rows.read_as(wedding_id), user_id: user.id, seat }
 }
 
+pub fn planner(db: State, user: User, wedding_id: Str) -> Member {
+  found = member(db, user, wedding_id)
+  if not found.is_planner() {
+    fail calls.forbidden("Only the wedding's planner can do that.")
+  }
+
+  found
+}
+
+pub fn Member.is_planner(self) -> Bool { @seat == planner_seat }
+
 // The ids of the weddings whose teams the user is on.
 pub fn wedding_ids(db: State, user: User) -> List<Text> {
   db.holders.all_by(it => it.member).under(user.id).keys().map(seat => seat.0)
@@ -32,4 +44,40 @@ pub fn Member.wedding_id(self) -> Str { @reader.owner }
 pub fn Member.wedding(self, db: State) -> Wedding {
   stored = db.weddings.get(@wedding_id()) else fail calls.not_found(no_such_wedding)
   stored.read(@reader) else panic("a wedding owns its rows")
+}
+
+// ## The team
+
+pub fn Member.check_may_vacate(self, seat: SeatId) {
+  if seat == planner_seat {
+    fail calls.forbidden("A wedding can't be left without its planner.")
+  }
+
+  if seat != @seat and not @is_planner() {
+    fail calls.forbidden("Only the planner can take someone else off the team.")
+  }
+}
+
+pub data Link { seat: SeatId, code: Text }
+
+// Only the planner is given any.
+pub fn Member.links(self, db: State) -> List<Link> {
+  if not @is_planner() { return [] }
+  db.invitations.all().under(@wedding_id()).map(row => Link {
+    seat: row.key().1,
+    code: row.value().read(@reader) else panic("a wedding owns its rows"),
+  })
+}
+
+// All that someone learns from a link before they accept it.
+pub data Offer { details: Details, seat_name: Text, planner_name: Text }
+
+pub fn offer(db: State, code: Str) -> Offer? {
+  claim if succeeds and result is not none { db.seat_offered_by(code) is not none }
+
+  (wedding_id, seat) = try db.seat_offered_by(code)
+  stored = try db.weddings.get(wedding_id)
+  offered = try stored.read(private_rows.read_as(wedding_id))
+  planner_name = account.name_of(db, try db.holders.get((wedding_id, planner_seat)))
+  Offer { details: offered.details, seat_name: offered.seat(seat).name, planner_name }
 }

@@ -1,9 +1,12 @@
+import calls { Edit }
 import server/access_test { Customer }
-import server/scenarios { anonymous }
+import server/scenarios { TestClient, anonymous }
 import server/two_worlds
 import ./account { joined, signed_in }
+import ./invitations { link_for }
 import ./main { play }
 import ./people { invited }
+import ./team { hire, seen_seat, start_wedding }
 
 // This fails if a user can see or change what's another's, or use what's only for staff. It finds
 // each export by itself.
@@ -12,6 +15,8 @@ test "each route keeps users apart" with scenarios {
   access_test.run(play, set_up_users, [
     :shared("/_calls/account/join"),
     :shared("/_calls/reset/*"),
+    // A link works for whoever has it.
+    :shared("/_calls/invitations/offer /_calls/invitations/accept"),
   ])
 }
 
@@ -44,11 +49,25 @@ fn set_up_users(name: Str) -> Customer {
   expect signed_out.post("/_calls/sign_out", "").status() == 204
   ((clerk, _), (leaver, leaver_id)) =
     (invited("clerk-{name}", :staff), invited("left-{name}", :staff))
+  id = start_wedding(user, "{name} & Sam")
+  (supplier, fired) =
+    (hire(user, id, "Cook for {name}", "cook-{name}"), hire(user, id, "DJ", "dj-{name}"))
+  change_the_team(user, id, name)
   Customer {
-    people: [user],
-    staff: [copy admin, copy clerk],  // They may see every user's data.
+    people: [copy user, copy supplier],
+    staff: [copy admin, copy clerk],  // Another test shows that they can't see a wedding either.
     staff_only: ["/_calls/people/*"],
     refused: [(signed_out, "/_calls/account/my_name"), (clerk, only_for_admins)],
-    leavers: [(leaver, admin.new_call(Server.people.set_disabled(leaver_id, true)))],
+    leavers: [
+      (leaver, admin.new_call(Server.people.set_disabled(leaver_id, true))),
+      (fired, user.new_call(Server.team.vacate(id, seen_seat(user, id, 2)))),
+    ],
   }
+}
+
+fn change_the_team(planner: TestClient, id: Str, name: Str) {
+  _ = hire(planner, id, "Band", "band-{name}")
+  planner.send(Server.team.vacate(id, seen_seat(planner, id, 3)))
+  _ = planner.send(Server.team.rename_seat(id, 3, Edit.of("Band", "Band for {name}")))
+  _ = link_for(planner, id, 3)
 }

@@ -17,8 +17,8 @@ import ./people
 import ./routes
 import ./state { database }
 
-// Only someone on a wedding's team can look inside its rows.
-claim never uses private_rows.read_as except [access.member]
+// Only someone on a wedding's team can look inside its rows. A link shows just what it offers.
+claim never uses private_rows.read_as except [access.member, access.offer]
 
 fn main() {
   system.private_file_modes()  // so that this machine's other users can't read what it saves

@@ -1,17 +1,28 @@
 // What the server saves, and the rules that it follows. Rows are held in memory, and each change is
 // synced to a log on disk before the reply is sent.
+import calls
+import sha256
 import server/members
 import server/private_rows { Private }
 import server/saved_state
 import server/store
-import ../share/wedding { Details, SeatId, planner_seat }
+import ../share/wedding { Details, Seat, SeatId, planner_seat }
 import ./roles { Role }
 
 // A form shows the message that follows each `where`.
 pub type UserName = Text
   where not it.is_blank() and it.char_count() <= 100, "Enter a name of up to 100 characters."
 
-pub data Wedding { details: Details }
+pub data Wedding {
+  details: Details,
+  seats: List<Seat> = [Seat { id: planner_seat, name: "Planner" }],
+  next_seat: SeatId = 1,
+}
+
+pub fn Wedding.seat(self, id: SeatId) -> Seat {
+  @seats.first_where(seat => seat.id == id)
+    else fail calls.not_found("That supplier is no longer on the team.")
+}
 
 // A wedding's id, and one of its seats.
 pub type SeatKey = (Text, SeatId)
@@ -23,6 +34,15 @@ pub HolderIndexes is store.Indexes<SeatKey, Text> {
   fn add_keys(edit self, seat: SeatKey, user_id: Text) { @member.add_unique((user_id, seat.0)) }
 }
 
+// Any code can search an index, so this has only the hash of each link's code.
+pub data InvitationIndexes { code_hash: store.Index<[u8; 32]> }
+
+pub InvitationIndexes is store.Indexes<SeatKey, Private<Text>> {
+  fn add_keys(edit self, _seat: SeatKey, code: Private<Text>) {
+    @code_hash.add_unique(sha256.sha256(code.read_for_index(@code_hash)))
+  }
+}
+
 // Each private row is owned by its wedding's id, and access.stet opens it only for that team.
 pub type State {
   // By user id. Show these to others, and not email addresses.
@@ -31,6 +51,14 @@ pub type State {
 
   // The id of the user who has each seat. An empty seat has no row.
   pub holders: store.Table<SeatKey, Text, store.InMemory, HolderIndexes> = store.Table(),
+
+  // The code of each link that hasn't been used.
+  pub invitations: store.Table<SeatKey, Private<Text>, store.InMemory, InvitationIndexes> =
+    store.Table(),
+}
+
+pub fn State.seat_offered_by(self, code: Str) -> SeatKey? {
+  (try @invitations.find(it => it.code_hash, sha256.sha256(code))).0
 }
 
 pub fn State.is_planner(self, user_id: Str, wedding_id: Str) -> Bool {
@@ -60,7 +88,7 @@ pub State is saved_state.Stored {
   // This runs after every change, whichever mutation, job or sign-up made it. If a rule is broken,
   // nothing is saved.
   fn rules(before: State, after: State, edit tx: saved_state.Tx) {
-    State { names, weddings, holders: _ } = after
+    State { names, weddings, holders, invitations } = after
 
     only_own_name = names.all_changes(before.names, (member_id, _, _) => member_id == tx.user_id)
     tx.guard_rule(
@@ -78,5 +106,29 @@ pub State is saved_state.Stored {
 
     kept_only_planner = tx.keeps_rule("only its planner changes a wedding", only_planner)
     proved require kept_only_planner
+
+    only_planner_invites = invitations.all_changes(before.invitations, (seat, _, code) => {
+      code is none or before.is_planner(tx.user_id, seat.0)
+    })
+
+    kept_invitations = tx.keeps_rule("only the planner makes a link", only_planner_invites)
+    proved require kept_invitations
+
+    joins_by_link = holders.all_changes(before.holders, (seat, _, new_holder) => {
+      holder = new_holder else return true
+      uses_link = before.invitations.has(seat) and not invitations.has(seat)
+      holder == tx.user_id and (uses_link or not before.weddings.has(seat.0))
+    })
+
+    kept_joining = tx.keeps_rule("joining a team uses up a link", joins_by_link)
+    proved require kept_joining
+
+    leaves_fairly = holders.all_changes(before.holders, (seat, old_holder, _) => {
+      holder = old_holder else return true
+      holder == tx.user_id or before.is_planner(tx.user_id, seat.0)
+    })
+
+    kept_leaving = tx.keeps_rule("only the planner takes someone else off a team", leaves_fairly)
+    proved require kept_leaving
   }
 }

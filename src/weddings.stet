@@ -1,9 +1,10 @@
 // Starting a wedding, and the list of those that a user works on.
 import server/backend { Tx, User }
 import server/private_rows { Private }
-import ../share/wedding { Details, planner_seat }
+import ../share/wedding { Details, SeatId, planner_seat }
 import ./access
 import ./state { State, Wedding }
+import ./team { Teammate }
 
 pub data Summary { key id: Text, details: Details }
 
@@ -15,6 +16,21 @@ export query mine(user: User, db: State) -> List<Summary> {
   }
 
   summaries.sorted_by(summary => summary.details.date)
+}
+
+// A wedding as its team sees it.
+pub data Day { id: Text, details: Details, team: List<Teammate>, my_seat: SeatId, is_planner: Bool }
+
+export query day(user: User, db: State, wedding_id: Text) -> Day {
+  member = access.member(db, user, wedding_id)
+  saved = member.wedding(db)
+  Day {
+    id: wedding_id,
+    details: saved.details,
+    team: saved.seats.map(seat => team.teammate(db, member, seat)),
+    my_seat: member.seat,
+    is_planner: member.is_planner(),
+  }
 }
 
 export mutation start(user: User, edit db: State, edit tx: Tx, details: Details) -> Text {

@@ -1,0 +1,52 @@
+import tasks
+import server/scenarios { TestClient }
+import ./account { joined }
+import ./main { play }
+import ./team { Crew, caterer, crew }
+
+with scenarios
+
+// Returns the code of a link to the seat.
+pub fn link_for(planner: TestClient, id: Str, seat: SeatId) -> Text {
+  planner.send(Server.invitations.create(id, seat))
+  (planner.send(Server.invitations.links(id)).first_where(link => link.seat == seat)
+    else never).code
+}
+
+test "of three people who open one link at once, just one gets the seat" {
+  play(() => {
+    Crew { id, pia, .. } = crew()
+    code = link_for(pia, id, pia.send(Server.team.add_seat(id, "Band")))
+    players = ["ben", "bo", "bea"].map(name => joined(name))
+    replies = tasks.map_index(3, i => players[i].post_call(Server.invitations.accept(code)))
+    expect replies.map(reply => reply.status()).sorted() == [200, 404, 404]
+  })
+}
+
+test "only the planner makes, sees and cancels links" {
+  play(() => {
+    Crew { id, pia, cal, .. } = crew()
+    band = pia.send(Server.team.add_seat(id, "Band"))
+    expect cal.send(Server.invitations.create(id, band)) fails e and e.kind is :forbidden
+
+    code = link_for(pia, id, band)
+    expect link_for(pia, id, band) == code
+    expect cal.send(Server.invitations.links(id)).is_empty()
+    expect cal.send(Server.invitations.cancel(id, band)) fails e and e.kind is :forbidden
+
+    pia.send(Server.invitations.cancel(id, band))
+    ben = joined("ben")
+    expect ben.send(Server.invitations.offer(code)) is none
+    expect ben.send(Server.invitations.accept(code)) fails e and e.kind is :not_found
+  })
+}
+
+test "nobody takes a second seat, and a seat that's taken gets no link" {
+  play(() => {
+    Crew { id, pia, cal, .. } = crew()
+    code = link_for(pia, id, pia.send(Server.team.add_seat(id, "Band")))
+    expect cal.send(Server.invitations.accept(code)) fails e and e.message.contains("already on")
+    expect pia.send(Server.invitations.create(id, caterer)) fails e
+      and e.message == "Someone has already joined as Caterer."
+  })
+}

@@ -1,0 +1,63 @@
+// A wedding's seats, and who has them. invitations.stet is how a seat gets filled.
+import calls { Edit, Seen }
+import unicode
+import server/backend { User }
+import server/private_rows { Private }
+import ../share/wedding { Seat, SeatId, SeatName, max_seats, planner_seat }
+import ./access { Member }
+import ./account
+import ./state { State, Wedding }
+
+// `holder` is the name of the person who has the seat.
+pub data Teammate { key id: SeatId, name: SeatName, holder: Text? }
+
+pub fn teammate(db: State, member: Member, seat: Seat) -> Teammate {
+  holder_id = db.holders.get((member.wedding_id(), seat.id))
+  Teammate { id: seat.id, name: seat.name, holder: holder_id.map(id => account.name_of(db, id)) }
+}
+
+export mutation add_seat(user: User, edit db: State, wedding_id: Text, name: SeatName) -> SeatId {
+  var saved = access.planner(db, user, wedding_id).wedding(db)
+  if saved.seats.size >= max_seats {
+    fail calls.invalid("A team can have up to {max_seats} seats.")
+  }
+
+  seat = Seat { id: saved.next_seat, name }
+  check_name_is_free(saved, seat)
+  saved.seats.push(seat)
+  saved.next_seat += 1
+  db.weddings.put(wedding_id, Private(wedding_id, saved))
+  seat.id
+}
+
+export mutation rename_seat(
+  user: User,
+  edit db: State,
+  wedding_id: Text,
+  seat_id: SeatId,
+  name: Edit<SeatName>,
+) -> SeatName {
+  var saved = access.planner(db, user, wedding_id).wedding(db)
+  renamed = Seat { id: seat_id, name: name.over(saved.seat(seat_id).name) }
+  check_name_is_free(saved, renamed)
+  saved.seats = saved.seats.map(seat => if seat.id == seat_id { renamed } else { seat })
+  db.weddings.put(wedding_id, Private(wedding_id, saved))
+  renamed.name
+}
+
+// The screens say whose a task is by its seat's name, so two mustn't look alike.
+fn check_name_is_free(saved: Wedding, seat: Seat) {
+  name = unicode.name_key(seat.name)
+  if saved.seats.any(other => other.id != seat.id and unicode.name_key(other.name) == name) {
+    fail calls.invalid("The team already has a seat with that name.")
+  }
+}
+
+// A supplier leaves, or the planner takes them off the team.
+export mutation vacate(user: User, edit db: State, wedding_id: Text, seen: Seen<Teammate>) {
+  member = access.member(db, user, wedding_id)
+  seat = member.wedding(db).seat(seen.value.id)
+  member.check_may_vacate(seat.id)
+  seen.check_unchanged(teammate(db, member, seat))
+  db.holders.remove((wedding_id, seat.id))
+}
