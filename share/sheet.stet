@@ -1,12 +1,16 @@
 // One wedding's tasks and fixed moments. A Sheet can't hold a loop or a link to nothing, so neither
 // can be saved.
+import json { Json }
 import ./item { Item, ItemId, max_items }
 import ./order { is_in_order }
 
 pub data Sheet { items: List<Item> = [], next_id: ItemId = 1 }
   where is_in_order(items)
     and has_unique_ids(items)
-    and items.all(item => links_resolve(item, items))
+    and items.all(item => item.id < next_id and links_resolve(item, items))
+
+// Everyone on a team sees all of its sheet, so that their page can try a delay by itself.
+pub Sheet is Json
 
 fn has_unique_ids(items: [Item]) -> Bool {
   claim result == every i in 0..items.size {

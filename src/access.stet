@@ -3,6 +3,8 @@
 import calls
 import server/backend { User }
 import server/private_rows { Reader }
+import ../share/item { Item, ItemId }
+import ../share/sheet { Sheet }
 import ../share/wedding { Details, SeatId, planner_seat }
 import ./account
 import ./state { State, Wedding }
@@ -44,6 +46,32 @@ pub fn Member.wedding_id(self) -> Str { @reader.owner }
 pub fn Member.wedding(self, db: State) -> Wedding {
   stored = db.weddings.get(@wedding_id()) else fail calls.not_found(no_such_wedding)
   stored.read(@reader) else panic("a wedding owns its rows")
+}
+
+// ## The sheet
+
+pub fn Member.sheet(self, db: State) -> Sheet {
+  stored = db.sheets.get(@wedding_id()) else fail calls.not_found(no_such_wedding)
+  stored.read(@reader) else panic("a wedding owns its rows")
+}
+
+pub fn Member.looks_after(self, db: State, seat: SeatId) -> Bool {
+  db.looks_after(@user_id, @wedding_id(), seat)
+}
+
+pub fn Member.check_may_change(self, db: State, item: Item) {
+  if db.may_change(@user_id, @wedding_id(), item) { return }
+  if item.is_fixed() {
+    fail calls.forbidden("Only the planner can change the fixed moments.")
+  }
+
+  fail calls.forbidden("Only the supplier whose task it is can do that.")
+}
+
+pub fn Member.item_to_change(self, db: State, id: ItemId) -> Item {
+  found = @sheet(db).get(id) else fail calls.not_found("That's no longer on the run sheet.")
+  @check_may_change(db, found)
+  found
 }
 
 // ## The team

@@ -1,12 +1,14 @@
-import calls { Edit }
+import calls { Edit, Seen }
 import server/access_test { Customer }
 import server/scenarios { TestClient, anonymous }
 import server/two_worlds
+import ../share/item { FixedMoment, clock }
 import ./account { joined, signed_in }
 import ./invitations { link_for }
+import ./items { editing, new_task, opening, planned_day, sheet_of }
 import ./main { play }
 import ./people { invited }
-import ./team { hire, seen_seat, start_wedding }
+import ./team { Crew, caterer, hire, seen_seat, start_wedding }
 
 // This fails if a user can see or change what's another's, or use what's only for staff. It finds
 // each export by itself.
@@ -20,9 +22,20 @@ test "each route keeps users apart" with scenarios {
   ])
 }
 
-// The test above lets a `:shared` route send anything. This one plays a scene twice, changing only
-// a secret, and fails if any route then sends an outsider something different. Copy it for each
-// thing that your app hides, such as a private title or a bid.
+// The test above lets a `:shared` route send anything. These play a scene twice, changing only a
+// secret, and fail if any route then sends an outsider something different.
+test "nobody outside a wedding's team can tell what's on its sheet" with scenarios {
+  set_time_limit(5m)
+  two_worlds.run(play, worlds => {
+    Crew { id, cal, .. } = planned_day()
+    _ = worlds.secretly(
+      owner: cal,
+      outsiders: [joined("mal"), anonymous()],
+      () => cal.post_call(Server.items.add_task(id, caterer, new_task("Surprise", 5, [opening]))),
+    )
+  })
+}
+
 test "only staff can tell what a member's email address is" with scenarios {
   set_time_limit(5m)
   two_worlds.run(play, worlds => {
@@ -53,6 +66,7 @@ fn set_up_users(name: Str) -> Customer {
   (supplier, fired) =
     (hire(user, id, "Cook for {name}", "cook-{name}"), hire(user, id, "DJ", "dj-{name}"))
   change_the_team(user, id, name)
+  change_the_sheet(user, id, name)
   Customer {
     people: [copy user, copy supplier],
     staff: [copy admin, copy clerk],  // Another test shows that they can't see a wedding either.
@@ -70,4 +84,18 @@ fn change_the_team(planner: TestClient, id: Str, name: Str) {
   planner.send(Server.team.vacate(id, seen_seat(planner, id, 3)))
   _ = planner.send(Server.team.rename_seat(id, 3, Edit.of("Band", "Band for {name}")))
   _ = link_for(planner, id, 3)
+}
+
+fn change_the_sheet(planner: TestClient, id: Str, name: Str) {
+  vows = FixedMoment { title: "Vows of {name}", at: clock("14:00") }
+  moment_id = planner.send(Server.items.add_moment(id, vows))
+  longer = Edit.of(vows, FixedMoment { ..vows, minutes: 30 })
+  _ = planner.send(Server.items.edit_moment(id, moment_id, longer))
+  dance =
+    planner.send(Server.items.add_moment(id, FixedMoment { title: "Dance", at: clock("20:00") }))
+
+  adding = Server.items.add_task(id, 0, new_task("Toast to {name}", 10, [moment_id], dance))
+  (kept, removed) = (planner.send(adding), planner.send(adding))
+  _ = planner.send(editing(planner, id, kept, task => { task.minutes = 20 }))
+  planner.send(Server.items.remove(id, Seen.of(sheet_of(planner, id).get(removed) else never)))
 }

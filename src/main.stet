@@ -17,8 +17,9 @@ import ./people
 import ./routes
 import ./state { database }
 
-// Only someone on a wedding's team can look inside its rows. A link shows just what it offers.
-claim never uses private_rows.read_as except [access.member, access.offer]
+// Only someone on a wedding's team can look inside its rows. A link shows just what it offers, and
+// the rules show nothing.
+claim never uses private_rows.read_as except [access.member, access.offer, state.State.rules]
 
 fn main() {
   system.private_file_modes()  // so that this machine's other users can't read what it saves

@@ -6,6 +6,8 @@ import server/members
 import server/private_rows { Private }
 import server/saved_state
 import server/store
+import ../share/item { Item }
+import ../share/sheet { Sheet }
 import ../share/wedding { Details, Seat, SeatId, planner_seat }
 import ./roles { Role }
 
@@ -48,6 +50,7 @@ pub type State {
   // By user id. Show these to others, and not email addresses.
   pub names: store.Table<Text, UserName> = store.Table(),
   pub weddings: store.Table<Text, Private<Wedding>> = store.Table(),
+  pub sheets: store.Table<Text, Private<Sheet>> = store.Table(),  // by wedding id
 
   // The id of the user who has each seat. An empty seat has no row.
   pub holders: store.Table<SeatKey, Text, store.InMemory, HolderIndexes> = store.Table(),
@@ -63,6 +66,27 @@ pub fn State.seat_offered_by(self, code: Str) -> SeatKey? {
 
 pub fn State.is_planner(self, user_id: Str, wedding_id: Str) -> Bool {
   @holders.get((wedding_id, planner_seat)) is some(holder) and holder == user_id
+}
+
+// A seat's tasks are its holder's. While it's empty, they're the planner's.
+pub fn State.looks_after(self, user_id: Str, wedding_id: Str, seat: SeatId) -> Bool {
+  holder = @holders.get((wedding_id, seat)) else return @is_planner(user_id, wedding_id)
+  holder == user_id
+}
+
+pub fn State.may_change(self, user_id: Str, wedding_id: Str, item: Item) -> Bool {
+  // The rules and the mutations both call this, so these say for themselves what it must not allow.
+  claim if result and item.is_fixed() { @holders.get((wedding_id, planner_seat)) == user_id }
+  claim if not item.is_fixed() and @holders.get((wedding_id, item.owner)) is some(supplier) {
+    result == (supplier == user_id)
+  }
+
+  claim if result and not @holders.has((wedding_id, item.owner)) {
+    @holders.get((wedding_id, planner_seat)) == user_id
+  }
+
+  if item.is_fixed() { return @is_planner(user_id, wedding_id) }
+  @looks_after(user_id, wedding_id, item.owner)
 }
 
 pub State is store.Tables
@@ -88,7 +112,7 @@ pub State is saved_state.Stored {
   // This runs after every change, whichever mutation, job or sign-up made it. If a rule is broken,
   // nothing is saved.
   fn rules(before: State, after: State, edit tx: saved_state.Tx) {
-    State { names, weddings, holders, invitations } = after
+    State { names, weddings, sheets, holders, invitations } = after
 
     only_own_name = names.all_changes(before.names, (member_id, _, _) => member_id == tx.user_id)
     tx.guard_rule(
@@ -106,6 +130,17 @@ pub State is saved_state.Stored {
 
     kept_only_planner = tx.keeps_rule("only its planner changes a wedding", only_planner)
     proved require kept_only_planner
+
+    only_own_items = sheets.all_changes(before.sheets, (id, old_row, new_row) => {
+      reader = private_rows.read_as(id)
+      was = (old_row else return after.is_planner(tx.user_id, id)).read(reader) else return false
+      now = (new_row else return before.is_planner(tx.user_id, id)).read(reader) else return false
+      was.items.all(item => now.items.has(item) or before.may_change(tx.user_id, id, item))
+        and now.items.all(item => was.items.has(item) or before.may_change(tx.user_id, id, item))
+    })
+
+    kept_own_items = tx.keeps_rule("everyone changes only their own items", only_own_items)
+    proved require kept_own_items
 
     only_planner_invites = invitations.all_changes(before.invitations, (seat, _, code) => {
       code is none or before.is_planner(tx.user_id, seat.0)

@@ -1,19 +1,24 @@
 // These tests break each rule in `State.rules` on purpose. The mutations never do, so nothing else
 // would notice if a rule were weakened or removed.
 import time
+import ../share/item { moment, task }
+import ../share/sheet { sheet_of }
 
 fn wedding_at(venue: wedding.Place) -> Private<Wedding> {
   details = Details { couple: "Ada & Sam", date: time.date(Moment.epoch()), venue }
   Private("w", Wedding { details })
 }
 
-// Pia plans the wedding "w", and Cal has its seat 1. Seat 2 is empty, and has a link.
+fn put_items(edit db: State, items: [Item]) { db.sheets.put("w", Private("w", sheet_of(items))) }
+
+// Pia plans the wedding "w", and Cal has seat 1 and its task. Seat 2 is empty, and has a link.
 fn sample_state() -> State {
   var sample = State {}
   sample.weddings.insert("w", wedding_at("The barn"))
   sample.holders.insert(("w", planner_seat), "pia")
   sample.holders.insert(("w", 1), "cal")
   sample.invitations.insert(("w", 2), Private("w", "code"))
+  put_items(edit sample, [moment(1, "09:00"), task(2, 10, [1])])
   sample
 }
 
@@ -60,4 +65,23 @@ test "only the planner takes someone else off a team" {
   user = each("pia", "cal", "mal")
   expect is_allowed(user, db => db.holders.remove(("w", 1))) == (user != "mal")
   expect not is_allowed("cal", db => db.holders.remove(("w", planner_seat)))
+}
+
+test "only a task's supplier adds, edits or removes it" {
+  (user, opening) = (each("pia", "cal", "mal"), moment(1, "09:00"))
+  items: List<Item> =
+    each([opening, task(2, 10, [1]), task(3, 10, [1])], [opening, task(2, 99, [1])], [opening])
+  expect is_allowed(user, db => put_items(edit db, items)) == (user == "cal")
+}
+
+test "nobody takes a task over, or passes theirs off on someone else" {
+  items = [moment(1, "09:00"), Item { ..task(2, 10, [1]), owner: planner_seat }]
+  expect not is_allowed(each("pia", "cal"), db => put_items(edit db, items))
+}
+
+test "only the planner moves a fixed moment, or deletes the sheet" {
+  user = each("pia", "cal", "mal")
+  items = [moment(1, "10:00"), task(2, 10, [1])]
+  expect is_allowed(user, db => put_items(edit db, items)) == (user == "pia")
+  expect is_allowed(user, db => db.sheets.remove("w")) == (user == "pia")
 }

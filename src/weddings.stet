@@ -1,6 +1,7 @@
 // Starting a wedding, and the list of those that a user works on.
 import server/backend { Tx, User }
 import server/private_rows { Private }
+import ../share/sheet { Sheet }
 import ../share/wedding { Details, SeatId, planner_seat }
 import ./access
 import ./state { State, Wedding }
@@ -18,8 +19,16 @@ export query mine(user: User, db: State) -> List<Summary> {
   summaries.sorted_by(summary => summary.details.date)
 }
 
-// A wedding as its team sees it.
-pub data Day { id: Text, details: Details, team: List<Teammate>, my_seat: SeatId, is_planner: Bool }
+// A wedding as its team sees it. `editable_seats` are those whose tasks the user may change.
+pub data Day {
+  id: Text,
+  details: Details,
+  team: List<Teammate>,
+  sheet: Sheet,
+  my_seat: SeatId,
+  editable_seats: List<SeatId>,
+  is_planner: Bool,
+}
 
 export query day(user: User, db: State, wedding_id: Text) -> Day {
   member = access.member(db, user, wedding_id)
@@ -28,7 +37,9 @@ export query day(user: User, db: State, wedding_id: Text) -> Day {
     id: wedding_id,
     details: saved.details,
     team: saved.seats.map(seat => team.teammate(db, member, seat)),
+    sheet: member.sheet(db),
     my_seat: member.seat,
+    editable_seats: saved.seats.map(seat => seat.id).filter(seat => member.looks_after(db, seat)),
     is_planner: member.is_planner(),
   }
 }
@@ -36,6 +47,7 @@ export query day(user: User, db: State, wedding_id: Text) -> Day {
 export mutation start(user: User, edit db: State, edit tx: Tx, details: Details) -> Text {
   id = tx.new_id()
   db.weddings.insert(id, Private(id, Wedding { details }))
+  db.sheets.insert(id, Private(id, Sheet {}))
   db.holders.insert((id, planner_seat), user.id)
   id
 }

@@ -1,0 +1,85 @@
+// Adding, editing and removing tasks and fixed moments. Each mutation reads the whole sheet and
+// saves it in one transaction, so of two people who add the halves of a loop, the second is
+// refused.
+import calls { CallError, Edit, Seen }
+import server/backend { User }
+import server/private_rows { Private }
+import ../share/item { FixedMoment, Item, ItemId, Task }
+import ../share/sheet { Refusal, Sheet }
+import ../share/wedding { SeatId, planner_seat }
+import ./access { Member }
+import ./state { State }
+
+export mutation add_task(
+  user: User,
+  edit db: State,
+  wedding_id: Text,
+  owner: SeatId,
+  task: Task,
+) -> ItemId {
+  member = access.member(db, user, wedding_id)
+  seat = member.wedding(db).seat(owner)
+  id = member.sheet(db).next_id
+  save(edit db, member, Item { id, owner: seat.id, plan: :task(task) })
+  id
+}
+
+export mutation add_moment(
+  user: User,
+  edit db: State,
+  wedding_id: Text,
+  moment: FixedMoment,
+) -> ItemId {
+  member = access.member(db, user, wedding_id)
+  id = member.sheet(db).next_id
+  save(edit db, member, Item { id, owner: planner_seat, plan: :moment(moment) })
+  id
+}
+
+export mutation edit_task(
+  user: User,
+  edit db: State,
+  wedding_id: Text,
+  id: ItemId,
+  change: Edit<Task>,
+) -> Task {
+  member = access.member(db, user, wedding_id)
+  saved = member.item_to_change(db, id)
+  :task(was) = saved.plan else fail calls.invalid("That's a fixed moment, and not a task.")
+  task = change.over(was)
+  save(edit db, member, Item { id, owner: saved.owner, plan: :task(task) })
+  task
+}
+
+export mutation edit_moment(
+  user: User,
+  edit db: State,
+  wedding_id: Text,
+  id: ItemId,
+  change: Edit<FixedMoment>,
+) -> FixedMoment {
+  member = access.member(db, user, wedding_id)
+  saved = member.item_to_change(db, id)
+  :moment(was) = saved.plan else fail calls.invalid("That's a task, and not a fixed moment.")
+  moment = change.over(was)
+  save(edit db, member, Item { id, owner: saved.owner, plan: :moment(moment) })
+  moment
+}
+
+export mutation remove(user: User, edit db: State, wedding_id: Text, seen: Seen<Item>) {
+  member = access.member(db, user, wedding_id)
+  saved = member.item_to_change(db, seen.value.id)
+  seen.check_unchanged(saved)
+  current = member.sheet(db)
+  changed = current.without(saved.id) catch refusal { fail explained(refusal) }
+  db.sheets.put(wedding_id, Private(wedding_id, changed))
+}
+
+fn save(edit db: State, member: Member, item: Item) {
+  member.check_may_change(db, item)
+  current = member.sheet(db)
+  changed = current.with_item(item) catch refusal { fail explained(refusal) }
+  db.sheets.put(member.wedding_id(), Private(member.wedding_id(), changed))
+}
+
+fn explained(refusal: Refusal) -> CallError { calls.invalid(refusal.message()) }
