@@ -7,6 +7,7 @@ import ./invitations
 import ./items
 import ./people
 import ./reset
+import ./sample
 import ./state { database }
 import ./team
 import ./weddings
@@ -25,6 +26,7 @@ pub fn add(edit router: backend.Router) {
   items.add_routes(edit router)
   people.add_routes(edit router)
   reset.add_routes(edit router)
+  sample.add_routes(edit router)
   team.add_routes(edit router)
   weddings.add_routes(edit router)
   backend.add_sign_out(edit router, database)

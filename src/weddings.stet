@@ -45,9 +45,14 @@ export query day(user: User, db: State, wedding_id: Text) -> Day {
 }
 
 export mutation start(user: User, edit db: State, edit tx: Tx, details: Details) -> Text {
+  insert(edit db, edit tx, user, Wedding { details }, Sheet {})
+}
+
+// Saves a new wedding with `user` as its planner, and returns its id.
+pub fn insert(edit db: State, edit tx: Tx, user: User, new_wedding: Wedding, sheet: Sheet) -> Text {
   id = tx.new_id()
-  db.weddings.insert(id, Private(id, Wedding { details }))
-  db.sheets.insert(id, Private(id, Sheet {}))
+  db.weddings.insert(id, Private(id, new_wedding))
+  db.sheets.insert(id, Private(id, sheet))
   db.holders.insert((id, planner_seat), user.id)
   id
 }
