@@ -94,3 +94,8 @@ pub fn precedes(first: Item, second: Item) -> Bool {
   :task(task) = first.plan else return false
   moment.ends_day or task.due_by == second.id
 }
+
+// The same, but without the links that every task has to a moment that ends the day.
+pub fn is_named_link(first: Item, second: Item) -> Bool {
+  second.follows().has(first.id) or first.due_by() == second.id
+}

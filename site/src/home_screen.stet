@@ -1,7 +1,9 @@
 // The first screen lists the weddings that a user plans or supplies.
 import icons { Icon }
 import locale
+import router
 import ../../src/account
+import ../../src/sample
 import ../../src/weddings { Summary }
 import ./layout { Layout, TopBar }
 import ./wedding_forms { NewWeddingDialog }
@@ -28,6 +30,14 @@ view HomeScreen() at "/" in Layout {
           <p>
             "Planners start one here. If you're a supplier, open the link that the planner sent you."
           </p>
+          <button
+            on.click={
+              id = await Server.sample.load()
+              router.push("/weddings/{id}")
+            }
+          >
+            "Explore a sample wedding"
+          </button>
         </div>
       }
       <WeddingCards summaries={@summaries}/>
@@ -39,10 +49,10 @@ view HomeScreen() at "/" in Layout {
 view WeddingCards(summaries: [Summary]) {
   <div class="wedding-cards">
     for summary in summaries {
-      <div class="card wedding-card">
+      <a class="card wedding-card" href="/weddings/{summary.id}">
         <h3>{summary.details.couple}</h3>
         <p class="muted">{locale.date(summary.details.date)}</p>
-      </div>
+      </a>
     }
   </div>
 }

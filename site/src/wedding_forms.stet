@@ -1,5 +1,6 @@
 // The dialogs for a wedding's details.
 import editing { Draft }
+import router
 import widgets/dialog
 import ../../share/wedding { Details }
 import ../../src/weddings
@@ -14,9 +15,9 @@ pub view NewWeddingDialog(on.close) {
       edits={edit @draft}
       key={1}
       on.submit={
-        _ = await Server.weddings.start(form)
+        id = await Server.weddings.start(form)
         form.reset()
-        on.close()
+        router.push("/weddings/{id}")
       }
     >
       <DetailsFields details={edit @draft}/>

@@ -1,0 +1,47 @@
+// How times and spare minutes are put into words.
+import ../../share/item { minutes_per_day }
+import ../../share/timetable { Slot }
+
+// A time on a later day says so, as in "00:30 +1".
+pub fn clock(time: Int) -> Text {
+  (days, minutes) = (time.floor_div(minutes_per_day), time.floor_mod(minutes_per_day))
+  text: Text = "{(minutes / 60).zero_pad(2)}:{(minutes % 60).zero_pad(2)}"
+  if days > 0 { "{text} +{days}" } else { text }
+}
+
+pub fn span(slot: Slot) -> Text {
+  if slot.end == slot.start { clock(slot.start) } else { "{clock(slot.start)}–{clock(slot.end)}" }
+}
+
+pub fn duration(minutes: Int) -> Text {
+  if minutes < 60 { return "{minutes} min" }
+  if minutes % 60 == 0 { "{minutes / 60} h" } else { "{minutes / 60} h {minutes % 60} min" }
+}
+
+// A task with fewer spare minutes than this is shown as tight.
+const comfortable_minutes = 15
+
+// `tone` is one of the look's classes.
+pub data Verdict { text: Text, tone: Literal }
+
+// For a task, this is its spare minutes. For a fixed moment, it's whether the work is done in time.
+pub fn verdict(slot: Slot) -> Verdict {
+  if slot.missed_by() > 0 {
+    return Verdict { text: "Missed by {duration(slot.missed_by())}", tone: "danger" }
+  }
+
+  if slot.item.is_fixed() { return Verdict { text: "On time", tone: "success" } }
+
+  spare = slot.spare() else return Verdict { text: "No deadline", tone: "muted" }
+  if spare < 0 {
+    return Verdict { text: "{duration(-spare)} over", tone: "danger" }
+  }
+
+  Verdict {
+    text: "{duration(spare)} spare",
+    tone: if spare < comfortable_minutes { "warning" } else { "muted" },
+  }
+}
+
+expect [0, 545, 1439, 1440, 2910].map(clock) == ["00:00", "09:05", "23:59", "00:00 +1", "00:30 +2"]
+expect [0, 59, 60, 125].map(duration) == ["0 min", "59 min", "1 h", "2 h 5 min"]
