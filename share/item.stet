@@ -67,6 +67,20 @@ pub fn Item.minutes(self) -> MomentLength {
   }
 }
 
+pub fn Item.place(self) -> Str {
+  match @plan {
+    :task(task) => task.place
+    :moment(moment) => moment.place
+  }
+}
+
+pub fn Item.notes(self) -> Str {
+  match @plan {
+    :task(task) => task.notes
+    :moment(moment) => moment.notes
+  }
+}
+
 // The ids that this item names as coming before it.
 pub fn Item.follows(self) -> [ItemId] {
   match @plan {

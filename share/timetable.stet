@@ -58,4 +58,8 @@ pub fn Timetable.new(sheet: Sheet, delay: Delay = no_delay) -> Timetable {
 
 pub fn Timetable.get(self, id: ItemId) -> Slot? { @slots.first_where(slot => slot.item.id == id) }
 
+pub fn Timetable.title_of(self, id: ItemId) -> Text {
+  (@get(id) else panic("a sheet has no broken links")).item.title()
+}
+
 pub fn Timetable.missed(self) -> List<Slot> { @slots.filter(slot => slot.missed_by() > 0) }

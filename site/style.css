@@ -9,7 +9,8 @@
 
 body { background: var(--sidebar) }
 h1 { font-size: 2.1rem; overflow-wrap: anywhere }
-h2 { font-size: 1.35rem }
+h2 { font: 700 1.4rem/1.25 var(--font-heading) }
+.alert { max-width: none }
 .brand { font: 700 1.2rem var(--font-heading); color: var(--primary-text) }
 .account-link { display: flex; text-decoration: none }
 main.wedding { max-width: 90rem }
@@ -23,8 +24,69 @@ main.wedding { max-width: 90rem }
 .seat-5 { --mark: #7d9f4f; --ink: light-dark(#4c6a23, #bad695) }
 .seat-6 { --mark: #a3826b; --ink: light-dark(#72533d, #d8bfad) }
 
+/* The timeline and its panel */
+
+.board { display: grid; grid-template-columns: minmax(0, 1fr) 22rem; gap: 1rem; align-items: start }
+.board, dialog { overflow-wrap: anywhere }
+
+.panel {
+  position: sticky;
+  top: 4.25rem;
+  display: grid;
+  grid-template-columns: 100%;
+  gap: 1rem;
+  max-height: calc(100dvh - 5.25rem);
+  padding: 1.1rem;
+  overflow-y: auto;
+}
+.panel > header { display: flex; justify-content: space-between; align-items: start }
+.panel section, .impact { display: grid; grid-template-columns: 100%; gap: 0.25rem }
+.panel button.plain { width: 100%; margin: 0; padding: 0 }
+.panel h3 {
+  display: flex;
+  justify-content: space-between;
+  align-items: baseline;
+  font: 600 0.75rem var(--font-sans);
+  letter-spacing: 0.06em;
+  text-transform: uppercase;
+  color: var(--muted-foreground);
+}
+.facts { color: var(--muted-foreground) }
+.notes { padding-inline-start: 0.75rem; border-inline-start: 3px solid var(--mark); white-space: pre-line }
+.outlook { font-size: 1.05rem }
+.panel .trial { gap: 0.6rem; padding-top: 1rem; border-top: 1px solid var(--border) }
+.trial output { font-size: 1rem; letter-spacing: 0; text-transform: none; color: var(--primary-text) }
+.trial .segmented { width: 100% }
+.trial .segmented > * { flex: 1 }
+
+.slot-line { display: flex; align-items: center; gap: 0.6rem; width: 100%; padding: 0.2rem 0; line-height: 1.25 }
+.slot-line::before { content: ""; flex: none; width: 0.6rem; height: 0.6rem; border-radius: 50%; background: var(--mark) }
+.slot-line.fixed::before { rotate: 45deg; border-radius: 1px; background: var(--foreground) }
+.slot-line b { font-weight: 500 }
+.slot-line small { display: block; color: var(--muted-foreground) }
+.slot-line .figure { margin-inline-start: auto; text-align: end; white-space: nowrap; font-variant-numeric: tabular-nums }
+
+/* With no room beside the timeline, the selected item's panel covers the foot of the window. It
+   isn't a modal sheet, so that the timeline can still be scrolled while a delay is tried. */
+@media screen and (width < 68rem) {
+  .board { grid-template-columns: 100% }
+  .board.has-selection { padding-bottom: 55dvh }
+  .panel { position: static; max-height: none }
+  .item-panel {
+    position: fixed;
+    inset: auto 0 0;
+    z-index: 30;
+    gap: 0.6rem;
+    height: 55dvh;
+    align-content: start;
+    border-radius: 1rem 1rem 0 0;
+    box-shadow: 0 -6px 24px #0003;
+  }
+}
+
 @media print {
-  .screen-only { display: none }
+  .screen-only, .panel { display: none }
+  .board { display: block }
 }
 
 .sign-in { width: 100%; max-width: 24rem; margin-inline: auto }

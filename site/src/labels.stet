@@ -1,5 +1,5 @@
 // The small labels that several screens show.
-import ../../share/item { Item }
+import ../../share/item { Item, ItemId }
 import ../../share/timetable { Slot }
 import ../../share/wedding { SeatId }
 import ../../src/weddings { Day }
@@ -21,4 +21,26 @@ pub view VerdictBadge(slot: Slot) {
   live verdict = wording.verdict(slot)
 
   <span class="badge verdict {@verdict.tone}">{@verdict.text}</span>
+}
+
+// An item's title and whose it is, with `children` at the end of the line.
+pub view SlotLine(day: Day, slot: Slot, children: view()) {
+  <span class="slot-line seat-{hue(slot.item.owner)}" class.fixed={slot.item.is_fixed()}>
+    <span><b>{slot.item.title()}</b><small>{owner_name(day, slot.item)}</small></span>
+    <span class="figure">children()</span>
+  </span>
+}
+
+// A section of a panel, with items that can be selected. `figure` draws the end of each line.
+pub view SlotList(title: Str, day: Day, slots: [Slot], figure: view(Slot), on.select: ItemId) {
+  if not slots.is_empty() {
+    <section aria-label={title}>
+      <h3>{title}</h3>
+      for slot in slots key slot.item.id {
+        <button class="plain" on.click={on.select(slot.item.id)}>
+          <SlotLine day={day} slot={slot}>figure(slot)</SlotLine>
+        </button>
+      }
+    </section>
+  }
 }

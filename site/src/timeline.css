@@ -47,13 +47,24 @@ button.line:hover { background: var(--secondary) }
 button.line[aria-pressed=true] { background: var(--accent); box-shadow: inset 3px 0 var(--primary) }
 button.line.missed { --mark: var(--destructive); background: var(--destructive-soft) }
 
-.bar, .slack { position: absolute; top: 50%; translate: 0 -50% }
+.bar, .slack, .was, .overrun { position: absolute; top: 50%; translate: 0 -50% }
 .bar { z-index: 1; height: 1.1rem; min-width: 3px; border-radius: 4px; background: var(--mark) }
 .slack {
   height: 0.55rem;
   border-right: 2px solid var(--mark);
   background: color-mix(in oklab, var(--mark) 18%, transparent);
 }
+
+/* While a delay is tried, it's striped, and an outline shows where each pushed task was. */
+.was { height: 1.1rem; border: 1px dashed var(--mark); border-radius: 4px }
+.overrun {
+  z-index: 1;
+  height: 1.1rem;
+  border: 1px solid var(--primary-text);
+  border-radius: 4px;
+  background: repeating-linear-gradient(135deg, var(--primary-text) 0 2px, var(--card) 2px 5px);
+}
+.pushed .start { color: var(--primary-text); font-weight: 700 }
 
 /* A fixed moment starts with a diamond, which shows even if it has no length. */
 .fixed .bar { height: 0.45rem; min-width: 0 }
@@ -82,12 +93,13 @@ button.line.missed { --mark: var(--destructive); background: var(--destructive-s
 @container (width < 40rem) {
   .line {
     grid-template: "start name result" 1fr "track track track" 1.1rem / auto minmax(0, 1fr) auto;
-    height: 3.9rem;
+    height: 4rem;
+    padding-block: 0.3rem;
   }
 
-  .axis, .guides { grid-template: "track" 100% / 100% }
+  .axis, .guides { grid-template: "track" 100% / 100%; padding-block: 0 }
   .axis { height: 2rem }
   .guides { height: 100%; opacity: 0.45 }
   .hour { display: none }
-  .bar { height: 0.55rem }
+  .bar, .was, .overrun { height: 0.55rem }
 }

@@ -7,8 +7,17 @@ import ./labels { VerdictBadge, hue, owner_name }
 import ./scale { Scale }
 import ./wording { clock }
 
-pub view Timeline(day: Day, shown: Timetable, selected: ItemId?, on.select: ItemId) {
-  live scale = Scale.around(shown.slots)
+// `tried` is the day with any delay that's being tried.
+pub view Timeline(
+  day: Day,
+  planned: Timetable,
+  tried: Timetable,
+  selected: ItemId?,
+  on.select: ItemId,
+) {
+  // The rows keep their planned order, so that they don't jump about as the delay changes.
+  live slots = planned.slots.filter_map(slot => tried.get(slot.item.id))
+  live scale = Scale.around(@slots)
 
   <div class="timeline">
     <div class="line axis" aria-hidden="true">
@@ -21,27 +30,29 @@ pub view Timeline(day: Day, shown: Timetable, selected: ItemId?, on.select: Item
       </div>
     </div>
     <div class="lines">
-      for slot in shown.slots key slot.item.id {
+      for row, slot in @slots key slot.item.id {
         <TimelineRow
           day={day}
           slot={slot}
+          planned={planned.slots[row]}
           scale={@scale}
           aria-pressed={selected == slot.item.id}
           on.click={on.select(slot.item.id)}
         />
       }
-      <Guides slots={shown.slots} scale={@scale} selected={selected}/>
+      <Guides slots={@slots} scale={@scale} selected={selected}/>
     </div>
   </div>
 }
 
-view TimelineRow(day: Day, slot: Slot, scale: Scale, ...button) {
+view TimelineRow(day: Day, slot: Slot, planned: Slot, scale: Scale, ...button) {
   live item = slot.item
 
   <button
     class="plain line seat-{hue(@item.owner)}"
     class.fixed={@item.is_fixed()}
     class.missed={slot.missed_by() > 0}
+    class.pushed={slot.start != planned.start}
     ...
   >
     <span class="start">{clock(slot.start)}</span>
@@ -53,16 +64,25 @@ view TimelineRow(day: Day, slot: Slot, scale: Scale, ...button) {
         if not @item.is_fixed() and @item.owner == day.my_seat { " · you" }
       </small>
     </span>
-    <span class="track"><Bars slot={slot} scale={scale}/></span>
+    <span class="track"><Bars slot={slot} planned={planned} scale={scale}/></span>
     <span class="result"><VerdictBadge slot={slot}/></span>
   </button>
 }
 
-view Bars(slot: Slot, scale: Scale) {
+view Bars(slot: Slot, planned: Slot, scale: Scale) {
+  live length = slot.item.minutes()
+  live overrun = slot.end - slot.start - @length
+
+  if slot.start != planned.start {
+    <Stretch class="was" scale={scale} from={planned.start} minutes={@length}/>
+  }
   if not slot.item.is_fixed() and slot.spare() is some(spare) and spare > 0 {
     <Stretch class="slack" scale={scale} from={slot.end} minutes={spare}/>
   }
-  <Stretch class="bar" scale={scale} from={slot.start} minutes={slot.end - slot.start}/>
+  <Stretch class="bar" scale={scale} from={slot.start} minutes={@length}/>
+  if @overrun > 0 {
+    <Stretch class="overrun" scale={scale} from={slot.start + @length} minutes={@overrun}/>
+  }
 }
 
 view Stretch(scale: Scale, from: Int, minutes: Int, ...span) {

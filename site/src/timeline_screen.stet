@@ -1,24 +1,104 @@
 // A wedding's main screen.
 import icons { Icon }
-import ../../share/item { ItemId }
+import ../../share/impact { Impact }
+import ../../share/item { Item, ItemId }
 import ../../share/timetable { Timetable }
-import ../../src/weddings
+import ../../share/timing { Delay, DelayLength, no_delay }
+import ../../src/weddings { Day }
+import ./delay_trial { DelayTrial }
+import ./item_panel { ItemPanel }
+import ./overview_panel { OverviewPanel }
 import ./timeline { Timeline }
 import ./wedding_layout { WeddingHeader, WeddingLayout }
+import ./wording { duration }
 
+// The selected item and its delay are in the address, so a trial can be sent to a teammate.
 view TimelineScreen(
   wedding_id: Text,
   edit item: ItemId? = none,
+  edit delay: DelayLength = 0,
 ) at "/weddings/{wedding_id}" in WeddingLayout {
   live day = await Server.weddings.day(wedding_id)
-  live planned = Timetable(@day.sheet)
 
   <title>{@day.details.couple}</title>
   <WeddingHeader details={@day.details}/>
-  if @planned.slots.is_empty() {
+  if @day.sheet.items.is_empty() {
     <EmptyDay is_planner={@day.is_planner}/>
   } else {
-    <Timeline day={@day} shown={@planned} selected={@item} on.select={@item = value}/>
+    <Board day={@day} selected={edit @item} minutes={edit @delay}/>
+  }
+}
+
+view Board(day: Day, edit selected: ItemId?, edit minutes: DelayLength) {
+  live planned = Timetable(day.sheet)
+  live slot = if @selected is some(id) { @planned.get(id) } else { none }
+  live delay = if @slot is some(slot) and can_run_over(slot.item) {
+    Delay { item: slot.item.id, minutes: @minutes }
+  } else {
+    no_delay
+  }
+
+  live tried = Timetable(day.sheet, @delay)
+
+  fn select(id: ItemId?) {
+    @selected = id
+    @minutes = 0
+  }
+
+  <div class="board" class.has-selection={@slot is not none} on.keydown.escape={select(none)}>
+    <div class="stack">
+      <Headline planned={@planned} delay={@delay}/>
+      <Timeline
+        day={day}
+        planned={@planned}
+        tried={@tried}
+        selected={@selected}
+        on.select={select(value)}
+      />
+    </div>
+    if @slot is some(slot) {
+      <ItemPanel
+        key={slot.item.id}
+        day={day}
+        planned={@planned}
+        slot={slot}
+        on.select={select(value)}
+      >
+        if can_run_over(slot.item) {
+          <DelayTrial
+            day={day}
+            slot={slot}
+            impact={Impact.between(@planned, @tried)}
+            minutes={edit @minutes}
+          />
+        }
+      </ItemPanel>
+    } else {
+      <OverviewPanel day={day} planned={@planned} on.select={select(value)}/>
+    }
+  </div>
+}
+
+// To delay a fixed moment that has no length would be to move it.
+fn can_run_over(item: Item) -> Bool { item.minutes() > 0 }
+
+view Headline(planned: Timetable, delay: Delay) {
+  live missed =
+    planned.missed().map(slot => "“{slot.item.title()}” by {duration(slot.missed_by())}")
+
+  if delay.minutes > 0 {
+    <p class="headline alert primary">
+      <Icon name={icons.flask_conical}/>
+      "Trying “{planned.title_of(delay.item)}” {duration(delay.minutes)} late. The plan hasn't changed."
+    </p>
+  } else if @missed.is_empty() {
+    <p class="headline alert success">
+      <Icon name={icons.check}/>"The plan keeps every fixed moment."
+    </p>
+  } else {
+    <p class="headline alert danger">
+      <Icon name={icons.triangle_alert}/>"The plan misses {@missed.join(", and ")}."
+    </p>
   }
 }
 

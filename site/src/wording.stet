@@ -18,6 +18,10 @@ pub fn duration(minutes: Int) -> Text {
   if minutes % 60 == 0 { "{minutes / 60} h" } else { "{minutes / 60} h {minutes % 60} min" }
 }
 
+pub fn shift(minutes: Int) -> Text {
+  if minutes < 0 { "{duration(-minutes)} earlier" } else { "{duration(minutes)} later" }
+}
+
 // A task with fewer spare minutes than this is shown as tight.
 const comfortable_minutes = 15
 

@@ -1,0 +1,52 @@
+// Trying a delay. It's worked out in the page, and nothing is sent to the server.
+import icons { Icon }
+import ../../share/impact { Impact }
+import ../../share/item { minutes_per_day }
+import ../../share/timetable { Slot }
+import ../../share/timing { DelayLength }
+import ../../src/weddings { Day }
+import ./labels { SlotLine }
+import ./wording { clock, duration, shift }
+
+const usual_delays: List<DelayLength> = [10, 20, 30, 60]
+
+pub view DelayTrial(day: Day, slot: Slot, impact: Impact, edit minutes: DelayLength) {
+  // The slider goes far enough to miss something, if a day's delay would.
+  live longest = ((slot.spare() else 0) + 60).clamp(120, minutes_per_day)
+
+  <section class="trial" aria-label="Try a delay">
+    <h3>"Try a delay" <output>{duration(@minutes)}</output></h3>
+    <input type="range" aria-label="Minutes late" min="0" max={@longest} value={edit @minutes}/>
+    <div class="segmented">
+      <button aria-pressed={@minutes == 0} on.click={@minutes = 0}>"None"</button>
+      for choice in usual_delays {
+        <button aria-pressed={@minutes == choice} on.click={@minutes = choice}>"+{choice}"</button>
+      }
+    </div>
+    <div role="status">
+      if @minutes > 0 { <ImpactReport day={day} impact={impact}/> }
+    </div>
+  </section>
+}
+
+pub view ImpactReport(day: Day, impact: Impact) {
+  <div class="impact">
+    for slot in impact.hit key slot.item.id {
+      <p class="alert danger">
+        <Icon name={icons.triangle_alert}/>
+        "“{slot.item.title()}” at {clock(slot.start)} is missed by {duration(slot.missed_by())}."
+      </p>
+    }
+    if impact.hit.is_empty() {
+      <p class="alert success">
+        <Icon name={icons.check}/>
+        if impact.moved.is_empty() { "No other work moves." } else { "This hits no fixed moment." }
+      </p>
+    }
+    for move in impact.moved key move.slot.item.id {
+      <SlotLine day={day} slot={move.slot}>
+        {clock(move.slot.start)} <small>{shift(move.minutes)}</small>
+      </SlotLine>
+    }
+  </div>
+}

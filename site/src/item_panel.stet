@@ -1,0 +1,74 @@
+// The panel beside the timeline, which explains the selected item.
+import icons { Icon }
+import ../../share/item { ItemId, is_named_link }
+import ../../share/timetable { Slot, Timetable }
+import ../../src/weddings { Day }
+import ./labels { SlotList, hue, owner_name }
+import ./wording { clock, duration, span }
+
+// `children` goes between the summary and the links.
+pub view ItemPanel(day: Day, planned: Timetable, slot: Slot, on.select: ItemId?, children: view()) {
+  live item = slot.item
+  live earlier = planned.slots.filter(other => is_named_link(other.item, @item))
+  live later = planned.slots.filter(other => is_named_link(@item, other.item))
+
+  <aside class="card panel item-panel seat-{hue(@item.owner)}" aria-label="Selected item">
+    <header>
+      <hgroup>
+        <h2>{@item.title()}</h2>
+        <p class="facts">
+          "{owner_name(day, @item)} · {span(slot)}"
+          if not @item.place().is_blank() { " · {@item.place()}" }
+        </p>
+      </hgroup>
+      <button class="ghost icon" aria-label="Close" on.click={on.select(none)}>
+        <Icon name={icons.x}/>
+      </button>
+    </header>
+    if not @item.notes().is_blank() { <p class="notes">{@item.notes()}</p> }
+    <p class="outlook">{outlook(planned, slot)}</p>
+    children()
+    <SlotList
+      figure={Times}
+      title={if @item.is_fixed() { "Waits for" } else { "Follows" }}
+      day={day}
+      slots={@earlier}
+      on.select={on.select(value)}
+    />
+    <SlotList
+      figure={Times}
+      title="Comes before"
+      day={day}
+      slots={@later}
+      on.select={on.select(value)}
+    />
+  </aside>
+}
+
+view Times(slot: Slot) { {span(slot)} }
+
+fn outlook(planned: Timetable, slot: Slot) -> Text {
+  if slot.item.is_fixed() { return moment_outlook(slot) }
+  (some(deadline), some(spare)) = (slot.deadline, slot.spare())
+    else return "No fixed moment depends on this, so it has no deadline."
+
+  moment = planned.title_of(deadline.moment)
+  if spare < 0 {
+    return "This ends {duration(-spare)} too late for “{moment}”."
+  }
+
+  if spare == 0 {
+    return "This has no time to spare. Any delay misses “{moment}”."
+  }
+
+  "This can run {duration(spare)} late, until {clock(deadline.time)}, before “{moment}” is missed."
+}
+
+fn moment_outlook(slot: Slot) -> Text {
+  ready = slot.ready else return "This time is fixed, and nothing has to be done before it."
+  if ready > slot.start {
+    return "The work before it isn't done until {clock(ready)}, {duration(slot.missed_by())} too late."
+  }
+
+  "The work before it is done by {clock(ready)}, with {duration(slot.start - ready)} to spare."
+}

@@ -1,0 +1,73 @@
+// The panels and the delays, read back against the day that items.tests works out by hand.
+import test_tabs { BrowserTab, css }
+import server/scenarios
+import ../items { ceremony, lights, opening, planned_day, room_photos, sheet_of, tables }
+import ../main { play }
+import ../team { Crew }
+
+with scenarios
+
+fn section(tab: BrowserTab, title: Str, part: Str) -> List<Text> {
+  tab.texts(css("section[aria-label='{title}'] {part}"))
+}
+
+test "the overview has your own tasks, and the tightest of everyone else's" with test_tabs {
+  play(() => {
+    Crew { id, cal, .. } = planned_day()
+    tab = cal.open_tab("/weddings/{id}")
+    expect section(tab, "Your tasks", ":is(b, .figure)")
+      == ["Lay tables", "20 min spare", "Dinner", "6 h 45 min spare"]
+    expect section(tab, "Tightest for the others", "b") == ["Room photos"]
+  })
+}
+
+test "the panel explains an item's links and how late it can run" with test_tabs {
+  play(() => {
+    Crew { id, cal, .. } = planned_day()
+    tab = cal.open_tab("/weddings/{id}?item={lights}")
+    expect tab.is_visible("This can run 1 h 50 min late, until 13:20, before “Ceremony” is missed.")
+    tab.visit("/weddings/{id}?item={room_photos}")
+    expect section(tab, "Follows", ":is(b, .figure)")
+      == ["Lay tables", "11:00–13:00", "Set up lights", "11:00–11:30"]
+    expect section(tab, "Comes before", "b") == ["Ceremony"]
+    tab.visit("/weddings/{id}?item={ceremony}")
+    expect tab.is_visible("The work before it is done by 13:40, with 20 min to spare.")
+  })
+}
+
+test "a delay of the spare minutes hits nothing, one more does, and nothing is saved"
+    with test_tabs {
+  play(() => {
+    Crew { id, pia, flo, .. } = planned_day()
+    (before, tab) = (sheet_of(pia, id), flo.open_tab("/weddings/{id}?item={tables}"))
+    tab.click("+20")
+    expect section(tab, "Try a delay", ".alert") == ["This hits no fixed moment."]
+    expect section(tab, "Try a delay", ":is(b, small)")
+      == ["Room photos", "Photographer", "20 min later"]
+    expect tab.texts(css(".result"))[3] == "0 min spare"
+
+    tab.type("Minutes late", "21")
+    expect section(tab, "Try a delay", ".alert") == ["“Ceremony” at 14:00 is missed by 1 min."]
+    expect tab.texts(css(".start"))[3..6] == ["13:21", "14:00", "14:45"]
+    expect tab.count(css(".was")) == 1 and tab.count(css(".overrun")) == 1
+    expect sheet_of(pia, id) == before
+
+    sent = pia.open_tab(tab.address())
+    expect sent.is_visible("Trying “Lay tables” 21 min late. The plan hasn't changed.")
+    tab.click(css(".name strong", text: "Set up lights"))
+    expect tab.is_visible("The plan keeps every fixed moment.")
+    tab.click("+60")
+    expect tab.is_visible("No other work moves.")
+  })
+}
+
+test "a ceremony can run over, but no address can move a fixed moment" with test_tabs {
+  play(() => {
+    Crew { id, cal, .. } = planned_day()
+    tab = cal.open_tab("/weddings/{id}?item={ceremony}&delay=10")
+    expect tab.texts(css(".start"))[4..6] == ["14:00", "14:55"]
+    tab.visit("/weddings/{id}?item={each(opening, 99)}&delay=30")
+    expect tab.texts(css(".start"))[..2] == ["11:00", "11:00"]
+      and not tab.is_visible("Minutes late")
+  })
+}
