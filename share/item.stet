@@ -15,20 +15,15 @@ pub type Notes = Text where it.char_count() <= 500, "Keep the notes to 500 chara
 pub type TaskLength = Int where 1 <= it <= minutes_per_day, "Enter from 1 to 1,440 minutes."
 pub type MomentLength = Int where 0 <= it <= minutes_per_day, "Enter from 0 to 1,440 minutes."
 
-pub type Follows = List<ItemId>
-  where 1 <= it.size <= max_items, "Choose at least one thing for it to follow."
-
-pub type WaitsFor = List<ItemId> where it.size <= max_items, "That's too many things to wait for."
-
 // `due_by` is a fixed moment that the task has to be over by.
 pub data Task {
   title: Title,
   minutes: TaskLength,
-  follows: Follows,
+  follows: List<ItemId>,
   due_by: ItemId? = none,
   place: Place = "",
   notes: Notes = "",
-}
+} where 1 <= follows.size <= max_items, "Choose at least one thing for it to start after."
 
 // A moment that `ends_day`, as the hall's closing does, waits for every task.
 pub data FixedMoment {
@@ -36,11 +31,11 @@ pub data FixedMoment {
   at: time.TimeOfDay,
   is_next_day: Bool = false,
   minutes: MomentLength = 0,
-  waits_for: WaitsFor = [],
+  waits_for: List<ItemId> = [],
   ends_day: Bool = false,
   place: Place = "",
   notes: Notes = "",
-}
+} where waits_for.size <= max_items, "That's too many things to wait for."
 
 pub type Plan = task(Task) | moment(FixedMoment)
 
@@ -52,6 +47,14 @@ pub fn FixedMoment.start(self) -> Int {
 }
 
 pub fn Item.is_fixed(self) -> Bool { @plan is :moment(_) }
+
+pub fn Item.task(self) -> Task? {
+  if @plan is :task(task) { task } else { none }
+}
+
+pub fn Item.moment(self) -> FixedMoment? {
+  if @plan is :moment(moment) { moment } else { none }
+}
 
 pub fn Item.title(self) -> Str {
   match @plan {

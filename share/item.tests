@@ -1,6 +1,11 @@
 // Short ways to make items, for the tests of the modules that use them.
 
-pub fn task(id: ItemId, minutes: TaskLength, follows: Follows, due_by: ItemId? = none) -> Item {
+pub fn task(
+  id: ItemId,
+  minutes: TaskLength,
+  follows: List<ItemId>,
+  due_by: ItemId? = none,
+) -> Item {
   Item { id, owner: 1, plan: :task(Task { title: "T{id}", minutes, follows, due_by }) }
 }
 
@@ -8,7 +13,7 @@ pub fn moment(
   id: ItemId,
   at: Str,
   minutes: MomentLength = 0,
-  waits_for: WaitsFor = [],
+  waits_for: List<ItemId> = [],
   ends_day: Bool = false,
 ) -> Item {
   plan = FixedMoment { title: "M{id}", at: clock(at), minutes, waits_for, ends_day }

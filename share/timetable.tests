@@ -42,7 +42,7 @@ fn after_step(sheet: Sheet, step: Step) -> Sheet {
     :put_task(id, minutes, first, second, due_by) =>
       sheet.with_item(task(id, minutes, [first, second], due_by))
     :put_moment(id, hour, waits_for, ends_day) => {
-      waits: item.WaitsFor = if waits_for is some(other) { [other] } else { [] }
+      waits: List<ItemId> = if waits_for is some(other) { [other] } else { [] }
       sheet.with_item(moment(id, "1{hour}:00", 10, waits, ends_day))
     }
     :remove(id) => sheet.without(id)

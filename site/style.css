@@ -42,7 +42,7 @@ main.wedding { max-width: 90rem }
 .panel > header { display: flex; justify-content: space-between; align-items: start }
 .panel section, .impact { display: grid; grid-template-columns: 100%; gap: 0.25rem }
 .panel button.plain { width: 100%; margin: 0; padding: 0 }
-.panel h3 {
+.panel h3, .preview h3 {
   display: flex;
   justify-content: space-between;
   align-items: baseline;
@@ -82,6 +82,20 @@ main.wedding { max-width: 90rem }
     border-radius: 1rem 1rem 0 0;
     box-shadow: 0 -6px 24px #0003;
   }
+}
+
+/* The forms for tasks and fixed moments */
+
+.item-dialog { width: 50rem }
+.item-dialog form { display: grid; grid-template-columns: minmax(0, 3fr) minmax(0, 2fr); gap: 1rem 1.5rem; max-width: none }
+.item-dialog form > :not(.stack, .preview) { grid-column: 1 / -1 }
+.field-pair { display: grid; grid-template-columns: minmax(0, 1fr) 7rem; gap: 0.75rem }
+.link-picker { display: grid; gap: 0.35rem }
+.item-dialog .preview { display: grid; gap: 0.6rem; align-content: start; padding: 1rem; border-radius: var(--radius); background: var(--sidebar) }
+.preview strong { font-size: 1.15rem }
+
+@media (width < 44rem) {
+  .item-dialog form { grid-template-columns: 100% }
 }
 
 @media print {

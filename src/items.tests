@@ -1,7 +1,7 @@
 // These scenes call the server directly, as anyone could.
 import tasks
 import server/scenarios { TestClient, anonymous, kill, start }
-import ../share/item { Follows, TaskLength, Title, clock }
+import ../share/item { TaskLength, Title, clock }
 import ./account { joined, signed_in }
 import ./invitations { link_for }
 import ./main { play }
@@ -20,7 +20,7 @@ pub const room_photos: ItemId = 6
 pub fn new_task(
   title: Title,
   minutes: TaskLength,
-  follows: Follows,
+  follows: List<ItemId>,
   due_by: ItemId? = none,
 ) -> Task {
   Task { title, minutes, follows, due_by }

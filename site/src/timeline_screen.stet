@@ -6,6 +6,7 @@ import ../../share/timetable { Timetable }
 import ../../share/timing { Delay, DelayLength, no_delay }
 import ../../src/weddings { Day }
 import ./delay_trial { DelayTrial }
+import ./item_buttons { AddButtons, ChangeButtons }
 import ./item_panel { ItemPanel }
 import ./overview_panel { OverviewPanel }
 import ./timeline { Timeline }
@@ -21,7 +22,7 @@ view TimelineScreen(
   live day = await Server.weddings.day(wedding_id)
 
   <title>{@day.details.couple}</title>
-  <WeddingHeader details={@day.details}/>
+  <WeddingHeader details={@day.details}><AddButtons day={@day}/></WeddingHeader>
   if @day.sheet.items.is_empty() {
     <EmptyDay is_planner={@day.is_planner}/>
   } else {
@@ -45,7 +46,7 @@ view Board(day: Day, edit selected: ItemId?, edit minutes: DelayLength) {
     @minutes = 0
   }
 
-  <div class="board" class.has-selection={@slot is not none} on.keydown.escape={select(none)}>
+  <div class="board" class.has-selection={@slot is not none}>
     <div class="stack">
       <Headline planned={@planned} delay={@delay}/>
       <Timeline
@@ -64,6 +65,7 @@ view Board(day: Day, edit selected: ItemId?, edit minutes: DelayLength) {
         slot={slot}
         on.select={select(value)}
       >
+        <ChangeButtons day={day} item={slot.item}/>
         if can_run_over(slot.item) {
           <DelayTrial
             day={day}

@@ -1,0 +1,82 @@
+// The dialog in which the planner adds a fixed moment or edits one.
+import editing { Draft }
+import widgets/dialog
+import ../../share/item { FixedMoment, Item }
+import ../../share/timetable { Timetable }
+import ../../src/items
+import ../../src/weddings { Day }
+import ./layout { Field }
+import ./link_picker { LinkPicker }
+import ./preview { Preview }
+
+// A time before this hour is taken to be after midnight, until the planner says otherwise.
+const first_morning_hour = 5
+
+// `saved` is none for a new moment.
+pub view MomentDialog(day: Day, saved: Item?, on.close) {
+  var draft = Draft.of(saved?.moment())
+  live id = saved?.id else day.sheet.next_id
+  live typed =
+    @draft.value().map(moment => Item { id: @id, owner: day.my_seat, plan: :moment(moment) })
+  live title = if saved is none { "New fixed moment" } else { "Edit fixed moment" }
+
+  <dialog.AlertDialog class="item-dialog" aria-label={@title} on.close={on.close()}>
+    <h2>{@title}</h2>
+    <form
+      edits={edit @draft}
+      key={saved?.id else 0}
+      on.submit={
+        if saved is none {
+          _ = await Server.items.add_moment(day.id, form)
+          form.reset()
+        } else {
+          await Server.items.edit_moment(day.id, @id, form)
+        }
+        on.close()
+      }
+    >
+      <div class="stack"><MomentFields day={day} moment={edit @draft}/></div>
+      <Preview day={day} item={@typed}/>
+      <footer>
+        <button
+          type="button"
+          on.click={
+            form.reset()
+            on.close()
+          }
+        >
+          "Cancel"
+        </button>
+        <button class="primary">"Save"</button>
+      </footer>
+    </form>
+  </dialog.AlertDialog>
+}
+
+view MomentFields(day: Day, edit moment: Draft<FixedMoment?>) {
+  live tasks = Timetable(day.sheet).slots.filter(slot => not slot.item.is_fixed())
+
+  fn guess_the_day() {
+    if @moment.at.value() is some(at) { @moment.is_next_day.set(at.hour < first_morning_hour) }
+  }
+
+  <Field label="Moment" value={edit @moment.title} placeholder="Ceremony" required autofocus/>
+  <div class="field-pair">
+    <Field label="Time" type="time" value={edit @moment.at} on.change={guess_the_day()} required/>
+    <Field label="Minutes" type="number" value={edit @moment.minutes} required/>
+  </div>
+  <label>
+    <input type="checkbox" checked={edit @moment.is_next_day}/>"After midnight, on the next day"
+  </label>
+  <label>
+    <input type="checkbox" checked={edit @moment.ends_day}/>"Every task must be over by then"
+  </label>
+  <LinkPicker
+    label="Needs these done first"
+    day={day}
+    offered={@tasks}
+    ids={edit @moment.waits_for}
+  />
+  <Field label="Place" value={edit @moment.place}/>
+  <label>"Notes" <textarea value={edit @moment.notes}></textarea></label>
+}

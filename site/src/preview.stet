@@ -1,0 +1,38 @@
+// Shows what a form would do to the day, before it's saved. The server still decides.
+import icons { Icon }
+import ../../share/impact { Impact }
+import ../../share/item { Item }
+import ../../share/sheet { Sheet }
+import ../../share/timetable { Slot, Timetable }
+import ../../src/weddings { Day }
+import ./delay_trial { ImpactReport }
+import ./labels { VerdictBadge }
+import ./wording { span }
+
+type Outcome = fits(slot: Slot, impact: Impact) | refused(reason: Text)
+
+fn outcome_of(sheet: Sheet, item: Item) -> Outcome {
+  changed = sheet.with_item(item) catch refusal { return :refused(refusal.message()) }
+  after = Timetable(changed)
+  slot = after.get(item.id) else panic("it has just been added")
+  :fits(slot, Impact.between(Timetable(sheet), after))
+}
+
+// `item` is none until the form has all that it needs.
+pub view Preview(day: Day, item: Item?) {
+  live outcome = item.map(typed => outcome_of(day.sheet, typed))
+
+  <section class="preview" aria-label="If you save this">
+    <h3>"If you save this"</h3>
+    match @outcome {
+      none => <p class="muted">
+        "As you fill in the form, its times and the work that it moves show here."
+      </p>
+      some(:refused(reason)) => <p class="alert danger"><Icon name={icons.ban}/>{reason}</p>
+      some(:fits(slot, impact)) => {
+        <p class="row"><strong>{span(slot)}</strong><VerdictBadge slot={slot}/></p>
+        <ImpactReport day={day} impact={impact}/>
+      }
+    }
+  </section>
+}
