@@ -24,6 +24,23 @@ main.wedding { max-width: 90rem }
 .seat-5 { --mark: #7d9f4f; --ink: light-dark(#4c6a23, #bad695) }
 .seat-6 { --mark: #a3826b; --ink: light-dark(#72533d, #d8bfad) }
 
+/* Cards, for weddings, seats and invitations */
+
+.cards { display: grid; grid-template-columns: repeat(auto-fill, minmax(min(19rem, 100%), 1fr)); gap: 1rem; overflow-wrap: anywhere }
+.seat-card { display: grid; gap: 0.5rem; align-content: start; border-top: 4px solid var(--mark) }
+.seat-card > header { display: flex; justify-content: space-between; align-items: center }
+.seat-card > button { justify-self: start }
+.new-seat { align-content: center; border: 1px dashed var(--input); background: none; box-shadow: none }
+.invitation {
+  display: grid;
+  justify-items: center;
+  gap: 1.25rem;
+  padding: 3.5rem 2rem;
+  outline: 3px double var(--primary-text);
+  outline-offset: -0.9rem;
+  text-align: center;
+}
+
 /* The timeline and its panel */
 
 .board { display: grid; grid-template-columns: minmax(0, 1fr) 22rem; gap: 1rem; align-items: start }

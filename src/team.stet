@@ -61,3 +61,21 @@ export mutation vacate(user: User, edit db: State, wedding_id: Text, seen: Seen<
   seen.check_unchanged(teammate(db, member, seat))
   db.holders.remove((wedding_id, seat.id))
 }
+
+// The tests here are all that the decision rests on, so it takes no Seen.
+export mutation delete_seat(user: User, edit db: State, wedding_id: Text, seat_id: SeatId) {
+  planner = access.planner(db, user, wedding_id)
+  var saved = planner.wedding(db)
+  seat = saved.seat(seat_id)
+  if db.holders.has((wedding_id, seat_id)) {
+    fail calls.invalid("Someone has joined as {seat.name}. Take them off the team first.")
+  }
+
+  if planner.sheet(db).items.any(item => item.owner == seat_id) {
+    fail calls.invalid("{seat.name} still has tasks. Remove those first.")
+  }
+
+  saved.seats.retain(other => other.id != seat_id)
+  db.weddings.put(wedding_id, Private(wedding_id, saved))
+  db.invitations.remove((wedding_id, seat_id))
+}

@@ -5,9 +5,11 @@ import site
 import ./layout { NarrowLayout }
 import ./account_screen
 import ./home_screen
+import ./join_screen
 import ./people_screen
 import ./reset_screens
 import ./sign_in { SignInForm }
+import ./team_screen
 import ./timeline_screen
 
 // The page's settings, which an ordinary app leaves as they are.

@@ -18,6 +18,9 @@ pub view WeddingLayout(wedding_id: Text, children: view()) at "/weddings/{weddin
         <a href="/weddings/{wedding_id}" aria-current={if @section == "" { "page" }}>
           <Icon name={icons.chart_gantt}/>"Timeline"
         </a>
+        <a href="/weddings/{wedding_id}/team" aria-current={if @section == "team" { "page" }}>
+          <Icon name={icons.users}/>"Team"
+        </a>
       </nav>
     </TopBar>
     <main class="flow wedding">children()</main>
