@@ -8,6 +8,7 @@ import ./home_screen
 import ./join_screen
 import ./people_screen
 import ./reset_screens
+import ./sheet_screen
 import ./sign_in { SignInForm }
 import ./team_screen
 import ./timeline_screen

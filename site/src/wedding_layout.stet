@@ -18,6 +18,9 @@ pub view WeddingLayout(wedding_id: Text, children: view()) at "/weddings/{weddin
         <a href="/weddings/{wedding_id}" aria-current={if @section == "" { "page" }}>
           <Icon name={icons.chart_gantt}/>"Timeline"
         </a>
+        <a href="/weddings/{wedding_id}/sheet" aria-current={if @section == "sheet" { "page" }}>
+          <Icon name={icons.scroll_text}/>"Run sheet"
+        </a>
         <a href="/weddings/{wedding_id}/team" aria-current={if @section == "team" { "page" }}>
           <Icon name={icons.users}/>"Team"
         </a>
