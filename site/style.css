@@ -28,6 +28,7 @@ main.wedding { max-width: 90rem }
 
 .cards { display: grid; grid-template-columns: repeat(auto-fill, minmax(min(19rem, 100%), 1fr)); gap: 1rem; overflow-wrap: anywhere }
 .seat-card { display: grid; gap: 0.5rem; align-content: start; border-top: 4px solid var(--mark) }
+:is(.seat-card, .panel, .invitation, .wedding-card) > :not(dialog) { margin-block: 0 }
 .seat-card > header { display: flex; justify-content: space-between; align-items: center }
 .seat-card > button { justify-self: start }
 .new-seat { align-content: center; border: 1px dashed var(--input); background: none; box-shadow: none }
@@ -108,7 +109,7 @@ main.wedding { max-width: 90rem }
 .item-dialog form > :not(.stack, .preview) { grid-column: 1 / -1 }
 .field-pair { display: grid; grid-template-columns: minmax(0, 1fr) 7rem; gap: 0.75rem }
 .link-picker { display: grid; gap: 0.35rem }
-.item-dialog .preview { display: grid; gap: 0.6rem; align-content: start; padding: 1rem; border-radius: var(--radius); background: var(--sidebar) }
+.item-dialog .preview { display: grid; gap: 0.6rem; align-content: start; padding: 1rem; border: 0; border-radius: var(--radius); background: var(--sidebar) }
 .preview strong { font-size: 1.15rem }
 
 @media (width < 44rem) {

@@ -1,21 +1,36 @@
-// Starting a wedding, and the list of those that a user works on.
+// Listing, opening, starting and deleting weddings.
+import calls { Edit, Seen }
 import server/backend { Tx, User }
 import server/private_rows { Private }
 import ../share/sheet { Sheet }
+import ../share/timetable { Timetable }
 import ../share/wedding { Details, SeatId, planner_seat }
-import ./access
+import ./access { Member }
 import ./state { State, Wedding }
 import ./team { Teammate }
 
-pub data Summary { key id: Text, details: Details }
+pub data Summary {
+  key id: Text,
+  details: Details,
+  seat_name: Text,
+  task_count: Int,
+  missed_count: Int,
+}
 
-// The soonest comes first.
-export query mine(user: User, db: State) -> List<Summary> {
-  var summaries = List<Summary>()
-  for id in access.wedding_ids(db, user) {
-    summaries.push(Summary { id, details: access.member(db, user, id).wedding(db).details })
+fn Summary.new(db: State, member: Member) -> Summary {
+  (saved, sheet) = (member.wedding(db), member.sheet(db))
+  Summary {
+    id: member.wedding_id(),
+    details: saved.details,
+    seat_name: saved.seat(member.seat).name,
+    task_count: sheet.items.count(item => not item.is_fixed()),
+    missed_count: Timetable(sheet).missed().size,
   }
+}
 
+// They're in order of date.
+export query mine(user: User, db: State) -> List<Summary> {
+  summaries = access.wedding_ids(db, user).map(id => Summary(db, access.member(db, user, id)))
   summaries.sorted_by(summary => summary.details.date)
 }
 
@@ -55,4 +70,27 @@ pub fn insert(edit db: State, edit tx: Tx, user: User, new_wedding: Wedding, she
   db.sheets.insert(id, Private(id, sheet))
   db.holders.insert((id, planner_seat), user.id)
   id
+}
+
+export mutation edit_details(
+  user: User,
+  edit db: State,
+  wedding_id: Text,
+  change: Edit<Details>,
+) -> Details {
+  saved = access.planner(db, user, wedding_id).wedding(db)
+  details = change.over(saved.details)
+  db.weddings.put(wedding_id, Private(wedding_id, Wedding { ..saved, details }))
+  details
+}
+
+export mutation delete(user: User, edit db: State, wedding_id: Text, seen: Seen<Details>) {
+  saved = access.planner(db, user, wedding_id).wedding(db)
+  seen.check_unchanged(saved.details)
+  db.weddings.remove(wedding_id)
+  db.sheets.remove(wedding_id)
+  for seat in saved.seats {
+    db.holders.remove((wedding_id, seat.id))
+    db.invitations.remove((wedding_id, seat.id))
+  }
 }

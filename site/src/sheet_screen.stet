@@ -53,7 +53,7 @@ view SheetScreen(wedding_id: Text) at "/weddings/{wedding_id}/sheet" in WeddingL
     data_table.table(@lines, line => "{line.id}", @columns, default_sort: "start", is_paged: false)
 
   <title>"Run sheet for {@day.details.couple}"</title>
-  <WeddingHeader details={@day.details}>
+  <WeddingHeader day={@day}>
     <button class="primary" on.click={Window.print()}><Icon name={icons.printer}/>"Print"</button>
   </WeddingHeader>
   <div class="stack run-sheet">

@@ -12,7 +12,7 @@ view TeamScreen(wedding_id: Text) at "/weddings/{wedding_id}/team" in WeddingLay
   live links = await Server.invitations.links(wedding_id)
 
   <title>"Team for {@day.details.couple}"</title>
-  <WeddingHeader details={@day.details}/>
+  <WeddingHeader day={@day}/>
   <div class="cards">
     for seat in @day.team {
       <SeatCard

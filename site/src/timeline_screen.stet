@@ -22,7 +22,7 @@ view TimelineScreen(
   live day = await Server.weddings.day(wedding_id)
 
   <title>{@day.details.couple}</title>
-  <WeddingHeader details={@day.details}><AddButtons day={@day}/></WeddingHeader>
+  <WeddingHeader day={@day}><AddButtons day={@day}/></WeddingHeader>
   if @day.sheet.items.is_empty() {
     <EmptyDay is_planner={@day.is_planner}/>
   } else {

@@ -1,4 +1,5 @@
 // The dialogs for a wedding's details.
+import calls
 import editing { Draft }
 import router
 import widgets/dialog
@@ -24,6 +25,45 @@ pub view NewWeddingDialog(on.close) {
       <footer>
         <button type="button" on.click={on.close()}>"Cancel"</button>
         <button class="primary">"Start planning"</button>
+      </footer>
+    </form>
+  </dialog.Dialog>
+}
+
+pub view EditWeddingDialog(wedding_id: Text, details: Details, on.close) {
+  var draft = Draft.of(details)
+  live decision = calls.deciding_on(details)
+
+  action delete() {
+    skip if running
+
+    detail = "Its run sheet is deleted for the whole team. This can't be undone."
+    if await dialog.confirm(
+      "Delete the wedding of {details.couple}?",
+      detail: detail,
+      accept: "Delete it",
+      is_destructive: true,
+    ) {
+      await Server.weddings.delete(wedding_id, @decision.seen)
+      router.push("/")
+    }
+  }
+
+  <dialog.Dialog aria-label="Edit wedding" on.close={on.close()}>
+    <h2>"Edit wedding"</h2>
+    <form
+      edits={edit @draft}
+      key={wedding_id}
+      on.submit={
+        await Server.weddings.edit_details(wedding_id, form)
+        on.close()
+      }
+    >
+      <DetailsFields details={edit @draft}/>
+      <footer>
+        <button type="button" class="ghost danger" on.click={delete()}>"Delete wedding"</button>
+        <button type="button" class="end" on.click={on.close()}>"Cancel"</button>
+        <button class="primary">"Save"</button>
       </footer>
     </form>
   </dialog.Dialog>

@@ -2,9 +2,10 @@
 import icons { Icon }
 import locale
 import router
-import ../../share/wedding { Details }
 import ../../src/account
+import ../../src/weddings { Day }
 import ./layout { Layout, TopBar }
+import ./wedding_forms { EditWeddingDialog }
 
 pub view WeddingLayout(wedding_id: Text, children: view()) at "/weddings/{wedding_id}" in Layout {
   live name = await Server.account.my_name()
@@ -31,15 +32,25 @@ pub view WeddingLayout(wedding_id: Text, children: view()) at "/weddings/{weddin
 }
 
 // `children` is the screen's buttons.
-pub view WeddingHeader(details: Details, children: view()) {
+pub view WeddingHeader(day: Day, children: view()) {
+  var is_editing = false
+
   <header>
     <hgroup>
-      <h1>{details.couple}</h1>
-      <p>
-        {locale.date(details.date, style: :full)}
-        if not details.venue.is_blank() { " · {details.venue}" }
+      <h1>{day.details.couple}</h1>
+      <p class="row">
+        <span>
+          {locale.date(day.details.date, style: :full)}
+          if not day.details.venue.is_blank() { " · {day.details.venue}" }
+        </span>
+        if day.is_planner {
+          <button class="link screen-only" on.click={@is_editing = true}>"Edit details"</button>
+        }
       </p>
     </hgroup>
     <div class="row screen-only">children()</div>
   </header>
+  if @is_editing {
+    <EditWeddingDialog wedding_id={day.id} details={day.details} on.close={@is_editing = false}/>
+  }
 }
