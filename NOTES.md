@@ -35,5 +35,7 @@ Who may see and do what:
 - Something can't be removed while a task or a moment names it. The refusal says which.
 - When a supplier leaves, their tasks stay. The planner looks after them until someone else takes the seat.
 - A person has one seat in a wedding. A seat can be deleted once it has no holder and no tasks.
+- The team can see the latest 50 changes to the sheet, with who made each and what it moved.
+- A link lasts until it's used or the planner cancels it.
 - A wedding whose date has passed is listed apart, and can still be read and changed.
 - A wedding has up to 200 tasks and moments, and 30 seats. A task or a moment lasts up to 24 hours.

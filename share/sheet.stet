@@ -31,7 +31,12 @@ fn links_resolve(item: Item, items: [Item]) -> Bool {
 // Each item in a `circular` list waits for the next, and the last for the first.
 pub type Refusal = circular(List<Item>) | broken_link | full | named_by(List<Item>)
 
-pub fn Sheet.get(self, id: ItemId) -> Item? { @items.first_where(item => item.id == id) }
+pub fn Sheet.get(self, id: ItemId) -> Item? {
+  claim every item in @items { (item.id == id) == (result == item) }
+  claim if result is some(found) { found.id == id and @items.has(found) }
+
+  @items.first_where(item => item.id == id)
+}
 
 // Returns the sheet with `item` added, in place of any that has its id.
 pub fn Sheet.with_item(self, item: Item) -> Sheet fails Refusal {

@@ -2,7 +2,8 @@
 // test the user themselves.
 import calls
 import server/backend { User }
-import server/private_rows { Reader }
+import server/private_rows { Private, Reader }
+import ../share/change { Change }
 import ../share/item { Item, ItemId }
 import ../share/sheet { Sheet }
 import ../share/wedding { Details, SeatId, planner_seat }
@@ -43,16 +44,27 @@ pub fn wedding_ids(db: State, user: User) -> List<Text> {
 
 pub fn Member.wedding_id(self) -> Str { @reader.owner }
 
+fn Member.open<T>(self, stored: Private<T>) -> read T {
+  from stored
+
+  stored.read(@reader) else panic("a wedding owns its rows")
+}
+
 pub fn Member.wedding(self, db: State) -> Wedding {
   stored = db.weddings.get(@wedding_id()) else fail calls.not_found(no_such_wedding)
-  stored.read(@reader) else panic("a wedding owns its rows")
+  @open(stored)
 }
 
 // ## The sheet
 
 pub fn Member.sheet(self, db: State) -> Sheet {
   stored = db.sheets.get(@wedding_id()) else fail calls.not_found(no_such_wedding)
-  stored.read(@reader) else panic("a wedding owns its rows")
+  @open(stored)
+}
+
+// The newest comes first.
+pub fn Member.history(self, db: State) -> List<Change> {
+  db.history.all().under(@wedding_id()).reversed().map(row => @open(row.value()))
 }
 
 pub fn Member.looks_after(self, db: State, seat: SeatId) -> Bool {
@@ -66,6 +78,12 @@ pub fn Member.check_may_change(self, db: State, item: Item) {
   }
 
   fail calls.forbidden("Only the supplier whose task it is can do that.")
+}
+
+// Whether `State.rules` would let the member save this as their wedding's sheet.
+pub spec fn Member.may_save(self, db: State, new_sheet: Private<Sheet>) -> Bool {
+  db.sheets.row(@reader.owner) is some(old_sheet)
+    and db.may_replace(@user_id, @reader, old_sheet, new_sheet)
 }
 
 pub fn Member.item_to_change(self, db: State, id: ItemId) -> Item {
@@ -91,10 +109,9 @@ pub data Link { seat: SeatId, code: Text }
 // Only the planner is given any.
 pub fn Member.links(self, db: State) -> List<Link> {
   if not @is_planner() { return [] }
-  db.invitations.all().under(@wedding_id()).map(row => Link {
-    seat: row.key().1,
-    code: row.value().read(@reader) else panic("a wedding owns its rows"),
-  })
+  db.invitations.all()
+    .under(@wedding_id())
+    .map(row => Link { seat: row.key().1, code: @open(row.value()) })
 }
 
 // All that someone learns from a link before they accept it.

@@ -2,17 +2,23 @@
 // saves it in one transaction, so of two people who add the halves of a loop, the second is
 // refused.
 import calls { CallError, Edit, Seen }
-import server/backend { User }
+import server/backend { Tx, User }
 import server/private_rows { Private }
+import ../share/change { Change, Verb }
+import ../share/impact { Impact }
 import ../share/item { FixedMoment, Item, ItemId, Task }
 import ../share/sheet { Refusal, Sheet }
+import ../share/timetable { Timetable }
 import ../share/wedding { SeatId, planner_seat }
 import ./access { Member }
+import ./account
+import ./history
 import ./state { State }
 
 export mutation add_task(
   user: User,
   edit db: State,
+  edit tx: Tx,
   wedding_id: Text,
   owner: SeatId,
   task: Task,
@@ -20,25 +26,27 @@ export mutation add_task(
   member = access.member(db, user, wedding_id)
   seat = member.wedding(db).seat(owner)
   id = member.sheet(db).next_id
-  save(edit db, member, Item { id, owner: seat.id, plan: :task(task) })
+  put(edit db, edit tx, member, Item { id, owner: seat.id, plan: :task(task) })
   id
 }
 
 export mutation add_moment(
   user: User,
   edit db: State,
+  edit tx: Tx,
   wedding_id: Text,
   moment: FixedMoment,
 ) -> ItemId {
   member = access.member(db, user, wedding_id)
   id = member.sheet(db).next_id
-  save(edit db, member, Item { id, owner: planner_seat, plan: :moment(moment) })
+  put(edit db, edit tx, member, Item { id, owner: planner_seat, plan: :moment(moment) })
   id
 }
 
 export mutation edit_task(
   user: User,
   edit db: State,
+  edit tx: Tx,
   wedding_id: Text,
   id: ItemId,
   change: Edit<Task>,
@@ -47,13 +55,14 @@ export mutation edit_task(
   saved = member.item_to_change(db, id)
   :task(was) = saved.plan else fail calls.invalid("That's a fixed moment, and not a task.")
   task = change.over(was)
-  save(edit db, member, Item { id, owner: saved.owner, plan: :task(task) })
+  put(edit db, edit tx, member, Item { id, owner: saved.owner, plan: :task(task) })
   task
 }
 
 export mutation edit_moment(
   user: User,
   edit db: State,
+  edit tx: Tx,
   wedding_id: Text,
   id: ItemId,
   change: Edit<FixedMoment>,
@@ -62,24 +71,48 @@ export mutation edit_moment(
   saved = member.item_to_change(db, id)
   :moment(was) = saved.plan else fail calls.invalid("That's a task, and not a fixed moment.")
   moment = change.over(was)
-  save(edit db, member, Item { id, owner: saved.owner, plan: :moment(moment) })
+  put(edit db, edit tx, member, Item { id, owner: saved.owner, plan: :moment(moment) })
   moment
 }
 
-export mutation remove(user: User, edit db: State, wedding_id: Text, seen: Seen<Item>) {
+export mutation remove(
+  user: User,
+  edit db: State,
+  edit tx: Tx,
+  wedding_id: Text,
+  seen: Seen<Item>,
+) {
   member = access.member(db, user, wedding_id)
   saved = member.item_to_change(db, seen.value.id)
   seen.check_unchanged(saved)
   current = member.sheet(db)
   changed = current.without(saved.id) catch refusal { fail explained(refusal) }
-  db.sheets.put(wedding_id, Private(wedding_id, changed))
+  save(edit db, edit tx, member, changed, :removed, saved.title())
 }
 
-fn save(edit db: State, member: Member, item: Item) {
+fn put(edit db: State, edit tx: Tx, member: Member, item: Item) {
   member.check_may_change(db, item)
   current = member.sheet(db)
+  previous = current.get(item.id)
+  if previous is some(replaced) { member.check_may_change(db, replaced) }
+  if previous == item { return }
+
   changed = current.with_item(item) catch refusal { fail explained(refusal) }
-  db.sheets.put(member.wedding_id(), Private(member.wedding_id(), changed))
+  verb: Verb = if previous is none { :added } else { :edited }
+  save(edit db, edit tx, member, changed, verb, item.title())
+}
+
+fn save(edit db: State, edit tx: Tx, member: Member, changed: Sheet, verb: Verb, title: Str) {
+  proved require member.may_save(db, Private(member.wedding_id(), changed))
+  claim if succeeds {
+    db.sheets.row(member.wedding_id()) is some(saved) and member.may_save(old db, saved)
+  }
+
+  id = member.wedding_id()
+  impact = Impact.between(Timetable(member.sheet(db)), Timetable(changed))
+  change = Change(tx.now, account.name_of(db, member.user_id), verb, title, impact)
+  history.record(edit db.history, id, tx.new_id(), change)
+  db.sheets.put(id, Private(id, changed))
 }
 
 fn explained(refusal: Refusal) -> CallError { calls.invalid(refusal.message()) }

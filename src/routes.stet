@@ -3,6 +3,7 @@ import server/backend
 import server/http
 import ./account
 import ./account_mail
+import ./history
 import ./invitations
 import ./items
 import ./people
@@ -22,6 +23,7 @@ pub fn config() -> http.Config {
 // A file's add_routes serves its queries and mutations.
 pub fn add(edit router: backend.Router) {
   account.add_routes(edit router)
+  history.add_routes(edit router)
   invitations.add_routes(edit router)
   items.add_routes(edit router)
   people.add_routes(edit router)

@@ -3,9 +3,10 @@
 import calls
 import sha256
 import server/members
-import server/private_rows { Private }
+import server/private_rows { Private, Reader }
 import server/saved_state
 import server/store
+import ../share/change { Change }
 import ../share/item { Item }
 import ../share/sheet { Sheet }
 import ../share/wedding { Details, Seat, SeatId, planner_seat }
@@ -45,12 +46,16 @@ pub InvitationIndexes is store.Indexes<SeatKey, Private<Text>> {
   }
 }
 
+// By wedding id, and then in the order that they were made.
+pub type History = store.Table<(Text, Text), Private<Change>>
+
 // Each private row is owned by its wedding's id, and access.stet opens it only for that team.
 pub type State {
   // By user id. Show these to others, and not email addresses.
   pub names: store.Table<Text, UserName> = store.Table(),
   pub weddings: store.Table<Text, Private<Wedding>> = store.Table(),
   pub sheets: store.Table<Text, Private<Sheet>> = store.Table(),  // by wedding id
+  pub history: History = store.Table(),
 
   // The id of the user who has each seat. An empty seat has no row.
   pub holders: store.Table<SeatKey, Text, store.InMemory, HolderIndexes> = store.Table(),
@@ -89,6 +94,20 @@ pub fn State.may_change(self, user_id: Str, wedding_id: Str, item: Item) -> Bool
   @looks_after(user_id, wedding_id, item.owner)
 }
 
+// Whether the user may change each item that's on just one of the two sheets.
+pub fn State.may_replace(
+  self,
+  user_id: Str,
+  reader: Reader,
+  old_sheet: Private<Sheet>,
+  new_sheet: Private<Sheet>,
+) -> Bool {
+  was = old_sheet.read(reader) else return false
+  now = new_sheet.read(reader) else return false
+  was.items.all(item => now.items.has(item) or @may_change(user_id, reader.owner, item))
+    and now.items.all(item => was.items.has(item) or @may_change(user_id, reader.owner, item))
+}
+
 pub State is store.Tables
 
 pub const database = saved_state.Database<State>.new()
@@ -112,7 +131,7 @@ pub State is saved_state.Stored {
   // This runs after every change, whichever mutation, job or sign-up made it. If a rule is broken,
   // nothing is saved.
   fn rules(before: State, after: State, edit tx: saved_state.Tx) {
-    State { names, weddings, sheets, holders, invitations } = after
+    State { names, weddings, sheets, history: _, holders, invitations } = after
 
     only_own_name = names.all_changes(before.names, (member_id, _, _) => member_id == tx.user_id)
     tx.guard_rule(
@@ -132,11 +151,9 @@ pub State is saved_state.Stored {
     proved require kept_only_planner
 
     only_own_items = sheets.all_changes(before.sheets, (id, old_row, new_row) => {
-      reader = private_rows.read_as(id)
-      was = (old_row else return after.is_planner(tx.user_id, id)).read(reader) else return false
-      now = (new_row else return before.is_planner(tx.user_id, id)).read(reader) else return false
-      was.items.all(item => now.items.has(item) or before.may_change(tx.user_id, id, item))
-        and now.items.all(item => was.items.has(item) or before.may_change(tx.user_id, id, item))
+      old_sheet = old_row else return after.is_planner(tx.user_id, id)
+      new_sheet = new_row else return before.is_planner(tx.user_id, id)
+      before.may_replace(tx.user_id, private_rows.read_as(id), old_sheet, new_sheet)
     })
 
     kept_own_items = tx.keeps_rule("everyone changes only their own items", only_own_items)

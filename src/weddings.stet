@@ -89,8 +89,7 @@ export mutation delete(user: User, edit db: State, wedding_id: Text, seen: Seen<
   seen.check_unchanged(saved.details)
   db.weddings.remove(wedding_id)
   db.sheets.remove(wedding_id)
-  for seat in saved.seats {
-    db.holders.remove((wedding_id, seat.id))
-    db.invitations.remove((wedding_id, seat.id))
-  }
+  _ = db.history.remove_range(:under(wedding_id))
+  _ = db.holders.remove_range(:under(wedding_id))
+  _ = db.invitations.remove_range(:under(wedding_id))
 }

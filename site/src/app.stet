@@ -4,6 +4,7 @@ import calls { CallError }
 import site
 import ./layout { NarrowLayout }
 import ./account_screen
+import ./history_screen
 import ./home_screen
 import ./join_screen
 import ./people_screen

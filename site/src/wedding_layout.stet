@@ -22,6 +22,9 @@ pub view WeddingLayout(wedding_id: Text, children: view()) at "/weddings/{weddin
         <a href="/weddings/{wedding_id}/sheet" aria-current={if @section == "sheet" { "page" }}>
           <Icon name={icons.scroll_text}/>"Run sheet"
         </a>
+        <a href="/weddings/{wedding_id}/changes" aria-current={if @section == "changes" { "page" }}>
+          <Icon name={icons.history}/>"Changes"
+        </a>
         <a href="/weddings/{wedding_id}/team" aria-current={if @section == "team" { "page" }}>
           <Icon name={icons.users}/>"Team"
         </a>

@@ -1,0 +1,37 @@
+// An entry in a wedding's history. A supplier's times can move without their doing anything, and
+// this tells them why.
+import json { Json }
+import ./impact { Impact }
+import ./wedding { SeatId }
+
+pub type Verb = added | edited | removed
+
+// A task that the change moved by `minutes`, to `start`.
+pub data Shift { title: Text, owner: SeatId, start: Int, minutes: Int }
+
+pub data Miss { title: Text, minutes: Int }
+
+// This keeps names and titles as they were, so that it still reads well once they're gone.
+pub data Change {
+  at: Moment,
+  author: Text,
+  verb: Verb,
+  title: Text,
+  shifts: List<Shift>,
+  misses: List<Miss>,
+}
+
+// Everyone on a team sees all of its history.
+pub Change is Json
+
+pub fn Change.new(at: Moment, author: Str, verb: Verb, title: Str, impact: Impact) -> Change {
+  shifts = impact.moved.map(move => Shift {
+    title: move.slot.item.title(),
+    owner: move.slot.item.owner,
+    start: move.slot.start,
+    minutes: move.minutes,
+  })
+
+  misses = impact.hit.map(slot => Miss { title: slot.item.title(), minutes: slot.missed_by() })
+  Change { at, author, verb, title, shifts, misses }
+}

@@ -1,0 +1,59 @@
+// Who has changed what, and whose work that moved.
+import avatar { Avatar }
+import icons { Icon }
+import widgets/relative_time { RelativeTime }
+import ../../share/change { Change, Shift }
+import ../../share/wedding { SeatId }
+import ../../src/history
+import ../../src/weddings
+import ./wedding_layout { WeddingHeader, WeddingLayout }
+import ./wording { clock, duration }
+
+view HistoryScreen(wedding_id: Text) at "/weddings/{wedding_id}/changes" in WeddingLayout {
+  live day = await Server.weddings.day(wedding_id)
+  live changes = await Server.history.latest(wedding_id)
+
+  <title>"Changes for {@day.details.couple}"</title>
+  <WeddingHeader day={@day}/>
+  if @changes.is_empty() {
+    <div class="card empty">
+      <Icon name={icons.history}/>
+      <h2>"No changes yet"</h2>
+      <p>"When someone's change moves your tasks, you'll see it here."</p>
+    </div>
+  } else {
+    <div class="card history">
+      <h2>"Latest changes"</h2>
+      <ul class="list">
+        for i, change in @changes key i { <Entry change={change} my_seat={@day.my_seat}/> }
+      </ul>
+    </div>
+  }
+}
+
+view Entry(change: Change, my_seat: SeatId) {
+  live mine = change.shifts.filter(shift => shift.owner == my_seat)
+  live others = change.shifts.filter(shift => shift.owner != my_seat)
+
+  <li>
+    <Avatar name={change.author}/>
+    <div>
+      <p class="summary">"{change.author} {change.verb.name} " <strong>{change.title}</strong></p>
+      for i, miss in change.misses key i {
+        <p class="danger">"That left “{miss.title}” missed by {duration(miss.minutes)}."</p>
+      }
+      for i, shift in @mine key i { <p class="primary">"Your {described(shift)}"</p> }
+      if not @others.is_empty() {
+        <details>
+          <summary>"Moved {@others.size.with_noun("task", "tasks")} for others"</summary>
+          for i, shift in @others key i { <p class="muted">{described(shift)}</p> }
+        </details>
+      }
+    </div>
+    <small class="muted"><RelativeTime at={change.at}/></small>
+  </li>
+}
+
+fn described(shift: Shift) -> Text {
+  "“{shift.title}” moved {wording.shift(shift.minutes)}, to {clock(shift.start)}."
+}

@@ -1,0 +1,43 @@
+import test_tabs { css }
+import server/scenarios
+import ./account { joined }
+import ./items { editing, planned_day, tables }
+import ./main { play }
+import ./team { Crew }
+
+with scenarios
+
+test "a supplier sees who moved their work, and by how much" with test_tabs {
+  play(() => {
+    Crew { id, cal, flo, .. } = planned_day()
+    _ = cal.send(editing(cal, id, tables, task => { task.minutes = 150 }))
+    _ = cal.send(editing(cal, id, tables, task => { task.minutes = 100 }))
+    expect flo.open_tab("/weddings/{id}/changes").texts(css(".history p"))[..6] == [
+      "cal edited Lay tables",
+      "Your “Room photos” moved 50 min earlier, to 12:40.",
+      "cal edited Lay tables",
+      "That left “Ceremony” missed by 10 min.",
+      "Your “Room photos” moved 30 min later, to 13:30.",
+      "cal added Dinner",
+    ]
+    expect cal.open_tab("/weddings/{id}/changes")
+        .count(css("summary", text: "Moved 1 task for others"))
+      == 2
+    expect joined("mal").send(Server.history.latest(id)) fails e and e.kind is :not_found
+  })
+}
+
+test "a save that changes nothing isn't recorded, and only the newest 50 are kept" {
+  play(() => {
+    Crew { id, cal, .. } = planned_day()
+    _ = cal.send(editing(cal, id, tables, _ => {}))
+    expect cal.send(Server.history.latest(id)).size == 7
+
+    for number in 1..=51 {
+      _ = cal.send(editing(cal, id, tables, task => { task.title = "{number}" }))
+    }
+
+    kept = cal.send(Server.history.latest(id))
+    expect kept.size == 50 and kept[0].title == "51" and kept[49].title == "2"
+  })
+}
