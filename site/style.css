@@ -7,7 +7,10 @@
   --radius: 10px;
 }
 
-body { background: var(--sidebar) }
+@media screen {
+  html, body { background: var(--sidebar) }
+}
+
 h1 { font-size: 2.1rem; overflow-wrap: anywhere }
 h2 { font: 700 1.4rem/1.25 var(--font-heading) }
 .alert { max-width: none }
@@ -117,7 +120,7 @@ main.wedding { max-width: 90rem }
 }
 
 @media print {
-  .screen-only, .panel { display: none }
+  .screen-only, .panel, .shell > header { display: none }
   .board { display: block }
 }
 

@@ -11,4 +11,6 @@ small { display: block; color: var(--muted-foreground); font-weight: 400; white-
 
 @media print {
   .run-sheet { padding: 0; border: 0 }
+  .run-sheet :global(table) { width: 100%; font-size: 0.8rem }
+  .run-sheet :global(:is(th, td)) { min-width: 0 !important; width: auto !important }
 }

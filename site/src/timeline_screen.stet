@@ -105,7 +105,7 @@ view Headline(planned: Timetable, delay: Delay) {
 }
 
 view EmptyDay(is_planner: Bool) {
-  <div class="empty">
+  <div class="card empty">
     <Icon name={icons.pin}/>
     <h2>"The day starts with its fixed moments"</h2>
     <p>

@@ -27,6 +27,7 @@ test "a newcomer follows the planner's link, makes an account and joins" with te
     expect (office.copied() else "").ends_with(path)
 
     tab = open_tab(path, browser: "phone")
+    expect tab.is_visible("To accept your invitation, sign in or create an account.")
     join_by_form(tab, "ben")
     expect tab.is_visible("pia invites you to the run sheet for")
     tab.click("Join as Band")
