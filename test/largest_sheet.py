@@ -1,0 +1,87 @@
+#!/usr/bin/env python3
+"""Fills a sheet on the built server, with each task following all that came before it.
+
+It then closes the longest possible loop, adds one task too many, and restarts the server.
+"""
+import contextlib
+import json
+import os
+import subprocess
+import tempfile
+import time
+import urllib.error
+import urllib.request
+import uuid
+
+URL = os.environ["URL"]
+EMAIL, PASSWORD = "pia@example.com", "a-long-test-password"
+MAX_ITEMS = 200
+
+browser = urllib.request.build_opener(
+    urllib.request.ProxyHandler({}), urllib.request.HTTPCookieProcessor()
+)
+
+
+def call(export, status=200, **arguments):
+    headers = {"Content-Type": "application/json", "Idempotency-Key": uuid.uuid4().hex, "Origin": URL}
+    request = urllib.request.Request(f"{URL}/_calls/{export}", json.dumps(arguments).encode(), headers)
+    try:
+        reply = browser.open(request, timeout=30)
+    except urllib.error.HTTPError as refusal:
+        reply = refusal
+    body = reply.read()
+    assert reply.status == status, (export, reply.status, body)
+    return json.loads(body)
+
+
+def wait_until_up():
+    for _ in range(300):
+        with contextlib.suppress(OSError):
+            return browser.open(f"{URL}/healthz", timeout=5)
+        time.sleep(0.1)
+    raise SystemExit("The server didn't start.")
+
+
+@contextlib.contextmanager
+def server(data):
+    settings = {"DATA": data, "ADMIN_EMAIL": EMAIL, "ADMIN_PASSWORD": PASSWORD}
+    process = subprocess.Popen([os.environ["PROGRAM"]], env=os.environ | settings)
+    try:
+        wait_until_up()
+        yield
+    finally:
+        process.kill()
+        process.wait()
+
+
+def add_task(wedding, follows, status=200):
+    task = {"title": "t" * 80, "minutes": 1440, "follows": follows, "notes": "n" * 500}
+    return call("items/add_task", status, wedding_id=wedding, owner=0, task=task)
+
+
+def fill_a_wedding():
+    details = {"couple": "Ada & Sam", "date": "2027-06-12", "venue": ""}
+    wedding = call("weddings/start", details=details)
+    ids = [call("items/add_moment", wedding_id=wedding, moment={"title": "Opens", "at": "09:00"})]
+    while len(ids) < MAX_ITEMS:
+        ids.append(add_task(wedding, ids))
+    return wedding
+
+
+def close_the_loop(wedding):
+    was = {"title": "t" * 80, "minutes": 1440, "follows": [1], "notes": "n" * 500}
+    change = {"was": was, "now": was | {"follows": [MAX_ITEMS]}}
+    return call("items/edit_task", 400, wedding_id=wedding, id=2, change=change)
+
+
+with tempfile.TemporaryDirectory() as folder:
+    with server(f"{folder}/data"):
+        call("account/sign_in", email=EMAIL, password=PASSWORD)
+        wedding_id = fill_a_wedding()
+        day = call("weddings/day", wedding_id=wedding_id)
+        assert len(day["sheet"]["items"]) == MAX_ITEMS
+        assert close_the_loop(wedding_id)["message"].startswith("That would make a loop")
+        assert "up to 200" in add_task(wedding_id, [1], 400)["message"]
+
+    with server(f"{folder}/data"):
+        assert call("weddings/day", wedding_id=wedding_id) == day
