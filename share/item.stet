@@ -106,6 +106,9 @@ pub fn Item.named_ids(self) -> List<ItemId> {
 // Whether there's a link that says `first` has to be over before `second` starts. A task's
 // `due_by` only counts for a fixed moment, or a supplier could make another's task wait for theirs.
 pub fn precedes(first: Item, second: Item) -> Bool {
+  // A task waits for just what its own supplier has said that it follows.
+  claim if second.plan is :task(waiting) { result == waiting.follows.has(first.id) }
+
   if second.follows().has(first.id) { return true }
   :moment(moment) = second.plan else return false
   :task(task) = first.plan else return false

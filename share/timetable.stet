@@ -50,6 +50,8 @@ pub data Timetable { slots: List<Slot> }
 
 // A fixed moment goes above the tasks that start with it.
 pub fn Timetable.new(sheet: Sheet, delay: Delay = no_delay) -> Timetable {
+  claim is_permutation(result.slots, slots_of(sheet, delay))
+
   Timetable {
     slots: slots_of(sheet, delay)
       .sorted_by(slot => (slot.start, not slot.item.is_fixed(), slot.item.id)),

@@ -108,6 +108,8 @@ pub data Link { seat: SeatId, code: Text }
 
 // Only the planner is given any.
 pub fn Member.links(self, db: State) -> List<Link> {
+  claim @seat == planner_seat or result.is_empty()
+
   if not @is_planner() { return [] }
   db.invitations.all()
     .under(@wedding_id())

@@ -2,7 +2,7 @@ import calls { Edit, Seen }
 import server/access_test { Customer }
 import server/scenarios { TestClient, anonymous }
 import server/two_worlds
-import ../share/item { FixedMoment, clock }
+import ../share/item { FixedMoment, Item, clock }
 import ./account { joined, signed_in }
 import ./invitations { link_for }
 import ./items { editing, new_task, opening, planned_day, sheet_of }
@@ -28,11 +28,21 @@ test "nobody outside a wedding's team can tell what's on its sheet" with scenari
   set_time_limit(5m)
   two_worlds.run(play, worlds => {
     Crew { id, cal, .. } = planned_day()
+    mal = joined("mal")
     _ = worlds.secretly(
       owner: cal,
-      outsiders: [joined("mal"), anonymous()],
+      outsiders: [mal, anonymous()],
       () => cal.post_call(Server.items.add_task(id, caterer, new_task("Surprise", 5, [opening]))),
     )
+
+    // An exact guess at the secret gets the same answer whether or not it's right.
+    guess = new_task("Surprise", 5, [opening])
+    _ = mal.post_call(Server.items.edit_task(id, 8, Edit.of(guess, guess)))
+    _ = mal.post_call(Server.items.remove(id, Seen.of(Item {
+      id: 8,
+      owner: caterer,
+      plan: :task(guess),
+    })))
   })
 }
 

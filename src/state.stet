@@ -70,6 +70,8 @@ pub fn State.seat_offered_by(self, code: Str) -> SeatKey? {
 }
 
 pub fn State.is_planner(self, user_id: Str, wedding_id: Str) -> Bool {
+  claim result == (@holders.get((wedding_id, planner_seat)) == user_id)
+
   @holders.get((wedding_id, planner_seat)) is some(holder) and holder == user_id
 }
 
