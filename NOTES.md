@@ -32,6 +32,9 @@ Who may see and do what:
 - A task that ends on the very minute that a fixed moment starts is in time.
 - A task that leads to no fixed moment has no deadline, and no count of spare minutes.
 - Tasks in a chain share their spare minutes. Each figure assumes that nothing else runs late.
+- A task with under 15 spare minutes is marked as tight.
+- Only links are checked. One supplier's tasks may overlap, and so may two fixed moments.
+- Times are on the 24-hour clock, with "+1" after midnight. The form takes a time before 05:00 to be on the next day, unless the planner unticks that.
 - Something can't be removed while a task or a moment names it. The refusal says which.
 - When a supplier leaves, their tasks stay. The planner looks after them until someone else takes the seat.
 - A person has one seat in a wedding. A seat can be deleted once it has no holder and no tasks.
