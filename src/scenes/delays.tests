@@ -71,3 +71,26 @@ test "a ceremony can run over, but no address can move a fixed moment" with test
       and not tab.is_visible("Minutes late")
   })
 }
+
+// The chart runs for 840 minutes from 11:00, so 13:00 is 14.28% of the way along it.
+test "a trial draws the delay and where the pushed task was, and gives its new start"
+    with test_tabs {
+  play(() => {
+    Crew { id, cal, .. } = planned_day()
+    tab = cal.open_tab("/weddings/{id}?item={tables}&delay=21")
+    overrun = tab.attribute(css(".overrun"), "style") else ""
+    expect overrun.starts_with("left: 14.28") and overrun.ends_with("width: 2.5%;")
+    expect (tab.attribute(css(".was"), "style") else "").starts_with("left: 14.28")
+    expect section(tab, "Try a delay", ".figure")[0].starts_with("13:21")
+  })
+}
+
+test "a task is marked as tight once it has under 15 minutes to spare" with test_tabs {
+  play(() => {
+    Crew { id, cal, .. } = planned_day()
+    tab = cal.open_tab("/weddings/{id}?item={tables}&delay=5")
+    expect tab.count(css(".result .warning")) == 0
+    tab.type("Minutes late", "6")
+    expect tab.texts(css(".result .warning")) == ["14 min spare", "14 min spare"]
+  })
+}

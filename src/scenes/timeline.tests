@@ -37,6 +37,7 @@ test "the bars and links are drawn at their times" with test_tabs {
     expect tab.attribute(css("[aria-pressed=true] .bar"), "style") == "left: 0%; width: 12.5%;"
     slack = tab.attribute(css("[aria-pressed=true] .slack"), "style") else ""
     expect slack.starts_with("left: 12.5%; width: 4.16")
+    for minute in [660, 840, 1470] { expect tab.count(css("path.pin[d='M{minute} 0V7']")) == 1 }
 
     tab.click(css(".name strong", text: "Dinner"))
     expect tab.attribute(css("path.link"), "d") == "M885 4.5V5.5H885"
