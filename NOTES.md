@@ -1,12 +1,7 @@
 # Notes
 
 ## Open questions
-The brief is silent on these. Each says what the app does until the owner decides.
-
-- **May the planner edit a supplier's tasks?** Only while nobody holds that supplier's seat on the team. A planner can take a supplier off the team, and so can always get at their tasks that way.
-- **Is a change refused if it makes a fixed moment be missed?** No. It's saved, and everyone sees which moment is missed and by how much, since a plan has to be able to say that it doesn't fit.
-- **Can a fixed moment run over?** In a trial, one that has a length can, as a long ceremony does. It still starts at its own time.
-- **What if the clocks change during the night?** That's ignored. Times are the venue's wall clock, and every hour has 60 minutes.
+There are none.
 
 ## Rules that always hold
 The timetable:
@@ -20,7 +15,7 @@ The timetable:
 Who may see and do what:
 
 7. Only a wedding's team can see it. To anyone else, the site's staff and admins included, it doesn't exist.
-8. A supplier adds, edits and removes their own tasks, and nobody else can.
+8. A supplier adds, edits and removes their own tasks, and nobody else can. The planner can only while nobody holds that supplier's seat.
 9. Only the planner changes the fixed moments, the wedding's details and its list of suppliers, or deletes the wedding.
 10. Nobody joins a team without a link from its planner. Only the planner sees a link, and it works once.
 
@@ -30,13 +25,16 @@ Who may see and do what:
 - A task follows at least one thing, so the day begins with a fixed moment, such as the venue opening.
 - A task has to be over by a fixed moment if its supplier says so, if the planner has that moment wait for it, or if the moment ends the day, as the hall's closing does. Each of those counts as a link, so no task can follow a moment that ends the day.
 - A task that ends on the very minute that a fixed moment starts is in time.
+- A change that makes a fixed moment be missed is saved, and everyone sees which moment is missed and by how much.
+- In a trial, a fixed moment that has a length can run over. It still starts at its own time.
 - A task that leads to no fixed moment has no deadline, and no count of spare minutes.
 - Tasks in a chain share their spare minutes. Each figure assumes that nothing else runs late.
 - A task with under 15 spare minutes is marked as tight.
 - Only links are checked. One supplier's tasks may overlap, and so may two fixed moments.
 - Times are on the 24-hour clock, with "+1" after midnight. The form takes a time before 05:00 to be on the next day, unless the planner unticks that.
+- Times are the venue's wall clock, and every hour has 60 minutes, even if the clocks change during the night.
 - Something can't be removed while a task or a moment names it. The refusal says which.
-- When a supplier leaves, their tasks stay. The planner looks after them until someone else takes the seat.
+- When a supplier leaves, or the planner takes them off the team, their tasks stay. The planner looks after them until someone else takes the seat.
 - A person has one seat in a wedding. A seat can be deleted once it has no holder and no tasks.
 - The team can see the latest 50 changes to the sheet, with who made each and what it moved.
 - A link lasts until it's used or the planner cancels it.
