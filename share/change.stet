@@ -32,6 +32,6 @@ pub fn Change.new(at: Moment, author: Str, verb: Verb, title: Str, impact: Impac
     minutes: move.minutes,
   })
 
-  misses = impact.hit.map(slot => Miss { title: slot.item.title(), minutes: slot.missed_by() })
+  misses = impact.hit.map(hit => Miss { title: hit.moment.item.title(), minutes: hit.minutes })
   Change { at, author, verb, title, shifts, misses }
 }

@@ -8,10 +8,10 @@ fn try_delay(
   item: ItemId,
   minutes: DelayLength,
 ) -> (List<(Int, Int)>, List<(Int, Int)>) {
-  impact = Impact.between(Timetable(sheet), Timetable(sheet, Delay { item, minutes }))
+  impact = Impact.of_trial(Timetable(sheet), Timetable(sheet, Delay { item, minutes }), item)
   (
     impact.moved.map(move => (Int(move.slot.item.id), move.minutes)),
-    impact.hit.map(slot => (Int(slot.item.id), slot.missed_by())),
+    impact.hit.map(hit => (Int(hit.moment.item.id), hit.minutes)),
   )
 }
 

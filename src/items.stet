@@ -87,7 +87,7 @@ export mutation remove(
   seen.check_unchanged(saved)
   current = member.sheet(db)
   changed = current.without(saved.id) catch refusal { fail explained(refusal) }
-  save(edit db, edit tx, member, changed, :removed, saved.title())
+  save(edit db, edit tx, member, changed, :removed, saved)
 }
 
 fn put(edit db: State, edit tx: Tx, member: Member, item: Item) {
@@ -99,18 +99,18 @@ fn put(edit db: State, edit tx: Tx, member: Member, item: Item) {
 
   changed = current.with_item(item) catch refusal { fail explained(refusal) }
   verb: Verb = if previous is none { :added } else { :edited }
-  save(edit db, edit tx, member, changed, verb, item.title())
+  save(edit db, edit tx, member, changed, verb, item)
 }
 
-fn save(edit db: State, edit tx: Tx, member: Member, changed: Sheet, verb: Verb, title: Str) {
+fn save(edit db: State, edit tx: Tx, member: Member, changed: Sheet, verb: Verb, item: Item) {
   proved require member.may_save(db, Private(member.wedding_id(), changed))
   claim if succeeds {
     db.sheets.row(member.wedding_id()) is some(saved) and member.may_save(old db, saved)
   }
 
   id = member.wedding_id()
-  impact = Impact.between(Timetable(member.sheet(db)), Timetable(changed))
-  change = Change(tx.now, account.name_of(db, member.user_id), verb, title, impact)
+  impact = Impact.of_save(Timetable(member.sheet(db)), Timetable(changed), item.id)
+  change = Change(tx.now, account.name_of(db, member.user_id), verb, item.title(), impact)
   history.record(edit db.history, id, tx.new_id(), change)
   db.sheets.put(id, Private(id, changed))
 }

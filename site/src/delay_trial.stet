@@ -31,10 +31,10 @@ pub view DelayTrial(day: Day, slot: Slot, impact: Impact, edit minutes: DelayLen
 
 pub view ImpactReport(day: Day, impact: Impact) {
   <div class="impact">
-    for slot in impact.hit key slot.item.id {
+    for hit in impact.hit key hit.moment.item.id {
       <p class="alert danger">
         <Icon name={icons.triangle_alert}/>
-        "“{slot.item.title()}” at {clock(slot.start)} is missed by {duration(slot.missed_by())}."
+        "“{hit.moment.item.title()}” at {clock(hit.moment.start)} is missed by {duration(hit.minutes)}."
       </p>
     }
     if impact.hit.is_empty() {

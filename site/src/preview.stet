@@ -15,7 +15,7 @@ fn outcome_of(sheet: Sheet, item: Item) -> Outcome {
   changed = sheet.with_item(item) catch refusal { return :refused(refusal.message()) }
   after = Timetable(changed)
   slot = after.get(item.id) else panic("it has just been added")
-  :fits(slot, Impact.between(Timetable(sheet), after))
+  :fits(slot, Impact.of_preview(Timetable(sheet), after, item.id))
 }
 
 // `item` is none until the form has all that it needs.

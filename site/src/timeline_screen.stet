@@ -70,7 +70,7 @@ view Board(day: Day, edit selected: ItemId?, edit minutes: DelayLength) {
           <DelayTrial
             day={day}
             slot={slot}
-            impact={Impact.between(@planned, @tried)}
+            impact={Impact.of_trial(@planned, @tried, slot.item.id)}
             minutes={edit @minutes}
           />
         }
