@@ -1,6 +1,7 @@
-import ./item { ItemId, task }
+import ./item { Item, moment, task }
 import ./sheet { Sheet }
-import ./timing { Delay, DelayLength, morning }
+import ./timetable { ShortLength, Step, after_step }
+import ./timing { Delay, DelayLength, morning, no_delay }
 
 // Returns the tasks that move and the moments that are hit, each as an id and a number of minutes.
 fn try_delay(
@@ -23,4 +24,122 @@ test "a delay isn't blamed for a moment that something else already misses" {
   too_long = morning().with_item(task(2, 85, [1]))
   expect try_delay(too_long, 3, 65) == ([], [])
   expect try_delay(too_long, 3, 70) == ([(4, 5)], [(5, 15)])
+}
+
+// The rest of this file compares the code with a slow model, which walks every chain of tasks.
+
+fn model_waits(second: Item, first: Item) -> Bool {
+  match (first.plan, second.plan) {
+    (_, :task(work)) => work.follows.has(first.id)
+    (:moment(_), :moment(fixed)) => fixed.waits_for.has(first.id)
+    (:task(work), :moment(fixed)) =>
+      fixed.waits_for.has(first.id) or fixed.ends_day or work.due_by == second.id
+  }
+}
+
+fn model_start(sheet: Sheet, item: Item, delay: Delay) -> Int {
+  if item.plan is :moment(fixed) { return fixed.at.ms_since_midnight() / 60_000 }
+  followed = sheet.items.filter(other => model_waits(item, other))
+  followed.map(other => model_end(sheet, other, delay)).max() else never
+}
+
+fn model_end(sheet: Sheet, item: Item, delay: Delay) -> Int {
+  overrun = if item.id == delay.item { delay.minutes } else { 0 }
+  model_start(sheet, item, delay) + item.minutes() + overrun
+}
+
+// The length of each chain of tasks that leads from `first` to `last`.
+fn model_chains(sheet: Sheet, first: Item, last: Item) -> List<Int> {
+  var lengths: List<Int> = if model_waits(last, first) { [0] } else { [] }
+  for next in sheet.items {
+    if next.is_fixed() or not model_waits(next, first) { continue }
+    for rest in model_chains(sheet, next, last) { lengths.push(next.minutes() + rest) }
+  }
+
+  lengths
+}
+
+// How much too late `item` is for the moment, or 0 if it isn't.
+fn model_lateness(sheet: Sheet, item: Item, fixed: Item, delay: Delay) -> Int {
+  longest = model_chains(sheet, item, fixed).max() else return 0
+  max(0, model_end(sheet, item, delay) + longest - model_start(sheet, fixed, delay))
+}
+
+fn model_missed_by(sheet: Sheet, fixed: Item, delay: Delay) -> Int {
+  sheet.items.map(item => model_lateness(sheet, item, fixed, delay)).max() else never
+}
+
+// The figure that the form of item `id` gives for a moment, or 0 if it doesn't name it.
+fn model_figure(sheet: Sheet, id: ItemId, moment_id: ItemId) -> Int {
+  (some(item), some(fixed)) = (sheet.get(id), sheet.get(moment_id)) else return 0
+  if id == moment_id { return model_missed_by(sheet, fixed, no_delay) }
+  model_lateness(sheet, item, fixed, no_delay)
+}
+
+data Named { moment: ItemId, minutes: Int, missed_by: Int }
+
+// The moments that have a figure, in order of time.
+fn model_named(sheet: Sheet, delay: Delay, figure: fn(Item) -> Int) -> List<Named> {
+  sheet.items
+    .filter(item => item.is_fixed() and figure(item) > 0)
+    .sorted_by(fixed => (model_start(sheet, fixed, delay), fixed.id))
+    .map(fixed => Named {
+      moment: fixed.id,
+      minutes: figure(fixed),
+      missed_by: model_missed_by(sheet, fixed, delay),
+    })
+}
+
+fn named_in(impact: Impact) -> List<Named> {
+  impact.hit.map(hit => Named {
+    moment: hit.moment.item.id,
+    minutes: hit.minutes,
+    missed_by: hit.moment.missed_by(),
+  })
+}
+
+// Task 2 is too late for moments 5 and 8, and task 3 is in time for both.
+fn late_morning() -> Sheet {
+  morning()
+    .with_item(task(2, 85, [1]))
+    .with_item(task(7, 70, [4]))
+    .with_item(moment(8, "12:00", ends_day: true))
+}
+
+test "on any sheet, a trial names just the moments that its item is too late for" (
+  steps: List<Step>,
+  minutes: ShortLength,
+) {
+  var sheet = late_morning()
+  for step in steps {
+    sheet = after_step(sheet, step) catch _ { continue }
+  }
+
+  for item in sheet.items {
+    delay = Delay { item: item.id, minutes }
+    expect named_in(Impact.of_trial(Timetable(sheet), Timetable(sheet, delay), item.id))
+      == model_named(sheet, delay, fixed => model_lateness(sheet, item, fixed, delay))
+  }
+}
+
+test "any edit's preview names what it's too late for, and its save those that it made worse" (
+  steps: List<Step>,
+) {
+  var sheet = late_morning()
+  for step in steps {
+    changed = after_step(sheet, step) catch _ { continue }
+    id = match step {
+      :put_task(put, ..) | :put_moment(put, ..) | :remove(put) => put
+    }
+
+    // The server refuses to turn a task into a fixed moment, or the other way round.
+    if sheet.get(id) is some(was) and changed.get(id)?.is_fixed() == not was.is_fixed() { continue }
+
+    (before, after) = (Timetable(sheet), Timetable(changed))
+    previewed = model_named(changed, no_delay, fixed => model_figure(changed, id, fixed.id))
+    expect named_in(Impact.of_preview(before, after, id)) == previewed
+    expect named_in(Impact.of_save(before, after, id))
+      == previewed.filter(named => named.minutes > model_figure(sheet, id, named.moment))
+    sheet = changed
+  }
 }

@@ -29,15 +29,15 @@ test "a plan that doesn't fit has negative spare minutes" {
   expect day.missed().map(slot => (slot.item.id, slot.missed_by())) == [(5, 10)]
 }
 
-type SmallId = Int where 1 <= it <= 9
-type ShortLength = Int where 1 <= it <= 90
+pub type SmallId = Int where 1 <= it <= 9
+pub type ShortLength = Int where 1 <= it <= 90
 
-type Step =
+pub type Step =
   | put_task(id: SmallId, minutes: ShortLength, first: SmallId, second: SmallId, due_by: SmallId?)
   | put_moment(id: SmallId, hour: SmallId, waits_for: SmallId?, ends_day: Bool)
   | remove(id: SmallId)
 
-fn after_step(sheet: Sheet, step: Step) -> Sheet {
+pub fn after_step(sheet: Sheet, step: Step) -> Sheet {
   match step {
     :put_task(id, minutes, first, second, due_by) =>
       sheet.with_item(task(id, minutes, [first, second], due_by))
