@@ -9,7 +9,8 @@ pub type Verb = added | edited | removed
 // A task that the change moved by `minutes`, to `start`.
 pub data Shift { title: Text, owner: SeatId, start: Int, minutes: Int }
 
-pub data Miss { title: Text, minutes: Int }
+// A fixed moment that the change was too late for. `by_other_work` is none unless that was later.
+pub data Miss { title: Text, minutes: Int, by_other_work: Int? = none }
 
 // This keeps names and titles as they were, so that it still reads well once they're gone.
 pub data Change {
@@ -32,6 +33,6 @@ pub fn Change.new(at: Moment, author: Str, verb: Verb, title: Str, impact: Impac
     minutes: move.minutes,
   })
 
-  misses = impact.hit.map(hit => Miss { title: hit.moment.item.title(), minutes: hit.minutes })
+  misses = impact.hit.map(hit => Miss { title: hit.moment.item.title(), minutes: hit.minutes, by_other_work: hit.by_other_work() })
   Change { at, author, verb, title, shifts, misses }
 }

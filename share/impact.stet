@@ -1,40 +1,68 @@
-// What a delay or an edit does to the rest of the day.
+// What a delay or an edit of one item does to the rest of the day.
+import ./chains { chains_from }
 import ./item { ItemId }
 import ./timetable { Slot, Timetable }
 
 // A task that starts this much later than it did, or earlier if that's negative.
 pub data Move { slot: Slot, minutes: Int }
 
-// A fixed moment that's missed, and by how much.
+// A fixed moment that the item is too late for, and by how much.
 pub data Hit { moment: Slot, minutes: Int }
 
-// `hit` has the fixed moments that are newly missed, or missed by more than they were.
-pub data Impact { moved: List<Move> = [], hit: List<Hit> = [] }
-
-pub fn Impact.of_trial(planned: Timetable, tried: Timetable, _id: ItemId) -> Impact {
-  Impact.between(planned, tried)
+// How much other work misses the moment by, if that's more than the item does.
+pub fn Hit.by_other_work(self) -> Int? {
+  if @moment.missed_by() > @minutes { @moment.missed_by() } else { none }
 }
 
-pub fn Impact.of_preview(before: Timetable, after: Timetable, _id: ItemId) -> Impact {
-  Impact.between(before, after)
+// Both lists are in order of time.
+pub data Impact { moved: List<Move>, hit: List<Hit> }
+
+pub fn Impact.of_trial(planned: Timetable, tried: Timetable, id: ItemId) -> Impact {
+  Impact { moved: moves(planned, tried), hit: too_late_for(tried, id) }
 }
 
-pub fn Impact.of_save(before: Timetable, after: Timetable, _id: ItemId) -> Impact {
-  Impact.between(before, after)
+pub fn Impact.of_preview(before: Timetable, after: Timetable, id: ItemId) -> Impact {
+  Impact { moved: moves(before, after), hit: named_by_form(after, id) }
 }
 
-fn Impact.between(before: Timetable, after: Timetable) -> Impact {
-  var impact = Impact {}
+// The history keeps just those of the preview's moments whose figure the change raised.
+pub fn Impact.of_save(before: Timetable, after: Timetable, id: ItemId) -> Impact {
+  earlier = Map.of(named_by_form(before, id), hit => (hit.moment.item.id, hit.minutes))
+  var impact = Impact.of_preview(before, after, id)
+  impact.hit.retain(hit => hit.minutes > (earlier.get(hit.moment.item.id) else 0))
+  impact
+}
+
+fn moves(before: Timetable, after: Timetable) -> List<Move> {
+  var moved = List<Move>()
   for slot in after.slots {
-    earlier = before.get(slot.item.id)
-    if slot.missed_by() > (earlier?.missed_by() else 0) {
-      impact.hit.push(Hit { moment: slot, minutes: slot.missed_by() })
-    }
-
-    if not slot.item.is_fixed() and earlier is some(was) and was.start != slot.start {
-      impact.moved.push(Move { slot, minutes: slot.start - was.start })
+    if not slot.item.is_fixed()
+        and before.get(slot.item.id) is some(was)
+        and was.start != slot.start {
+      moved.push(Move { slot, minutes: slot.start - was.start })
     }
   }
 
-  impact
+  moved
+}
+
+// An item is too late for a fixed moment if its end, plus the longest chain of tasks between the
+// two, is after the moment's start. How late any other work is doesn't come into it.
+fn too_late_for(day: Timetable, id: ItemId) -> List<Hit> {
+  own = day.get(id) else return []  // It hasn't been added yet, or has been removed.
+  chains = chains_from(day.sheet, id)
+  day.slots.filter_map(slot => {
+    minutes = own.end + (try chains.get(slot.item.id)) - slot.start
+    if slot.item.is_fixed() and minutes > 0 { Hit { moment: slot, minutes } } else { none }
+  })
+}
+
+// A fixed moment's form also names the moment itself, if that's missed.
+fn named_by_form(day: Timetable, id: ItemId) -> List<Hit> {
+  var hits = too_late_for(day, id)
+  if day.get(id) is some(own) and own.missed_by() > 0 {
+    hits.push(Hit { moment: own, minutes: own.missed_by() })
+  }
+
+  hits.sorted_by(hit => (hit.moment.start, hit.moment.item.id))
 }

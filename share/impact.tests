@@ -20,10 +20,22 @@ expect try_delay(morning(), 3, 40) == ([], [])
 expect try_delay(morning(), 3, 55) == ([(4, 15)], [])
 expect try_delay(morning(), 3, 56) == ([(4, 16)], [(5, 1)])
 
-test "a delay isn't blamed for a moment that something else already misses" {
+test "a delay answers for just its own lateness, where something else already misses the moment" {
   too_long = morning().with_item(task(2, 85, [1]))
-  expect try_delay(too_long, 3, 65) == ([], [])
+  expect try_delay(too_long, 3, 55) == ([], [])
+  expect try_delay(too_long, 3, 56) == ([], [(5, 1)])
+  expect try_delay(too_long, 3, 65) == ([], [(5, 10)])
   expect try_delay(too_long, 3, 70) == ([(4, 5)], [(5, 15)])
+}
+
+test "a moment's form names it in order of time among those that it's too late for" {
+  sheet = morning()
+    .with_item(moment(7, "11:10", waits_for: [6]))
+    .with_item(moment(8, "10:00", waits_for: [6]))
+  (before, after) = (Timetable(sheet), Timetable(sheet.with_item(moment(5, "10:30", 30, [4]))))
+  expect named_in(Impact.of_preview(before, after, 5)).map(named => (named.moment, named.minutes))
+    == [(8, 75), (5, 15), (7, 5)]
+  expect named_in(Impact.of_save(before, after, 5)).map(named => named.moment) == [5]
 }
 
 // The rest of this file compares the code with a slow model, which walks every chain of tasks.

@@ -46,13 +46,14 @@ fn slots_of(sheet: Sheet, delay: Delay) -> List<Slot> {
 }
 
 // The slots are in order of time.
-pub data Timetable { slots: List<Slot> }
+pub data Timetable { sheet: Sheet, slots: List<Slot> }
 
 // A fixed moment goes above the tasks that start with it.
 pub fn Timetable.new(sheet: Sheet, delay: Delay = no_delay) -> Timetable {
   claim is_permutation(result.slots, slots_of(sheet, delay))
 
   Timetable {
+    sheet,
     slots: slots_of(sheet, delay)
       .sorted_by(slot => (slot.start, not slot.item.is_fixed(), slot.item.id)),
   }

@@ -1,6 +1,6 @@
 // Trying a delay. It's worked out in the page, and nothing is sent to the server.
 import icons { Icon }
-import ../../share/impact { Impact }
+import ../../share/impact { Hit, Impact }
 import ../../share/item { minutes_per_day }
 import ../../share/timetable { Slot }
 import ../../share/timing { DelayLength }
@@ -32,10 +32,7 @@ pub view DelayTrial(day: Day, slot: Slot, impact: Impact, edit minutes: DelayLen
 pub view ImpactReport(day: Day, impact: Impact) {
   <div class="impact">
     for hit in impact.hit key hit.moment.item.id {
-      <p class="alert danger">
-        <Icon name={icons.triangle_alert}/>
-        "“{hit.moment.item.title()}” at {clock(hit.moment.start)} is missed by {duration(hit.minutes)}."
-      </p>
+      <p class="alert danger"><Icon name={icons.triangle_alert}/>{warning(hit)}</p>
     }
     if impact.hit.is_empty() {
       <p class="alert success">
@@ -49,4 +46,10 @@ pub view ImpactReport(day: Day, impact: Impact) {
       </SlotLine>
     }
   </div>
+}
+
+fn warning(hit: Hit) -> Text {
+  moment: Text = "“{hit.moment.item.title()}” at {clock(hit.moment.start)}"
+  other = hit.by_other_work() else return "{moment} is missed by {duration(hit.minutes)}."
+  "This is {duration(hit.minutes)} too late for {moment}, which other work misses by {duration(other)}."
 }

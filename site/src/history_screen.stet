@@ -2,7 +2,7 @@
 import avatar { Avatar }
 import icons { Icon }
 import widgets/relative_time { RelativeTime }
-import ../../share/change { Change, Shift }
+import ../../share/change { Change, Miss, Shift }
 import ../../share/wedding { SeatId }
 import ../../src/history
 import ../../src/weddings
@@ -39,9 +39,7 @@ view Entry(change: Change, my_seat: SeatId) {
     <Avatar name={change.author}/>
     <div>
       <p class="summary">"{change.author} {change.verb.name} " <strong>{change.title}</strong></p>
-      for i, miss in change.misses key i {
-        <p class="danger">"That left “{miss.title}” missed by {duration(miss.minutes)}."</p>
-      }
+      for i, miss in change.misses key i { <p class="danger">{warning(miss)}</p> }
       for i, shift in @mine key i { <p class="primary">"Your {described(shift)}"</p> }
       if not @others.is_empty() {
         <details>
@@ -52,6 +50,12 @@ view Entry(change: Change, my_seat: SeatId) {
     </div>
     <small class="muted"><RelativeTime at={change.at}/></small>
   </li>
+}
+
+fn warning(miss: Miss) -> Text {
+  lateness = duration(miss.minutes)
+  other = miss.by_other_work else return "That left “{miss.title}” missed by {lateness}."
+  "That was {lateness} too late for “{miss.title}”, which other work missed by {duration(other)}."
 }
 
 fn described(shift: Shift) -> Text {
