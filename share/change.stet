@@ -33,6 +33,11 @@ pub fn Change.new(at: Moment, author: Str, verb: Verb, title: Str, impact: Impac
     minutes: move.minutes,
   })
 
-  misses = impact.hit.map(hit => Miss { title: hit.moment.item.title(), minutes: hit.minutes, by_other_work: hit.by_other_work() })
+  misses = impact.hit.map(hit => Miss {
+    title: hit.moment.item.title(),
+    minutes: hit.minutes,
+    by_other_work: hit.by_other_work(),
+  })
+
   Change { at, author, verb, title, shifts, misses }
 }

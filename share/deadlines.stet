@@ -7,7 +7,7 @@ import ./timing { Delay, length }
 pub data Deadline { time: Int, moment: ItemId }
 
 // The time and the moment of the deadline that `next` sets for whatever it waits for.
-spec fn set_by(next: Item, its_own: Deadline?, delay: Delay) -> (Int, Int)? {
+pub spec fn set_by(next: Item, its_own: Deadline?, delay: Delay) -> (Int, Int)? {
   match next.plan {
     :moment(moment) => (moment.start(), next.id)
     :task(_) => if its_own is some(own) {

@@ -1,5 +1,5 @@
 // What a delay or an edit of one item does to the rest of the day.
-import ./chains { chains_from }
+import ./chains { Chains, chains_from }
 import ./item { ItemId }
 import ./timetable { Slot, Timetable }
 
@@ -48,7 +48,28 @@ fn moves(before: Timetable, after: Timetable) -> List<Move> {
 
 // An item is too late for a fixed moment if its end, plus the longest chain of tasks between the
 // two, is after the moment's start. How late any other work is doesn't come into it.
+pub spec fn are_hits(hits: [Hit], slots: [Slot], end: Int, chains: Chains) -> Bool {
+  (every hit in hits {
+    slots.has(hit.moment)
+      and hit.moment.item.is_fixed()
+      and chains.get(hit.moment.item.id) is some(chain)
+      and hit.minutes == end + chain - hit.moment.start
+      and hit.minutes > 0
+  })
+    and every slot in slots {
+      if slot.item.is_fixed()
+          and chains.get(slot.item.id) is some(chain)
+          and end + chain > slot.start {
+        any hit in hits { hit.moment.item.id == slot.item.id }
+      }
+    }
+}
+
 fn too_late_for(day: Timetable, id: ItemId) -> List<Hit> {
+  claim if day.get(id) is some(late) {
+    are_hits(result, day.slots, late.end, chains_from(day.sheet, id))
+  }
+
   own = day.get(id) else return []  // It hasn't been added yet, or has been removed.
   chains = chains_from(day.sheet, id)
   day.slots.filter_map(slot => {

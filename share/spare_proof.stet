@@ -57,7 +57,7 @@ spec fn delays_only(items: [Item], late: Size, delay: Delay) -> Bool {
   late < items.size and every i in 0..items.size { (items[i].id == delay.item) == (i == late) }
 }
 
-proof fn nothing_earlier_moves(
+pub proof fn nothing_earlier_moves(
   items: [Item],
   late: Size,
   delay: Delay,

@@ -27,7 +27,7 @@ pub spec fn are_slots(day: [Slot], items: [Item], delay: Delay) -> Bool {
 }
 
 // Gives a slot for each of the sheet's items, in their order.
-fn slots_of(sheet: Sheet, delay: Delay) -> List<Slot> {
+pub fn slots_of(sheet: Sheet, delay: Delay) -> List<Slot> {
   claim are_slots(result, sheet.items, delay)
 
   items = sheet.items[..]
