@@ -50,6 +50,8 @@ pub fn deadlines_of(sheet: Sheet, delay: Delay) -> List<Deadline?> {
   var all: List<Deadline?> = List.filled(items.size, none)
   for i, item in reverse items {
     invariant all.size == items.size
+
+    // Links point forward, so the deadlines of the later items are settled.
     invariant every j in i + 1..items.size { is_tightest(all[j], items[j], items, delay, all) }
 
     all[i] = tightest(item, items, delay, all)

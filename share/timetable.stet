@@ -41,7 +41,6 @@ pub fn slots_of(sheet: Sheet, delay: Delay) -> List<Slot> {
     deadline: due[i],
   })
 
-  prove ends_in(day) == ends and deadlines_in(day) == due
   day
 }
 

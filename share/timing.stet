@@ -51,6 +51,8 @@ pub fn end_times(sheet: Sheet, delay: Delay) -> List<Int> {
   var ends = List<Int>()
   for done, item in items {
     invariant ends.size == done
+
+    // Links point forward, so a later end can't change an earlier start.
     invariant every i in 0..done {
       is_start(ends[i] - length(items[i], delay), items[i], items, ends)
     }
