@@ -2,6 +2,7 @@
 """Fills a sheet on the built server, with each task following all that came before it.
 
 It then closes the longest possible loop, adds one task too many, and restarts the server.
+Last, it has the longest possible chain miss a fixed moment.
 """
 import contextlib
 import json
@@ -74,6 +75,24 @@ def close_the_loop(wedding):
     return call("items/edit_task", 400, wedding_id=wedding, id=2, change=change)
 
 
+def latest_misses(wedding):
+    return call("history/latest", wedding_id=wedding)[0]["misses"]
+
+
+def miss_the_closing(wedding, last_item):
+    call("items/remove", wedding_id=wedding, seen=last_item)
+    closing = {"title": "Closes", "at": "09:00", "ends_day": True}
+    call("items/add_moment", wedding_id=wedding, moment=closing)
+    missed = [{"title": "Closes", "minutes": (MAX_ITEMS - 2) * 1440}]
+    assert latest_misses(wedding) == missed
+
+    longer = {"title": "t" * 80, "minutes": 1440, "follows": [1], "notes": "n" * 500}
+    shorter = longer | {"minutes": 1439}
+    for was, now, misses in [(longer, shorter, []), (shorter, longer, missed)]:
+        call("items/edit_task", wedding_id=wedding, id=2, change={"was": was, "now": now})
+        assert latest_misses(wedding) == misses
+
+
 with tempfile.TemporaryDirectory() as folder:
     with server(f"{folder}/data"):
         call("account/sign_in", email=EMAIL, password=PASSWORD)
@@ -85,3 +104,4 @@ with tempfile.TemporaryDirectory() as folder:
 
     with server(f"{folder}/data"):
         assert call("weddings/day", wedding_id=wedding_id) == day
+        miss_the_closing(wedding_id, day["sheet"]["items"][-1])
