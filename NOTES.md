@@ -11,13 +11,15 @@ The timetable:
 4. A link never points at something that's gone.
 5. If I run over by no more than my spare minutes, I make nothing fixed be missed. One minute more, and something is.
 6. Trying a delay changes nothing for anyone else.
+7. If I try more than my spare minutes, the trial names the moment that my panel names, whatever else is late.
+8. If I try no more than my spare minutes, it names none.
 
 Who may see and do what:
 
-7. Only a wedding's team can see it. To anyone else, the site's staff and admins included, it doesn't exist.
-8. A supplier adds, edits and removes their own tasks, and nobody else can. The planner can only while nobody holds that supplier's seat.
-9. Only the planner changes the fixed moments, the wedding's details and its list of suppliers, or deletes the wedding.
-10. Nobody joins a team without a link from its planner. Only the planner sees a link, and it works once.
+9. Only a wedding's team can see it. To anyone else, the site's staff and admins included, it doesn't exist.
+10. A supplier adds, edits and removes their own tasks, and nobody else can. The planner can only while nobody holds that supplier's seat.
+11. Only the planner changes the fixed moments, the wedding's details and its list of suppliers, or deletes the wedding.
+12. Nobody joins a team without a link from its planner. Only the planner sees a link, and it works once.
 
 ## Other rules
 - Anyone with an account can start a wedding, and is then its planner, who can have tasks too.
@@ -30,6 +32,11 @@ Who may see and do what:
 - A task that leads to no fixed moment has no deadline, and no count of spare minutes.
 - Tasks in a chain share their spare minutes. Each figure assumes that nothing else runs late.
 - A task with under 15 spare minutes is marked as tight.
+- An item is too late for a fixed moment if its end, plus the longest chain of tasks that must run between the two, is after that moment's start. Other work being later doesn't excuse it. A chain doesn't pass through another fixed moment.
+- A trial, and a form's preview, name every moment that their item would be too late for, in order of time, and then show no green message. A moment's form also names the moment itself if it would be missed.
+- Changes names those of the preview's moments whose figure the change raised. A new item's figures rise from zero, and a removal names none.
+- Where other work misses a named moment by more, the message gives both figures. Otherwise, ties included, it just says how much the moment is missed by.
+- A delay of 0 minutes isn't a trial, and shows no message, even for an item that's already too late.
 - Only links are checked. One supplier's tasks may overlap, and so may two fixed moments.
 - Times are on the 24-hour clock, with "+1" after midnight. The form takes a time before 05:00 to be on the next day, unless the planner unticks that.
 - Times are the venue's wall clock, and every hour has 60 minutes, even if the clocks change during the night.
