@@ -26,6 +26,16 @@ pub data Change {
 pub Change is Json
 
 pub fn Change.new(at: Moment, author: Str, verb: Verb, title: Str, impact: Impact) -> Change {
+  claim result.at == at and result.author == author and result.verb == verb and result.title == title
+
+  // It keeps each task that moved, with whose it is and by how much.
+  claim result.shifts.size == impact.moved.size and every i, move in impact.moved {
+    result.shifts[i].title == move.slot.item.title()
+      and result.shifts[i].owner == move.slot.item.owner
+      and result.shifts[i].start == move.slot.start
+      and result.shifts[i].minutes == move.minutes
+  }
+
   shifts = impact.moved.map(move => Shift {
     title: move.slot.item.title(),
     owner: move.slot.item.owner,

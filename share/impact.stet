@@ -18,22 +18,42 @@ pub fn Hit.by_other_work(self) -> Int? {
 pub data Impact { moved: List<Move>, hit: List<Hit> }
 
 pub fn Impact.of_trial(planned: Timetable, tried: Timetable, id: ItemId) -> Impact {
+  claim are_moves(result.moved, planned, tried)
+
   Impact { moved: moves(planned, tried), hit: too_late_for(tried, id) }
 }
 
 pub fn Impact.of_preview(before: Timetable, after: Timetable, id: ItemId) -> Impact {
+  claim are_moves(result.moved, before, after)
+
   Impact { moved: moves(before, after), hit: named_by_form(after, id) }
 }
 
 // The history keeps just those of the preview's moments whose figure the change raised.
 pub fn Impact.of_save(before: Timetable, after: Timetable, id: ItemId) -> Impact {
+  claim are_moves(result.moved, before, after)
+
   earlier = Map.of(named_by_form(before, id), hit => (hit.moment.item.id, hit.minutes))
   var impact = Impact.of_preview(before, after, id)
   impact.hit.retain(hit => hit.minutes > (earlier.get(hit.moment.item.id) else 0))
   impact
 }
 
+// How much later the slot's item starts than it did. A new item hasn't moved.
+pub spec fn moved_by(slot: Slot, before: Timetable) -> Int {
+  if before.get(slot.item.id) is some(was) { slot.start - was.start } else { 0 }
+}
+
+// Each task whose start has changed is listed once, in the day's order, with the difference.
+pub spec fn are_moves(moved: [Move], before: Timetable, after: Timetable) -> Bool {
+  moved.map(move => move.slot)
+      == after.slots.filter(slot => slot.item.plan is :task(_) and moved_by(slot, before) != 0)
+    and every move in moved { move.minutes == moved_by(move.slot, before) }
+}
+
 fn moves(before: Timetable, after: Timetable) -> List<Move> {
+  claim are_moves(result, before, after)
+
   var moved = List<Move>()
   for slot in after.slots {
     if not slot.item.is_fixed()

@@ -110,6 +110,29 @@ fn named_in(impact: Impact) -> List<Named> {
   })
 }
 
+data Pushed { task: Item, start: Int, minutes: Int }
+
+// The tasks that start at another time on `changed`, with its delay, than on `sheet`.
+fn model_pushed(sheet: Sheet, changed: Sheet, delay: Delay) -> List<Pushed> {
+  var pushed = List<Pushed>()
+  for item in changed.items {
+    was = sheet.get(item.id) else continue
+    start = model_start(changed, item, delay)
+    minutes = start - model_start(sheet, was, no_delay)
+    if item.plan is :task(_) and minutes != 0 { pushed.push(Pushed { task: item, start, minutes }) }
+  }
+
+  pushed.sorted_by(it => (it.start, it.task.id))
+}
+
+fn pushed_in(impact: Impact) -> List<Pushed> {
+  impact.moved.map(move => Pushed {
+    task: move.slot.item,
+    start: move.slot.start,
+    minutes: move.minutes,
+  })
+}
+
 // Task 2 is too late for moments 5 and 8, and task 3 is in time for both.
 fn late_morning() -> Sheet {
   morning()
@@ -118,7 +141,7 @@ fn late_morning() -> Sheet {
     .with_item(moment(8, "12:00", ends_day: true))
 }
 
-test "on any sheet, a trial names just the moments that its item is too late for" (
+test "on any sheet, a trial names just the work that it pushes and the moments that it hits" (
   steps: List<Step>,
   minutes: ShortLength,
 ) {
@@ -129,12 +152,14 @@ test "on any sheet, a trial names just the moments that its item is too late for
 
   for item in sheet.items {
     delay = Delay { item: item.id, minutes }
-    expect named_in(Impact.of_trial(Timetable(sheet), Timetable(sheet, delay), item.id))
+    trial = Impact.of_trial(Timetable(sheet), Timetable(sheet, delay), item.id)
+    expect pushed_in(trial) == model_pushed(sheet, sheet, delay)
+    expect named_in(trial)
       == model_named(sheet, delay, fixed => model_lateness(sheet, item, fixed, delay))
   }
 }
 
-test "any edit's preview names what it's too late for, and its save those that it made worse" (
+test "any edit lists what it moves and is too late for, and its save just the misses it made worse" (
   steps: List<Step>,
 ) {
   var sheet = late_morning()
@@ -148,9 +173,13 @@ test "any edit's preview names what it's too late for, and its save those that i
     if sheet.get(id) is some(was) and changed.get(id)?.is_fixed() == not was.is_fixed() { continue }
 
     (before, after) = (Timetable(sheet), Timetable(changed))
+    (preview, saved) = (Impact.of_preview(before, after, id), Impact.of_save(before, after, id))
+    pushed = model_pushed(sheet, changed, no_delay)
+    expect pushed_in(preview) == pushed and pushed_in(saved) == pushed
+
     previewed = model_named(changed, no_delay, fixed => model_figure(changed, id, fixed.id))
-    expect named_in(Impact.of_preview(before, after, id)) == previewed
-    expect named_in(Impact.of_save(before, after, id))
+    expect named_in(preview) == previewed
+    expect named_in(saved)
       == previewed.filter(named => named.minutes > model_figure(sheet, id, named.moment))
     sheet = changed
   }

@@ -43,6 +43,10 @@ pub data Item { key id: ItemId, owner: SeatId, plan: Plan }
 
 // Every time is a number of minutes since the midnight that begins the wedding day.
 pub fn FixedMoment.start(self) -> Int {
+  // The day, the hour and the minute that the planner gave can all be read back.
+  claim result / 60 / 24 == (if @is_next_day { 1 } else { 0 })
+  claim result / 60 % 24 == @at.hour and result % 60 == @at.minute
+
   (if @is_next_day { minutes_per_day } else { 0 }) + @at.hour * 60 + @at.minute
 }
 
@@ -96,8 +100,18 @@ pub fn Item.due_by(self) -> ItemId? {
   if @plan is :task(task) { task.due_by } else { none }
 }
 
+// Whether the item's form has a link to `id`.
+pub spec fn Item.names(self, id: ItemId) -> Bool {
+  match @plan {
+    :task(task) => task.follows.has(id) or task.due_by == id
+    :moment(moment) => moment.waits_for.has(id)
+  }
+}
+
 // Every id that this item links to.
 pub fn Item.named_ids(self) -> List<ItemId> {
+  claim every id: ItemId { result.has(id) == @names(id) }
+
   var ids: List<ItemId> = @follows()
   if @due_by() is some(id) { ids.push(id) }
   ids
@@ -108,6 +122,17 @@ pub fn Item.named_ids(self) -> List<ItemId> {
 pub fn precedes(first: Item, second: Item) -> Bool {
   // A task waits for just what its own supplier has said that it follows.
   claim if second.plan is :task(waiting) { result == waiting.follows.has(first.id) }
+
+  // A task has to be over by a fixed moment if its supplier says so, if the planner has the moment
+  // wait for it, or if the moment ends the day, and not otherwise.
+  claim if first.plan is :task(work) and second.plan is :moment(fixed) {
+    result == (work.due_by == second.id or fixed.waits_for.has(first.id) or fixed.ends_day)
+  }
+
+  // A fixed moment waits for another only if the planner says so, even if it ends the day.
+  claim if first.plan is :moment(_) and second.plan is :moment(fixed) {
+    result == fixed.waits_for.has(first.id)
+  }
 
   if second.follows().has(first.id) { return true }
   :moment(moment) = second.plan else return false

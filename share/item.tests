@@ -37,3 +37,6 @@ test "each kind of link counts, and only in its own direction" {
 
 expect not precedes(task(2, 10, [1]), moment(3, "14:00"))
 expect not precedes(task(2, 10, [1], due_by: 3), task(3, 10, [1]))
+expect not precedes(task(2, 10, [1], due_by: 4), moment(3, "14:00", waits_for: [5]))
+expect not precedes(moment(1, "09:00"), moment(3, "23:00", ends_day: true))
+expect precedes(moment(1, "09:00"), moment(3, "14:00", waits_for: [1]))

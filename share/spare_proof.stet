@@ -53,7 +53,7 @@ pub proof fn one_more_minute_misses(
   lateness_reaches_the_moment(sheet.items, delay, ends_in(tried), deadlines_in(planned), late)
 }
 
-spec fn delays_only(items: [Item], late: Size, delay: Delay) -> Bool {
+pub spec fn delays_only(items: [Item], late: Size, delay: Delay) -> Bool {
   late < items.size and every i in 0..items.size { (items[i].id == delay.item) == (i == late) }
 }
 

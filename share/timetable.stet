@@ -50,6 +50,7 @@ pub data Timetable { sheet: Sheet, slots: List<Slot> }
 // A fixed moment goes above the tasks that start with it.
 pub fn Timetable.new(sheet: Sheet, delay: Delay = no_delay) -> Timetable {
   claim is_permutation(result.slots, slots_of(sheet, delay))
+  claim every i in 1..result.slots.size { result.slots[i - 1].start <= result.slots[i].start }
 
   Timetable {
     sheet,

@@ -10,6 +10,14 @@ pub data Delay { item: ItemId, minutes: DelayLength }
 pub const no_delay = Delay { item: 0, minutes: 0 }
 
 pub fn length(item: Item, delay: Delay) -> Int {
+  spec entered = match item.plan {
+    :task(task) => Int(task.minutes)
+    :moment(moment) => Int(moment.minutes)
+  }
+
+  // An item takes as long as its form says, and a delay adds to just the item that it's tried on.
+  claim if item.id == delay.item { result == entered + delay.minutes } else { result == entered }
+
   item.minutes() + (if item.id == delay.item { delay.minutes } else { 0 })
 }
 

@@ -41,7 +41,7 @@ pub proof fn trial_agrees_with_the_panel(sheet: Sheet, delay: Delay, panel: Slot
   )
 }
 
-proof fn slot_is_found(sheet: Sheet, delay: Delay, position: Size) {
+pub proof fn slot_is_found(sheet: Sheet, delay: Delay, position: Size) {
   require position < sheet.items.size
   claim Timetable(sheet, delay).get(sheet.items[position].id) == slots_of(sheet, delay)[position]
 }
