@@ -36,6 +36,13 @@ pub fn Change.new(at: Moment, author: Str, verb: Verb, title: Str, impact: Impac
       and result.shifts[i].minutes == move.minutes
   }
 
+  // It keeps each moment that was hit, with both figures.
+  claim result.misses.size == impact.hit.size and every i, hit in impact.hit {
+    result.misses[i].title == hit.moment.item.title()
+      and result.misses[i].minutes == hit.minutes
+      and result.misses[i].by_other_work == hit.by_other_work()
+  }
+
   shifts = impact.moved.map(move => Shift {
     title: move.slot.item.title(),
     owner: move.slot.item.owner,

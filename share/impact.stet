@@ -11,6 +11,12 @@ pub data Hit { moment: Slot, minutes: Int }
 
 // How much other work misses the moment by, if that's more than the item does.
 pub fn Hit.by_other_work(self) -> Int? {
+  // There's a second figure unless the item's own accounts for the whole miss, as it does in a tie.
+  claim match result {
+    some(other) => other > @minutes and @moment.missed_by() == other
+    none => @moment.missed_by() <= @minutes
+  }
+
   if @moment.missed_by() > @minutes { @moment.missed_by() } else { none }
 }
 
@@ -19,6 +25,7 @@ pub data Impact { moved: List<Move>, hit: List<Hit> }
 
 pub fn Impact.of_trial(planned: Timetable, tried: Timetable, id: ItemId) -> Impact {
   claim are_moves(result.moved, planned, tried)
+  claim result.hit == too_late_for(tried, id)
 
   Impact { moved: moves(planned, tried), hit: too_late_for(tried, id) }
 }
@@ -26,12 +33,22 @@ pub fn Impact.of_trial(planned: Timetable, tried: Timetable, id: ItemId) -> Impa
 pub fn Impact.of_preview(before: Timetable, after: Timetable, id: ItemId) -> Impact {
   claim are_moves(result.moved, before, after)
 
+  // It names the moments that the item is too late for, and the item itself if that's missed.
+  claim every hit: Hit {
+    result.hit.has(hit)
+      == (too_late_for(after, id).has(hit)
+        or (after.get(id) == hit.moment
+          and hit.minutes == hit.moment.missed_by()
+          and hit.minutes > 0))
+  }
+
   Impact { moved: moves(before, after), hit: named_by_form(after, id) }
 }
 
 // The history keeps just those of the preview's moments whose figure the change raised.
 pub fn Impact.of_save(before: Timetable, after: Timetable, id: ItemId) -> Impact {
   claim are_moves(result.moved, before, after)
+  claim every hit in result.hit { Impact.of_preview(before, after, id).hit.has(hit) }
 
   earlier = Map.of(named_by_form(before, id), hit => (hit.moment.item.id, hit.minutes))
   var impact = Impact.of_preview(before, after, id)

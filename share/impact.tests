@@ -88,7 +88,7 @@ fn model_figure(sheet: Sheet, id: ItemId, moment_id: ItemId) -> Int {
   model_lateness(sheet, item, fixed, no_delay)
 }
 
-data Named { moment: ItemId, minutes: Int, missed_by: Int }
+data Named { moment: ItemId, minutes: Int, missed_by: Int, by_other_work: Int? }
 
 // The moments that have a figure, in order of time.
 fn model_named(sheet: Sheet, delay: Delay, figure: fn(Item) -> Int) -> List<Named> {
@@ -99,6 +99,10 @@ fn model_named(sheet: Sheet, delay: Delay, figure: fn(Item) -> Int) -> List<Name
       moment: fixed.id,
       minutes: figure(fixed),
       missed_by: model_missed_by(sheet, fixed, delay),
+      by_other_work: sheet.items
+        .map(other => model_lateness(sheet, other, fixed, delay))
+        .filter(minutes => minutes > figure(fixed))
+        .max(),
     })
 }
 
@@ -107,6 +111,7 @@ fn named_in(impact: Impact) -> List<Named> {
     moment: hit.moment.item.id,
     minutes: hit.minutes,
     missed_by: hit.moment.missed_by(),
+    by_other_work: hit.by_other_work(),
   })
 }
 

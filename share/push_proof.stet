@@ -1,12 +1,13 @@
 // Proves whose work a delay pushes, and by how much. Nothing here is run.
 import ./chains { Chains, are_chains, chains_from, passed_on_by }
+import ./deadlines { set_by }
 import ./impact { Impact, Move, are_moves, moved_by }
 import ./item { Item }
 import ./order { is_in_order }
 import ./sheet { Sheet }
 import ./spare_proof { delays_only, nothing_earlier_moves }
-import ./timetable { Slot, Timetable, are_slots, ends_in, slots_of }
-import ./timing { Delay, no_delay }
+import ./timetable { Slot, Timetable, are_slots, deadlines_in, ends_in, slots_of }
+import ./timing { Delay, length, no_delay }
 import ./trial_proof { slot_is_found }
 
 // How much later than `slot` starts a chain of tasks reaches it, if the chain begins at `end`.
@@ -135,6 +136,24 @@ pub proof fn slot_in_a_trial(sheet: Sheet, delay: Delay, panel: Slot, other: Slo
   delay_reaches(sheet.items, late, delay, before, after, chains, position)
   task_starts_when_ready(before, sheet.items, no_delay, position)
   task_starts_when_ready(after, sheet.items, delay, position)
+}
+
+// The plan is a trial of no minutes.
+pub proof fn chain_fits_in_the_plan(sheet: Sheet, first: Slot, last: Slot) {
+  require Timetable(sheet).slots.has(first) and Timetable(sheet).slots.has(last)
+  claim if chains_from(sheet, first.item.id).get(last.item.id) is some(chain) {
+    last.ready is some(ready) and first.end + chain <= ready
+  }
+
+  (day, chains) = (slots_of(sheet, no_delay), chains_from(sheet, first.item.id))
+  delay = Delay { item: first.item.id, minutes: 0 }
+  late = day.find(first) else never
+  position = day.find(last) else never
+  prove every item in sheet.items { length(item, delay) == length(item, no_delay) }
+  prove every i in 0..day.size { set_by(sheet.items[i], deadlines_in(day)[i], delay) == set_by(sheet.items[i], deadlines_in(day)[i], no_delay) }
+  prove are_slots(day, sheet.items, delay)
+  delay_travels_along_chains(sheet.items, late, delay, day, day, chains, position)
+  delay_reaches(sheet.items, late, delay, day, day, chains, position)
 }
 
 proof fn slot_is_alone(sheet: Sheet, delay: Delay, position: Size) {

@@ -65,4 +65,8 @@ pub fn Timetable.title_of(self, id: ItemId) -> Text {
   (@get(id) else panic("a sheet has no broken links")).item.title()
 }
 
-pub fn Timetable.missed(self) -> List<Slot> { @slots.filter(slot => slot.missed_by() > 0) }
+pub fn Timetable.missed(self) -> List<Slot> {
+  claim every slot: Slot { result.has(slot) == (@slots.has(slot) and slot.missed_by() != 0) }
+
+  @slots.filter(slot => slot.missed_by() > 0)
+}

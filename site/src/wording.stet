@@ -30,6 +30,15 @@ pub data Verdict { text: Text, tone: Literal }
 
 // For a task, this is its spare minutes. For a fixed moment, it's whether the work is done in time.
 pub fn verdict(slot: Slot) -> Verdict {
+  // A fixed moment's badge gives its figure whenever the work that it waits for ends too late.
+  claim if slot.item.is_fixed() {
+    if slot.ready is some(ready) and ready > slot.start {
+      result.text == "Missed by {duration(slot.missed_by())}"
+    } else {
+      result.text == "On time"
+    }
+  }
+
   if slot.missed_by() > 0 {
     return Verdict { text: "Missed by {duration(slot.missed_by())}", tone: "danger" }
   }

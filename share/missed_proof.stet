@@ -1,0 +1,135 @@
+// Proves the figures that say how much a fixed moment is missed by. Nothing here is run.
+import ./chains { chains_from }
+import ./impact { Hit, Impact }
+import ./item { ItemId, precedes }
+import ./push_proof {
+  chain_fits_in_the_plan, slot_in_a_trial, slot_is_on_the_sheet, task_starts_when_ready,
+}
+import ./sheet { Sheet }
+import ./spare_proof { nothing_earlier_moves, one_more_minute_misses, spare_minutes_are_safe }
+import ./timetable { Slot, Timetable, ends_in, slots_of }
+import ./timing { Delay, no_delay }
+import ./trial_proof { slot_is_found }
+
+pub proof fn missed_by_is_exact(sheet: Sheet, delay: Delay, slot: Slot) {
+  require Timetable(sheet, delay).slots.has(slot)
+
+  spec slots = Timetable(sheet, delay).slots
+
+  // Nothing that a moment waits for ends later than the figure admits, so "On time" can be trusted.
+  claim every work in slots {
+    if precedes(work.item, slot.item) { work.end <= slot.start + slot.missed_by() }
+  }
+
+  // There's no false alarm. Only a fixed moment is missed, and by work that ends just that late.
+  claim if slot.missed_by() != 0 {
+    slot.missed_by() > 0 and slot.item.plan is :moment(fixed) and any work in slots {
+      precedes(work.item, slot.item) and work.end == fixed.start() + slot.missed_by()
+    }
+  }
+
+  day = slots_of(sheet, delay)
+  position = day.find(slot) else never
+  task_starts_when_ready(day, sheet.items, delay, position)
+  prove every i in 0..day.size { slots.has(day[i]) }
+  prove every work in slots { day.has(work) }
+}
+
+// `planned` is the moment's slot in the plan, and `panel` is the late item's.
+pub proof fn trial_shares_out_the_blame(
+  sheet: Sheet,
+  delay: Delay,
+  panel: Slot,
+  planned: Slot,
+  trial: Impact,
+  hit: Hit,
+) {
+  require Timetable(sheet).get(delay.item) == panel
+  require trial == Impact.of_trial(Timetable(sheet), Timetable(sheet, delay), delay.item)
+  require trial.hit.has(hit) and Timetable(sheet).get(hit.moment.item.id) == planned
+
+  // The figure for other work is what the moment is missed by without the delay, so nobody else is
+  // blamed for a minute of it. With no such figure, the item's own is the whole miss.
+  claim if planned.missed_by() > hit.minutes {
+    hit.by_other_work() == planned.missed_by()
+  } else {
+    hit.by_other_work() is none and hit.minutes == hit.moment.missed_by()
+  }
+
+  slot_in_a_trial(sheet, delay, panel, planned)
+  late_item_ends_later(sheet, delay, panel)
+  prove Timetable(sheet, delay).slots.has(hit.moment)
+  prove Timetable(sheet, delay).get(planned.item.id) == hit.moment
+}
+
+// The last figure in a preview's warning is the one on the moment's badge, once it's saved.
+pub proof fn preview_gives_the_whole_miss(
+  before: Timetable,
+  sheet: Sheet,
+  id: ItemId,
+  own: Slot,
+  hit: Hit,
+) {
+  require Timetable(sheet).get(id) == own
+  require Impact.of_preview(before, Timetable(sheet), id).hit.has(hit)
+  claim Timetable(sheet).slots.has(hit.moment)
+  claim (hit.by_other_work() else hit.minutes) == hit.moment.missed_by()
+
+  if hit.moment != own or hit.minutes != own.missed_by() {
+    prove Timetable(sheet).slots.has(hit.moment)
+    chain_fits_in_the_plan(sheet, own, hit.moment)
+  }
+}
+
+proof fn late_item_ends_later(sheet: Sheet, delay: Delay, panel: Slot) {
+  require Timetable(sheet).get(delay.item) == panel
+  claim Timetable(sheet, delay).get(delay.item) is some(tried)
+    and tried.end == panel.end + delay.minutes
+
+  slot_is_on_the_sheet(sheet, no_delay, panel)
+  late = sheet.items.find(panel.item) else never
+  slot_is_found(sheet, no_delay, late)
+  slot_is_found(sheet, delay, late)
+  nothing_earlier_moves(
+    sheet.items,
+    late,
+    delay,
+    ends_in(slots_of(sheet, no_delay)),
+    ends_in(slots_of(sheet, delay)),
+    late,
+  )
+}
+
+// spare_proof.stet's two theorems, in the figures that the screens show. `planned` and `tried` are
+// one item's slots, without the delay and with it.
+pub proof fn spare_and_missed_figures_agree(
+  sheet: Sheet,
+  delay: Delay,
+  panel: Slot,
+  planned: Slot,
+  tried: Slot,
+) {
+  require Timetable(sheet).get(delay.item) == panel
+  require Timetable(sheet).get(planned.item.id) == planned
+  require Timetable(sheet, delay).get(planned.item.id) == tried
+  claim if panel.spare() is some(spare) and delay.minutes > spare {
+    if panel.deadline?.moment == planned.item.id { tried.missed_by() >= delay.minutes - spare }
+  } else {
+    tried.missed_by() <= planned.missed_by()
+  }
+
+  (before, after) = (slots_of(sheet, no_delay), slots_of(sheet, delay))
+  slot_is_on_the_sheet(sheet, no_delay, panel)
+  slot_is_on_the_sheet(sheet, no_delay, planned)
+  late = sheet.items.find(panel.item) else never
+  position = sheet.items.find(planned.item) else never
+  slot_is_found(sheet, no_delay, late)
+  slot_is_found(sheet, no_delay, position)
+  slot_is_found(sheet, delay, position)
+  task_starts_when_ready(after, sheet.items, delay, position)
+  if panel.spare() is some(minutes) and delay.minutes > minutes {
+    one_more_minute_misses(sheet, late, delay, before, after)
+  } else {
+    spare_minutes_are_safe(sheet, late, delay, before, after)
+  }
+}
