@@ -49,13 +49,29 @@ pub fn sort(items: [Item]) -> Sorted {
 
 fn is_waiting(item: Item, others: [Item]) -> Bool { others.any(other => precedes(other, item)) }
 
-// Finds one loop among items that are stuck. Each item in it waits for the next, and the last for
-// the first.
+// Each item in a loop waits for the next, and the last for the first.
+pub spec fn is_loop(ring: [Item]) -> Bool {
+  ring.size > 0
+    and precedes(ring[0], ring[ring.size - 1])
+    and every i in 1..ring.size { precedes(ring[i], ring[i - 1]) }
+}
+
+// Finds one loop among items that are stuck.
 pub fn find_loop(stuck: [Item]) -> List<Item> {
+  proved require stuck.size > 0 and every item in stuck { is_waiting(item, stuck) }
+  claim is_loop(result) and every item in result { stuck.has(item) }
+
   var path = List<Int>(), current = 0
   loop {
+    invariant 0 <= current < stuck.size and every position in path { 0 <= position < stuck.size }
+    invariant every i in 1..path.size { precedes(stuck[path[i]], stuck[path[i - 1]]) }
+    invariant path.is_empty() or precedes(stuck[current], stuck[path[path.size - 1]])
+    invariant path.all_distinct(position => position) and path.size <= stuck.size
+    decreases stuck.size - path.size
+
     if path.find(current) is some(start) { return path[start..].map(position => stuck[position]) }
     path.push(current)
+    proof pigeonhole_in_range(path, position => position, 0, stuck.size)
     current = stuck.find_where(other => precedes(other, stuck[current]))
       else panic("every stuck item waits for another")
   }

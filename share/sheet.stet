@@ -2,7 +2,7 @@
 // can be saved.
 import json { Json }
 import ./item { Item, ItemId, max_items }
-import ./order { is_in_order }
+import ./order { is_in_order, is_loop }
 
 pub data Sheet { items: List<Item> = [], next_id: ItemId = 1 }
   where is_in_order(items)
@@ -25,6 +25,12 @@ fn has_unique_ids(items: [Item]) -> Bool {
 }
 
 fn links_resolve(item: Item, items: [Item]) -> Bool {
+  claim result == every id: ItemId {
+    if item.names(id) {
+      any other in items { other.id == id }
+    }
+  }
+
   item.named_ids().all(id => items.any(other => other.id == id))
 }
 
@@ -38,13 +44,40 @@ pub fn Sheet.get(self, id: ItemId) -> Item? {
   @items.first_where(item => item.id == id)
 }
 
+// Whether every other item that `item` names is on the sheet, and it's only due by a fixed moment.
+spec fn Sheet.can_link(self, item: Item) -> Bool {
+  (every id: ItemId {
+    if item.names(id) and id != item.id {
+      any other in @items { other.id == id }
+    }
+  })
+    and if item.plan is :task(task) and task.due_by is some(due) {
+      any other in @items { other.id == due and other.plan is :moment(_) }
+    }
+}
+
 // Returns the sheet with `item` added, in place of any that has its id.
 pub fn Sheet.with_item(self, item: Item) -> Sheet fails Refusal {
+  require item.id < 1 << 56  // The next id has to fit. They're counted up from 1.
   claim if succeeds {
     every other: Item {
       result.items.has(other) == (other == item or (@items.has(other) and other.id != item.id))
     }
   }
+
+  // Each refusal has to be true, so an edit that has none of these faults is accepted.
+  claim if fails :full { @items.count(other => other.id != item.id) >= 200 }
+  claim if fails :broken_link { not @can_link(item) }
+  claim if fails :circular(ring) {
+    is_loop(ring) and every member in ring {
+      member == item or (@items.has(member) and member.id != item.id)
+    }
+  }
+
+  claim if succeeds { result.items.size <= 200 and @can_link(item) }
+  claim if succeeds { result.next_id >= @next_id }
+  claim never panics
+  claim terminates
 
   var items = @items.filter(other => other.id != item.id)
   items.push(item)
@@ -53,7 +86,13 @@ pub fn Sheet.with_item(self, item: Item) -> Sheet fails Refusal {
   if item.due_by() is some(id) and @get(id)?.is_fixed() != true { fail Refusal.broken_link }
 
   match order.sort(items) {
-    :in_order(sorted) => Sheet { items: sorted, next_id: max(@next_id, item.id + 1) }
+    :in_order(sorted) => {
+      proof permutation_distinct(sorted, items, other => other.id)
+      prove has_unique_ids(sorted)
+      prove every other in items { links_resolve(other, items) }
+      prove every other in sorted { links_resolve(other, sorted) }
+      Sheet { items: sorted, next_id: max(@next_id, item.id + 1) }
+    }
     :stuck(stuck) => fail Refusal.circular(order.find_loop(stuck))
   }
 }
@@ -65,6 +104,16 @@ pub fn Sheet.without(self, id: ItemId) -> Sheet fails Refusal {
       result.items.has(other) == (@items.has(other) and other.id != id)
     }
   }
+
+  // It's refused just if something names the item, and the refusal lists just those that do.
+  claim succeeds == every item in @items { not item.names(id) }
+  claim if fails refusal {
+    refusal is :named_by(listed)
+      and every item: Item { listed.has(item) == (@items.has(item) and item.names(id)) }
+  }
+
+  claim if succeeds { result.next_id == @next_id }
+  claim never panics
 
   naming = @items.filter(item => item.named_ids().has(id))
   if not naming.is_empty() { fail Refusal.named_by(naming) }
