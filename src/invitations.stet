@@ -34,12 +34,10 @@ export query offer(_user: User, db: State, code: Text) -> Offer? { access.offer(
 export mutation accept(user: User, edit db: State, code: Text) -> Text {
   key = db.seat_offered_by(code)
     else fail calls.not_found("That link has been used or canceled. Ask the planner for a new one.")
-  if db.holders.has(key) { panic("only an empty seat has a link") }
   if access.wedding_ids(db, user).has(key.0) {
     fail calls.invalid("You're already on this wedding's team. This link is for someone else.")
   }
 
-  db.invitations.remove(key)
-  db.holders.insert(key, user.id)
+  db.take_seat(key, user.id, code)
   key.0
 }

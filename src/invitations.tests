@@ -3,6 +3,7 @@ import server/scenarios { TestClient }
 import ./account { joined }
 import ./main { play }
 import ./team { Crew, caterer, crew }
+import ./weddings
 
 with scenarios
 
@@ -20,6 +21,24 @@ test "of three people who open one link at once, just one gets the seat" {
     players = ["ben", "bo", "bea"].map(name => joined(name))
     replies = tasks.map_index(3, i => players[i].post_call(Server.invitations.accept(code)))
     expect replies.map(reply => reply.status()).sorted() == [200, 404, 404]
+  })
+}
+
+test "each link gives its own seat, and nothing like its code gives any" {
+  play(() => {
+    Crew { id, pia, .. } = crew()
+    (band, florist) =
+      (pia.send(Server.team.add_seat(id, "Band")), pia.send(Server.team.add_seat(id, "Florist")))
+    (_, code, ben) = (link_for(pia, id, band), link_for(pia, id, florist), joined("ben"))
+    guesses: List<Text> = ["", id, code.first_bytes(code.size - 1), "{code}0"]
+    for guess in guesses {
+      expect ben.send(Server.invitations.offer(guess)) is none
+      expect ben.send(Server.invitations.accept(guess)) fails e and e.kind is :not_found
+    }
+
+    expect ben.send(Server.invitations.accept(code)) == id
+    expect ben.send(Server.weddings.day(id)).my_seat == florist
+    expect pia.send(Server.invitations.links(id)).map(link => link.seat) == [band]
   })
 }
 

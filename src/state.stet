@@ -57,16 +57,51 @@ pub type State {
   pub sheets: store.Table<Text, Private<Sheet>> = store.Table(),  // by wedding id
   pub history: History = store.Table(),
 
-  // The id of the user who has each seat. An empty seat has no row.
-  pub holders: store.Table<SeatKey, Text, store.InMemory, HolderIndexes> = store.Table(),
+  // The id of the user who has each seat. An empty seat has no row. Other modules can only change
+  // it by the methods below, since a rule can't see which code a caller sent.
+  pub readonly holders: store.Table<SeatKey, Text, store.InMemory, HolderIndexes> = store.Table(),
 
   // The code of each link that hasn't been used.
   pub invitations: store.Table<SeatKey, Private<Text>, store.InMemory, InvitationIndexes> =
     store.Table(),
 }
 
+// Whether the seat has a link, whose code has the same hash as this one.
+pub spec fn State.is_code_for(self, seat: SeatKey, code: Str) -> Bool {
+  @invitations.row(seat) is some(link)
+    and link.read(private_rows.read_as(link.owner)) is some(its_code)
+    and sha256.sha256(its_code) == sha256.sha256(code)
+}
+
 pub fn State.seat_offered_by(self, code: Str) -> SeatKey? {
+  claim match result {
+    some(offered) => @is_code_for(offered, code)
+    none => every seat: SeatKey { not @is_code_for(seat, code) }
+  }
+
   (try @invitations.find(it => it.code_hash, sha256.sha256(code))).0
+}
+
+// This is the only way onto an existing wedding's team.
+pub fn State.take_seat(edit self, seat: SeatKey, user_id: Str, code: Str) {
+  // Joining takes the code of that seat's own link.
+  proved require @is_code_for(seat, code)
+
+  if @holders.has(seat) { panic("only an empty seat has a link") }
+  @invitations.remove(seat)
+  @holders.insert(seat, user_id)
+}
+
+pub fn State.seat_planner(edit self, new_wedding_id: Str, user_id: Str) {
+  require not @weddings.has(new_wedding_id)
+
+  @holders.insert((new_wedding_id, planner_seat), user_id)
+}
+
+pub fn State.empty_seat(edit self, seat: SeatKey) { @holders.remove(seat) }
+
+pub fn State.empty_all_seats(edit self, wedding_id: Str) {
+  _ = @holders.remove_range(:under(wedding_id))
 }
 
 pub fn State.is_planner(self, user_id: Str, wedding_id: Str) -> Bool {
@@ -167,6 +202,14 @@ pub State is saved_state.Stored {
 
     kept_invitations = tx.keeps_rule("only the planner makes a link", only_planner_invites)
     proved require kept_invitations
+
+    link_lasts = invitations.all_changes(before.invitations, (seat, _, _) => {
+      is_used = holders.has(seat) and not before.holders.has(seat)
+      is_used or before.is_planner(tx.user_id, seat.0)
+    })
+
+    kept_links = tx.keeps_rule("a link lasts until it's used or the planner cancels it", link_lasts)
+    proved require kept_links
 
     joins_by_link = holders.all_changes(before.holders, (seat, _, new_holder) => {
       holder = new_holder else return true

@@ -49,6 +49,11 @@ test "only the planner makes a link" {
     == (user == "pia")
 }
 
+test "a link lasts until it's used or the planner cancels it" {
+  user = each("pia", "cal", "mal")
+  expect is_allowed(user, db => db.invitations.remove(("w", 2))) == (user == "pia")
+}
+
 fn use_link(edit db: State, seat: SeatId, user_id: Str) {
   db.invitations.remove(("w", 2))
   db.holders.put(("w", seat), user_id)

@@ -59,7 +59,7 @@ export mutation vacate(user: User, edit db: State, wedding_id: Text, seen: Seen<
   seat = member.wedding(db).seat(seen.value.id)
   member.check_may_vacate(seat.id)
   seen.check_unchanged(teammate(db, member, seat))
-  db.holders.remove((wedding_id, seat.id))
+  db.empty_seat((wedding_id, seat.id))
 }
 
 // The tests here are all that the decision rests on, so it takes no Seen.

@@ -4,7 +4,7 @@ import server/backend { Tx, User }
 import server/private_rows { Private }
 import ../share/sheet { Sheet }
 import ../share/timetable { Timetable }
-import ../share/wedding { Details, SeatId, planner_seat }
+import ../share/wedding { Details, SeatId }
 import ./access { Member }
 import ./state { State, Wedding }
 import ./team { Teammate }
@@ -66,9 +66,9 @@ export mutation start(user: User, edit db: State, edit tx: Tx, details: Details)
 // Saves a new wedding with `user` as its planner, and returns its id.
 pub fn insert(edit db: State, edit tx: Tx, user: User, new_wedding: Wedding, sheet: Sheet) -> Text {
   id = tx.new_id()
+  db.seat_planner(id, user.id)
   db.weddings.insert(id, Private(id, new_wedding))
   db.sheets.insert(id, Private(id, sheet))
-  db.holders.insert((id, planner_seat), user.id)
   id
 }
 
@@ -90,6 +90,6 @@ export mutation delete(user: User, edit db: State, wedding_id: Text, seen: Seen<
   db.weddings.remove(wedding_id)
   db.sheets.remove(wedding_id)
   _ = db.history.remove_range(:under(wedding_id))
-  _ = db.holders.remove_range(:under(wedding_id))
+  db.empty_all_seats(wedding_id)
   _ = db.invitations.remove_range(:under(wedding_id))
 }
