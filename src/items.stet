@@ -13,6 +13,7 @@ import ../share/wedding { SeatId, planner_seat }
 import ./access { Member }
 import ./account
 import ./history
+import ./history_rules { EntryKey, gains_just }
 import ./state { State }
 
 export mutation add_task(
@@ -106,6 +107,10 @@ fn save(edit db: State, edit tx: Tx, member: Member, changed: Sheet, verb: Verb,
   proved require member.may_save(db, Private(member.wedding_id(), changed))
   claim if succeeds {
     db.sheets.row(member.wedding_id()) is some(saved) and member.may_save(old db, saved)
+  }
+
+  claim if succeeds {
+    any added: EntryKey { gains_just(added, old db.history, db.history) }
   }
 
   id = member.wedding_id()

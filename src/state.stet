@@ -10,6 +10,7 @@ import ../share/change { Change }
 import ../share/item { Item }
 import ../share/sheet { Sheet }
 import ../share/wedding { Details, Seat, SeatId, planner_seat }
+import ./history_rules { is_crowded_out }
 import ./roles { Role }
 
 // A form shows the message that follows each `where`.
@@ -168,7 +169,7 @@ pub State is saved_state.Stored {
   // This runs after every change, whichever mutation, job or sign-up made it. If a rule is broken,
   // nothing is saved.
   fn rules(before: State, after: State, edit tx: saved_state.Tx) {
-    State { names, weddings, sheets, history: _, holders, invitations } = after
+    State { names, weddings, sheets, history, holders, invitations } = after
 
     only_own_name = names.all_changes(before.names, (member_id, _, _) => member_id == tx.user_id)
     tx.guard_rule(
@@ -195,6 +196,16 @@ pub State is saved_state.Stored {
 
     kept_own_items = tx.keeps_rule("everyone changes only their own items", only_own_items)
     proved require kept_own_items
+
+    entries_last = history.all_changes(before.history, (key, old_entry, new_entry) => {
+      if old_entry is none { return true }
+      new_entry is none
+        and (not weddings.has(key.0) or is_crowded_out(key, before.history, history))
+    })
+
+    kept_entries =
+      tx.keeps_rule("an entry in the history is never edited, or dropped early", entries_last)
+    proved require kept_entries
 
     only_planner_invites = invitations.all_changes(before.invitations, (seat, _, code) => {
       code is none or before.is_planner(tx.user_id, seat.0)

@@ -11,20 +11,37 @@ fn wedding_at(venue: wedding.Place) -> Private<Wedding> {
 
 fn put_items(edit db: State, items: [Item]) { db.sheets.put("w", Private("w", sheet_of(items))) }
 
+fn entry_key(number: Int) -> (Text, Text) { ("w", number.zero_pad(2)) }
+
+fn entry(author: Str, verb: change.Verb, title: Str) -> Change {
+  Change { at: Moment.epoch(), author, verb, title, shifts: [], misses: [] }
+}
+
+fn put_entry(edit db: State, number: Int, told: Change) {
+  db.history.put(entry_key(number), Private("w", told))
+}
+
 // Pia plans the wedding "w", and Cal has seat 1 and its task. Seat 2 is empty, and has a link.
-fn sample_state() -> State {
+fn sample_state(entry_count: Int) -> State {
   var sample = State {}
   sample.weddings.insert("w", wedding_at("The barn"))
   sample.holders.insert(("w", planner_seat), "pia")
   sample.holders.insert(("w", 1), "cal")
   sample.invitations.insert(("w", 2), Private("w", "code"))
   put_items(edit sample, [moment(1, "09:00"), task(2, 10, [1])])
+  for number in 1..=entry_count { put_entry(edit sample, number, entry("cal", :edited, "T2")) }
+
   sample
 }
 
 // Returns whether the rules let `user_id` make this edit, starting from `sample_state`.
-fn is_allowed(user_id: Str, role: Int = 0, make_edit: fn(edit State)) -> Bool {
-  before = sample_state()
+fn is_allowed(
+  user_id: Str,
+  role: Int = 0,
+  entry_count: Int = 2,
+  make_edit: fn(edit State),
+) -> Bool {
+  before = sample_state(entry_count)
   var after = copy before, tx = saved_state.fake_tx(user_id, Moment.epoch(), role)
   make_edit(edit after)
   saved_state.run_rules(before, after, edit tx)
@@ -89,4 +106,27 @@ test "only the planner moves a fixed moment, or deletes the sheet" {
   items = [moment(1, "10:00"), task(2, 10, [1])]
   expect is_allowed(user, db => put_items(edit db, items)) == (user == "pia")
   expect is_allowed(user, db => db.sheets.remove("w")) == (user == "pia")
+}
+
+test "nobody edits or erases an entry, but it goes with its wedding" {
+  (user, entry_count, number) = (each("pia", "cal"), each(2, 50), each(1, 2))
+  expect not is_allowed(
+    user,
+    entry_count: entry_count,
+    db => put_entry(edit db, number, entry("pia", :edited, "T2")),
+  )
+  expect not is_allowed(user, entry_count: entry_count, db => db.history.remove(entry_key(number)))
+  expect is_allowed(user, db => {
+    db.weddings.remove("w")
+    _ = db.history.remove_range(:under("w"))
+  }) == (user == "pia")
+}
+
+test "a new entry crowds out only the oldest, and only of 50" {
+  (entry_count, dropped) = (each(49, 50), each(1, 2))
+  expect is_allowed("cal", entry_count: entry_count, db => {
+    put_items(edit db, [moment(1, "09:00"), task(2, 99, [1])])
+    put_entry(edit db, 99, entry("cal", :edited, "T2"))
+    db.history.remove(entry_key(dropped))
+  }) == (entry_count == 50 and dropped == 1)
 }
