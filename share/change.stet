@@ -25,23 +25,25 @@ pub data Change {
 // Everyone on a team sees all of its history.
 pub Change is Json
 
+// Whether it has each task that moved and each moment that was hit, in order, with their figures.
+pub spec fn Change.lists(self, impact: Impact) -> Bool {
+  @shifts.size == impact.moved.size and @misses.size == impact.hit.size
+    and (every i, move in impact.moved {
+      @shifts[i].title == move.slot.item.title()
+        and @shifts[i].owner == move.slot.item.owner
+        and @shifts[i].start == move.slot.start
+        and @shifts[i].minutes == move.minutes
+    })
+    and every i, hit in impact.hit {
+      @misses[i].title == hit.moment.item.title()
+        and @misses[i].minutes == hit.minutes
+        and @misses[i].by_other_work == hit.by_other_work()
+    }
+}
+
 pub fn Change.new(at: Moment, author: Str, verb: Verb, title: Str, impact: Impact) -> Change {
   claim result.at == at and result.author == author and result.verb == verb and result.title == title
-
-  // It keeps each task that moved, with whose it is and by how much.
-  claim result.shifts.size == impact.moved.size and every i, move in impact.moved {
-    result.shifts[i].title == move.slot.item.title()
-      and result.shifts[i].owner == move.slot.item.owner
-      and result.shifts[i].start == move.slot.start
-      and result.shifts[i].minutes == move.minutes
-  }
-
-  // It keeps each moment that was hit, with both figures.
-  claim result.misses.size == impact.hit.size and every i, hit in impact.hit {
-    result.misses[i].title == hit.moment.item.title()
-      and result.misses[i].minutes == hit.minutes
-      and result.misses[i].by_other_work == hit.by_other_work()
-  }
+  claim result.lists(impact)
 
   shifts = impact.moved.map(move => Shift {
     title: move.slot.item.title(),

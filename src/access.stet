@@ -8,6 +8,7 @@ import ../share/item { Item, ItemId }
 import ../share/sheet { Sheet }
 import ../share/wedding { Details, SeatId, planner_seat }
 import ./account
+import ./history_rules { EntryKey, is_truthful }
 import ./state { State, Wedding }
 
 // Someone on a wedding's team. Only this module can make one, so an export can't skip the test.
@@ -84,6 +85,14 @@ pub fn Member.check_may_change(self, db: State, item: Item) {
 pub spec fn Member.may_save(self, db: State, new_sheet: Private<Sheet>) -> Bool {
   db.sheets.row(@reader.owner) is some(old_sheet)
     and db.may_replace(@user_id, @reader, old_sheet, new_sheet)
+}
+
+// Whether `State.rules` would believe this entry, about a change that the member made `at` a time.
+pub spec fn Member.is_told_by(self, key: EntryKey, before: State, after: State, at: Moment) -> Bool {
+  after.history.row(key) is some(entry)
+    and before.sheets.row(@reader.owner) is some(old_sheet)
+    and after.sheets.row(@reader.owner) is some(new_sheet)
+    and is_truthful(entry, @reader, before.names.row(@user_id) else "", at, old_sheet, new_sheet)
 }
 
 pub fn Member.item_to_change(self, db: State, id: ItemId) -> Item {

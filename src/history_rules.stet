@@ -1,5 +1,9 @@
 // What `State.rules` asks of a wedding's history. The code that writes the history calls none of
 // these functions, so a slip there can't change the rules too.
+import server/private_rows { Private, Reader }
+import ../share/change { Change, Verb }
+import ../share/item { Item }
+import ../share/sheet { Sheet }
 import ./state { History }
 
 // A wedding's id, and then the entry's.
@@ -24,4 +28,47 @@ pub spec fn gains_just(added: EntryKey, before: History, after: History) -> Bool
       or identical(after.row(key), before.row(key))
       or (after.row(key) is none and is_surplus(key, before, after))
   }
+}
+
+// The wedding's entries that weren't there before.
+pub fn new_keys(wedding_id: Str, before: History, after: History) -> List<EntryKey> {
+  claim every key: EntryKey {
+    result.has(key) == (key.0 == wedding_id and before.row(key) is none and after.row(key) is not none)
+  }
+
+  after.keys_in(:under(wedding_id)).filter(key => not before.has(key))
+}
+
+// Whether `verb` is what happened to `item`, and nothing happened to any other.
+pub fn is_whole_story(verb: Verb, item: Item, was: Sheet, now: Sheet) -> Bool {
+  had_id = was.items.any(other => other.id == item.id)
+  has_happened = match verb {
+    :added => now.items.has(item) and not had_id
+    :edited => now.items.has(item) and had_id and not was.items.has(item)
+    :removed => was.items.has(item) and not now.items.any(other => other.id == item.id)
+  }
+
+  has_happened
+    and was.items.all(other => other.id == item.id or now.items.has(other))
+    and now.items.all(other => other.id == item.id or was.items.has(other))
+}
+
+// Whether the entry says who turned the old sheet into the new one, when, and what they did.
+pub fn is_truthful(
+  row: Private<Change>,
+  reader: Reader,
+  author: Str,
+  at: Moment,
+  old_sheet: Private<Sheet>,
+  new_sheet: Private<Sheet>,
+) -> Bool {
+  entry = row.read(reader) else return false
+  was = old_sheet.read(reader) else return false
+  now = new_sheet.read(reader) else return false
+  entry.author == author and entry.at == at and describes(entry.verb, entry.title, was, now)
+}
+
+fn describes(verb: Verb, title: Str, was: Sheet, now: Sheet) -> Bool {
+  items = if verb is :removed { was.items[..] } else { now.items[..] }
+  items.any(item => item.title() == title and is_whole_story(verb, item, was, now))
 }

@@ -12,8 +12,7 @@ import ../share/timetable { Timetable }
 import ../share/wedding { SeatId, planner_seat }
 import ./access { Member }
 import ./account
-import ./history
-import ./history_rules { EntryKey, gains_just }
+import ./history_rules { EntryKey, gains_just, is_whole_story }
 import ./state { State }
 
 export mutation add_task(
@@ -105,19 +104,25 @@ fn put(edit db: State, edit tx: Tx, member: Member, item: Item) {
 
 fn save(edit db: State, edit tx: Tx, member: Member, changed: Sheet, verb: Verb, item: Item) {
   proved require member.may_save(db, Private(member.wedding_id(), changed))
+  proved require member.sheet(db) returns was and is_whole_story(verb, item, was, changed)
   claim if succeeds {
     db.sheets.row(member.wedding_id()) is some(saved) and member.may_save(old db, saved)
   }
 
   claim if succeeds {
-    any added: EntryKey { gains_just(added, old db.history, db.history) }
+    any added: EntryKey {
+      added.0 == member.wedding_id()
+        and gains_just(added, old db.history, db.history)
+        and member.is_told_by(added, old db, db, tx.now)
+    }
   }
 
   id = member.wedding_id()
   impact = Impact.of_save(Timetable(member.sheet(db)), Timetable(changed), item.id)
   change = Change(tx.now, account.name_of(db, member.user_id), verb, item.title(), impact)
-  history.record(edit db.history, id, tx.new_id(), change)
-  db.sheets.put(id, Private(id, changed))
+  entry_id = tx.new_id()
+  db.save_sheet(id, changed, item, entry_id, change)
+  prove member.is_told_by((id, entry_id), old db, db, tx.now)
 }
 
 fn explained(refusal: Refusal) -> CallError { calls.invalid(refusal.message()) }

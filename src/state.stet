@@ -10,8 +10,10 @@ import ../share/change { Change }
 import ../share/item { Item }
 import ../share/sheet { Sheet }
 import ../share/wedding { Details, Seat, SeatId, planner_seat }
-import ./history_rules { is_crowded_out }
+import ./history_rules { is_crowded_out, is_truthful, new_keys }
 import ./roles { Role }
+
+part writes
 
 // A form shows the message that follows each `where`.
 pub type UserName = Text
@@ -51,15 +53,15 @@ pub InvitationIndexes is store.Indexes<SeatKey, Private<Text>> {
 pub type History = store.Table<(Text, Text), Private<Change>>
 
 // Each private row is owned by its wedding's id, and access.stet opens it only for that team.
+// writes.stet has the only ways to change the tables that are `readonly`.
 pub type State {
   // By user id. Show these to others, and not email addresses.
   pub names: store.Table<Text, UserName> = store.Table(),
   pub weddings: store.Table<Text, Private<Wedding>> = store.Table(),
   pub sheets: store.Table<Text, Private<Sheet>> = store.Table(),  // by wedding id
-  pub history: History = store.Table(),
+  pub readonly history: History = store.Table(),
 
-  // The id of the user who has each seat. An empty seat has no row. Other modules can only change
-  // it by the methods below, since a rule can't see which code a caller sent.
+  // The id of the user who has each seat. An empty seat has no row.
   pub readonly holders: store.Table<SeatKey, Text, store.InMemory, HolderIndexes> = store.Table(),
 
   // The code of each link that hasn't been used.
@@ -81,28 +83,6 @@ pub fn State.seat_offered_by(self, code: Str) -> SeatKey? {
   }
 
   (try @invitations.find(it => it.code_hash, sha256.sha256(code))).0
-}
-
-// This is the only way onto an existing wedding's team.
-pub fn State.take_seat(edit self, seat: SeatKey, user_id: Str, code: Str) {
-  // Joining takes the code of that seat's own link.
-  proved require @is_code_for(seat, code)
-
-  if @holders.has(seat) { panic("only an empty seat has a link") }
-  @invitations.remove(seat)
-  @holders.insert(seat, user_id)
-}
-
-pub fn State.seat_planner(edit self, new_wedding_id: Str, user_id: Str) {
-  require not @weddings.has(new_wedding_id)
-
-  @holders.insert((new_wedding_id, planner_seat), user_id)
-}
-
-pub fn State.empty_seat(edit self, seat: SeatKey) { @holders.remove(seat) }
-
-pub fn State.empty_all_seats(edit self, wedding_id: Str) {
-  _ = @holders.remove_range(:under(wedding_id))
 }
 
 pub fn State.is_planner(self, user_id: Str, wedding_id: Str) -> Bool {
@@ -196,6 +176,33 @@ pub State is saved_state.Stored {
 
     kept_own_items = tx.keeps_rule("everyone changes only their own items", only_own_items)
     proved require kept_own_items
+
+    is_recorded = sheets.all_changes(before.sheets, (id, old_row, new_row) => {
+      old_row is none or new_row is none or not new_keys(id, before.history, history).is_empty()
+    })
+
+    kept_recording = tx.keeps_rule("each change to a sheet goes in its history", is_recorded)
+    proved require kept_recording
+
+    nothing_forged = history.all_changes(before.history, (key, _, new_entry) => {
+      entry = new_entry else return true
+      old_sheet = before.sheets.get(key.0) else return false
+      new_sheet = sheets.get(key.0) else return false
+      (reader, author) = (private_rows.read_as(key.0), before.names.get(tx.user_id) else "")
+      is_truthful(entry, reader, author, tx.now, old_sheet, new_sheet)
+        and new_keys(key.0, before.history, history).all(other => other == key)
+    })
+
+    kept_truth =
+      tx.keeps_rule("a new entry in the history says what happened, once", nothing_forged)
+    proved require kept_truth
+
+    // This rests on the order of the store's ids, which a proof doesn't know.
+    goes_last = history.all_changes(before.history, (key, _, new_entry) => {
+      new_entry is none or history.keys_in(:under(key.0)).last() == key
+    })
+
+    tx.guard_rule("a new entry in the history comes after the others", goes_last)
 
     entries_last = history.all_changes(before.history, (key, old_entry, new_entry) => {
       if old_entry is none { return true }

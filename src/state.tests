@@ -21,9 +21,16 @@ fn put_entry(edit db: State, number: Int, told: Change) {
   db.history.put(entry_key(number), Private("w", told))
 }
 
+fn save(edit db: State, items: [Item], told: Change) {
+  put_items(edit db, items)
+  put_entry(edit db, 99, told)
+}
+
 // Pia plans the wedding "w", and Cal has seat 1 and its task. Seat 2 is empty, and has a link.
 fn sample_state(entry_count: Int) -> State {
   var sample = State {}
+  for name in ["pia", "cal", "mal"] { sample.names.insert(name, name) }
+
   sample.weddings.insert("w", wedding_at("The barn"))
   sample.holders.insert(("w", planner_seat), "pia")
   sample.holders.insert(("w", 1), "cal")
@@ -91,20 +98,25 @@ test "only the planner takes someone else off a team" {
 
 test "only a task's supplier adds, edits or removes it" {
   (user, opening) = (each("pia", "cal", "mal"), moment(1, "09:00"))
-  items: List<Item> =
-    each([opening, task(2, 10, [1]), task(3, 10, [1])], [opening, task(2, 99, [1])], [opening])
-  expect is_allowed(user, db => put_items(edit db, items)) == (user == "cal")
+  added = [opening, task(2, 10, [1]), task(3, 10, [1])]
+  edited = [opening, task(2, 99, [1])]
+  expect is_allowed(user, db => save(edit db, added, entry(user, :added, "T3"))) == (user == "cal")
+  expect is_allowed(user, db => save(edit db, edited, entry(user, :edited, "T2")))
+    == (user == "cal")
+  expect is_allowed(user, db => save(edit db, [opening], entry(user, :removed, "T2")))
+    == (user == "cal")
 }
 
 test "nobody takes a task over, or passes theirs off on someone else" {
   items = [moment(1, "09:00"), Item { ..task(2, 10, [1]), owner: planner_seat }]
-  expect not is_allowed(each("pia", "cal"), db => put_items(edit db, items))
+  user = each("pia", "cal")
+  expect not is_allowed(user, db => save(edit db, items, entry(user, :edited, "T2")))
 }
 
 test "only the planner moves a fixed moment, or deletes the sheet" {
   user = each("pia", "cal", "mal")
   items = [moment(1, "10:00"), task(2, 10, [1])]
-  expect is_allowed(user, db => put_items(edit db, items)) == (user == "pia")
+  expect is_allowed(user, db => save(edit db, items, entry(user, :edited, "M1"))) == (user == "pia")
   expect is_allowed(user, db => db.sheets.remove("w")) == (user == "pia")
 }
 
@@ -122,11 +134,38 @@ test "nobody edits or erases an entry, but it goes with its wedding" {
   }) == (user == "pia")
 }
 
+fn lengthened() -> List<Item> { [moment(1, "09:00"), task(2, 99, [1])] }
+
 test "a new entry crowds out only the oldest, and only of 50" {
   (entry_count, dropped) = (each(49, 50), each(1, 2))
   expect is_allowed("cal", entry_count: entry_count, db => {
-    put_items(edit db, [moment(1, "09:00"), task(2, 99, [1])])
-    put_entry(edit db, 99, entry("cal", :edited, "T2"))
+    save(edit db, lengthened(), entry("cal", :edited, "T2"))
     db.history.remove(entry_key(dropped))
   }) == (entry_count == 50 and dropped == 1)
+}
+
+test "an entry has to give the right person, time, verb and title" {
+  honest = entry("cal", :edited, "T2")
+  told = each(
+    honest,
+    Change { ..honest, author: "pia" },
+    Change { ..honest, at: Moment.epoch() + 1s },
+    Change { ..honest, verb: :added },
+    Change { ..honest, verb: :removed },
+    Change { ..honest, title: "M1" },
+  )
+  expect is_allowed("cal", db => save(edit db, lengthened(), told)) == (told == honest)
+}
+
+test "a change to a sheet has just one entry, which comes last and leaves nothing out" {
+  told = entry("cal", :edited, "T2")
+  expect not is_allowed("cal", db => put_items(edit db, lengthened()))
+  expect not is_allowed("cal", db => put_entry(edit db, 99, told))
+  expect not is_allowed("cal", db => save(edit db, lengthened() + [task(3, 10, [1])], told))
+
+  numbers: List<Int> = each([0], [98, 99], [99])
+  expect is_allowed("cal", db => {
+    put_items(edit db, lengthened())
+    for number in numbers { put_entry(edit db, number, told) }
+  }) == (numbers == [99])
 }

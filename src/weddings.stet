@@ -89,7 +89,7 @@ export mutation delete(user: User, edit db: State, wedding_id: Text, seen: Seen<
   seen.check_unchanged(saved.details)
   db.weddings.remove(wedding_id)
   db.sheets.remove(wedding_id)
-  _ = db.history.remove_range(:under(wedding_id))
+  db.delete_history(wedding_id)
   db.empty_all_seats(wedding_id)
   _ = db.invitations.remove_range(:under(wedding_id))
 }
