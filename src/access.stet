@@ -19,7 +19,13 @@ const no_such_wedding = "That wedding has been deleted, or you aren't on its tea
 
 pub fn member(db: State, user: User, wedding_id: Str) -> Member {
   claim if succeeds {
-    result.reader.owner == wedding_id and db.holders.get((wedding_id, result.seat)) == user.id
+    result.reader.owner == wedding_id
+      and result.user_id == user.id
+      and db.holders.get((wedding_id, result.seat)) == user.id
+  }
+
+  claim if fails {
+    every held: SeatId { db.holders.get((wedding_id, held)) != user.id }
   }
 
   ((_, seat), _) = db.holders.find(it => it.member, (user.id, wedding_id))
@@ -59,6 +65,9 @@ pub fn Member.wedding(self, db: State) -> Wedding {
 // ## The sheet
 
 pub fn Member.sheet(self, db: State) -> Sheet {
+  claim succeeds == db.sheets.has(@wedding_id())
+  claim if succeeds { db.saved_sheet(@wedding_id()) is some(saved) and identical(result, saved) }
+
   stored = db.sheets.get(@wedding_id()) else fail calls.not_found(no_such_wedding)
   @open(stored)
 }
@@ -88,7 +97,13 @@ pub spec fn Member.may_save(self, db: State, new_sheet: Private<Sheet>) -> Bool 
 }
 
 // Whether `State.rules` would believe this entry, about a change that the member made `at` a time.
-pub spec fn Member.is_told_by(self, key: EntryKey, before: State, after: State, at: Moment) -> Bool {
+pub spec fn Member.is_told_by(
+  self,
+  key: EntryKey,
+  before: State,
+  after: State,
+  at: Moment,
+) -> Bool {
   after.history.row(key) is some(entry)
     and before.sheets.row(@reader.owner) is some(old_sheet)
     and after.sheets.row(@reader.owner) is some(new_sheet)

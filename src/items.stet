@@ -105,16 +105,15 @@ fn put(edit db: State, edit tx: Tx, member: Member, item: Item) {
 fn save(edit db: State, edit tx: Tx, member: Member, changed: Sheet, verb: Verb, item: Item) {
   proved require member.may_save(db, Private(member.wedding_id(), changed))
   proved require member.sheet(db) returns was and is_whole_story(verb, item, was, changed)
-  claim if succeeds {
-    db.sheets.row(member.wedding_id()) is some(saved) and member.may_save(old db, saved)
-  }
+  claim succeeds
+    and db.saved_sheet(member.wedding_id()) is some(saved)
+    and identical(saved, changed)
+  claim db.sheets.row(member.wedding_id()) is some(saved) and member.may_save(old db, saved)
 
-  claim if succeeds {
-    any added: EntryKey {
-      added.0 == member.wedding_id()
-        and gains_just(added, old db.history, db.history)
-        and member.is_told_by(added, old db, db, tx.now)
-    }
+  claim any added: EntryKey {
+    added.0 == member.wedding_id()
+      and gains_just(added, old db.history, db.history)
+      and member.is_told_by(added, old db, db, tx.now)
   }
 
   id = member.wedding_id()

@@ -69,6 +69,10 @@ pub type State {
     store.Table(),
 }
 
+pub spec fn State.saved_sheet(self, wedding_id: Str) -> Sheet? {
+  try (try @sheets.row(wedding_id)).read(private_rows.read_as(wedding_id))
+}
+
 // Whether the seat has a link, whose code has the same hash as this one.
 pub spec fn State.is_code_for(self, seat: SeatKey, code: Str) -> Bool {
   @invitations.row(seat) is some(link)
@@ -98,14 +102,17 @@ pub fn State.looks_after(self, user_id: Str, wedding_id: Str, seat: SeatId) -> B
 }
 
 pub fn State.may_change(self, user_id: Str, wedding_id: Str, item: Item) -> Bool {
-  // The rules and the mutations both call this, so these say for themselves what it must not allow.
-  claim if result and item.is_fixed() { @holders.get((wedding_id, planner_seat)) == user_id }
+  // The rules and the mutations both call this, so these say for themselves just what it allows.
+  claim if item.is_fixed() {
+    result == (@holders.get((wedding_id, planner_seat)) == user_id)
+  }
+
   claim if not item.is_fixed() and @holders.get((wedding_id, item.owner)) is some(supplier) {
     result == (supplier == user_id)
   }
 
-  claim if result and not @holders.has((wedding_id, item.owner)) {
-    @holders.get((wedding_id, planner_seat)) == user_id
+  claim if not @holders.has((wedding_id, item.owner)) {
+    result == (@holders.get((wedding_id, planner_seat)) == user_id)
   }
 
   if item.is_fixed() { return @is_planner(user_id, wedding_id) }

@@ -45,8 +45,7 @@ pub fn State.save_sheet(
   entry: Change,
 ) {
   // The entry lists the work that this change moves, and the moments that it makes worse.
-  proved require @sheets.row(wedding_id) is some(saved)
-    and saved.read(private_rows.read_as(wedding_id)) is some(was)
+  proved require @saved_sheet(wedding_id) is some(was)
     and entry.title == item.title()
     and is_whole_story(entry.verb, item, was, changed)
     and entry.lists(Impact.of_save(Timetable(was), Timetable(changed), item.id))

@@ -1,0 +1,118 @@
+// Proves that the server accepts each valid change to a sheet, and saves what was sent. A server
+// that refused them all would keep every rule in `State.rules`. Nothing here is run.
+import calls { Edit, Seen }
+import server/backend { Tx, User }
+import ../share/item { FixedMoment, Item, ItemId, Task }
+import ../share/sheet { Sheet }
+import ../share/wedding { SeatId, planner_seat }
+import ./access
+import ./items
+import ./state { State }
+
+pub type Request =
+  | add_task(SeatId, Task)
+  | add_moment(FixedMoment)
+  | edit_task(ItemId, Edit<Task>)
+  | edit_moment(ItemId, Edit<FixedMoment>)
+
+// This is none for an item that isn't there, and for a form that's out of date.
+fn Request.item(self, sheet: Sheet) -> Item? {
+  match self {
+    :add_task(owner, task) => Item { id: sheet.next_id, owner, plan: :task(task) }
+    :add_moment(moment) => Item { id: sheet.next_id, owner: planner_seat, plan: :moment(moment) }
+    :edit_task(id, change) => {
+      saved = try sheet.get(id)
+      Item { ..saved, plan: :task(change.over(try saved.task()) catch _ { return none }) }
+    }
+    :edit_moment(id, change) => {
+      saved = try sheet.get(id)
+      Item { ..saved, plan: :moment(change.over(try saved.moment()) catch _ { return none }) }
+    }
+  }
+}
+
+fn Request.send(self, user: User, edit db: State, edit tx: Tx, wedding_id: Text) {
+  match self {
+    :add_task(owner, task) => _ = items.add_task(user, edit db, edit tx, wedding_id, owner, task)
+    :add_moment(moment) => _ = items.add_moment(user, edit db, edit tx, wedding_id, moment)
+    :edit_task(id, change) => _ = items.edit_task(user, edit db, edit tx, wedding_id, id, change)
+    :edit_moment(id, change) =>
+      _ = items.edit_moment(user, edit db, edit tx, wedding_id, id, change)
+  }
+}
+
+// These two return true at once unless the change is valid. share/sheet.stet says just which ones
+// a sheet accepts.
+pub fn valid_item_is_accepted(
+  user: User,
+  edit db: State,
+  edit tx: Tx,
+  wedding_id: Text,
+  request: Request,
+) -> Bool fails nothing {
+  claim result
+
+  member = access.member(db, user, wedding_id) catch _ { return true }
+  sheet = member.sheet(db) catch _ { return true }
+  seats = (member.wedding(db) catch _ { return true }).seats
+  if request is :add_task(owner, _) and not seats.any(seat => seat.id == owner) { return true }
+  item = request.item(sheet) else return true
+  if not db.may_change(user.id, wedding_id, item) { return true }
+  _ = sheet.with_item(item) catch _ { return true }
+
+  request.send(user, edit db, edit tx, wedding_id) catch _ { return false }
+  true
+}
+
+pub fn valid_removal_is_accepted(
+  user: User,
+  edit db: State,
+  edit tx: Tx,
+  wedding_id: Text,
+  seen: Seen<Item>,
+) -> Bool fails nothing {
+  claim result
+
+  member = access.member(db, user, wedding_id) catch _ { return true }
+  sheet = member.sheet(db) catch _ { return true }
+  saved = sheet.get(seen.value.id) else return true
+  seen.check_unchanged(saved) catch _ { return true }
+  if sheet.items.any(other => other.named_ids().has(saved.id)) { return true }
+  if not db.may_change(user.id, wedding_id, saved) { return true }
+
+  items.remove(user, edit db, edit tx, wedding_id, seen) catch _ { return false }
+  true
+}
+
+pub fn accepted_item_is_saved(
+  user: User,
+  edit db: State,
+  edit tx: Tx,
+  wedding_id: Text,
+  request: Request,
+) -> ProofOnly<Bool> fails nothing {
+  claim result
+
+  request.send(user, edit db, edit tx, wedding_id) catch _ { return proof_only(true) }
+  proof_only(
+    (old db).saved_sheet(wedding_id) is some(was)
+      and request.item(was) is some(item)
+      and db.saved_sheet(wedding_id) is some(now)
+      and now.items.has(item)
+  )
+}
+
+pub fn accepted_removal_is_saved(
+  user: User,
+  edit db: State,
+  edit tx: Tx,
+  wedding_id: Text,
+  seen: Seen<Item>,
+) -> ProofOnly<Bool> fails nothing {
+  claim result
+
+  items.remove(user, edit db, edit tx, wedding_id, seen) catch _ { return proof_only(true) }
+  proof_only(
+    db.saved_sheet(wedding_id) is some(now) and every item in now.items { item.id != seen.value.id }
+  )
+}
