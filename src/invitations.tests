@@ -1,7 +1,6 @@
-import tasks
 import server/scenarios { TestClient }
 import ./account { joined }
-import ./main { play }
+import ./main { play, race }
 import ./team { Crew, caterer, crew }
 import ./weddings
 
@@ -19,8 +18,22 @@ test "of three people who open one link at once, just one gets the seat" {
     Crew { id, pia, .. } = crew()
     code = link_for(pia, id, pia.send(Server.team.add_seat(id, "Band")))
     players = ["ben", "bo", "bea"].map(name => joined(name))
-    replies = tasks.map_index(3, i => players[i].post_call(Server.invitations.accept(code)))
+    replies = race(3, i => players[i].post_call(Server.invitations.accept(code)))
     expect replies.map(reply => reply.status()).sorted() == [200, 404, 404]
+  })
+}
+
+test "when a link is opened as the planner deletes its seat, just one succeeds" {
+  play(() => {
+    Crew { id, pia, .. } = crew()
+    (band, ben) = (pia.send(Server.team.add_seat(id, "Band")), joined("ben"))
+    accepting = Server.invitations.accept(link_for(pia, id, band))
+    deleting = Server.team.delete_seat(id, band)
+    replies = race(2, i => if i == 0 { ben.post_call(accepting) } else { pia.post_call(deleting) })
+
+    has_joined = not ben.send(Server.weddings.mine()).is_empty()
+    expect replies.map(reply => reply.status()) == if has_joined { [200, 400] } else { [404, 200] }
+    expect pia.send(Server.weddings.day(id)).team.any(seat => seat.id == band) == has_joined
   })
 }
 

@@ -1,10 +1,10 @@
 // These scenes call the server directly, as anyone could.
-import tasks
 import server/scenarios { TestClient, anonymous, kill, start }
 import ../share/item { TaskLength, Title, clock }
 import ./account { joined, signed_in }
+import ./history
 import ./invitations { link_for }
-import ./main { play }
+import ./main { play, race }
 import ./team { Crew, caterer, crew, photographer, seen_seat }
 import ./weddings
 
@@ -122,11 +122,33 @@ test "when two suppliers add the halves of a loop at once, just one half is save
       (copy cal, editing(cal, id, tables, task => { task.follows = [lights] })),
       (copy flo, editing(flo, id, lights, task => { task.follows = [tables] })),
     ]
-    replies = simulate(only: [], () => tasks.map_index(2, i => halves[i].0.post_call(halves[i].1)))
+    replies = race(2, i => halves[i].0.post_call(halves[i].1))
 
     expect replies.count(reply => reply.status() == 200) == 1
     expect replies.count(reply => reply.contains("That would make a loop")) == 1
     expect sheet_of(cal, id).items.count(item => item.follows() == [opening]) == 1
+
+    changes = cal.send(Server.history.latest(id))
+    expect changes.size == 8
+    expect changes[0].author == if replies[0].status() == 200 { "cal" } else { "flo" }
+  })
+}
+
+test "when three people add the thirds of a loop at once, just two are saved" {
+  play(() => {
+    Crew { id, pia, cal, flo } = planned_day()
+    cards = pia.send(Server.items.add_task(id, planner_seat, new_task("Place cards", 5, [opening])))
+    thirds = [
+      (copy cal, editing(cal, id, tables, task => { task.follows = [lights] })),
+      (copy flo, editing(flo, id, lights, task => { task.follows = [cards] })),
+      (copy pia, editing(pia, id, cards, task => { task.follows = [tables] })),
+    ]
+    replies = race(3, i => thirds[i].0.post_call(thirds[i].1))
+
+    expect replies.count(reply => reply.status() == 200) == 2
+    expect replies.count(reply => reply.contains("That would make a loop")) == 1
+    expect sheet_of(cal, id).items.count(item => item.follows() == [opening]) == 1
+    expect cal.send(Server.history.latest(id)).size == 10
   })
 }
 
@@ -135,9 +157,7 @@ test "when one supplier links to a task as another removes it, just one succeeds
     Crew { id, cal, flo, .. } = planned_day()
     removing = Server.items.remove(id, seen_item(cal, id, 7))
     linking = Server.items.add_task(id, photographer, new_task("Cake photos", 10, [7]))
-    replies = simulate(only: [], () => {
-      tasks.map_index(2, i => if i == 0 { cal.post_call(removing) } else { flo.post_call(linking) })
-    })
+    replies = race(2, i => if i == 0 { cal.post_call(removing) } else { flo.post_call(linking) })
 
     expect replies.map(reply => reply.status()).sorted() == [200, 400]
   })

@@ -1,5 +1,6 @@
 // Scenes run the real main on a simulated network, disk and clock.
-import server/scenarios
+import tasks
+import server/scenarios { Reply }
 import ./account { joined }  // so that stet eval has it
 
 // Starts the server and runs a scene. Put any settings that the server needs here, as in "LIMIT=5".
@@ -13,4 +14,16 @@ pub fn play(scene: fn()) {
   ]
 
   scenarios.run(main, settings: settings, scene)
+}
+
+// Sends calls at about the same time. A scene is long, so `simulate` tries only some ten orders of
+// it. This has it do that for each gap between the calls, in either direction, from none to about
+// as long as a call takes.
+pub fn race(count: Size, send: concurrent fn(Size) -> Reply) -> List<Reply> {
+  gap = each(-5..=5)
+  simulate(only: [], () => tasks.map_index(count, i => {
+    place = if gap < 0 { count - 1 - i } else { i }
+    _ = tasks.sleep(1ms * (place * gap.abs()))
+    send(i)
+  }))
 }
