@@ -66,7 +66,9 @@ pub fn Member.wedding(self, db: State) -> Wedding {
 
 pub fn Member.sheet(self, db: State) -> Sheet {
   claim succeeds == db.sheets.has(@wedding_id())
-  claim if succeeds { db.saved_sheet(@wedding_id()) is some(saved) and identical(result, saved) }
+  claim if succeeds {
+    db.saved_sheet(@wedding_id()) is some(saved) and identical(result, saved)
+  }
 
   stored = db.sheets.get(@wedding_id()) else fail calls.not_found(no_such_wedding)
   @open(stored)

@@ -1,14 +1,18 @@
 import calls { Edit, Seen }
+import time
 import server/access_test { Customer }
 import server/scenarios { TestClient, anonymous }
 import server/two_worlds
 import ../share/item { FixedMoment, Item, clock }
+import ../share/wedding { Details }
 import ./account { joined, signed_in }
 import ./invitations { link_for }
-import ./items { editing, new_task, opening, planned_day, sheet_of }
+import ./items { editing, new_task, opening, planned_day, sheet_of, tables }
 import ./main { play }
 import ./people { invited }
-import ./team { Crew, caterer, hire, seen_seat, start_wedding }
+import ./team { Crew, caterer, hire, photographer, seen_seat, start_wedding }
+import ./weddings
+import ./reset
 
 // This fails if a user can see or change what's another's, or use what's only for staff. It finds
 // each export by itself.
@@ -27,35 +31,61 @@ test "each route keeps users apart" with scenarios {
 test "nobody outside a wedding's team can tell what's on its sheet" with scenarios {
   set_time_limit(5m)
   two_worlds.run(play, worlds => {
-    Crew { id, cal, .. } = planned_day()
-    mal = joined("mal")
+    Crew { id, pia, cal, flo } = planned_day()
+    pia.send(Server.team.vacate(id, seen_seat(pia, id, photographer)))
+    (mal, _) = invited("mal")  // This shows two_worlds a call of set_password that works.
     _ = worlds.secretly(
       owner: cal,
-      outsiders: [mal, anonymous()],
+      outsiders: [mal, flo, anonymous()],
       () => cal.post_call(Server.items.add_task(id, caterer, new_task("Surprise", 5, [opening]))),
     )
 
     // An exact guess at the secret gets the same answer whether or not it's right.
     guess = new_task("Surprise", 5, [opening])
-    _ = mal.post_call(Server.items.edit_task(id, 8, Edit.of(guess, guess)))
-    _ = mal.post_call(Server.items.remove(id, Seen.of(Item {
-      id: 8,
-      owner: caterer,
-      plan: :task(guess),
-    })))
+    for outsider in [mal, flo, anonymous()] {
+      _ = outsider.post_call(Server.items.edit_task(id, 8, Edit.of(guess, guess)))
+      _ = outsider.post_call(Server.items.remove(id, Seen.of(Item {
+        id: 8,
+        owner: caterer,
+        plan: :task(guess),
+      })))
+
+      try_other_writes(outsider, id)
+    }
   })
+}
+
+// two_worlds can't make up arguments for these. They fit the wedding in `planned_day`.
+fn try_other_writes(outsider: TestClient, id: Str) {
+  opens = FixedMoment { title: "Venue opens", at: clock("11:00") }
+  _ = outsider.post_call(Server.items.add_moment(id, opens))
+  _ = outsider.post_call(Server.items.edit_moment(id, opening, Edit.of(opens, FixedMoment {
+    ..opens,
+    minutes: 5,
+  })))
+
+  laying = new_task("Lay tables", 120, [opening])
+  _ = outsider.post_call(Server.items.edit_task(id, tables, Edit.of(laying, laying)))
+
+  date = time.Date.parse("2027-06-12") else never
+  details = Details { couple: "Ada & Sam", date, venue: "The barn" }
+  _ = outsider.post_call(Server.weddings.delete(id, Seen.of(details)))
+  _ = outsider.post_call(Server.reset.set_password("a-guess", "another-password"))
 }
 
 test "only staff can tell what a member's email address is" with scenarios {
   set_time_limit(5m)
   two_worlds.run(play, worlds => {
     (admin, (bo, _)) = (signed_in("admin"), invited("bo"))
+    id = start_wedding(bo)
     _ = worlds.secretly_either(
       owner: admin,
       outsiders: [bo, anonymous()],
       () => admin.post_call(Server.people.invite("Ann", "ann@example.com", :member)),
       () => admin.post_call(Server.people.invite("Ann", "amy@example.com", :member)),
     )
+
+    for outsider in [anonymous(), bo] { try_other_writes(outsider, id) }
   })
 }
 
@@ -107,5 +137,6 @@ fn change_the_sheet(planner: TestClient, id: Str, name: Str) {
   adding = Server.items.add_task(id, 0, new_task("Toast to {name}", 10, [moment_id], dance))
   (kept, removed) = (planner.send(adding), planner.send(adding))
   _ = planner.send(editing(planner, id, kept, task => { task.minutes = 20 }))
+  _ = planner.send(editing(planner, id, removed, task => { task.follows = [moment_id, kept] }))
   planner.send(Server.items.remove(id, Seen.of(sheet_of(planner, id).get(removed) else never)))
 }

@@ -64,6 +64,7 @@ test "only the planner makes, sees and cancels links" {
     code = link_for(pia, id, band)
     expect link_for(pia, id, band) == code
     expect cal.send(Server.invitations.links(id)).is_empty()
+    expect not cal.post_call(Server.weddings.day(id)).contains(code)
     expect cal.send(Server.invitations.cancel(id, band)) fails e and e.kind is :forbidden
 
     pia.send(Server.invitations.cancel(id, band))
