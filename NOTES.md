@@ -21,6 +21,10 @@ Who may see and do what:
 11. Only the planner changes the fixed moments, the wedding's details and its list of suppliers, or deletes the wedding.
 12. Nobody joins a team without a link from its planner. Only the planner sees a link, and it works once.
 
+The history:
+
+13. Each change to a sheet has one true entry in Changes. Nobody can forge, edit or erase one. It goes only with its wedding, or once 50 newer ones have come.
+
 ## Other rules
 - Anyone with an account can start a wedding, and is then its planner, who can have tasks too.
 - Everyone on a team sees the whole timetable, notes included, and can try a delay on anyone's task.

@@ -27,7 +27,8 @@ pub Change is Json
 
 // Whether it has each task that moved and each moment that was hit, in order, with their figures.
 pub spec fn Change.lists(self, impact: Impact) -> Bool {
-  @shifts.size == impact.moved.size and @misses.size == impact.hit.size
+  @shifts.size == impact.moved.size
+    and @misses.size == impact.hit.size
     and (every i, move in impact.moved {
       @shifts[i].title == move.slot.item.title()
         and @shifts[i].owner == move.slot.item.owner
@@ -42,7 +43,10 @@ pub spec fn Change.lists(self, impact: Impact) -> Bool {
 }
 
 pub fn Change.new(at: Moment, author: Str, verb: Verb, title: Str, impact: Impact) -> Change {
-  claim result.at == at and result.author == author and result.verb == verb and result.title == title
+  claim result.at == at
+    and result.author == author
+    and result.verb == verb
+    and result.title == title
   claim result.lists(impact)
 
   shifts = impact.moved.map(move => Shift {

@@ -150,7 +150,11 @@ pub proof fn chain_fits_in_the_plan(sheet: Sheet, first: Slot, last: Slot) {
   late = day.find(first) else never
   position = day.find(last) else never
   prove every item in sheet.items { length(item, delay) == length(item, no_delay) }
-  prove every i in 0..day.size { set_by(sheet.items[i], deadlines_in(day)[i], delay) == set_by(sheet.items[i], deadlines_in(day)[i], no_delay) }
+  prove every i in 0..day.size {
+    set_by(sheet.items[i], deadlines_in(day)[i], delay)
+      == set_by(sheet.items[i], deadlines_in(day)[i], no_delay)
+  }
+
   prove are_slots(day, sheet.items, delay)
   delay_travels_along_chains(sheet.items, late, delay, day, day, chains, position)
   delay_reaches(sheet.items, late, delay, day, day, chains, position)

@@ -66,7 +66,9 @@ pub fn Timetable.title_of(self, id: ItemId) -> Text {
 }
 
 pub fn Timetable.missed(self) -> List<Slot> {
-  claim every slot: Slot { result.has(slot) == (@slots.has(slot) and slot.missed_by() != 0) }
+  claim every slot: Slot {
+    result.has(slot) == (@slots.has(slot) and slot.missed_by() != 0)
+  }
 
   @slots.filter(slot => slot.missed_by() > 0)
 }

@@ -1,4 +1,4 @@
-// What `State.rules` asks of a wedding's history. The code that writes the history calls none of
+// What `State.rules` asks of a wedding's history. The code that writes the history runs none of
 // these functions, so a slip there can't change the rules too.
 import server/private_rows { Private, Reader }
 import ../share/change { Change, Verb }
@@ -11,8 +11,9 @@ pub type EntryKey = (Text, Text)
 
 // Whether the entry was its wedding's oldest, and 50 are left.
 pub spec fn is_surplus(key: EntryKey, before: History, after: History) -> Bool {
-  after.count_in(:under(key.0)) >= 50
-    and every other: EntryKey { if other.0 == key.0 and before.row(other) is not none { key <= other } }
+  after.count_in(:under(key.0)) >= 50 and every other: EntryKey {
+    if other.0 == key.0 and before.row(other) is not none { key <= other }
+  }
 }
 
 pub fn is_crowded_out(key: EntryKey, before: History, after: History) -> Bool {
@@ -33,7 +34,8 @@ pub spec fn gains_just(added: EntryKey, before: History, after: History) -> Bool
 // The wedding's entries that weren't there before.
 pub fn new_keys(wedding_id: Str, before: History, after: History) -> List<EntryKey> {
   claim every key: EntryKey {
-    result.has(key) == (key.0 == wedding_id and before.row(key) is none and after.row(key) is not none)
+    result.has(key)
+      == (key.0 == wedding_id and before.row(key) is none and after.row(key) is not none)
   }
 
   after.keys_in(:under(wedding_id)).filter(key => not before.has(key))
