@@ -4,55 +4,11 @@
 It then closes the longest possible loop, adds one task too many, and restarts the server.
 Last, it has the longest possible chain miss a fixed moment.
 """
-import contextlib
-import json
-import os
-import subprocess
 import tempfile
-import time
-import urllib.error
-import urllib.request
-import uuid
 
-URL = os.environ["URL"]
-EMAIL, PASSWORD = "pia@example.com", "a-long-test-password"
+from support.built_server import call, server, sign_in
+
 MAX_ITEMS = 200
-
-browser = urllib.request.build_opener(
-    urllib.request.ProxyHandler({}), urllib.request.HTTPCookieProcessor()
-)
-
-
-def call(export, status=200, **arguments):
-    headers = {"Content-Type": "application/json", "Idempotency-Key": uuid.uuid4().hex, "Origin": URL}
-    request = urllib.request.Request(f"{URL}/_calls/{export}", json.dumps(arguments).encode(), headers)
-    try:
-        reply = browser.open(request, timeout=30)
-    except urllib.error.HTTPError as refusal:
-        reply = refusal
-    body = reply.read()
-    assert reply.status == status, (export, reply.status, body)
-    return json.loads(body)
-
-
-def wait_until_up():
-    for _ in range(300):
-        with contextlib.suppress(OSError):
-            return browser.open(f"{URL}/healthz", timeout=5)
-        time.sleep(0.1)
-    raise SystemExit("The server didn't start.")
-
-
-@contextlib.contextmanager
-def server(data):
-    settings = {"DATA": data, "ADMIN_EMAIL": EMAIL, "ADMIN_PASSWORD": PASSWORD}
-    process = subprocess.Popen([os.environ["PROGRAM"]], env=os.environ | settings)
-    try:
-        wait_until_up()
-        yield
-    finally:
-        process.kill()
-        process.wait()
 
 
 def add_task(wedding, follows, status=200):
@@ -95,7 +51,7 @@ def miss_the_closing(wedding, last_item):
 
 with tempfile.TemporaryDirectory() as folder:
     with server(f"{folder}/data"):
-        call("account/sign_in", email=EMAIL, password=PASSWORD)
+        sign_in()
         wedding_id = fill_a_wedding()
         day = call("weddings/day", wedding_id=wedding_id)
         assert len(day["sheet"]["items"]) == MAX_ITEMS

@@ -1,0 +1,57 @@
+"""Starts the built server for a script, and calls it as a browser would."""
+import contextlib
+import json
+import os
+import subprocess
+import time
+import urllib.error
+import urllib.request
+import uuid
+
+URL = os.environ["URL"]
+EMAIL, PASSWORD = "pia@example.com", "a-long-test-password"
+
+browser = urllib.request.build_opener(
+    urllib.request.ProxyHandler({}), urllib.request.HTTPCookieProcessor()
+)
+
+
+def fetch(path, body=None, headers={}):
+    """Returns the reply, even if it's a refusal."""
+    usual = {"Content-Type": "application/json", "Idempotency-Key": uuid.uuid4().hex, "Origin": URL}
+    request = urllib.request.Request(URL + path, body, headers if body is None else usual | headers)
+    try:
+        return browser.open(request, timeout=30)
+    except urllib.error.HTTPError as refusal:
+        return refusal
+
+
+def call(export, status=200, **arguments):
+    reply = fetch(f"/_calls/{export}", json.dumps(arguments).encode())
+    body = reply.read()
+    assert reply.status == status, (export, reply.status, body)
+    return json.loads(body)
+
+
+def sign_in():
+    call("account/sign_in", email=EMAIL, password=PASSWORD)
+
+
+def wait_until_up():
+    for _ in range(300):
+        with contextlib.suppress(OSError):
+            return browser.open(f"{URL}/healthz", timeout=5)
+        time.sleep(0.1)
+    raise SystemExit("The server didn't start.")
+
+
+@contextlib.contextmanager
+def server(data):
+    settings = {"DATA": data, "ADMIN_EMAIL": EMAIL, "ADMIN_PASSWORD": PASSWORD}
+    process = subprocess.Popen([os.environ["PROGRAM"]], env=os.environ | settings)
+    try:
+        wait_until_up()
+        yield
+    finally:
+        process.kill()
+        process.wait()
