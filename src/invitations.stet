@@ -7,7 +7,7 @@ import ../share/wedding { SeatId }
 import ./access { Link, Offer }
 import ./state { State }
 
-// These are in a query of their own, so that they're never compressed with other people's text.
+// These are in a query of their own, so that main.stet can keep them out of what's compressed.
 export query links(user: User, db: State, wedding_id: Text) -> List<Link> {
   access.member(db, user, wedding_id).links(db)
 }

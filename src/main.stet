@@ -6,7 +6,6 @@ import settings
 import system
 import server/backend
 import server/built_page
-import server/compression
 import server/config
 import server/earlier_pages
 import server/http
@@ -20,6 +19,11 @@ import ./state { database }
 // Only someone on a wedding's team can look inside its rows. A link shows just what it offers, and
 // the rules show nothing.
 claim never uses private_rows.read_as except [access.member, access.offer, state.State.rules]
+
+// The size of a compressed reply could give a link's code away to a supplier whose text is in it
+// too. Documents are compressed, so `invitations` isn't listed here. A live update has several
+// queries' results, so `serve` isn't told to compress calls.
+const drawn_queries: [http.DrawnQuery] = ["/_calls/account", "/_calls/history", "/_calls/weddings"]
 
 fn main() {
   system.private_file_modes()  // so that this machine's other users can't read what it saves
@@ -45,10 +49,9 @@ fn main() {
         router => {
           routes.add(edit router)
 
-          router.public_page("GET /*", page)
+          router.public_page("GET /*", page, drawn_queries: drawn_queries)
           router.health("/healthz", () => true)
         },
-        order: compression.Gzipped(),
       )
     })
   }
