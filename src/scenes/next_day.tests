@@ -21,3 +21,30 @@ test "an early start stays on the wedding day when the planner changes its time"
     expect tab.texts(css(".start")) == ["04:45"]
   })
 }
+
+const next_day = "After midnight, on the next day"
+
+test "the form guesses the day from each time, until the planner has overruled it" with test_tabs {
+  play(() => {
+    pia = joined("pia")
+    tab = pia.open_tab("/weddings/{start_wedding(pia)}?item=1")
+    tab.click("Add a fixed moment")
+    tab.type("Moment", "Coach")
+
+    (first_time, first_guess) = each(("", false), ("04:30", true), ("10:00", false))
+    if first_time != "" { tab.type("Time", first_time) }
+
+    is_overruled = each(false, true)
+    if is_overruled { tab.click(next_day) }
+
+    if first_time != "" and each(false, true) {
+      tab.click("Save")
+      tab.click("Edit")
+    }
+
+    for (at, guess) in [("04:59", true), ("05:00", false), ("00:00", true), ("23:59", false)] {
+      tab.type("Time", at)
+      expect tab.is_checked(next_day) == if is_overruled { not first_guess } else { guess }
+    }
+  })
+}
