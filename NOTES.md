@@ -42,7 +42,7 @@ The history:
 - Where other work misses a named moment by more, the message gives both figures. Otherwise, ties included, it just says how much the moment is missed by.
 - A delay of 0 minutes isn't a trial, and shows no message, even for an item that's already too late.
 - Only links are checked. One supplier's tasks may overlap, and so may two fixed moments.
-- Times are on the 24-hour clock, with "+1" after midnight. The form takes a time before 05:00 to be on the next day, unless the planner unticks that.
+- Times are on the 24-hour clock, with "+1" after midnight. The form takes a time before 05:00 to be on the next day, until the planner ticks or unticks that box themselves. A moment that's saved against that guess keeps its day when its time is changed.
 - Times are the venue's wall clock, and every hour has 60 minutes, even if the clocks change during the night.
 - Something can't be removed while a task or a moment names it. The refusal says which.
 - When a supplier leaves, or the planner takes them off the team, their tasks stay. The planner looks after them until someone else takes the seat.

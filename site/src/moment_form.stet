@@ -54,19 +54,30 @@ pub view MomentDialog(day: Day, saved: Item?, on.close) {
 }
 
 view MomentFields(day: Day, edit moment: Draft<FixedMoment?>) {
+  var is_day_chosen = false
   live tasks = Timetable(day.sheet).slots.filter(slot => not slot.item.is_fixed())
+  live seems_next_day = @moment.at.value() is some(at) and at.hour < first_morning_hour
 
-  fn guess_the_day() {
-    if @moment.at.value() is some(at) { @moment.is_next_day.set(at.hour < first_morning_hour) }
+  // The planner may have overruled the guess before this form was opened.
+  fn notice_an_earlier_choice() {
+    if @moment.is_next_day.value() != @seems_next_day { @is_day_chosen = true }
   }
 
   <Field label="Moment" value={edit @moment.title} placeholder="Ceremony" required autofocus/>
   <div class="field-pair">
-    <Field label="Time" type="time" value={edit @moment.at} on.change={guess_the_day()} required/>
+    <Field
+      label="Time"
+      type="time"
+      value={edit @moment.at}
+      on.focus={notice_an_earlier_choice()}
+      on.change={if not @is_day_chosen { @moment.is_next_day.set(@seems_next_day) }}
+      required
+    />
     <Field label="Minutes" type="number" value={edit @moment.minutes} required/>
   </div>
   <label>
-    <input type="checkbox" checked={edit @moment.is_next_day}/>"After midnight, on the next day"
+    <input type="checkbox" checked={edit @moment.is_next_day} on.change={@is_day_chosen = true}/>
+    "After midnight, on the next day"
   </label>
   <label>
     <input type="checkbox" checked={edit @moment.ends_day}/>"Every task must be over by then"
