@@ -1,7 +1,7 @@
 // What becomes of a dialog's unsaved typing.
 import test_tabs
 import server/scenarios
-import ../items { planned_day }
+import ../items { ceremony, planned_day, tables }
 import ../main { play }
 import ../team { Crew }
 
@@ -18,5 +18,32 @@ test "one Escape too many, to close the suggestions, doesn't lose a new task" wi
 
     tab.click("Add a task")
     expect tab.value("Notes") == "Table 4 has a nut allergy."
+  })
+}
+
+test "each dialog keeps its typing until that's saved or canceled" with test_tabs {
+  set_time_limit(3m)
+  play(() => {
+    Crew { id, pia, cal, .. } = planned_day()
+    (person, address, button, field) = each(
+      (pia, Text("/"), "Plan a wedding", "Venue"),
+      (pia, "/weddings/{id}", "Edit details", "Venue"),
+      (pia, "/weddings/{id}", "Add a fixed moment", "Notes"),
+      (pia, "/weddings/{id}?item={ceremony}", "Edit", "Notes"),
+      (cal, "/weddings/{id}", "Add a task", "Notes"),
+      (cal, "/weddings/{id}?item={tables}", "Edit", "Notes"),
+    )
+    tab = person.open_tab(address)
+    tab.click(button)
+    untouched = tab.value(field)
+    tab.type(field, "By the side gate")
+
+    if each(true, false) { tab.press("escape") } else { tab.reload() }
+    tab.click(button)
+    expect tab.value(field) == "By the side gate"
+
+    tab.click("Cancel")
+    tab.click(button)
+    expect tab.value(field) == untouched
   })
 }
