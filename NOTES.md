@@ -44,6 +44,7 @@ The history:
 - Only links are checked. One supplier's tasks may overlap, and so may two fixed moments.
 - Times are on the 24-hour clock, with "+1" after midnight. The form takes a time before 05:00 to be on the next day, until the planner ticks or unticks that box themselves. A moment that's saved against that guess keeps its day when its time is changed.
 - Times are the venue's wall clock, and every hour has 60 minutes, even if the clocks change during the night.
+- What's typed in a dialog stays on the device until it's saved, canceled or discarded, or the person signs out. Escape and a reload keep all of it but the choice of "Whose task".
 - Something can't be removed while a task or a moment names it. The refusal says which.
 - When a supplier leaves, or the planner takes them off the team, their tasks stay. The planner looks after them until someone else takes the seat.
 - A person has one seat in a wedding. A seat can be deleted once it has no holder and no tasks.

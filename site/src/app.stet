@@ -14,8 +14,8 @@ import ./team_screen
 import ./timeline_screen
 import ./welcome { Welcome }
 
-// The page's settings, which an ordinary app leaves as they are.
-const config = site.Config {}
+// A draft may have a wedding's private notes, and the device may be the venue's.
+const config = site.Config { erase_unsent_at_sign_out: true }
 
 // This takes a screen's place if there's no such address, or if a query that the screen awaits is
 // refused.

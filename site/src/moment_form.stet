@@ -1,4 +1,5 @@
 // The dialog in which the planner adds a fixed moment or edits one.
+import drafts
 import editing { Draft }
 import widgets/dialog
 import ../../share/item { FixedMoment, Item }
@@ -37,6 +38,7 @@ pub view MomentDialog(day: Day, saved: Item?, on.close) {
     >
       <div class="stack"><MomentFields day={day} moment={edit @draft}/></div>
       <Preview day={day} item={@typed}/>
+      <drafts.Autosave name="moment {saved?.id else 0}"/>
       <footer>
         <button
           type="button"

@@ -1,4 +1,5 @@
 // The dialog that adds a task or edits one.
+import drafts
 import editing { Draft }
 import widgets/dialog
 import ../../share/item { Item, ItemId, Task }
@@ -48,6 +49,7 @@ pub view TaskDialog(day: Day, saved: Item?, on.close) {
         }
       </div>
       <Preview day={day} item={@typed}/>
+      <drafts.Autosave name="task {saved?.id else 0}"/>
       <footer>
         <button
           type="button"

@@ -1,5 +1,6 @@
 // The dialogs for a wedding's details.
 import calls
+import drafts
 import editing { Draft }
 import router
 import widgets/dialog
@@ -22,8 +23,17 @@ pub view NewWeddingDialog(on.close) {
       }
     >
       <DetailsFields details={edit @draft}/>
+      <drafts.Autosave name="new wedding"/>
       <footer>
-        <button type="button" on.click={on.close()}>"Cancel"</button>
+        <button
+          type="button"
+          on.click={
+            form.reset()
+            on.close()
+          }
+        >
+          "Cancel"
+        </button>
         <button class="primary">"Start planning"</button>
       </footer>
     </form>
@@ -60,9 +70,19 @@ pub view EditWeddingDialog(wedding_id: Text, details: Details, on.close) {
       }
     >
       <DetailsFields details={edit @draft}/>
+      <drafts.Autosave name="details"/>
       <footer>
         <button type="button" class="ghost danger" on.click={delete()}>"Delete wedding"</button>
-        <button type="button" class="end" on.click={on.close()}>"Cancel"</button>
+        <button
+          type="button"
+          class="end"
+          on.click={
+            form.reset()
+            on.close()
+          }
+        >
+          "Cancel"
+        </button>
         <button class="primary">"Save"</button>
       </footer>
     </form>

@@ -1,4 +1,5 @@
 // What goes around the screens of one wedding.
+import drafts
 import icons { Icon }
 import locale
 import router
@@ -30,7 +31,10 @@ pub view WeddingLayout(wedding_id: Text, children: view()) at "/weddings/{weddin
         </a>
       </nav>
     </TopBar>
-    <main class="flow wedding">children()</main>
+    <main class="flow wedding">
+      <drafts.UnsavedDrafts/>
+      children()
+    </main>
   </div>
 }
 

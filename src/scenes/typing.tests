@@ -1,7 +1,7 @@
 // What becomes of a dialog's unsaved typing.
-import test_tabs
+import test_tabs { css }
 import server/scenarios
-import ../items { ceremony, planned_day, tables }
+import ../items { ceremony, lights, opening, planned_day, sheet_of, tables }
 import ../main { play }
 import ../team { Crew }
 
@@ -45,5 +45,22 @@ test "each dialog keeps its typing until that's saved or canceled" with test_tab
     tab.click("Cancel")
     tab.click(button)
     expect tab.value(field) == untouched
+  })
+}
+
+test "an edit that has come back is saved with its links, and then isn't kept" with test_tabs {
+  play(() => {
+    Crew { id, cal, .. } = planned_day()
+    tab = cal.open_tab("/weddings/{id}?item={tables}")
+    tab.click("Edit")
+    tab.type("Starts after", "lights")
+    tab.click(css("[role=option] b"))
+    tab.reload()
+    expect tab.has_text(css("main"), "hasn't been saved")
+
+    tab.click("Edit")
+    tab.click("Save")
+    expect sheet_of(cal, id).get(tables)?.follows() == [opening, lights]
+    expect not tab.has_text(css("main"), "hasn't been saved")
   })
 }
