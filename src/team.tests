@@ -4,6 +4,7 @@ import ../share/wedding { Details }
 import ./account { joined }
 import ./invitations { link_for }
 import ./main { play }
+import ./people { invited }
 import ./weddings
 
 with scenarios
@@ -79,6 +80,18 @@ test "a supplier can leave or be removed, but can't remove another, and the plan
 
     // A screen that still shows Flo can't remove the person who has replaced her.
     _ = joined("gus").send(Server.invitations.accept(link_for(pia, id, photographer)))
+    expect pia.send(remove_flo) fails e and e.code == "changed_elsewhere"
+  })
+}
+
+test "a screen that's out of date can't remove a replacement who has the same name" {
+  play(() => {
+    Crew { id, pia, flo, .. } = crew()
+    remove_flo = Server.team.vacate(id, seen_seat(pia, id, photographer))
+    flo.send(remove_flo)
+
+    (other_flo, _) = invited("florence", shown_as: "flo")
+    _ = other_flo.send(Server.invitations.accept(link_for(pia, id, photographer)))
     expect pia.send(remove_flo) fails e and e.code == "changed_elsewhere"
   })
 }
