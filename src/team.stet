@@ -8,12 +8,13 @@ import ./access { Member }
 import ./account
 import ./state { State, Wedding }
 
-// `holder` is the name of the person who has the seat.
-pub data Teammate { key id: SeatId, name: SeatName, holder: Text? }
+// `holder` is the name of the person who has the seat. Their id tells them from a namesake.
+pub data Teammate { key id: SeatId, name: SeatName, holder: Text?, holder_id: Text? }
 
 pub fn teammate(db: State, member: Member, seat: Seat) -> Teammate {
   holder_id = db.holders.get((member.wedding_id(), seat.id))
-  Teammate { id: seat.id, name: seat.name, holder: holder_id.map(id => account.name_of(db, id)) }
+  holder = holder_id.map(id => account.name_of(db, id))
+  Teammate { id: seat.id, name: seat.name, holder, holder_id }
 }
 
 export mutation add_seat(user: User, edit db: State, wedding_id: Text, name: SeatName) -> SeatId {
