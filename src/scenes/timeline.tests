@@ -70,3 +70,14 @@ test "a newcomer can explore the sample" with test_tabs {
     expect tab.is_visible("Amara & Tom (sample)") and tab.count(css("button.line")) == 19
   })
 }
+
+test "each hour along the top is on one line, and clear of the next" with test_tabs {
+  play(() => {
+    tab = joined("pia").open_tab("/")
+    tab.click("Explore a sample wedding")
+    tab.resize(1280, 800)
+    hours = tab.bounding_boxes(css(".axis .track > span"))
+    expect hours.size == 8 and hours.all(hour => hour.height == hours[0].height)
+    for i in 1..hours.size { expect not hours[i - 1].overlaps(hours[i]) }
+  })
+}
