@@ -71,13 +71,18 @@ test "a newcomer can explore the sample" with test_tabs {
   })
 }
 
-test "each hour along the top is on one line, and clear of the next" with test_tabs {
+test "at any width, each hour along the top is on one line, and clear of the next" with test_tabs {
   play(() => {
     tab = joined("pia").open_tab("/")
     tab.click("Explore a sample wedding")
-    tab.resize(1280, 800)
-    hours = tab.bounding_boxes(css(".axis .track > span"))
-    expect hours.size == 8 and hours.all(hour => hour.height == hours[0].height)
-    for i in 1..hours.size { expect not hours[i - 1].overlaps(hours[i]) }
+    widths: List<Int> = [320, 390, 600, 700, 768, 900, 1024, 1100, 1280, 1920]
+    unreadable_at = widths.filter(width => {
+      tab.resize(width, 800)
+      hours = tab.bounding_boxes(css(".axis .track > span"))
+      expect hours.size == 8
+      hours.any(hour => hour.height != hours[0].height or hours.count(it => it.overlaps(hour)) > 1)
+    })
+
+    expect unreadable_at == []
   })
 }
