@@ -38,6 +38,7 @@
   top: 50%;
   translate: -50% -50%;
   font-size: 0.75rem;
+  white-space: nowrap;
   color: var(--muted-foreground);
 }
 
