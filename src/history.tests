@@ -1,5 +1,5 @@
 import test_tabs { css }
-import server/scenarios
+import server/scenarios { wait }
 import ./account { joined }
 import ./items { editing, planned_day, tables }
 import ./main { play }
@@ -39,5 +39,19 @@ test "a save that changes nothing isn't recorded, and only the newest 50 are kep
 
     kept = cal.send(Server.history.latest(id))
     expect kept.size == 50 and kept[0].title == "51" and kept[49].title == "2"
+  })
+}
+
+test "the entry that someone is reading stays open when a newer one comes" with test_tabs {
+  play(() => {
+    Crew { id, pia, cal, .. } = planned_day()
+    _ = cal.send(editing(cal, id, tables, task => { task.minutes = 100 }))
+    tab = pia.open_tab("/weddings/{id}/changes")
+    tab.click(css("summary"))
+
+    _ = cal.send(editing(cal, id, tables, task => { task.minutes = 110 }))
+    wait(2s)
+    expect tab.count(css("details")) == 2
+    expect tab.texts(css("details[open] p")) == ["“Room photos” moved 20 min earlier, to 12:40."]
   })
 }
