@@ -25,7 +25,9 @@ view HistoryScreen(wedding_id: Text) at "/weddings/{wedding_id}/changes" in Wedd
     <div class="card history">
       <h2>"Latest changes"</h2>
       <ul class="list">
-        for i, change in @changes key i { <Entry change={change} my_seat={@day.my_seat}/> }
+        for change in @changes key "{change.at.ms()} {change.title}" {
+          <Entry change={change} my_seat={@day.my_seat}/>
+        }
       </ul>
     </div>
   }
