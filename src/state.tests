@@ -67,6 +67,34 @@ test "only its planner changes a wedding" {
   expect is_allowed(user, db => db.weddings.remove("w")) == (user == "pia")
 }
 
+type Part = wedding | sheet | history | holders | links
+
+fn delete_parts(edit db: State, parts: [Part]) {
+  for deleted in parts {
+    match deleted {
+      :wedding => db.weddings.remove("w")
+      :sheet => db.sheets.remove("w")
+      :history => db.delete_history("w")
+      :holders => db.empty_all_seats("w")
+      :links => db.invitations.remove(("w", 2))
+    }
+  }
+}
+
+test "a wedding is deleted whole, or not at all" {
+  var parts = List<Part>()
+  for candidate in Part.all {
+    if each(false, true) { parts.push(candidate) }
+  }
+
+  expect is_allowed("pia", db => delete_parts(edit db, parts))
+    == (parts == [] or parts == [Part.links] or parts.size == 5)
+}
+
+test "a wedding keeps its planner" {
+  expect not is_allowed("pia", db => db.empty_seat(("w", planner_seat)))
+}
+
 test "only the planner makes a link" {
   user = each("pia", "cal", "mal")
   expect is_allowed(user, db => db.invitations.put(("w", 3), Private("w", "new")))
