@@ -175,6 +175,25 @@ pub State is saved_state.Stored {
     kept_only_planner = tx.keeps_rule("only its planner changes a wedding", only_planner)
     proved require kept_only_planner
 
+    goes_whole = weddings.all_changes(before.weddings, (id, _, new_wedding) => {
+      new_wedding is not none
+        or (not sheets.has(id)
+          and history.count_under(id) == 0
+          and holders.count_under(id) == 0
+          and invitations.count_under(id) == 0)
+    })
+
+    kept_whole = tx.keeps_rule("a deleted wedding leaves nothing behind", goes_whole)
+    proved require kept_whole
+
+    // The next two rules let a whole sheet come or go, which would otherwise be a way round them.
+    sheet_stays = sheets.all_changes(before.sheets, (id, _, new_row) => {
+      new_row is not none or not weddings.has(id)
+    })
+
+    kept_sheet = tx.keeps_rule("a sheet goes only with its wedding", sheet_stays)
+    proved require kept_sheet
+
     only_own_items = sheets.all_changes(before.sheets, (id, old_row, new_row) => {
       old_sheet = old_row else return after.is_planner(tx.user_id, id)
       new_sheet = new_row else return before.is_planner(tx.user_id, id)
@@ -252,5 +271,12 @@ pub State is saved_state.Stored {
 
     kept_leaving = tx.keeps_rule("only the planner takes someone else off a team", leaves_fairly)
     proved require kept_leaving
+
+    planner_stays = holders.all_changes(before.holders, (seat, old_holder, _) => {
+      old_holder is none or seat.1 != planner_seat or not weddings.has(seat.0)
+    })
+
+    kept_planner = tx.keeps_rule("a wedding keeps its planner", planner_stays)
+    proved require kept_planner
   }
 }

@@ -64,7 +64,7 @@ test "only staff can set someone else's name" {
 test "only its planner changes a wedding" {
   user = each("pia", "cal", "mal")
   expect is_allowed(user, db => db.weddings.put("w", wedding_at("The pier"))) == (user == "pia")
-  expect is_allowed(user, db => db.weddings.remove("w")) == (user == "pia")
+  expect is_allowed(user, db => delete_parts(edit db, Part.all)) == (user == "pia")
 }
 
 type Part = wedding | sheet | history | holders | links
@@ -141,11 +141,11 @@ test "nobody takes a task over, or passes theirs off on someone else" {
   expect not is_allowed(user, db => save(edit db, items, entry(user, :edited, "T2")))
 }
 
-test "only the planner moves a fixed moment, or deletes the sheet" {
+test "only the planner moves a fixed moment, and nobody deletes just the sheet" {
   user = each("pia", "cal", "mal")
   items = [moment(1, "10:00"), task(2, 10, [1])]
   expect is_allowed(user, db => save(edit db, items, entry(user, :edited, "M1"))) == (user == "pia")
-  expect is_allowed(user, db => db.sheets.remove("w")) == (user == "pia")
+  expect not is_allowed(user, db => db.sheets.remove("w"))
 }
 
 test "nobody edits or erases an entry, but it goes with its wedding" {
@@ -156,10 +156,7 @@ test "nobody edits or erases an entry, but it goes with its wedding" {
     db => put_entry(edit db, number, entry("pia", :edited, "T2")),
   )
   expect not is_allowed(user, entry_count: entry_count, db => db.history.remove(entry_key(number)))
-  expect is_allowed(user, db => {
-    db.weddings.remove("w")
-    _ = db.history.remove_range(:under("w"))
-  }) == (user == "pia")
+  expect is_allowed(user, db => delete_parts(edit db, Part.all)) == (user == "pia")
 }
 
 fn lengthened() -> List<Item> { [moment(1, "09:00"), task(2, 99, [1])] }
