@@ -1,5 +1,5 @@
 import test_tabs { css }
-import server/scenarios { wait }
+import server/scenarios { kill, move_clock, start, wait }
 import ./account { joined }
 import ./items { editing, planned_day, tables }
 import ./main { play }
@@ -53,5 +53,16 @@ test "the entry that someone is reading stays open when a newer one comes" with 
     wait(2s)
     expect tab.count(css("details")) == 2
     expect tab.texts(css("details[open] p")) == ["“Room photos” moved 20 min earlier, to 12:40."]
+  })
+}
+
+test "a change is saved, and listed first, after a restart with the clock set back" {
+  play(() => {
+    Crew { id, cal, .. } = planned_day()
+    kill()
+    move_clock(-2h)
+    start([])
+    _ = cal.send(editing(cal, id, tables, task => { task.minutes = 100 }))
+    expect cal.send(Server.history.latest(id))[..2].map(it => it.title) == ["Lay tables", "Dinner"]
   })
 }
