@@ -1,7 +1,14 @@
 # Notes
 
 ## Open questions
-There are none.
+The brief is silent on these. Each says what the app does until the owner decides, and the first four should be settled before a release.
+
+- **Can one fixed moment be too late for another?** Not by anything that the form offers. With an hour of fireworks at 23:50 and the hall closing at 00:30, the timeline says "The plan keeps every fixed moment", and a trial of them is green. The alternative is for a moment that ends the day to wait for the earlier moments too, and for the form to let any moment wait for another.
+- **Is a name enough to say who made a change?** Changes shows only the name that its author chose on joining, so a supplier who has the planner's name reads as the planner. The alternative is to record their seat too.
+- **Should one person be able to empty Changes of everyone else's entries?** Fifty small edits do that, and hide their own earlier ones. The alternative is to keep more, or to keep them until the wedding is over.
+- **How many weddings may one account plan?** Any number. Some 250 calls can store about 5 MB, so one account could add about 2 GB a day, and a server whose memory is full refuses everyone's additions. The alternative is a limit that the busiest planner wouldn't reach.
+- **Should the slider reach any delay?** It stops at two hours, or at an hour past the spare minutes if that's more. A delay of up to 24 hours can only be put in the address. The alternative is a field for the minutes.
+- **Who takes over from a planner?** Nobody. If their account is disabled or lost, the fixed moments and the list of suppliers can't be changed. The alternative is a way to hand a wedding over.
 
 ## Rules that always hold
 The timetable:
@@ -24,6 +31,10 @@ Who may see and do what:
 The history:
 
 13. Each change to a sheet has one true entry in Changes. Nobody can forge, edit or erase one. It goes only with its wedding, or once 50 newer ones have come.
+
+The wedding:
+
+14. A wedding keeps its planner and its sheet until it's deleted, and then its sheet, history, seats and links all go with it.
 
 ## Other rules
 - Anyone with an account can start a wedding, and is then its planner, who can have tasks too.
