@@ -1,5 +1,6 @@
 // A wedding's seats, and who has them. invitations.stet is how a seat gets filled.
 import calls { Edit, Seen }
+import sha256
 import unicode
 import server/backend { User }
 import server/private_rows { Private }
@@ -8,13 +9,15 @@ import ./access { Member }
 import ./account
 import ./state { State, Wedding }
 
-// `holder` is the name of the person who has the seat. Their id tells them from a namesake.
-pub data Teammate { key id: SeatId, name: SeatName, holder: Text?, holder_id: Text? }
+// `holder` is the name of the person who has the seat. `holder_hash` tells them from a namesake,
+// without giving the team their account's id.
+pub data Teammate { key id: SeatId, name: SeatName, holder: Text?, holder_hash: [u8; 32]? }
 
 pub fn teammate(db: State, member: Member, seat: Seat) -> Teammate {
   holder_id = db.holders.get((member.wedding_id(), seat.id))
   holder = holder_id.map(id => account.name_of(db, id))
-  Teammate { id: seat.id, name: seat.name, holder, holder_id }
+  holder_hash = holder_id.map(id => sha256.sha256(id))
+  Teammate { id: seat.id, name: seat.name, holder, holder_hash }
 }
 
 export mutation add_seat(user: User, edit db: State, wedding_id: Text, name: SeatName) -> SeatId {
