@@ -13,9 +13,11 @@ with scenarios
 // The ids in `planned_day`.
 pub const opening: ItemId = 1
 pub const ceremony: ItemId = 2
+pub const closing: ItemId = 3
 pub const tables: ItemId = 4
 pub const lights: ItemId = 5
 pub const room_photos: ItemId = 6
+pub const dinner: ItemId = 7
 
 pub fn new_task(
   title: Title,

@@ -7,7 +7,7 @@ import ../team { Crew, crew }
 
 with scenarios
 
-fn pick(tab: BrowserTab, field: Str, title: Str) {
+pub fn pick(tab: BrowserTab, field: Str, title: Str) {
   tab.type(field, title)
   tab.click(css("[role=option] b", text: title))
   tab.click("Place")

@@ -4,14 +4,14 @@ import server/scenarios { TestClient }
 import ../../share/item { ItemId }
 import ../../share/wedding { planner_seat }
 import ../account { joined }
-import ../items { ceremony, editing, new_task, opening, planned_day, room_photos, tables }
+import ../items { ceremony, dinner, editing, new_task, opening, planned_day, room_photos, tables }
 import ../main { play }
 import ../sample
 import ../team { Crew }
 
 with scenarios
 
-const dinner: ItemId = 7
+
 const arch: ItemId = 8
 
 // This is `planned_day`, with an arch that misses the ceremony by 30 minutes.
@@ -22,11 +22,11 @@ fn late_day() -> Crew {
   everyone
 }
 
-fn trial(client: TestClient, id: Str, item: ItemId, minutes: Int) -> BrowserTab {
+pub fn trial(client: TestClient, id: Str, item: ItemId, minutes: Int) -> BrowserTab {
   client.open_tab("/weddings/{id}?item={item}&delay={minutes}")
 }
 
-fn edit_form(client: TestClient, id: Str, item: ItemId, field: Str, typed: Str) -> BrowserTab {
+pub fn edit_form(client: TestClient, id: Str, item: ItemId, field: Str, typed: Str) -> BrowserTab {
   tab = client.open_tab("/weddings/{id}?item={item}")
   tab.click("Edit")
   tab.type(field, typed)
@@ -34,10 +34,10 @@ fn edit_form(client: TestClient, id: Str, item: ItemId, field: Str, typed: Str) 
 }
 
 // Every message of the trial or the preview, red or green.
-fn messages(tab: BrowserTab) -> List<Text> { tab.texts(css(".impact .alert")) }
+pub fn messages(tab: BrowserTab) -> List<Text> { tab.texts(css(".impact .alert")) }
 
 // Saves the open form, and returns the heading and the misses of its entry in Changes.
-fn save(tab: BrowserTab, id: Str) -> List<Text> {
+pub fn save(tab: BrowserTab, id: Str) -> List<Text> {
   tab.click("Save")
   tab.visit("/weddings/{id}/changes")
   tab.texts(css(".history li:first-child :is(.summary, .danger)"))

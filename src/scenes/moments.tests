@@ -1,0 +1,104 @@
+// One fixed moment being too late for another, on the day that items.tests works out by hand.
+import test_tabs { BrowserTab, css }
+import server/scenarios { TestClient }
+import ../../share/item { ItemId }
+import ../items { ceremony, closing, dinner, planned_day }
+import ../main { play }
+import ../team { Crew }
+import ./editing { pick }
+import ./too_late { edit_form, messages, save, trial }
+
+with scenarios
+
+const first_added: ItemId = 8
+
+fn moment_form(planner: TestClient, id: Str, title: Str, at: Str, minutes: Int) -> BrowserTab {
+  tab = planner.open_tab("/weddings/{id}")
+  tab.click("Add a fixed moment")
+  tab.type("Moment", title)
+  tab.type("Time", at)
+  tab.type("Minutes", "{minutes}")
+  tab
+}
+
+fn headline(client: TestClient, id: Str) -> Text {
+  client.open_tab("/weddings/{id}").texts(css(".headline")).join(" ")
+}
+
+test "fireworks that outlast the hall miss its closing, on every screen" with test_tabs {
+  play(() => {
+    Crew { id, pia, cal, .. } = planned_day()
+    tab = moment_form(pia, id, "Fireworks", "23:50", 60)
+    expect messages(tab) == ["“Hall closes” at 00:30 +1 is missed by 20 min."]
+    expect save(tab, id) == ["pia added Fireworks", "That left “Hall closes” missed by 20 min."]
+    expect headline(cal, id) == "The plan misses “Hall closes” by 20 min."
+    expect cal.open_tab("/").is_visible("1 moment missed")
+    expect messages(trial(cal, id, dinner, 415)) == [
+      "This is 10 min too late for “Hall closes” at 00:30 +1, which other work misses by 20 min.",
+    ]
+
+    tab.visit("/weddings/{id}?item={first_added}")
+    expect tab.texts(css(".result"))[5..] == ["6 h 45 min spare", "On time", "Missed by 20 min"]
+    tab.click("Remove")
+    tab.click("Remove it")
+    expect tab.is_visible("The plan keeps every fixed moment.")
+  })
+}
+
+test "the day's end waits only for the moments that start before it" with test_tabs {
+  play(() => {
+    Crew { id, pia, .. } = planned_day()
+    moment_form(pia, id, "Fireworks", "23:50", 20).click("Save")
+    expect messages(trial(pia, id, first_added, 20)) == ["No other work moves."]
+    expect messages(trial(pia, id, first_added, 21))
+      == ["“Hall closes” at 00:30 +1 is missed by 1 min."]
+
+    moment_form(pia, id, "Coaches", "00:30", 15).click("Save")
+    expect headline(pia, id) == "The plan keeps every fixed moment."
+    edit_form(pia, id, first_added + 1, "Time", "00:29").click("Save")
+    expect headline(pia, id) == "The plan misses “Hall closes” by 14 min."
+  })
+}
+
+const needs = "Needs these done first"
+
+// This is `planned_day`, with a signing that waits for the ceremony.
+fn signing_day() -> Crew {
+  everyone = planned_day()
+  tab = moment_form(everyone.pia, everyone.id, "Signing", "14:50", 10)
+  pick(tab, needs, "Ceremony")
+  tab.click("Save")
+  everyone
+}
+
+test "the form has one moment wait for another, which can then be too late for it" with test_tabs {
+  play(() => {
+    Crew { id, pia, .. } = signing_day()
+    expect messages(trial(pia, id, ceremony, 5)) == ["This hits no fixed moment."]
+    tab = trial(pia, id, ceremony, 30)
+    expect messages(tab) == ["“Signing” at 14:50 is missed by 25 min."]
+    expect tab.texts(css(".missed :is(.start, strong)")) == ["14:50", "Signing"]
+
+    tab.click("Remove")
+    tab.click("Remove it")
+    expect tab.has_text(css("body"), "“Signing”")
+      and tab.has_text(css("body"), "This can't be removed yet.")
+  })
+}
+
+test "a moment's form offers all but itself, and a loop of moments is refused" with test_tabs {
+  play(() => {
+    Crew { id, pia, .. } = signing_day()
+    (item, title, other, loop_message) = each(
+      (ceremony, "Ceremony", "Signing", "“Signing” waits for “Ceremony”"),
+      (first_added, "Signing", "Hall closes", "“Hall closes” waits for “Signing”"),
+    )
+    tab = edit_form(pia, id, item, needs, title)
+    expect tab.count(css("[role=option]")) == 0
+
+    pick(tab, needs, other)
+    tab.click("Save")
+    expect tab.has_text(css(".form-error"), "That would make a loop")
+    expect tab.has_text(css(".form-error"), loop_message)
+  })
+}
