@@ -43,7 +43,8 @@ test "a moment's form names it in order of time among those that it's too late f
 fn model_waits(second: Item, first: Item) -> Bool {
   match (first.plan, second.plan) {
     (_, :task(work)) => work.follows.has(first.id)
-    (:moment(_), :moment(fixed)) => fixed.waits_for.has(first.id)
+    (:moment(other), :moment(fixed)) =>
+      fixed.waits_for.has(first.id) or (fixed.ends_day and other.at < fixed.at)
     (:task(work), :moment(fixed)) =>
       fixed.waits_for.has(first.id) or fixed.ends_day or work.due_by == second.id
   }

@@ -35,6 +35,26 @@ pub proof fn missed_by_is_exact(sheet: Sheet, delay: Delay, slot: Slot) {
   prove every work in slots { day.has(work) }
 }
 
+// Whatever is still going on when the day ends, and however it's linked, the day's end is listed as
+// missed, and by at least that much.
+pub proof fn nothing_outlasts_the_day_unremarked(
+  sheet: Sheet,
+  delay: Delay,
+  closing: Slot,
+  other: Slot,
+) {
+  require Timetable(sheet, delay).slots.has(closing) and Timetable(sheet, delay).slots.has(other)
+  require closing.item.plan is :moment(fixed) and fixed.ends_day
+  require other.start < closing.start < other.end
+  claim Timetable(sheet, delay).missed().has(closing)
+  claim closing.missed_by() >= other.end - closing.start
+
+  day = slots_of(sheet, delay)
+  task_starts_when_ready(day, sheet.items, delay, day.find(closing) else never)
+  task_starts_when_ready(day, sheet.items, delay, day.find(other) else never)
+  missed_by_is_exact(sheet, delay, closing)
+}
+
 // `planned` is the moment's slot in the plan, and `panel` is the late item's.
 pub proof fn trial_shares_out_the_blame(
   sheet: Sheet,

@@ -34,16 +34,16 @@ pub type ShortLength = Int where 1 <= it <= 90
 
 pub type Step =
   | put_task(id: SmallId, minutes: ShortLength, first: SmallId, second: SmallId, due_by: SmallId?)
-  | put_moment(id: SmallId, hour: SmallId, waits_for: SmallId?, ends_day: Bool)
+  | put_moment(id: SmallId, hour: SmallId, minutes: ShortLength, waits_for: SmallId?, ends_day: Bool)
   | remove(id: SmallId)
 
 pub fn after_step(sheet: Sheet, step: Step) -> Sheet {
   match step {
     :put_task(id, minutes, first, second, due_by) =>
       sheet.with_item(task(id, minutes, [first, second], due_by))
-    :put_moment(id, hour, waits_for, ends_day) => {
+    :put_moment(id, hour, minutes, waits_for, ends_day) => {
       waits: List<ItemId> = if waits_for is some(other) { [other] } else { [] }
-      sheet.with_item(moment(id, "1{hour}:00", 10, waits, ends_day))
+      sheet.with_item(moment(id, "1{hour}:00", minutes, waits, ends_day))
     }
     :remove(id) => sheet.without(id)
   }
