@@ -1,9 +1,8 @@
 # Notes
 
 ## Open questions
-The brief is silent on these. Each says what the app does until the owner decides, and the first four should be settled before a release.
+The brief is silent on these. Each says what the app does until the owner decides, and the first three should be settled before a release.
 
-- **Can one fixed moment be too late for another?** Not by anything that the form offers. With an hour of fireworks at 23:50 and the hall closing at 00:30, the timeline says "The plan keeps every fixed moment", and a trial of them is green. The alternative is for a moment that ends the day to wait for the earlier moments too, and for the form to let any moment wait for another.
 - **Is a name enough to say who made a change?** Changes shows only the name that its author chose on joining, so a supplier who has the planner's name reads as the planner. The alternative is to record their seat too.
 - **Should one person be able to empty Changes of everyone else's entries?** Fifty small edits do that, and hide their own earlier ones. The alternative is to keep more, or to keep them until the wedding is over.
 - **How many weddings may one account plan?** Any number. Some 250 calls can store about 5 MB, so one account could add about 2 GB a day, and a server whose memory is full refuses everyone's additions. The alternative is a limit that the busiest planner wouldn't reach.
@@ -20,28 +19,31 @@ The timetable:
 6. Trying a delay changes nothing for anyone else.
 7. If I try more than my spare minutes, the trial names the moment that my panel names, whatever else is late.
 8. If I try no more than my spare minutes, it names none.
+9. If anything that starts before the day's end runs past it, the plan never says that it keeps every fixed moment.
 
 Who may see and do what:
 
-9. Only a wedding's team can see it. To anyone else, the site's staff and admins included, it doesn't exist.
-10. A supplier adds, edits and removes their own tasks, and nobody else can. The planner can only while nobody holds that supplier's seat.
-11. Only the planner changes the fixed moments, the wedding's details and its list of suppliers, or deletes the wedding.
-12. Nobody joins a team without a link from its planner. Only the planner sees a link, and it works once.
+10. Only a wedding's team can see it. To anyone else, the site's staff and admins included, it doesn't exist.
+11. A supplier adds, edits and removes their own tasks, and nobody else can. The planner can only while nobody holds that supplier's seat.
+12. Only the planner changes the fixed moments, the wedding's details and its list of suppliers, or deletes the wedding.
+13. Nobody joins a team without a link from its planner. Only the planner sees a link, and it works once.
 
 The history:
 
-13. Each change to a sheet has one true entry in Changes. Nobody can forge, edit or erase one. It goes only with its wedding, or once 50 newer ones have come.
+14. Each change to a sheet has one true entry in Changes. Nobody can forge, edit or erase one. It goes only with its wedding, or once 50 newer ones have come.
 
 The wedding:
 
-14. A wedding keeps its planner and its sheet until it's deleted, and then its sheet, history, seats and links all go with it.
+15. A wedding keeps its planner and its sheet until it's deleted, and then its sheet, history, seats and links all go with it.
 
 ## Other rules
 - Anyone with an account can start a wedding, and is then its planner, who can have tasks too.
 - Everyone on a team sees the whole timetable, notes included, and can try a delay on anyone's task.
 - A task follows at least one thing, so the day begins with a fixed moment, such as the venue opening.
 - A task has to be over by a fixed moment if its supplier says so, if the planner has that moment wait for it, or if the moment ends the day, as the hall's closing does. Each of those counts as a link, so no task can follow a moment that ends the day.
-- A task that ends on the very minute that a fixed moment starts is in time.
+- A fixed moment has to be over by another if the planner has the other wait for it, or if the other ends the day and starts later. So the day's end doesn't wait for a moment that starts on the same minute or after it. Both count as links, for loops and for every figure and warning.
+- An earlier release could save a link between two moments that now closes a loop. That link is dropped when the wedding is read, with no entry in Changes.
+- Anything that ends on the very minute that a fixed moment starts is in time.
 - A change that makes a fixed moment be missed is saved, and everyone sees which moment is missed and by how much.
 - In a trial, a fixed moment that has a length can run over. It still starts at its own time.
 - A task that leads to no fixed moment has no deadline, and no count of spare minutes.
@@ -52,11 +54,11 @@ The wedding:
 - Changes names those of the preview's moments whose figure the change raised. A new item's figures rise from zero, and a removal names none.
 - Where other work misses a named moment by more, the message gives both figures. Otherwise, ties included, it just says how much the moment is missed by.
 - A delay of 0 minutes isn't a trial, and shows no message, even for an item that's already too late.
-- Only links are checked. One supplier's tasks may overlap, and so may two fixed moments.
+- Only links are checked. One supplier's tasks may overlap, and so may two fixed moments that aren't linked.
 - Times are on the 24-hour clock, with "+1" after midnight. The form takes a time before 05:00 to be on the next day, until the planner ticks or unticks that box themselves. A moment that's saved against that guess keeps its day when its time is changed.
 - Times are the venue's wall clock, and every hour has 60 minutes, even if the clocks change during the night.
 - What's typed in a dialog stays on the device until it's saved, canceled or discarded, or the person signs out. Escape and a reload keep all of it but the choice of "Whose task".
-- Something can't be removed while a task or a moment names it. The refusal says which.
+- Something can't be removed while a task or a moment names it. The refusal says which. The day's end doesn't name what it waits for only by ending the day.
 - When a supplier leaves, or the planner takes them off the team, their tasks stay. The planner looks after them until someone else takes the seat.
 - A person has one seat in a wedding. A seat can be deleted once it has no holder and no tasks.
 - The team can see the latest 50 changes to the sheet, with who made each and what it moved.

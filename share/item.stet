@@ -25,7 +25,8 @@ pub data Task {
   notes: Notes = "",
 } where 1 <= follows.size <= max_items, "Choose at least one thing for it to start after."
 
-// A moment that `ends_day`, as the hall's closing does, waits for every task.
+// A moment that `ends_day`, as the hall's closing does, waits for every task, and for every fixed
+// moment that starts before it.
 pub data FixedMoment {
   title: Title,
   at: time.TimeOfDay,
@@ -129,18 +130,21 @@ pub fn precedes(first: Item, second: Item) -> Bool {
     result == (work.due_by == second.id or fixed.waits_for.has(first.id) or fixed.ends_day)
   }
 
-  // A fixed moment waits for another only if the planner says so, even if it ends the day.
-  claim if first.plan is :moment(_) and second.plan is :moment(fixed) {
-    result == fixed.waits_for.has(first.id)
+  // A fixed moment waits for another if the planner says so, or if it ends the day and the other
+  // starts before it, and not otherwise.
+  claim if first.plan is :moment(other) and second.plan is :moment(fixed) {
+    result == (fixed.waits_for.has(first.id) or (fixed.ends_day and other.start() < fixed.start()))
   }
 
   if second.follows().has(first.id) { return true }
   :moment(moment) = second.plan else return false
-  :task(task) = first.plan else return false
-  moment.ends_day or task.due_by == second.id
+  match first.plan {
+    :task(task) => moment.ends_day or task.due_by == second.id
+    :moment(other) => moment.ends_day and other.start() < moment.start()
+  }
 }
 
-// The same, but without the links that every task has to a moment that ends the day.
+// The same, but without the links that a moment has only because it ends the day.
 pub fn is_named_link(first: Item, second: Item) -> Bool {
   second.follows().has(first.id) or first.due_by() == second.id
 }

@@ -31,6 +31,8 @@ test "each kind of link counts, and only in its own direction" {
     (task(2, 10, [1]), moment(3, "14:00", waits_for: [2])),
     (task(2, 10, [1], due_by: 3), moment(3, "14:00")),
     (task(2, 10, [1]), moment(3, "23:00", ends_day: true)),
+    (moment(1, "22:59"), moment(3, "23:00", ends_day: true)),
+    (moment(1, "22:59", ends_day: true), moment(3, "23:00", ends_day: true)),
   )
   expect precedes(first, second) and not precedes(second, first)
 }
@@ -38,5 +40,6 @@ test "each kind of link counts, and only in its own direction" {
 expect not precedes(task(2, 10, [1]), moment(3, "14:00"))
 expect not precedes(task(2, 10, [1], due_by: 3), task(3, 10, [1]))
 expect not precedes(task(2, 10, [1], due_by: 4), moment(3, "14:00", waits_for: [5]))
-expect not precedes(moment(1, "09:00"), moment(3, "23:00", ends_day: true))
+expect not precedes(moment(1, each("23:00", "23:01")), moment(3, "23:00", ends_day: true))
+expect not precedes(moment(1, "09:00"), moment(3, "23:00"))
 expect precedes(moment(1, "09:00"), moment(3, "14:00", waits_for: [1]))

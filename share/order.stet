@@ -47,7 +47,7 @@ pub fn sort(items: [Item]) -> Sorted {
   :in_order(placed)
 }
 
-fn is_waiting(item: Item, others: [Item]) -> Bool { others.any(other => precedes(other, item)) }
+pub fn is_waiting(item: Item, others: [Item]) -> Bool { others.any(other => precedes(other, item)) }
 
 // Each item in a loop waits for the next, and the last for the first.
 pub spec fn is_loop(ring: [Item]) -> Bool {

@@ -1,8 +1,10 @@
 // One wedding's tasks and fixed moments. A Sheet can't hold a loop or a link to nothing, so neither
 // can be saved.
+import bytes { Bytes, InStore }
 import json { Json }
 import ./item { Item, ItemId, max_items }
 import ./order { is_in_order, is_loop }
+import ./sheet_v1 { SheetV1 }
 
 pub data Sheet { items: List<Item> = [], next_id: ItemId = 1 }
   where is_in_order(items)
@@ -12,7 +14,12 @@ pub data Sheet { items: List<Item> = [], next_id: ItemId = 1 }
 // Everyone on a team sees all of its sheet, so that their page can try a delay by itself.
 pub Sheet is Json
 
-fn has_unique_ids(items: [Item]) -> Bool {
+pub Sheet is Bytes<InStore> {
+  version = 2
+  fn upgrade(take old: SheetV1) -> Sheet { old.upgraded() }
+}
+
+pub fn has_unique_ids(items: [Item]) -> Bool {
   claim result == every i in 0..items.size {
     every j in 0..i { items[j].id != items[i].id }
   }
@@ -24,7 +31,7 @@ fn has_unique_ids(items: [Item]) -> Bool {
   true
 }
 
-fn links_resolve(item: Item, items: [Item]) -> Bool {
+pub fn links_resolve(item: Item, items: [Item]) -> Bool {
   claim result == every id: ItemId {
     if item.names(id) {
       any other in items { other.id == id }

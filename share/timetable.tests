@@ -34,7 +34,13 @@ pub type ShortLength = Int where 1 <= it <= 90
 
 pub type Step =
   | put_task(id: SmallId, minutes: ShortLength, first: SmallId, second: SmallId, due_by: SmallId?)
-  | put_moment(id: SmallId, hour: SmallId, minutes: ShortLength, waits_for: SmallId?, ends_day: Bool)
+  | put_moment(
+    id: SmallId,
+    hour: SmallId,
+    minutes: ShortLength,
+    waits_for: SmallId?,
+    ends_day: Bool,
+  )
   | remove(id: SmallId)
 
 pub fn after_step(sheet: Sheet, step: Step) -> Sheet {

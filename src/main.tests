@@ -4,7 +4,7 @@ import server/scenarios { Reply }
 import ./account { joined }  // so that stet eval has it
 
 // Starts the server and runs a scene. Put any settings that the server needs here, as in "LIMIT=5".
-pub fn play(scene: fn()) {
+pub fn play(files: [(Str, [u8])] = [], scene: fn()) {
   settings: [Str] = [
     "ADMIN_EMAIL=admin@example.com",
     "ADMIN_PASSWORD=a-password",
@@ -13,7 +13,7 @@ pub fn play(scene: fn()) {
     "SITE_URL=https://app.example",
   ]
 
-  scenarios.run(main, settings: settings, scene)
+  scenarios.run(main, settings: settings, files: files, scene)
 }
 
 // Sends calls at about the same time. A scene is long, so `simulate` tries only some ten orders of

@@ -2,7 +2,7 @@
 import drafts
 import editing { Draft }
 import widgets/dialog
-import ../../share/item { FixedMoment, Item }
+import ../../share/item { FixedMoment, Item, ItemId }
 import ../../share/timetable { Timetable }
 import ../../src/items
 import ../../src/weddings { Day }
@@ -36,7 +36,7 @@ pub view MomentDialog(day: Day, saved: Item?, on.close) {
         on.close()
       }
     >
-      <div class="stack"><MomentFields day={day} moment={edit @draft}/></div>
+      <div class="stack"><MomentFields day={day} id={@id} moment={edit @draft}/></div>
       <Preview day={day} item={@typed}/>
       <drafts.Autosave name="moment {saved?.id else 0}"/>
       <footer>
@@ -55,9 +55,9 @@ pub view MomentDialog(day: Day, saved: Item?, on.close) {
   </dialog.AlertDialog>
 }
 
-view MomentFields(day: Day, edit moment: Draft<FixedMoment?>) {
+view MomentFields(day: Day, id: ItemId, edit moment: Draft<FixedMoment?>) {
   var is_day_chosen = false
-  live tasks = Timetable(day.sheet).slots.filter(slot => not slot.item.is_fixed())
+  live others = Timetable(day.sheet).slots.filter(slot => slot.item.id != id)
   live seems_next_day = @moment.at.value() is some(at) and at.hour < first_morning_hour
 
   // The planner may have overruled the guess before this form was opened.
@@ -82,12 +82,13 @@ view MomentFields(day: Day, edit moment: Draft<FixedMoment?>) {
     "After midnight, on the next day"
   </label>
   <label>
-    <input type="checkbox" checked={edit @moment.ends_day}/>"Every task must be over by then"
+    <input type="checkbox" checked={edit @moment.ends_day}/>
+    "Every task, and every fixed moment that starts earlier, must be over by then"
   </label>
   <LinkPicker
     label="Needs these done first"
     day={day}
-    offered={@tasks}
+    offered={@others}
     ids={edit @moment.waits_for}
   />
   <Field label="Place" value={edit @moment.place}/>

@@ -28,7 +28,10 @@ test "a planner enters the fixed moments, and a supplier ties a task to them" wi
       office.click("Add a fixed moment")
       office.type("Moment", title)
       office.type("Time", at)
-      if title == "Hall closes" { office.click("Every task must be over by then") }
+      if title == "Hall closes" {
+        office.click("Every task, and every fixed moment that starts earlier, must be over by then")
+      }
+
       office.click("Save")
     }
 

@@ -2,7 +2,7 @@
 import test_tabs { BrowserTab, css }
 import server/scenarios { TestClient }
 import ../../share/item { ItemId }
-import ../items { ceremony, closing, dinner, planned_day }
+import ../items { ceremony, dinner, planned_day }
 import ../main { play }
 import ../team { Crew }
 import ./editing { pick }
@@ -81,24 +81,24 @@ test "the form has one moment wait for another, which can then be too late for i
 
     tab.click("Remove")
     tab.click("Remove it")
-    expect tab.has_text(css("body"), "“Signing”")
-      and tab.has_text(css("body"), "This can't be removed yet.")
+    expect tab.has_text(css("body"), "taken off “Room photos”, “Dinner”, “Signing” first.")
   })
 }
 
 test "a moment's form offers all but itself, and a loop of moments is refused" with test_tabs {
   play(() => {
     Crew { id, pia, .. } = signing_day()
-    (item, title, other, loop_message) = each(
-      (ceremony, "Ceremony", "Signing", "“Signing” waits for “Ceremony”"),
-      (first_added, "Signing", "Hall closes", "“Hall closes” waits for “Signing”"),
+    (item, title, other, first, second) = each(
+      (ceremony, "Ceremony", "Signing", "Ceremony", "Signing"),
+      (first_added, "Signing", "Hall closes", "Hall closes", "Signing"),
     )
     tab = edit_form(pia, id, item, needs, title)
     expect tab.count(css("[role=option]")) == 0
 
     pick(tab, needs, other)
     tab.click("Save")
-    expect tab.has_text(css(".form-error"), "That would make a loop")
-    expect tab.has_text(css(".form-error"), loop_message)
+    refusal: Text =
+      "That would make a loop: “{first}” waits for “{second}”, which waits for “{first}”."
+    expect tab.texts(css(".preview .alert, .form-error")) == [refusal, refusal]
   })
 }

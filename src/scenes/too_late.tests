@@ -11,7 +11,6 @@ import ../team { Crew }
 
 with scenarios
 
-
 const arch: ItemId = 8
 
 // This is `planned_day`, with an arch that misses the ceremony by 30 minutes.

@@ -1,0 +1,64 @@
+// Today's server on the data of one that saved its sheets as version 1. That server's admin planned
+// two weddings. "Ada & Sam" is the day in items.tests, and then an hour of fireworks at 23:50. In
+// "Bea & Tom", hand-made calls had "Signing" at 14:50 wait for "Ceremony", twice, and for
+// "Coaches", which waits for "Hall closes".
+import test_tabs { css }
+import server/scenarios { TestClient, anonymous, checkpoint, kill, start }
+import ../../share/item { ItemId }
+import ../account { mailed_code, signed_in }
+import ../items { dinner, sheet_of }
+import ../main { play }
+import ../reset
+import ../weddings
+import ./too_late { edit_form, save }
+
+with scenarios
+
+const journal: [u8] = embed "../fixtures/sheet_v1.journal"
+
+fn play_on_old_data(couple: Str, scene: fn(TestClient, Text)) {
+  play(files: [("data/state.1", journal)], () => {
+    // A scene can't check a password that was saved outside it.
+    since = checkpoint()
+    anonymous().send(Server.reset.send_link("admin@example.com"))
+    anonymous().send(Server.reset.set_password(mailed_code("admin", since), "a-password"))
+
+    planner = signed_in("admin")
+    listed = planner.send(Server.weddings.mine()).first_where(it => it.details.couple == couple)
+    scene(planner, listed?.id else panic("not listed"))
+  })
+}
+
+test "an old wedding opens, shows what it misses, and can be edited" with test_tabs {
+  play_on_old_data("Ada & Sam", (planner, id) => {
+    tab = planner.open_tab("/weddings/{id}")
+    expect tab.is_visible("The plan misses “Hall closes” by 20 min.")
+    expect tab.texts(css(".start"))
+      == ["11:00", "11:00", "11:00", "13:00", "14:00", "14:45", "23:50", "00:30 +1"]
+
+    tab.click("Changes")
+    expect tab.texts(css(".history li > div"))
+      == [
+        "Fireworks", "Dinner", "Room photos", "Set up lights", "Lay tables", "Hall closes",
+        "Ceremony", "Venue opens",
+      ].map(title => "Admin added {title}")
+
+    expect save(edit_form(planner, id, dinner, "Minutes", "170"), id) == ["Admin edited Dinner"]
+    edited = sheet_of(planner, id)
+    kill()
+    start([])
+    expect sheet_of(planner, id) == edited and edited.get(dinner)?.minutes() == 170
+  })
+}
+
+const coaches: ItemId = 3
+const signing: ItemId = 4
+
+test "an old link that would now close a loop is dropped, and the others stay" with test_tabs {
+  play_on_old_data("Bea & Tom", (planner, id) => {
+    sheet = sheet_of(planner, id)
+    expect sheet.get(signing)?.moment()?.waits_for == [1, 1]
+    expect sheet.get(coaches)?.moment()?.waits_for == [2]
+    expect save(edit_form(planner, id, signing, "Minutes", "10"), id) == ["Admin edited Signing"]
+  })
+}
