@@ -1,7 +1,10 @@
 // Links that a hand-made call lists more than once.
+import calls { Edit }
 import test_tabs { css }
-import server/scenarios
-import ../items { dinner, new_task, planned_day }
+import server/scenarios { TestClient }
+import ../../share/item { FixedMoment, ItemId, Task, clock }
+import ../../share/wedding { planner_seat }
+import ../items { ceremony, dinner, new_task, planned_day }
 import ../main { play }
 import ../team { Crew, caterer }
 
@@ -20,5 +23,43 @@ test "a task that follows dinner twice shows it once" with test_tabs {
     expect tab.texts(css("[aria-label='Follows'] b")) == ["Dinner"]
     tab.click("Edit")
     expect tab.texts(css(".link-picker")) == ["Starts after Dinner ×"]
+  })
+}
+
+// All that the item's panel, its form and the run sheet show.
+fn screens(planner: TestClient, id: Str, item: ItemId) -> List<Text> {
+  tab = planner.open_tab("/weddings/{id}?item={item}")
+  var shown: List<Text> = [tab.screen(), "{tab.count(css("path.link"))} links are drawn"]
+  tab.click("Edit")
+  shown.push(tab.screen())
+  tab.visit("/weddings/{id}/sheet")
+  shown + [tab.screen()]
+}
+
+test "no screen can tell how often a link is listed, whichever kind of item lists it"
+    with test_tabs {
+  set_time_limit(2m)
+  play(() => {
+    Crew { id, pia, .. } = planned_day()
+    once: List<ItemId> = [dinner, ceremony]
+    repeated = once + [each(dinner, ceremony)] + each([], once)
+    if each(false, true) {
+      task = new_task("Toast", 20, once)
+      item = pia.send(Server.items.add_task(id, planner_seat, task))
+      shown = screens(pia, id, item)
+      _ = pia.send(Server.items.edit_task(id, item, Edit.of(task, Task {
+        ..task,
+        follows: repeated,
+      })))
+
+      expect screens(pia, id, item) == shown
+    } else {
+      moment = FixedMoment { title: "Toast", at: clock("18:00"), waits_for: once }
+      item = pia.send(Server.items.add_moment(id, moment))
+      shown = screens(pia, id, item)
+      change = Edit.of(moment, FixedMoment { ..moment, waits_for: repeated })
+      _ = pia.send(Server.items.edit_moment(id, item, change))
+      expect screens(pia, id, item) == shown
+    }
   })
 }
