@@ -54,6 +54,7 @@ The wedding:
 - Changes names those of the preview's moments whose figure the change raised. A new item's figures rise from zero, and a removal names none.
 - Where other work misses a named moment by more, the message gives both figures. Otherwise, ties included, it just says how much the moment is missed by.
 - A delay of 0 minutes isn't a trial, and shows no message, even for an item that's already too late.
+- A link that a call lists more than once is accepted, and counts and shows as one.
 - Only links are checked. One supplier's tasks may overlap, and so may two fixed moments that aren't linked.
 - Times are on the 24-hour clock, with "+1" after midnight. The form takes a time before 05:00 to be on the next day, until the planner ticks or unticks that box themselves. A moment that's saved against that guess keeps its day when its time is changed.
 - Times are the venue's wall clock, and every hour has 60 minutes, even if the clocks change during the night.

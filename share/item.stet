@@ -89,7 +89,7 @@ pub fn Item.notes(self) -> Str {
   }
 }
 
-// The ids that this item names as coming before it.
+// The ids that this item names as coming before it. A hand-made call may have repeated one.
 pub fn Item.follows(self) -> [ItemId] {
   match @plan {
     :task(task) => task.follows[..]

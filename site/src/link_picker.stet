@@ -10,7 +10,7 @@ import ./wording { clock }
 
 pub view LinkPicker(label: Str, day: Day, offered: [Slot], edit ids: Draft<List<ItemId>>) {
   var search = ""
-  live chosen = @ids.filter_map(id => id.value()).map(id => option_for(day, id))
+  live chosen = Set.of(@ids.filter_map(id => id.value())).map(id => option_for(day, id))
   live options = offered
     .filter(
       slot => text_search.contains("{slot.item.title()} {owner_name(day, slot.item)}", @search)

@@ -31,7 +31,7 @@ fn Line.new(day: Day, planned: Timetable, slot: Slot) -> Line {
     title: item.title(),
     who: owner_name(day, item),
     place: item.place(),
-    after: item.follows().map(id => planned.title_of(id)).join(", "),
+    after: Set.of(item.follows()).map(id => planned.title_of(id)).join(", "),
     spare: if item.is_fixed() { none } else { slot.spare() },
     notes: item.notes(),
   }

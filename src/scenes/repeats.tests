@@ -23,6 +23,9 @@ test "a task that follows dinner twice shows it once" with test_tabs {
     expect tab.texts(css("[aria-label='Follows'] b")) == ["Dinner"]
     tab.click("Edit")
     expect tab.texts(css(".link-picker")) == ["Starts after Dinner ×"]
+    tab.click("Remove: Dinner")
+    tab.click("Save")
+    expect tab.is_visible("Choose at least one thing for it to start after.")
   })
 }
 
