@@ -1,13 +1,7 @@
 # Notes
 
 ## Open questions
-The brief is silent on these. Each says what the app does until the owner decides, and the first three should be settled before a release.
-
-- **Is a name enough to say who made a change?** Changes shows only the name that its author chose on joining, so a supplier who has the planner's name reads as the planner. The alternative is to record their seat too.
-- **Should one person be able to empty Changes of everyone else's entries?** Fifty small edits do that, and hide their own earlier ones. The alternative is to keep more, or to keep them until the wedding is over.
-- **How many weddings may one account plan?** Any number. Some 250 calls can store about 5 MB, so one account could add about 2 GB a day, and a server whose memory is full refuses everyone's additions. The alternative is a limit that the busiest planner wouldn't reach.
-- **Should the slider reach any delay?** It stops at two hours, or at an hour past the spare minutes if that's more. A delay of up to 24 hours can only be put in the address. The alternative is a field for the minutes.
-- **Who takes over from a planner?** Nobody. If their account is disabled or lost, the fixed moments and the list of suppliers can't be changed. The alternative is a way to hand a wedding over.
+None.
 
 ## Rules that always hold
 The timetable:
@@ -31,13 +25,17 @@ Who may see and do what:
 The history:
 
 14. Each change to a sheet has one true entry in Changes. Nobody can forge, edit or erase one. It goes only with its wedding, or once 50 newer ones have come.
+15. A new entry in Changes gives the seat that its author really held.
 
 The wedding:
 
-15. A wedding keeps its planner and its sheet until it's deleted, and then its sheet, history, seats and links all go with it.
+16. A wedding keeps its planner and its sheet until it's deleted, and then its sheet, history, seats and links all go with it.
+17. Nobody gets past 200 weddings that they plan, even by starting two at once.
 
 ## Other rules
 - Anyone with an account can start a wedding, and is then its planner, who can have tasks too.
+- The 200 weddings include samples and past ones, and not those that someone only supplies. The next is refused with "You can plan up to 200 weddings. Delete one to make room." An account that already has more keeps them all.
+- Nobody can take over from a planner, even if their account is disabled or lost.
 - Everyone on a team sees the whole timetable, notes included, and can try a delay on anyone's task.
 - A task follows at least one thing, so the day begins with a fixed moment, such as the venue opening.
 - A task has to be over by a fixed moment if its supplier says so, if the planner has that moment wait for it, or if the moment ends the day, as the hall's closing does. Each of those counts as a link, so no task can follow a moment that ends the day.
@@ -53,6 +51,7 @@ The wedding:
 - A trial, and a form's preview, name every moment that their item would be too late for, in order of time, and then show no green message. A moment's form also names the moment itself if it would be missed.
 - Changes names those of the preview's moments whose figure the change raised. A new item's figures rise from zero, and a removal names none.
 - Where other work misses a named moment by more, the message gives both figures. Otherwise, ties included, it just says how much the moment is missed by.
+- A field beside the slider takes any delay of whole minutes from 0 to 1,440. Anything else leaves the trial as it was, and says what's allowed. The field, the slider and the address always agree, so the slider stretches when it has to.
 - A delay of 0 minutes isn't a trial, and shows no message, even for an item that's already too late.
 - A link that a call lists more than once is accepted, and counts and shows as one.
 - Only links are checked. One supplier's tasks may overlap, and so may two fixed moments that aren't linked.
@@ -62,7 +61,8 @@ The wedding:
 - Something can't be removed while a task or a moment names it. The refusal says which. The day's end doesn't name what it waits for only by ending the day.
 - When a supplier leaves, or the planner takes them off the team, their tasks stay. The planner looks after them until someone else takes the seat.
 - A person has one seat in a wedding. A seat can be deleted once it has no holder and no tasks.
-- The team can see the latest 50 changes to the sheet, with who made each and what it moved.
+- The team can see the latest 50 changes to the sheet, with who made each and what it moved. It's recent news and not a full record, so 50 edits by one person push out everyone else's.
+- An entry shows its author's seat apart from their name, so that no name can imitate it. It's the seat that the author held, under the name that it had then, and not the seat whose task was changed. Entries from before seats were recorded show none.
 - A link lasts until it's used or the planner cancels it.
 - A wedding whose date has passed is listed apart, and can still be read and changed.
 - A wedding has up to 200 tasks and moments, and 30 seats. A task or a moment lasts up to 24 hours.
