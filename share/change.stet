@@ -13,9 +13,11 @@ pub data Shift { title: Text, owner: SeatId, start: Int, minutes: Int }
 pub data Miss { title: Text, minutes: Int, by_other_work: Int? = none }
 
 // This keeps names and titles as they were, so that it still reads well once they're gone.
+// `seat` is the name of the author's own seat, and is none in an entry from before that was kept.
 pub data Change {
   at: Moment,
   author: Text,
+  seat: Text? = none,
   verb: Verb,
   title: Text,
   shifts: List<Shift>,
@@ -42,9 +44,17 @@ pub spec fn Change.lists(self, impact: Impact) -> Bool {
     }
 }
 
-pub fn Change.new(at: Moment, author: Str, verb: Verb, title: Str, impact: Impact) -> Change {
+pub fn Change.new(
+  at: Moment,
+  author: Str,
+  seat: Str,
+  verb: Verb,
+  title: Str,
+  impact: Impact,
+) -> Change {
   claim result.at == at
     and result.author == author
+    and result.seat == some(seat)
     and result.verb == verb
     and result.title == title
   claim result.lists(impact)
@@ -62,5 +72,5 @@ pub fn Change.new(at: Moment, author: Str, verb: Verb, title: Str, impact: Impac
     by_other_work: hit.by_other_work(),
   })
 
-  Change { at, author, verb, title, shifts, misses }
+  Change { at, author, seat: Text(seat), verb, title, shifts, misses }
 }

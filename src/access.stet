@@ -62,6 +62,14 @@ pub fn Member.wedding(self, db: State) -> Wedding {
   @open(stored)
 }
 
+pub fn Member.seat_name(self, db: State) -> Text fails nothing {
+  claim if db.holders.get((@wedding_id(), @seat)) == @user_id {
+    db.has_seat_named(@user_id, @reader, result)
+  }
+
+  @wedding(db).seat(@seat).name catch _ { panic("a seat that has a holder isn't deleted") }
+}
+
 // ## The sheet
 
 pub fn Member.sheet(self, db: State) -> Sheet {
@@ -110,6 +118,8 @@ pub spec fn Member.is_told_by(
     and before.sheets.row(@reader.owner) is some(old_sheet)
     and after.sheets.row(@reader.owner) is some(new_sheet)
     and is_truthful(entry, @reader, before.names.row(@user_id) else "", at, old_sheet, new_sheet)
+    and entry.read(@reader)?.seat is some(name)
+    and before.has_seat_named(@user_id, @reader, name)
 }
 
 pub fn Member.item_to_change(self, db: State, id: ItemId) -> Item {

@@ -1,9 +1,12 @@
+import calls { Edit }
 import test_tabs { css }
 import server/scenarios { kill, move_clock, start, wait }
 import ./account { joined }
-import ./items { editing, planned_day, tables }
+import ./invitations { link_for }
+import ./items { dinner, editing, planned_day, tables }
 import ./main { play }
-import ./team { Crew }
+import ./people { invited }
+import ./team { Crew, caterer, seen_seat }
 
 with scenarios
 
@@ -64,5 +67,22 @@ test "a change is saved, and listed first, after a restart with the clock set ba
     start([])
     _ = cal.send(editing(cal, id, tables, task => { task.minutes = 100 }))
     expect cal.send(Server.history.latest(id))[..2].map(it => it.title) == ["Lay tables", "Dinner"]
+  })
+}
+
+test "an entry shows the seat that its author held, under the name that it had then"
+    with test_tabs {
+  play(() => {
+    Crew { id, pia, flo, .. } = planned_day()
+    pia.send(Server.team.vacate(id, seen_seat(pia, id, caterer)))
+    (namesake, _) = invited("other-pia", shown_as: "pia")
+    _ = namesake.send(Server.invitations.accept(link_for(pia, id, caterer)))
+    _ = namesake.send(editing(namesake, id, dinner, task => { task.minutes = 170 }))
+
+    pia.send(Server.team.vacate(id, seen_seat(pia, id, caterer)))
+    _ = pia.send(Server.team.rename_seat(id, caterer, Edit.of("Caterer", "Food")))
+    _ = pia.send(editing(pia, id, dinner, task => { task.minutes = 160 }))
+    expect flo.open_tab("/weddings/{id}/changes").texts(css(".history :is(.seat, .summary)"))[..4]
+      == ["Planner", "pia edited Dinner", "Caterer", "pia edited Dinner"]
   })
 }

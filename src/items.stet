@@ -91,6 +91,8 @@ export mutation remove(
 }
 
 fn put(edit db: State, edit tx: Tx, member: Member, item: Item) {
+  proved require db.holders.get((member.wedding_id(), member.seat)) == member.user_id
+
   member.check_may_change(db, item)
   current = member.sheet(db)
   previous = current.get(item.id)
@@ -103,6 +105,7 @@ fn put(edit db: State, edit tx: Tx, member: Member, item: Item) {
 }
 
 fn save(edit db: State, edit tx: Tx, member: Member, changed: Sheet, verb: Verb, item: Item) {
+  proved require db.holders.get((member.wedding_id(), member.seat)) == member.user_id
   proved require member.may_save(db, Private(member.wedding_id(), changed))
   proved require member.sheet(db) returns was and is_whole_story(verb, item, was, changed)
   claim succeeds
@@ -118,7 +121,8 @@ fn save(edit db: State, edit tx: Tx, member: Member, changed: Sheet, verb: Verb,
 
   id = member.wedding_id()
   impact = Impact.of_save(Timetable(member.sheet(db)), Timetable(changed), item.id)
-  change = Change(tx.now, account.name_of(db, member.user_id), verb, item.title(), impact)
+  author = account.name_of(db, member.user_id)
+  change = Change(tx.now, author, member.seat_name(db), verb, item.title(), impact)
   entry_id = tx.new_id()
   db.save_sheet(id, changed, item, entry_id, change)
   prove member.is_told_by((id, entry_id), old db, db, tx.now)

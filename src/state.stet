@@ -95,6 +95,13 @@ pub fn State.is_planner(self, user_id: Str, wedding_id: Str) -> Bool {
   @holders.get((wedding_id, planner_seat)) is some(holder) and holder == user_id
 }
 
+// Whether the user has a seat of that name, in the wedding that `reader` opens.
+pub fn State.has_seat_named(self, user_id: Str, reader: Reader, name: Str) -> Bool {
+  stored = @weddings.get(reader.owner) else return false
+  saved = stored.read(reader) else return false
+  saved.seats.any(seat => seat.name == name and @holders.get((reader.owner, seat.id)) == user_id)
+}
+
 // A seat's tasks are its holder's. While it's empty, they're the planner's.
 pub fn State.looks_after(self, user_id: Str, wedding_id: Str, seat: SeatId) -> Bool {
   holder = @holders.get((wedding_id, seat)) else return @is_planner(user_id, wedding_id)
@@ -222,6 +229,15 @@ pub State is saved_state.Stored {
     kept_truth =
       tx.keeps_rule("a new entry in the history says what happened, once", nothing_forged)
     proved require kept_truth
+
+    gives_own_seat = history.all_changes(before.history, (key, _, new_entry) => {
+      entry = new_entry else return true
+      reader = private_rows.read_as(key.0)
+      entry.read(reader)?.seat is some(name) and before.has_seat_named(tx.user_id, reader, name)
+    })
+
+    kept_seat = tx.keeps_rule("a new entry in the history gives its author's seat", gives_own_seat)
+    proved require kept_seat
 
     // This rests on the order of the store's ids, which a proof doesn't know.
     goes_last = history.all_changes(before.history, (key, _, new_entry) => {

@@ -6,7 +6,12 @@ import ../share/sheet { sheet_of }
 
 fn wedding_at(venue: wedding.Place) -> Private<Wedding> {
   details = Details { couple: "Ada & Sam", date: time.date(Moment.epoch()), venue }
-  Private("w", Wedding { details })
+  seats: List<Seat> = [
+    Seat { id: 0, name: "Planner" },
+    Seat { id: 1, name: "Caterer" },
+    Seat { id: 2, name: "Band" },
+  ]
+  Private("w", Wedding { details, seats, next_seat: 3 })
 }
 
 fn put_items(edit db: State, items: [Item]) { db.sheets.put("w", Private("w", sheet_of(items))) }
@@ -14,7 +19,8 @@ fn put_items(edit db: State, items: [Item]) { db.sheets.put("w", Private("w", sh
 fn entry_key(number: Int) -> (Text, Text) { ("w", number.zero_pad(2)) }
 
 fn entry(author: Str, verb: change.Verb, title: Str) -> Change {
-  Change { at: Moment.epoch(), author, verb, title, shifts: [], misses: [] }
+  seat: Text = if author == "pia" { "Planner" } else { "Caterer" }
+  Change { at: Moment.epoch(), author, seat, verb, title, shifts: [], misses: [] }
 }
 
 fn put_entry(edit db: State, number: Int, told: Change) {
@@ -169,11 +175,14 @@ test "a new entry crowds out only the oldest, and only of 50" {
   }) == (entry_count == 50 and dropped == 1)
 }
 
-test "an entry has to give the right person, time, verb and title" {
+test "an entry has to give the right person, seat, time, verb and title" {
   honest = entry("cal", :edited, "T2")
   told = each(
     honest,
     Change { ..honest, author: "pia" },
+    Change { ..honest, seat: "Planner" },
+    Change { ..honest, seat: "Band" },
+    Change { ..honest, seat: none },
     Change { ..honest, at: Moment.epoch() + 1s },
     Change { ..honest, verb: :added },
     Change { ..honest, verb: :removed },

@@ -53,6 +53,7 @@ pub fn State.save_sheet(
   claim gains_just((wedding_id, entry_id), old @history, @history)
   claim @sheets.differs_only_at(old @sheets, wedding_id)
   claim @history.row((wedding_id, entry_id)) is some(row)
+    and identical(row, Private(wedding_id, entry))
     and (old @sheets).row(wedding_id) is some(old_sheet)
     and @sheets.row(wedding_id) is some(new_sheet)
     and identical(new_sheet, Private(wedding_id, changed))

@@ -40,6 +40,10 @@ view Entry(change: Change, my_seat: SeatId) {
   <li>
     <Avatar name={change.author}/>
     <div>
+      // The seat has a line and a shape of its own, which nothing in a name can give it.
+      if change.seat is some(seat) {
+        <span class="badge seat">{seat}</span>
+      }
       <p class="summary">"{change.author} {change.verb.name} " <strong>{change.title}</strong></p>
       for i, miss in change.misses key i { <p class="danger">{warning(miss)}</p> }
       for i, shift in @mine key i { <p class="primary">"Your {described(shift)}"</p> }

@@ -43,7 +43,9 @@ test "an old wedding opens, shows what it misses, and can be edited" with test_t
         "Ceremony", "Venue opens",
       ].map(title => "Admin added {title}")
 
-    expect save(edit_form(planner, id, dinner, "Minutes", "170"), id) == ["Admin edited Dinner"]
+    form = edit_form(planner, id, dinner, "Minutes", "170")
+    expect save(form, id) == ["Admin edited Dinner"]
+    expect form.texts(css(".history .seat")) == ["Planner"]
     edited = sheet_of(planner, id)
     kill()
     start([])
