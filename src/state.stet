@@ -33,11 +33,15 @@ pub fn Wedding.seat(self, id: SeatId) -> Seat {
 // A wedding's id, and one of its seats.
 pub type SeatKey = (Text, SeatId)
 
-// The key is a user's id and then a wedding's. It's unique, so nobody has two seats on one team.
-pub data HolderIndexes { member: store.Index<(Text, Text)> }
+// `member` is a user's id and then a wedding's. It's unique, so nobody has two seats on one team.
+// `planner` is the id of a user who has a planner's seat.
+pub data HolderIndexes { member: store.Index<(Text, Text)>, planner: store.Index<Text> }
 
 pub HolderIndexes is store.Indexes<SeatKey, Text> {
-  fn add_keys(edit self, seat: SeatKey, user_id: Text) { @member.add_unique((user_id, seat.0)) }
+  fn add_keys(edit self, seat: SeatKey, user_id: Text) {
+    @member.add_unique((user_id, seat.0))
+    if seat.1 == planner_seat { @planner.add(user_id) }
+  }
 }
 
 // Any code can search an index, so this has only the hash of each link's code.
@@ -294,5 +298,14 @@ pub State is saved_state.Stored {
 
     kept_planner = tx.keeps_rule("a wedding keeps its planner", planner_stays)
     proved require kept_planner
+
+    // Someone who had more before there was a limit keeps them.
+    within_limit = holders.all_changes(before.holders, (seat, _, new_holder) => {
+      holder = new_holder else return true
+      seat.1 != planner_seat or holders.count_by(it => it.planner, holder) <= 200
+    })
+
+    kept_limit = tx.keeps_rule("nobody gets past 200 weddings", within_limit)
+    proved require kept_limit
   }
 }

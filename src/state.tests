@@ -47,14 +47,18 @@ fn sample_state(entry_count: Int) -> State {
   sample
 }
 
-// Returns whether the rules let `user_id` make this edit, starting from `sample_state`.
+// Returns whether the rules let `user_id` make this edit, starting from `sample_state` and with
+// `more_weddings` that they plan.
 fn is_allowed(
   user_id: Str,
   role: Int = 0,
   entry_count: Int = 2,
+  more_weddings: Int = 0,
   make_edit: fn(edit State),
 ) -> Bool {
-  before = sample_state(entry_count)
+  var before = sample_state(entry_count)
+  for number in 0..more_weddings { before.seat_planner("{number}", user_id) }
+
   var after = copy before, tx = saved_state.fake_tx(user_id, Moment.epoch(), role)
   make_edit(edit after)
   saved_state.run_rules(before, after, edit tx)
@@ -99,6 +103,14 @@ test "a wedding is deleted whole, or not at all" {
 
 test "a wedding keeps its planner" {
   expect not is_allowed("pia", db => db.empty_seat(("w", planner_seat)))
+}
+
+test "nobody gets past 200 weddings, but anyone who has more keeps them and can join a team" {
+  more = each(198, 199, 200)
+  expect is_allowed("pia", more_weddings: more, db => db.seat_planner("new", "pia")) == (more < 199)
+  expect is_allowed("pia", more_weddings: more, db => db.weddings.put("w", wedding_at("The pier")))
+  expect is_allowed("pia", more_weddings: more, db => delete_parts(edit db, Part.all))
+  expect is_allowed("ben", more_weddings: more, db => use_link(edit db, 2, "ben"))
 }
 
 test "only the planner makes a link" {

@@ -63,8 +63,16 @@ export mutation start(user: User, edit db: State, edit tx: Tx, details: Details)
   insert(edit db, edit tx, user, Wedding { details }, Sheet {})
 }
 
+const max_weddings = 200
+
 // Saves a new wedding with `user` as its planner, and returns its id.
 pub fn insert(edit db: State, edit tx: Tx, user: User, new_wedding: Wedding, sheet: Sheet) -> Text {
+  claim fails == ((old db).holders.count_by(it => it.planner, user.id) >= 200)
+
+  if db.holders.count_by(it => it.planner, user.id) >= max_weddings {
+    fail calls.invalid("You can plan up to {max_weddings} weddings. Delete one to make room.")
+  }
+
   id = tx.new_id()
   db.seat_planner(id, user.id)
   db.weddings.insert(id, Private(id, new_wedding))

@@ -1,9 +1,11 @@
 import test_tabs { css, open_tab }
-import server/scenarios
+import time
+import server/scenarios { TestClient }
 import ./account { join_by_form, joined }
 import ./invitations { link_for }
 import ./items { editing, planned_day, tables }
-import ./main { play }
+import ./main { play, race }
+import ./sample
 import ./team { Crew, start_wedding }
 
 test "a planner starts weddings, which nobody else sees" with scenarios, test_tabs {
@@ -73,5 +75,56 @@ test "only the planner edits or deletes a wedding, and its links go with it"
     expect tab.is_visible("No weddings yet")
     expect cal.send(Server.weddings.mine()).is_empty()
     expect cal.send(Server.invitations.accept(code)) fails e and e.kind is :not_found
+  })
+}
+
+const no_room = "You can plan up to 200 weddings. Delete one to make room."
+
+fn supply_a_wedding(supplier: TestClient, planner: TestClient) {
+  id = start_wedding(planner)
+  code = link_for(planner, id, planner.send(Server.team.add_seat(id, "Band")))
+  _ = supplier.send(Server.invitations.accept(code))
+}
+
+// She plans 199 weddings, with a sample and past ones among them, and supplies another.
+fn busy_planner() -> TestClient {
+  pia = joined("pia")
+  _ = pia.send(Server.sample.load())
+  for number in 2..=199 { _ = start_wedding(pia, "Couple {number}", "2026-06-01") }
+  supply_a_wedding(pia, joined("gus"))
+  pia
+}
+
+test "of two weddings that are started at once, just one can be the 200th" with scenarios {
+  set_time_limit(5m)
+  play(() => {
+    pia = busy_planner()
+    details = Details { couple: "Ada & Sam", date: time.date(Clock.now()), venue: "" }
+    replies = race(2, _ => pia.post_call(Server.weddings.start(details)))
+
+    expect replies.count(reply => reply.status() == 200) == 1
+    expect replies.count(reply => reply.contains(no_room)) == 1
+    expect pia.send(Server.weddings.mine()).count(it => it.seat_name == "Planner") == 200
+  })
+}
+
+test "a planner of 200 weddings can supply more, and can start one once she has deleted one"
+    with scenarios, test_tabs {
+  play(() => {
+    pia = busy_planner()
+    last = start_wedding(pia)
+    expect pia.send(Server.sample.load()) fails e and e.message == no_room
+    supply_a_wedding(pia, joined("hal"))
+
+    tab = pia.open_tab("/")
+    tab.click("Plan a wedding")
+    tab.type("Couple", "Bea & Tom")
+    tab.type("Date", "2027-06-12")
+    tab.click("Start planning")
+    expect tab.texts(css(".form-error")) == [no_room]
+
+    pia.send(Server.weddings.delete(last, Seen.of(pia.send(Server.weddings.day(last)).details)))
+    tab.click("Start planning")
+    expect tab.texts(css("h1")) == ["Bea & Tom"]
   })
 }

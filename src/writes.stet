@@ -14,7 +14,10 @@ pub fn State.take_seat(edit self, seat: SeatKey, user_id: Str, code: Str) {
   // Joining takes the code of that seat's own link.
   proved require @is_code_for(seat, code)
 
-  if @holders.has(seat) { panic("only an empty seat has a link") }
+  if @holders.has(seat) or seat.1 == planner_seat {
+    panic("only a supplier's empty seat has a link")
+  }
+
   @invitations.remove(seat)
   @holders.insert(seat, user_id)
 }
