@@ -3,8 +3,11 @@ import tasks
 import server/scenarios { Reply }
 import ./account { joined }  // so that stet eval has it
 
-// Starts the server and runs a scene. Put any settings that the server needs here, as in "LIMIT=5".
-pub fn play(files: [(Str, [u8])] = [], scene: fn()) {
+// Starts the server and runs a scene. `stet eval` only uses this if the scene is all that it takes.
+pub fn play(scene: fn()) { play_with_files([], scene) }
+
+// Put any settings that the server needs here, as in "LIMIT=5".
+pub fn play_with_files(files: [(Str, [u8])], scene: fn()) {
   settings: [Str] = [
     "ADMIN_EMAIL=admin@example.com",
     "ADMIN_PASSWORD=a-password",

@@ -7,7 +7,7 @@ import server/scenarios { TestClient, anonymous, checkpoint, kill, start }
 import ../../share/item { ItemId }
 import ../account { mailed_code, signed_in }
 import ../items { dinner, sheet_of }
-import ../main { play }
+import ../main { play_with_files }
 import ../reset
 import ../weddings
 import ./too_late { edit_form, save }
@@ -17,7 +17,7 @@ with scenarios
 const journal: [u8] = embed "../fixtures/sheet_v1.journal"
 
 fn play_on_old_data(couple: Str, scene: fn(TestClient, Text)) {
-  play(files: [("data/state.1", journal)], () => {
+  play_with_files([("data/state.1", journal)], () => {
     // A scene can't check a password that was saved outside it.
     since = checkpoint()
     anonymous().send(Server.reset.send_link("admin@example.com"))
