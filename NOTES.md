@@ -51,7 +51,8 @@ The wedding:
 - A trial, and a form's preview, name every moment that their item would be too late for, in order of time, and then show no green message. A moment's form also names the moment itself if it would be missed.
 - Changes names those of the preview's moments whose figure the change raised. A new item's figures rise from zero, and a removal names none.
 - Where other work misses a named moment by more, the message gives both figures. Otherwise, ties included, it just says how much the moment is missed by.
-- A field beside the slider takes any delay of whole minutes from 0 to 1,440. Anything else leaves the trial as it was, and says what's allowed. The field, the slider and the address always agree, so the slider stretches when it has to.
+- A field beside the slider takes any delay of whole minutes from 0 to 1,440. Anything else leaves the trial as it was, and says what's allowed. The field, the slider and the address always agree, so the slider stretches when it has to, and stays that long until another item is chosen.
+- The trial follows each key in that field. A wrong entry takes it back to where it was before that entry began, and gives way to that figure at Enter or on leaving the field. A delay in the address that isn't allowed is dropped.
 - A delay of 0 minutes isn't a trial, and shows no message, even for an item that's already too late.
 - A link that a call lists more than once is accepted, and counts and shows as one.
 - Only links are checked. One supplier's tasks may overlap, and so may two fixed moments that aren't linked.

@@ -77,6 +77,9 @@ main.wedding { max-width: 90rem }
 .outlook { font-size: 1.05rem }
 .panel .trial { gap: 0.6rem; padding-top: 1rem; border-top: 1px solid var(--border) }
 .trial output { font-size: 1rem; letter-spacing: 0; text-transform: none; color: var(--primary-text) }
+.trial .delay { display: grid; grid-template-columns: minmax(0, 1fr) 4.5rem auto; align-items: center; gap: 0.25rem 0.5rem }
+.trial .delay > input { width: 100%; min-width: 0 }
+.trial .delay > .field-error { grid-column: 1 / -1 }
 .trial .segmented { width: 100% }
 .trial .segmented > * { flex: 1 }
 

@@ -1,10 +1,12 @@
 // A wedding's main screen.
 import icons { Icon }
+import router
 import ../../share/impact { Impact }
 import ../../share/item { Item, ItemId }
 import ../../share/timetable { Timetable }
 import ../../share/timing { Delay, DelayLength, no_delay }
 import ../../src/weddings { Day }
+import ./delay_field { read_delay }
 import ./delay_trial { DelayTrial }
 import ./item_buttons { AddButtons, ChangeButtons }
 import ./item_panel { ItemPanel }
@@ -20,6 +22,13 @@ view TimelineScreen(
   edit delay: DelayLength = 0,
 ) at "/weddings/{wedding_id}" in WeddingLayout {
   live day = await Server.weddings.day(wedding_id)
+
+  // A delay that can't be tried is read as none, so the address shouldn't go on showing it.
+  task drop_a_bad_delay {
+    run while router.query("delay") is some(text) and read_delay(text) is none
+
+    if @item is some(id) { router.replace("/weddings/{wedding_id}?item={id}") }
+  }
 
   <title>{@day.details.couple}</title>
   <WeddingHeader day={@day}><AddButtons day={@day}/></WeddingHeader>
