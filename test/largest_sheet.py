@@ -2,7 +2,8 @@
 """Fills a sheet on the built server, with each task following all that came before it.
 
 It then closes the longest possible loop, adds one task too many, and restarts the server.
-Last, it has the longest possible chain miss a fixed moment.
+Last, it has the longest possible chain miss a fixed moment, and fills another sheet with moments
+that each end the day.
 """
 import tempfile
 
@@ -49,6 +50,21 @@ def miss_the_closing(wedding, last_item):
         assert latest_misses(wedding) == misses
 
 
+def end_the_day_at_every_minute():
+    """Each moment is earlier than those before it, so it has to go in front of them all."""
+    details = {"couple": "Bea & Tom", "date": "2027-06-12", "venue": ""}
+    wedding = call("weddings/start", details=details)
+    for minute in reversed(range(MAX_ITEMS)):
+        at = f"{minute // 60:02}:{minute % 60:02}"
+        moment = {"title": at, "at": at, "minutes": 1440, "ends_day": True}
+        call("items/add_moment", wedding_id=wedding, moment=moment)
+
+    figures = [miss["minutes"] for miss in latest_misses(wedding)]
+    assert figures == [1440 - later for later in range(1, MAX_ITEMS)]
+    cards = {card["id"]: card for card in call("weddings/mine")}
+    assert cards[wedding]["missed_count"] == MAX_ITEMS - 1
+
+
 with tempfile.TemporaryDirectory() as folder:
     with server(f"{folder}/data"):
         sign_in()
@@ -61,3 +77,4 @@ with tempfile.TemporaryDirectory() as folder:
     with server(f"{folder}/data"):
         assert call("weddings/day", wedding_id=wedding_id) == day
         miss_the_closing(wedding_id, day["sheet"]["items"][-1])
+        end_the_day_at_every_minute()
