@@ -1,4 +1,4 @@
-import ./item { moment, task }
+import ./item { max_items, moment, task }
 import ./timetable { SmallId }
 
 fn ids_in(sheet: Sheet) -> List<ItemId> { sheet.items.map(item => item.id) }
@@ -17,6 +17,7 @@ test "a loop loses only its link that goes back in time" {
 }
 
 data DrawnMoment { hour: SmallId, ends_day: Bool, waits_for: List<SmallId> }
+  where waits_for.size <= max_items
 
 // Whether a chain of links leads from `first` to `last`.
 fn leads_to(first: Item, last: Item, items: [Item]) -> Bool {
@@ -38,8 +39,8 @@ test "any old sheet opens, and loses nothing but links that would close a loop" 
     items.push(moment(id, "1{next.hour}:00", 10, waits_for, next.ends_day))
   }
 
-  sheet = SheetV1 { items, next_id: 999 }.upgraded()
-  expect sheet.items.size == items.size and sheet.next_id == 999
+  sheet = SheetV1 { items, next_id: items.size + 5 }.upgraded()
+  expect sheet.items.size == items.size and sheet.next_id == items.size + 5
   for was in items {
     now = sheet.get(was.id) else panic("an item was lost")
     dropped = items.filter(other => was.follows().has(other.id) and not now.follows().has(other.id))
