@@ -5,11 +5,11 @@ None.
 
 ## Rules that always hold
 The timetable:
-1. A task starts when the last thing that it follows has ended.
-2. A fixed moment never moves, whatever runs late. Only the planner can give it another time.
+1. A task that isn't done starts when the last thing that it follows has ended.
+2. A fixed moment never moves, whatever runs late or is reported. Only the planner can give it another time.
 3. Links never form a loop, even when two people add the halves at once.
 4. A link never points at something that's gone.
-5. If I run over by no more than my spare minutes, I make nothing fixed be missed. One minute more, and something is.
+5. Whatever is reported, if I run over by no more than my spare minutes, I make nothing fixed be missed. One minute more, and something is.
 6. Trying a delay changes nothing for anyone else.
 7. If I try more than my spare minutes, the trial names the moment that my panel names, whatever else is late.
 8. If I try no more than my spare minutes, it names none.
@@ -18,19 +18,24 @@ The timetable:
 Who may see and do what:
 
 10. Only a wedding's team can see it. To anyone else, the site's staff and admins included, it doesn't exist.
-11. A supplier adds, edits and removes their own tasks, and nobody else can. The planner can only while nobody holds that supplier's seat.
-12. Only the planner changes the fixed moments, the wedding's details and its list of suppliers, or deletes the wedding.
+11. A supplier adds, edits, removes and reports on their own tasks, and nobody else can. The planner can only while nobody holds that supplier's seat.
+12. Only the planner changes or reports on the fixed moments, changes the wedding's details and its list of suppliers, or deletes the wedding.
 13. Nobody joins a team without a link from its planner. Only the planner sees a link, and it works once.
 
 The history:
 
-14. Each change to a sheet has one true entry in Changes. Nobody can forge, edit or erase one. It goes only with its wedding, or once 50 newer ones have come.
+14. Each change to a sheet, a report included, has one true entry in Changes. Nobody can forge, edit or erase one. It goes only with its wedding, or once 50 newer ones have come.
 15. A new entry in Changes gives the seat that its author really held.
 
 The wedding:
 
 16. A wedding keeps its planner and its sheet until it's deleted, and then its sheet, history, seats and links all go with it.
 17. Nobody gets past 200 weddings that they plan, even by starting two at once.
+
+Reports:
+
+18. Only its own report changes when a done item ended. No trial, edit or other report does.
+19. Reports never alter the plan. With all of them taken back, every time is what it would have been had none been made.
 
 ## Other rules
 - Anyone with an account can start a wedding, and is then its planner, who can have tasks too.
@@ -43,11 +48,12 @@ The wedding:
 - An earlier release could save a link between two moments that now closes a loop. That link is dropped when the wedding is read, with no entry in Changes.
 - Anything that ends on the very minute that a fixed moment starts is in time.
 - A change that makes a fixed moment be missed is saved, and everyone sees which moment is missed and by how much.
-- In a trial, a fixed moment that has a length can run over. It still starts at its own time.
+- A missed moment's panel lists everything that it waits for, by any kind of link, and that ends after it starts.
+- In a trial, a fixed moment that has a length, or is reported late, can run over. It still starts at its own time.
 - A task that leads to no fixed moment has no deadline, and no count of spare minutes.
 - Tasks in a chain share their spare minutes. Each figure assumes that nothing else runs late.
 - A task with under 15 spare minutes is marked as tight.
-- An item is too late for a fixed moment if its end, plus the longest chain of tasks that must run between the two, is after that moment's start. Other work being later doesn't excuse it. A chain doesn't pass through another fixed moment.
+- An item is too late for a fixed moment if its end, plus the longest chain of tasks that must run between the two, is after that moment's start. Other work being later doesn't excuse it. A chain doesn't pass through another fixed moment, or a done task.
 - A trial, and a form's preview, name every moment that their item would be too late for, in order of time, and then show no green message. A moment's form also names the moment itself if it would be missed.
 - Changes names those of the preview's moments whose figure the change raised. A new item's figures rise from zero, and a removal names none.
 - Where other work misses a named moment by more, the message gives both figures. Otherwise, ties included, it just says how much the moment is missed by.
@@ -56,7 +62,7 @@ The wedding:
 - A delay of 0 minutes isn't a trial, and shows no message, even for an item that's already too late.
 - A link that a call lists more than once is accepted, and counts and shows as one.
 - Only links are checked. One supplier's tasks may overlap, and so may two fixed moments that aren't linked.
-- Times are on the 24-hour clock, with "+1" after midnight. The form takes a time before 05:00 to be on the next day, until the planner ticks or unticks that box themselves. A moment that's saved against that guess keeps its day when its time is changed.
+- Times are on the 24-hour clock, with "+1" after midnight. The form takes a time before 05:00 to be on the next day, until the person ticks or unticks that box themselves. A moment that's saved against that guess keeps its day when its time is changed.
 - Times are the venue's wall clock, and every hour has 60 minutes, even if the clocks change during the night.
 - What's typed in a dialog stays on the device until it's saved, canceled or discarded, or the person signs out. Escape and a reload keep all of it but the choice of "Whose task".
 - Something can't be removed while a task or a moment names it. The refusal says which. The day's end doesn't name what it waits for only by ending the day.
@@ -67,3 +73,15 @@ The wedding:
 - A link lasts until it's used or the planner cancels it.
 - A wedding whose date has passed is listed apart, and can still be read and changed.
 - A wedding has up to 200 tasks and moments, and 30 seats. A task or a moment lasts up to 24 hours.
+
+## Other rules about reports
+- A task or a fixed moment has at most one report. A new one replaces it, and "Take back" removes it. Reports stay when a seat changes hands.
+- "Running late" is 1 to 1,440 whole minutes on top of the planned length, and not on top of an earlier report. A trial adds to it, and an edit keeps it. A fixed moment with no length can be reported late too, which holds up what follows it.
+- "Done" is a time on the day or the next. The field starts at the device's time, and the day is guessed as for a moment. The item ends then, even if what it follows isn't done. The clock alone never changes or refuses anything.
+- A report, or taking one back, is refused with the reason if the item's report isn't the one that the screen showed, or changed while the form was open. An edit in between doesn't matter, and nor does a report that the screen never saw come and go.
+- Every time, figure and warning goes by the reports. The planned times are those with no reports at all. An item's panel and the run sheet give them where they differ, which for a done task means that its end does. Edit forms hold the planned length.
+- A fixed moment can't be done before its start. One that's done keeps its start, and can still be missed.
+- A done task shows just its end, as "Done 12:30", and is ordered by that time. It has no spare minutes, and nothing pushes it. It's never listed as moved, even when its report is taken back. It can still be too late for a moment.
+- A done item has no trial, and its links still count for loops and removals. Editing or removing it is refused with "Take back its report first."
+- A report is previewed as an edit is, and taking one back is a single press. Each has an entry in Changes, which says what was reported. Sending the same report again adds none.
+- "On the day" lists the items that I may report on, or everyone's, in order of time and with the done ones below. Each that's unfinished names the unfinished tasks that it waits for, by any kind of link, and whose they are.
