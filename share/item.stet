@@ -40,7 +40,13 @@ pub data FixedMoment {
 
 pub type Plan = task(Task) | moment(FixedMoment)
 
-pub data Item { key id: ItemId, owner: SeatId, plan: Plan }
+pub type Lateness = Int where 1 <= it <= minutes_per_day, "Enter whole minutes from 1 to 1,440."
+pub type DoneTime = Int where 0 <= it < 2 * minutes_per_day, "Enter a time on the day or the next."
+
+// How an item is going on the day. It takes that much longer than planned, or it ended then.
+pub type Report = late(Lateness) | done(DoneTime)
+
+pub data Item { key id: ItemId, owner: SeatId, plan: Plan, report: Report? = none }
 
 // Every time is a number of minutes since the midnight that begins the wedding day.
 pub fn FixedMoment.start(self) -> Int {
@@ -52,6 +58,8 @@ pub fn FixedMoment.start(self) -> Int {
 }
 
 pub fn Item.is_fixed(self) -> Bool { @plan is :moment(_) }
+
+pub fn Item.is_done(self) -> Bool { @report is some(:done(_)) }
 
 pub fn Item.task(self) -> Task? {
   if @plan is :task(task) { task } else { none }

@@ -2,7 +2,7 @@
 // can be saved.
 import bytes { Bytes, InStore }
 import json { Json }
-import ./item { Item, ItemId, max_items }
+import ./item { Item, ItemId, Report, max_items }
 import ./order { is_in_order, is_loop }
 import ./sheet_v1 { SheetV1 }
 
@@ -42,13 +42,25 @@ pub fn links_resolve(item: Item, items: [Item]) -> Bool {
 }
 
 // Each item in a `circular` list waits for the next, and the last for the first.
-pub type Refusal = circular(List<Item>) | broken_link | full | named_by(List<Item>)
+pub type Refusal =
+  | circular(List<Item>)
+  | broken_link
+  | full
+  | named_by(List<Item>)
+  | done
+  | before_start
 
 pub fn Sheet.get(self, id: ItemId) -> Item? {
   claim every item in @items { (item.id == id) == (result == item) }
   claim if result is some(found) { found.id == id and @items.has(found) }
 
   @items.first_where(item => item.id == id)
+}
+
+fn Sheet.is_done(self, id: ItemId) -> Bool {
+  claim result == any item in @items { item.id == id and item.report is some(:done(_)) }
+
+  @items.any(item => item.id == id and item.is_done())
 }
 
 // Whether every other item that `item` names is on the sheet, and it's only due by a fixed moment.
@@ -73,6 +85,8 @@ pub fn Sheet.with_item(self, item: Item) -> Sheet fails Refusal {
   }
 
   // Each refusal has to be true, so an edit that has none of these faults is accepted.
+  claim (fails :done) == @is_done(item.id)
+  claim if fails refusal { refusal is :done | :full | :broken_link | :circular(_) }
   claim if fails :full { @items.count(other => other.id != item.id) >= 200 }
   claim if fails :broken_link { not @can_link(item) }
   claim if fails :circular(ring) {
@@ -86,6 +100,7 @@ pub fn Sheet.with_item(self, item: Item) -> Sheet fails Refusal {
   claim never panics
   claim terminates
 
+  if @is_done(item.id) { fail Refusal.done }
   var items = @items.filter(other => other.id != item.id)
   items.push(item)
   if items.size > max_items { fail Refusal.full }
@@ -112,19 +127,59 @@ pub fn Sheet.without(self, id: ItemId) -> Sheet fails Refusal {
     }
   }
 
-  // It's refused just if something names the item, and the refusal lists just those that do.
-  claim succeeds == every item in @items { not item.names(id) }
+  // It's refused just if the item is done or something names it. Then it lists just those that do.
+  claim succeeds == (not @is_done(id) and every item in @items { not item.names(id) })
   claim if fails refusal {
-    refusal is :named_by(listed)
-      and every item: Item { listed.has(item) == (@items.has(item) and item.names(id)) }
+    if @is_done(id) {
+      refusal is :done
+    } else {
+      refusal is :named_by(listed)
+        and every item: Item { listed.has(item) == (@items.has(item) and item.names(id)) }
+    }
   }
 
   claim if succeeds { result.next_id == @next_id }
   claim never panics
 
+  if @is_done(id) { fail Refusal.done }
   naming = @items.filter(item => item.named_ids().has(id))
   if not naming.is_empty() { fail Refusal.named_by(naming) }
   Sheet { items: @items.filter(item => item.id != id), next_id: @next_id }
+}
+
+// Returns the sheet with `report` in place of any that the item had. None takes that back.
+pub fn Sheet.with_report(self, id: ItemId, report: Report?) -> Sheet fails Refusal {
+  claim if succeeds {
+    result.next_id == @next_id and result.items.size == @items.size and every i, item in @items {
+      result.items[i] == if item.id == id { Item { ..item, report } } else { item }
+    }
+  }
+
+  // Only a fixed moment that's done before its start is refused.
+  claim fails == any item in @items {
+    item.id == id
+      and item.plan is :moment(fixed)
+      and report is some(:done(end))
+      and end < fixed.start()
+  }
+
+  claim never panics
+
+  if @get(id)?.moment() is some(moment) and report is some(:done(end)) and end < moment.start() {
+    fail Refusal.before_start
+  }
+
+  items = @items.map(item => if item.id == id { Item { ..item, report } } else { item })
+  Sheet { items, next_id: @next_id }
+}
+
+// The day as it was planned.
+pub fn Sheet.without_reports(self) -> Sheet {
+  claim result.next_id == @next_id and result.items.size == @items.size
+  claim every i, item in @items { result.items[i] == Item { ..item, report: none } }
+  claim never panics
+
+  Sheet { items: @items.map(item => Item { ..item, report: none }), next_id: @next_id }
 }
 
 pub fn Refusal.message(self) -> Text {
@@ -136,6 +191,8 @@ pub fn Refusal.message(self) -> Text {
       names = items.map(quoted).join(", ")
       "This can't be removed yet. Its link has to be taken off {names} first."
     }
+    :done => "Take back its report first."
+    :before_start => "A fixed moment can't be done before its start."
   }
 }
 

@@ -44,3 +44,25 @@ test "a full sheet takes edits, but nothing new" {
   expect full.with_item(moment(201, "10:00")) fails Refusal.full
   expect full.with_item(moment(200, "10:00")).items.size == 200
 }
+
+test "a new report replaces the last, and leaves the plan as it was" {
+  reported = chain().with_report(2, :late(15)).with_report(3, :late(5)).with_report(2, :done(550))
+  expect reported.items.map(item => item.report) == [none, :done(550), :late(5), none]
+  expect reported.without_reports() == chain()
+  expect reported.with_report(2, none).with_report(3, none) == chain()
+}
+
+test "a fixed moment can't be done before its start, but a task can" {
+  expect chain().with_report(1, :done(539)) fails Refusal.before_start
+  expect chain().with_report(1, :done(540)).is_done(1)
+  expect chain().with_report(4, :done(0)).is_done(4)
+}
+
+test "a done item isn't edited or removed, and its links still count" {
+  reported = chain().with_report(3, :done(500))
+  expect reported.with_item(task(3, 10, [2])) fails Refusal.done
+  expect reported.without(3) fails Refusal.done
+  expect reported.with_item(task(2, 5, [3])) fails Refusal.circular(_)
+  expect reported.without(2) fails Refusal.named_by(_)
+  expect chain().with_report(4, :late(5)).without(4).items.size == 3
+}
