@@ -9,8 +9,9 @@ pub type Chains = Map<ItemId, Int>
 // How long a chain from `first` is when it reaches whatever waits for `item`.
 pub spec fn passed_on_by(item: Item, first: ItemId, chains: Chains) -> Int? {
   if item.id == first { return 0 }
-  match (item.plan, chains.get(item.id)) {
-    (:task(task), some(minutes)) => minutes + task.minutes
+  match (item.plan, item.report, chains.get(item.id)) {
+    (:task(task), none, some(minutes)) => minutes + task.minutes
+    (:task(task), some(:late(reported)), some(minutes)) => minutes + task.minutes + reported
     else => none
   }
 }
@@ -60,9 +61,9 @@ fn longest_to(item: Item, earlier: [Item], first: ItemId, chains: Chains) -> Int
   longest
 }
 
-// The longest chain up to the end of `item`. A fixed moment never moves, so a chain stops there.
+// The longest chain up to the end of `item`. It stops at a fixed moment or a done task.
 fn through(item: Item, first: ItemId, chains: Chains) -> Int? {
   if item.id == first { return 0 }
-  if item.is_fixed() { return none }
-  (try chains.get(item.id)) + item.minutes()
+  if not item.can_be_pushed() { return none }
+  (try chains.get(item.id)) + item.expected_minutes()
 }

@@ -10,7 +10,7 @@ pub data Deadline { time: Int, moment: ItemId }
 pub spec fn set_by(next: Item, its_own: Deadline?, delay: Delay) -> (Int, Int)? {
   match next.plan {
     :moment(moment) => (moment.start(), next.id)
-    :task(_) => if its_own is some(own) {
+    :task(_) => if not next.is_done() and its_own is some(own) {
       (own.time - length(next, delay), own.moment)
     } else {
       none
@@ -77,6 +77,7 @@ fn tightest(item: Item, items: [Item], delay: Delay, all: [Deadline?]) -> Deadli
 
 fn latest_start(item: Item, its_own: Deadline?, delay: Delay) -> Deadline? {
   if item.plan is :moment(moment) { return Deadline { time: moment.start(), moment: item.id } }
+  if item.is_done() { return none }  // Nothing pushes it.
   deadline = try its_own
   Deadline { ..deadline, time: deadline.time - length(item, delay) }
 }

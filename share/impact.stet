@@ -1,4 +1,4 @@
-// What a delay or an edit of one item does to the rest of the day.
+// What a delay, an edit or a report of one item does to the rest of the day.
 import ./chains { Chains, chains_from }
 import ./item { ItemId }
 import ./timetable { Slot, Timetable }
@@ -56,9 +56,11 @@ pub fn Impact.of_save(before: Timetable, after: Timetable, id: ItemId) -> Impact
   impact
 }
 
-// How much later the slot's item starts than it did. A new item hasn't moved.
+// How much later the slot's item starts than it did. A new item hasn't moved, and nor has one that
+// is or was done, which has no start to compare.
 pub spec fn moved_by(slot: Slot, before: Timetable) -> Int {
-  if before.get(slot.item.id) is some(was) { slot.start - was.start } else { 0 }
+  was = before.get(slot.item.id) else return 0
+  if was.item.is_done() or slot.item.is_done() { 0 } else { slot.start - was.start }
 }
 
 // Each task whose start has changed is listed once, in the day's order, with the difference.
@@ -73,8 +75,9 @@ fn moves(before: Timetable, after: Timetable) -> List<Move> {
 
   var moved = List<Move>()
   for slot in after.slots {
-    if not slot.item.is_fixed()
+    if slot.item.can_be_pushed()
         and before.get(slot.item.id) is some(was)
+        and not was.item.is_done()
         and was.start != slot.start {
       moved.push(Move { slot, minutes: slot.start - was.start })
     }

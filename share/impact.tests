@@ -38,6 +38,19 @@ test "a moment's form names it in order of time among those that it's too late f
   expect named_in(Impact.of_save(before, after, 5)).map(named => named.moment) == [5]
 }
 
+test "a chain of delays stops at a done task" {
+  expect try_delay(morning().with_report(4, :done(650)), 2, 300) == ([], [])
+}
+
+test "a task that's done, or no longer is, isn't listed as moved" {
+  (planned, done) = (Timetable(morning()), Timetable(morning().with_report(2, :done(620))))
+  expect pushed_in(Impact.of_save(planned, done, 2)).map(it => (it.task.id, it.minutes))
+    == [(4, 20)]
+  expect pushed_in(Impact.of_save(done, planned, 2)).map(it => (it.task.id, it.minutes))
+    == [(4, -20)]
+  expect named_in(Impact.of_save(planned, done, 2)).map(it => (it.moment, it.minutes)) == [(5, 5)]
+}
+
 // The rest of this file compares the code with a slow model, which walks every chain of tasks.
 
 fn model_waits(second: Item, first: Item) -> Bool {
@@ -57,16 +70,21 @@ fn model_start(sheet: Sheet, item: Item, delay: Delay) -> Int {
 }
 
 fn model_end(sheet: Sheet, item: Item, delay: Delay) -> Int {
+  if item.report is some(:done(end)) { return end }
   overrun = if item.id == delay.item { delay.minutes } else { 0 }
-  model_start(sheet, item, delay) + item.minutes() + overrun
+  model_start(sheet, item, delay) + model_length(item) + overrun
+}
+
+fn model_length(item: Item) -> Int {
+  item.minutes() + (if item.report is some(:late(minutes)) { minutes } else { 0 })
 }
 
 // The length of each chain of tasks that leads from `first` to `last`.
 fn model_chains(sheet: Sheet, first: Item, last: Item) -> List<Int> {
   var lengths: List<Int> = if model_waits(last, first) { [0] } else { [] }
   for next in sheet.items {
-    if next.is_fixed() or not model_waits(next, first) { continue }
-    for rest in model_chains(sheet, next, last) { lengths.push(next.minutes() + rest) }
+    if next.is_fixed() or next.is_done() or not model_waits(next, first) { continue }
+    for rest in model_chains(sheet, next, last) { lengths.push(model_length(next) + rest) }
   }
 
   lengths
@@ -123,6 +141,7 @@ fn model_pushed(sheet: Sheet, changed: Sheet, delay: Delay) -> List<Pushed> {
   var pushed = List<Pushed>()
   for item in changed.items {
     was = sheet.get(item.id) else continue
+    if was.is_done() or item.is_done() { continue }
     start = model_start(changed, item, delay)
     minutes = start - model_start(sheet, was, no_delay)
     if item.plan is :task(_) and minutes != 0 { pushed.push(Pushed { task: item, start, minutes }) }
@@ -165,15 +184,13 @@ test "on any sheet, a trial names just the work that it pushes and the moments t
   }
 }
 
-test "any edit lists what it moves and is too late for, and its save just the misses it made worse" (
+test "any edit or report lists what it moves and is too late for, and its save just what's worse" (
   steps: List<Step>,
 ) {
   var sheet = late_morning()
   for step in steps {
     changed = after_step(sheet, step) catch _ { continue }
-    id = match step {
-      :put_task(put, ..) | :put_moment(put, ..) | :remove(put) => put
-    }
+    id = step.target()
 
     // The server refuses to turn a task into a fixed moment, or the other way round.
     if sheet.get(id) is some(was) and changed.get(id)?.is_fixed() == not was.is_fixed() { continue }

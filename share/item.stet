@@ -61,6 +61,13 @@ pub fn Item.is_fixed(self) -> Bool { @plan is :moment(_) }
 
 pub fn Item.is_done(self) -> Bool { @report is some(:done(_)) }
 
+// Whether it starts when what it follows has ended, and so passes their lateness on.
+pub fn Item.can_be_pushed(self) -> Bool {
+  claim result == (@plan is :task(_) and @report is not some(:done(_)))
+
+  not @is_fixed() and not @is_done()
+}
+
 pub fn Item.task(self) -> Task? {
   if @plan is :task(task) { task } else { none }
 }
@@ -81,6 +88,11 @@ pub fn Item.minutes(self) -> MomentLength {
     :task(task) => task.minutes
     :moment(moment) => moment.minutes
   }
+}
+
+// How long it takes while it isn't done: as planned, and as much longer as it's reported late.
+pub fn Item.expected_minutes(self) -> Int {
+  if @report is some(:late(lateness)) { @minutes() + lateness } else { @minutes() }
 }
 
 pub fn Item.place(self) -> Str {

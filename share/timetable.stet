@@ -4,14 +4,18 @@ import ./item { Item, ItemId }
 import ./sheet { Sheet }
 import ./timing { Delay, are_ends, length, no_delay }
 
-// `ready` is when the last thing that the item waits for ends.
+// `ready` is when the last thing that the item waits for ends. A done task's `start` is its `end`.
 pub data Slot { item: Item, start: Int, end: Int, ready: Int?, deadline: Deadline? }
 
 // How far the item can run over before a fixed moment is missed. It's negative if one already is.
-pub fn Slot.spare(self) -> Int? { (try @deadline).time - @end }
+pub fn Slot.spare(self) -> Int? {
+  if @item.is_done() { none } else { (try @deadline).time - @end }
+}
 
 // How long after a fixed moment has begun the work that it waits for is done.
-pub fn Slot.missed_by(self) -> Int { max(0, (@ready else @start) - @start) }
+pub fn Slot.missed_by(self) -> Int {
+  if @item.is_fixed() { max(0, (@ready else @start) - @start) } else { 0 }
+}
 
 pub spec fn ends_in(day: [Slot]) -> [Int] { day.map(slot => slot.end) }
 pub spec fn deadlines_in(day: [Slot]) -> [Deadline?] { day.map(slot => slot.deadline) }

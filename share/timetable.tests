@@ -29,6 +29,18 @@ test "a plan that doesn't fit has negative spare minutes" {
   expect day.missed().map(slot => (slot.item.id, slot.missed_by())) == [(5, 10)]
 }
 
+test "a done task has no spare minutes, sets no deadline, and is ordered by its end" {
+  day = Timetable(morning().with_report(4, :done(530)))
+  expect spare_of(day, each(1, 2, 3, 4)) is none
+  expect day.slots.map(slot => slot.item.id) == [4, 1, 2, 3, 5, 6]
+  expect day.missed().is_empty()
+}
+
+test "a done task can still miss a moment, even one that's done" {
+  day = Timetable(morning().with_report(4, :done(670)).with_report(5, each(none, some(:done(700)))))
+  expect day.missed().map(slot => (slot.item.id, slot.missed_by())) == [(5, 10)]
+}
+
 pub type SmallId = Int where 1 <= it <= 9
 pub type ShortLength = Int where 1 <= it <= 90
 
@@ -42,31 +54,54 @@ pub type Step =
     ends_day: Bool,
   )
   | remove(id: SmallId)
+  | report_late(id: SmallId, minutes: ShortLength)
+  | report_done(id: SmallId, hour: SmallId, minutes: ShortLength)
+  | take_back(id: SmallId)
+
+pub fn Step.target(self) -> ItemId {
+  match self {
+    :put_task(id, ..) | :put_moment(id, ..) | :remove(id) => id
+    :report_late(id, _) | :report_done(id, ..) | :take_back(id) => id
+  }
+}
 
 pub fn after_step(sheet: Sheet, step: Step) -> Sheet {
   match step {
     :put_task(id, minutes, first, second, due_by) =>
-      sheet.with_item(task(id, minutes, [first, second], due_by))
+      edited(sheet, task(id, minutes, [first, second], due_by))
     :put_moment(id, hour, minutes, waits_for, ends_day) => {
       waits: List<ItemId> = if waits_for is some(other) { [other] } else { [] }
-      sheet.with_item(moment(id, "1{hour}:00", minutes, waits, ends_day))
+      edited(sheet, moment(id, "1{hour}:00", minutes, waits, ends_day))
     }
     :remove(id) => sheet.without(id)
+    :report_late(id, minutes) => sheet.with_report(id, :late(minutes))
+    :report_done(id, hour, minutes) => sheet.with_report(id, :done((7 + hour) * 60 + minutes))
+    :take_back(id) => sheet.with_report(id, none)
   }
+}
+
+fn edited(sheet: Sheet, item: Item) -> Sheet {
+  sheet.with_item(Item { ..item, report: sheet.get(item.id)?.report })
 }
 
 // A slow model of the start rule, which needs no order. It wouldn't end if there were a loop.
 fn model_start(sheet: Sheet, id: ItemId) -> Int {
   match (sheet.get(id) else panic("a broken link")).plan {
     :moment(fixed) => fixed.at.ms_since_midnight() / 60_000
-    :task(work) => work.follows
-        .map(other => model_start(sheet, other) + (sheet.get(other) else never).minutes())
-        .max()
-      else never
+    :task(work) => work.follows.map(other => model_end(sheet, other)).max() else never
   }
 }
 
-test "after any edits, the starts match a model and the spare minutes are exact" (
+fn model_end(sheet: Sheet, id: ItemId) -> Int {
+  item = sheet.get(id) else panic("a broken link")
+  match item.report {
+    none => model_start(sheet, id) + item.minutes()
+    some(:late(minutes)) => model_start(sheet, id) + item.minutes() + minutes
+    some(:done(end)) => end
+  }
+}
+
+test "after any edits and reports, the times match a model and the spare minutes are exact" (
   steps: List<Step>,
 ) {
   var sheet = morning()
@@ -77,7 +112,9 @@ test "after any edits, the starts match a model and the spare minutes are exact"
   day = Timetable(sheet)
   for slot in day.slots {
     id = slot.item.id
-    expect slot.start == model_start(sheet, id)
+    is_done_task = slot.item.is_done() and not slot.item.is_fixed()
+    expect slot.start == if is_done_task { slot.end } else { model_start(sheet, id) }
+    expect slot.end == model_end(sheet, id)
 
     (spare, limit) = spare_of(day, id) else continue
     minutes = timing.DelayLength.of(spare) else continue
@@ -85,4 +122,18 @@ test "after any edits, the starts match a model and the spare minutes are exact"
     too_late = Timetable(sheet, Delay { item: id, minutes: minutes + 1 })
     expect too_late.missed().any(missed => missed.item.id == limit)
   }
+}
+
+test "with every report taken back, the day is as if none had been made" (steps: List<Step>) {
+  var reported = morning(), unreported = morning()
+  for step in steps {
+    reported = after_step(reported, step) catch _ { continue }
+    if step is :put_task(..) | :put_moment(..) | :remove(_) {
+      unreported = after_step(unreported, step)
+    }
+  }
+
+  expect reported.without_reports() == unreported
+  for id in 1..=9 { reported = reported.with_report(id, none) }
+  expect Timetable(reported) == Timetable(unreported)
 }

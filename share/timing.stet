@@ -4,7 +4,7 @@ import ./sheet { Sheet }
 
 pub type DelayLength = Int where 0 <= it <= minutes_per_day
 
-// One item takes this much longer than planned.
+// One item takes this much longer than planned or reported, unless it's done.
 pub data Delay { item: ItemId, minutes: DelayLength }
 
 pub const no_delay = Delay { item: 0, minutes: 0 }
@@ -15,10 +15,19 @@ pub fn length(item: Item, delay: Delay) -> Int {
     :moment(moment) => Int(moment.minutes)
   }
 
-  // An item takes as long as its form says, and a delay adds to just the item that it's tried on.
-  claim if item.id == delay.item { result == entered + delay.minutes } else { result == entered }
+  spec tried = if item.id == delay.item { Int(delay.minutes) } else { 0 }
 
-  item.minutes() + (if item.id == delay.item { delay.minutes } else { 0 })
+  // An item takes as long as its form says, plus what's reported and what's tried on it. Nobody
+  // reports when a task began, so a done one is just its end.
+  claim result == match (item.report, item.plan) {
+    (none, _) => entered + tried
+    (some(:late(reported)), _) => entered + reported + tried
+    (some(:done(end)), :moment(moment)) => end - moment.start()
+    (some(:done(_)), :task(_)) => 0
+  }
+
+  if item.report is some(:done(end)) { return end - (item.moment()?.start() else end) }
+  item.expected_minutes() + (if item.id == delay.item { delay.minutes } else { 0 })
 }
 
 // Whether `time` is when the last of the things that `item` waits for ends.
@@ -37,11 +46,12 @@ pub spec fn is_ready_at(ready: Int?, item: Item, items: [Item], ends: [Int]) -> 
 }
 
 // The brief's rule. A task starts when the last thing that it follows has ended, and a fixed moment
-// never moves.
+// never moves. A done task stands at the time that was reported.
 pub spec fn is_start(time: Int, item: Item, items: [Item], ends: [Int]) -> Bool {
-  match item.plan {
-    :moment(moment) => time == moment.start()
-    :task(_) => is_last_end(time, item, items, ends)
+  match (item.plan, item.report) {
+    (:moment(moment), _) => time == moment.start()
+    (:task(_), some(:done(end))) => time == end
+    (:task(_), _) => is_last_end(time, item, items, ends)
   }
 }
 
@@ -67,6 +77,7 @@ pub fn end_times(sheet: Sheet, delay: Delay) -> List<Int> {
 
     start = match item.plan {
       :moment(moment) => moment.start()
+      :task(_) if item.report is some(:done(end)) => end
       :task(_) => last_end(item, items, ends) else panic("a task follows something earlier")
     }
 
