@@ -2,9 +2,10 @@
 // this tells them why.
 import json { Json }
 import ./impact { Impact }
+import ./item { Report }
 import ./wedding { SeatId }
 
-pub type Verb = added | edited | removed
+pub type Verb = added | edited | removed | reported(Report) | took_back(Report)
 
 // A task that the change moved by `minutes`, to `start`.
 pub data Shift { title: Text, owner: SeatId, start: Int, minutes: Int }

@@ -7,7 +7,9 @@ import ../share/item { FixedMoment, Item, clock }
 import ../share/wedding { Details }
 import ./account { joined, signed_in }
 import ./invitations { link_for }
-import ./items { editing, new_task, opening, planned_day, sheet_of, tables }
+import ./items {
+  Standing, editing, new_task, opening, planned_day, reporting, sheet_of, tables, taking_back,
+}
 import ./main { play }
 import ./people { invited }
 import ./team { Crew, caterer, hire, photographer, seen_seat, start_wedding }
@@ -66,6 +68,10 @@ fn try_other_writes(outsider: TestClient, id: Str) {
 
   laying = new_task("Lay tables", 120, [opening])
   _ = outsider.post_call(Server.items.edit_task(id, tables, Edit.of(laying, laying)))
+
+  unreported = Seen.of(Standing { id: tables, report: none })
+  _ = outsider.post_call(Server.items.report(id, unreported, :late(5)))
+  _ = outsider.post_call(Server.items.take_back(id, unreported))
 
   date = time.Date.parse("2027-06-12") else never
   details = Details { couple: "Ada & Sam", date, venue: "The barn" }
@@ -139,4 +145,8 @@ fn change_the_sheet(planner: TestClient, id: Str, name: Str) {
   _ = planner.send(editing(planner, id, kept, task => { task.minutes = 20 }))
   _ = planner.send(editing(planner, id, removed, task => { task.follows = [moment_id, kept] }))
   planner.send(Server.items.remove(id, Seen.of(sheet_of(planner, id).get(removed) else never)))
+
+  planner.send(reporting(planner, id, moment_id, :done(900)))
+  planner.send(taking_back(planner, id, moment_id))
+  planner.send(reporting(planner, id, kept, :late(5)))
 }

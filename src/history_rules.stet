@@ -41,18 +41,31 @@ pub fn new_keys(wedding_id: Str, before: History, after: History) -> List<EntryK
   after.keys_in(:under(wedding_id)).filter(key => not before.has(key))
 }
 
-// Whether `verb` is what happened to `item`, and nothing happened to any other.
+// Whether `verb` is what happened to `item`, and nothing happened to any other. No verb changes
+// both a plan and a report, and none edits or removes what's done.
 pub fn is_whole_story(verb: Verb, item: Item, was: Sheet, now: Sheet) -> Bool {
-  had_id = was.items.any(other => other.id == item.id)
+  previous = was.items.first_where(other => other.id == item.id)
   has_happened = match verb {
-    :added => now.items.has(item) and not had_id
-    :edited => now.items.has(item) and had_id and not was.items.has(item)
-    :removed => was.items.has(item) and not now.items.any(other => other.id == item.id)
+    :added => now.items.has(item) and previous is none and item.report is none
+    :edited => now.items.has(item) and previous is some(old_item) and is_edit(old_item, item)
+    :removed =>
+      previous == item and not item.is_done() and not now.items.any(other => other.id == item.id)
+    :reported(report) => now.items.has(item)
+      and previous is some(old_item)
+      and old_item.report != report
+      and item == Item { ..old_item, report }
+    :took_back(report) => now.items.has(item)
+      and item.report is none
+      and previous == Item { ..item, report }
   }
 
   has_happened
     and was.items.all(other => other.id == item.id or now.items.has(other))
     and now.items.all(other => other.id == item.id or was.items.has(other))
+}
+
+fn is_edit(was: Item, now: Item) -> Bool {
+  now != was and now.report == was.report and not was.is_done()
 }
 
 // Whether the entry says who turned the old sheet into the new one, when, and what they did.

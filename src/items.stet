@@ -1,12 +1,12 @@
-// Adding, editing and removing tasks and fixed moments. Each mutation reads the whole sheet and
-// saves it in one transaction, so of two people who add the halves of a loop, the second is
-// refused.
+// Adding, editing, removing and reporting on tasks and fixed moments. Each mutation reads the whole
+// sheet and saves it in one transaction, so of two people who add the halves of a loop, the second
+// is refused.
 import calls { CallError, Edit, Seen }
 import server/backend { Tx, User }
 import server/private_rows { Private }
 import ../share/change { Change, Verb }
 import ../share/impact { Impact }
-import ../share/item { FixedMoment, Item, ItemId, Task }
+import ../share/item { FixedMoment, Item, ItemId, Report, Task }
 import ../share/sheet { Refusal, Sheet }
 import ../share/timetable { Timetable }
 import ../share/wedding { SeatId, planner_seat }
@@ -55,7 +55,7 @@ export mutation edit_task(
   saved = member.item_to_change(db, id)
   :task(was) = saved.plan else fail calls.invalid("That's a fixed moment, and not a task.")
   task = change.over(was)
-  put(edit db, edit tx, member, Item { id, owner: saved.owner, plan: :task(task) })
+  put(edit db, edit tx, member, Item { ..saved, plan: :task(task) })
   task
 }
 
@@ -71,7 +71,7 @@ export mutation edit_moment(
   saved = member.item_to_change(db, id)
   :moment(was) = saved.plan else fail calls.invalid("That's a task, and not a fixed moment.")
   moment = change.over(was)
-  put(edit db, edit tx, member, Item { id, owner: saved.owner, plan: :moment(moment) })
+  put(edit db, edit tx, member, Item { ..saved, plan: :moment(moment) })
   moment
 }
 
@@ -90,16 +90,66 @@ export mutation remove(
   save(edit db, edit tx, member, changed, :removed, saved)
 }
 
+// An item's report as a screen shows it. The plan is left out, so an edit doesn't refuse a report.
+pub data Standing { id: ItemId, report: Report? }
+
+export mutation report(
+  user: User,
+  edit db: State,
+  edit tx: Tx,
+  wedding_id: Text,
+  seen: Seen<Standing>,
+  new_report: Report,
+) {
+  set_report(edit db, edit tx, access.member(db, user, wedding_id), seen, new_report)
+}
+
+export mutation take_back(
+  user: User,
+  edit db: State,
+  edit tx: Tx,
+  wedding_id: Text,
+  seen: Seen<Standing>,
+) {
+  set_report(edit db, edit tx, access.member(db, user, wedding_id), seen, none)
+}
+
+fn set_report(
+  edit db: State,
+  edit tx: Tx,
+  member: Member,
+  seen: Seen<Standing>,
+  new_report: Report?,
+) {
+  proved require db.holders.get((member.wedding_id(), member.seat)) == member.user_id
+
+  saved = member.item_to_change(db, seen.value.id)
+  seen.check_unchanged(
+    Standing { id: saved.id, report: saved.report },
+    message: "Its report has changed since your screen showed it. Check it, and try again.",
+  )
+  verb: Verb = match (saved.report, new_report) {
+    (_, some(made)) if saved.report != made => :reported(made)
+    (some(withdrawn), none) => :took_back(withdrawn)
+    else => return
+  }
+
+  current = member.sheet(db)
+  changed = current.with_report(saved.id, new_report) catch refusal { fail explained(refusal) }
+  save(edit db, edit tx, member, changed, verb, Item { ..saved, report: new_report })
+}
+
 fn put(edit db: State, edit tx: Tx, member: Member, item: Item) {
   proved require db.holders.get((member.wedding_id(), member.seat)) == member.user_id
+  proved require if member.sheet(db) returns was { item.report == was.get(item.id)?.report }
 
   member.check_may_change(db, item)
   current = member.sheet(db)
   previous = current.get(item.id)
   if previous is some(replaced) { member.check_may_change(db, replaced) }
+  changed = current.with_item(item) catch refusal { fail explained(refusal) }
   if previous == item { return }
 
-  changed = current.with_item(item) catch refusal { fail explained(refusal) }
   verb: Verb = if previous is none { :added } else { :edited }
   save(edit db, edit tx, member, changed, verb, item)
 }

@@ -56,7 +56,7 @@ pub fn planned_day() -> Crew {
 
 pub fn sheet_of(client: TestClient, id: Str) -> Sheet { client.send(Server.weddings.day(id)).sheet }
 
-fn seen_item(client: TestClient, id: Str, item_id: ItemId) -> Seen<Item> {
+pub fn seen_item(client: TestClient, id: Str, item_id: ItemId) -> Seen<Item> {
   Seen.of(sheet_of(client, id).get(item_id) else panic("no such item"))
 }
 
@@ -71,6 +71,24 @@ pub fn editing(
   var now = copy was
   change(edit now)
   Server.items.edit_task(id, item_id, Edit.of(was, now))
+}
+
+fn seen_report(client: TestClient, id: Str, item_id: ItemId) -> Seen<Standing> {
+  Seen.of(Standing { id: item_id, report: seen_item(client, id, item_id).value.report })
+}
+
+// The calls that make a report and take one back, from a screen that's up to date.
+pub fn reporting(
+  client: TestClient,
+  id: Str,
+  item_id: ItemId,
+  made: Report,
+) -> calls.ExportCall<()> {
+  Server.items.report(id, seen_report(client, id, item_id), made)
+}
+
+pub fn taking_back(client: TestClient, id: Str, item_id: ItemId) -> calls.ExportCall<()> {
+  Server.items.take_back(id, seen_report(client, id, item_id))
 }
 
 test "neither another supplier nor the planner can add, edit or remove a supplier's task" {

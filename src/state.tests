@@ -1,7 +1,7 @@
 // These tests break each rule in `State.rules` on purpose. The mutations never do, so nothing else
 // would notice if a rule were weakened or removed.
 import time
-import ../share/item { moment, task }
+import ../share/item { Report, moment, task }
 import ../share/sheet { sheet_of }
 
 fn wedding_at(venue: wedding.Place) -> Private<Wedding> {
@@ -32,8 +32,12 @@ fn save(edit db: State, items: [Item], told: Change) {
   put_entry(edit db, 99, told)
 }
 
+fn reported(minutes: item.TaskLength, report: Report?) -> List<Item> {
+  [moment(1, "09:00"), Item { ..task(2, minutes, [1]), report }]
+}
+
 // Pia plans the wedding "w", and Cal has seat 1 and its task. Seat 2 is empty, and has a link.
-fn sample_state(entry_count: Int) -> State {
+fn sample_state(entry_count: Int, report: Report?) -> State {
   var sample = State {}
   for name in ["pia", "cal", "mal"] { sample.names.insert(name, name) }
 
@@ -41,7 +45,7 @@ fn sample_state(entry_count: Int) -> State {
   sample.holders.insert(("w", planner_seat), "pia")
   sample.holders.insert(("w", 1), "cal")
   sample.invitations.insert(("w", 2), Private("w", "code"))
-  put_items(edit sample, [moment(1, "09:00"), task(2, 10, [1])])
+  put_items(edit sample, reported(10, report))
   for number in 1..=entry_count { put_entry(edit sample, number, entry("cal", :edited, "T2")) }
 
   sample
@@ -54,9 +58,10 @@ fn is_allowed(
   role: Int = 0,
   entry_count: Int = 2,
   more_weddings: Int = 0,
+  report: Report? = none,
   make_edit: fn(edit State),
 ) -> Bool {
-  var before = sample_state(entry_count)
+  var before = sample_state(entry_count, report)
   for number in 0..more_weddings { before.seat_planner("{number}", user_id) }
 
   var after = copy before, tx = saved_state.fake_tx(user_id, Moment.epoch(), role)
@@ -214,4 +219,52 @@ test "a change to a sheet has just one entry, which comes last and leaves nothin
     put_items(edit db, lengthened())
     for number in numbers { put_entry(edit db, number, told) }
   }) == (numbers == [99])
+}
+
+test "only a task's supplier reports on it, or takes that back" {
+  (user, late) = (each("pia", "cal", "mal"), Report.late(5))
+  expect is_allowed(
+    user,
+    db => save(edit db, reported(10, late), entry(user, :reported(late), "T2")),
+  ) == (user == "cal")
+  expect is_allowed(user, report: late, db => {
+    save(edit db, reported(10, none), entry(user, :took_back(late), "T2"))
+  }) == (user == "cal")
+}
+
+test "a report never alters the plan, an edit keeps the report, and what's done isn't edited" {
+  (late, done) = (Report.late(5), Report.done(600))
+  (was, now, minutes) =
+    (each(none, some(late), some(done)), each(none, some(late), some(done)), each(10, 99))
+  verbs: List<change.Verb> = [
+    :edited,
+    :reported(late),
+    :reported(done),
+    :took_back(late),
+    :took_back(done),
+  ]
+  allowed = verbs.filter(verb => {
+    is_allowed(
+      "cal",
+      report: was,
+      db => save(edit db, reported(minutes, now), entry("cal", verb, "T2")),
+    )
+  })
+
+  expect allowed == match (was, now, minutes) {
+    (_, _, 99) if was == now and was != done => [:edited]
+    (_, some(made), 10) if was != now => [:reported(made)]
+    (some(withdrawn), none, 10) => [:took_back(withdrawn)]
+    else => []
+  }
+}
+
+test "what's done isn't removed, and a new item has no report" {
+  report = each(Report.late(5), Report.done(600))
+  expect is_allowed("cal", report: report, db => {
+    save(edit db, [moment(1, "09:00")], entry("cal", :removed, "T2"))
+  }) == (report is :late(_))
+
+  added = reported(10, none) + [Item { ..task(3, 10, [1]), report }]
+  expect not is_allowed("cal", db => save(edit db, added, entry("cal", :added, "T3")))
 }

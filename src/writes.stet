@@ -38,7 +38,7 @@ pub fn State.empty_all_seats(edit self, wedding_id: Str) {
 
 const max_entries = 50
 
-// Saves a sheet on which `item` has been added, edited or removed, with the entry that says so.
+// Saves a sheet on which `item` has been changed or reported on, with the entry that says so.
 pub fn State.save_sheet(
   edit self,
   wedding_id: Str,

@@ -2,7 +2,8 @@
 import avatar { Avatar }
 import icons { Icon }
 import widgets/relative_time { RelativeTime }
-import ../../share/change { Change, Miss, Shift }
+import ../../share/change { Change, Miss, Shift, Verb }
+import ../../share/item { Report }
 import ../../share/wedding { SeatId }
 import ../../src/history
 import ../../src/weddings
@@ -34,6 +35,7 @@ view HistoryScreen(wedding_id: Text) at "/weddings/{wedding_id}/changes" in Wedd
 }
 
 view Entry(change: Change, my_seat: SeatId) {
+  live words = words_around_title(change.verb)
   live mine = change.shifts.filter(shift => shift.owner == my_seat)
   live others = change.shifts.filter(shift => shift.owner != my_seat)
 
@@ -44,7 +46,7 @@ view Entry(change: Change, my_seat: SeatId) {
       if change.seat is some(seat) {
         <span class="badge seat">{seat}</span>
       }
-      <p class="summary">"{change.author} {change.verb.name} " <strong>{change.title}</strong></p>
+      <p class="summary">"{change.author} {@words.0} " <strong>{change.title}</strong>{@words.1}</p>
       for i, miss in change.misses key i { <p class="danger">{warning(miss)}</p> }
       for i, shift in @mine key i { <p class="primary">"Your {described(shift)}"</p> }
       if not @others.is_empty() {
@@ -56,6 +58,23 @@ view Entry(change: Change, my_seat: SeatId) {
     </div>
     <small class="muted"><RelativeTime at={change.at}/></small>
   </li>
+}
+
+fn words_around_title(verb: Verb) -> (Text, Text) {
+  match verb {
+    :added => ("added", "")
+    :edited => ("edited", "")
+    :removed => ("removed", "")
+    :reported(report) => ("reported", " {reported_as(report)}")
+    :took_back(report) => ("took back the report that", " was {reported_as(report)}")
+  }
+}
+
+fn reported_as(report: Report) -> Text {
+  match report {
+    :late(minutes) => "{duration(minutes)} late"
+    :done(end) => "done at {clock(end)}"
+  }
 }
 
 fn warning(miss: Miss) -> Text {
