@@ -61,6 +61,8 @@ pub fn Item.is_fixed(self) -> Bool { @plan is :moment(_) }
 
 pub fn Item.is_done(self) -> Bool { @report is some(:done(_)) }
 
+pub fn Item.is_done_task(self) -> Bool { @is_done() and not @is_fixed() }
+
 // Whether it starts when what it follows has ended, and so passes their lateness on.
 pub fn Item.can_be_pushed(self) -> Bool {
   claim result == (@plan is :task(_) and @report is not some(:done(_)))

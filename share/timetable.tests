@@ -112,8 +112,7 @@ test "after any edits and reports, the times match a model and the spare minutes
   day = Timetable(sheet)
   for slot in day.slots {
     id = slot.item.id
-    is_done_task = slot.item.is_done() and not slot.item.is_fixed()
-    expect slot.start == if is_done_task { slot.end } else { model_start(sheet, id) }
+    expect slot.start == if slot.item.is_done_task() { slot.end } else { model_start(sheet, id) }
     expect slot.end == model_end(sheet, id)
 
     (spare, limit) = spare_of(day, id) else continue

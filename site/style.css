@@ -27,6 +27,8 @@ main.wedding { max-width: 90rem }
 .seat-5 { --mark: #7d9f4f; --ink: light-dark(#4c6a23, #bad695) }
 .seat-6 { --mark: #a3826b; --ink: light-dark(#72533d, #d8bfad) }
 
+.report-mark { font-size: 0.8rem; font-weight: 600; line-height: 1.1; white-space: nowrap }
+
 /* Cards, for weddings, seats and invitations */
 
 .cards { display: grid; grid-template-columns: repeat(auto-fill, minmax(min(19rem, 100%), 1fr)); gap: 1rem; overflow-wrap: anywhere }

@@ -3,12 +3,13 @@ import icons { Icon }
 import ../../share/item { ItemId, is_named_link }
 import ../../share/timetable { Slot, Timetable }
 import ../../src/weddings { Day }
-import ./labels { SlotList, hue, owner_name }
-import ./wording { clock, duration, span }
+import ./labels { ReportMark, SlotList, hue, owner_name }
+import ./wording { clock, duration, planned_span, span }
 
 // `children` goes between the summary and the links.
 pub view ItemPanel(day: Day, planned: Timetable, slot: Slot, on.select: ItemId?, children: view()) {
   live item = slot.item
+  live original = Timetable(day.sheet.without_reports())
   live earlier = planned.slots.filter(other => is_named_link(other.item, @item))
   live later = planned.slots.filter(other => is_named_link(@item, other.item))
 
@@ -20,6 +21,8 @@ pub view ItemPanel(day: Day, planned: Timetable, slot: Slot, on.select: ItemId?,
           "{owner_name(day, @item)} · {span(slot)}"
           if not @item.place().is_blank() { " · {@item.place()}" }
         </p>
+        if planned_span(slot, @original) is some(times) { <p class="facts">"Planned {times}"</p> }
+        <ReportMark item={@item}/>
       </hgroup>
       <button class="ghost icon" aria-label="Close" on.click={on.select(none)}>
         <Icon name={icons.x}/>
@@ -49,6 +52,7 @@ view Times(slot: Slot) { {span(slot)} }
 
 fn outlook(planned: Timetable, slot: Slot) -> Text {
   if slot.item.is_fixed() { return moment_outlook(slot) }
+  if slot.item.is_done() { return done_outlook(planned, slot) }
   (some(deadline), some(spare)) = (slot.deadline, slot.spare())
     else return "No fixed moment depends on this, so it has no deadline."
 
@@ -62,6 +66,15 @@ fn outlook(planned: Timetable, slot: Slot) -> Text {
   }
 
   "This can run {duration(spare)} late, until {clock(deadline.time)}, before “{moment}” is missed."
+}
+
+fn done_outlook(planned: Timetable, slot: Slot) -> Text {
+  if slot.deadline is some(deadline) and slot.end > deadline.time {
+    moment = planned.title_of(deadline.moment)
+    return "This ended {duration(slot.end - deadline.time)} too late for “{moment}”."
+  }
+
+  "This is done."
 }
 
 fn moment_outlook(slot: Slot) -> Text {

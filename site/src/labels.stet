@@ -23,6 +23,13 @@ pub view VerdictBadge(slot: Slot) {
   <span class="badge verdict {@verdict.tone}">{@verdict.text}</span>
 }
 
+// A done task needs none, since its time already says so.
+pub view ReportMark(item: Item) {
+  if item.report is some(report) and not item.is_done_task() {
+    <span class="report-mark" class.warning={report is :late(_)}>{wording.mark(report)}</span>
+  }
+}
+
 // An item's title and whose it is, with `children` at the end of the line.
 pub view SlotLine(day: Day, slot: Slot, children: view()) {
   <span class="slot-line seat-{hue(slot.item.owner)}" class.fixed={slot.item.is_fixed()}>

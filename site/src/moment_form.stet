@@ -17,8 +17,13 @@ const first_morning_hour = 5
 pub view MomentDialog(day: Day, saved: Item?, on.close) {
   var draft = Draft.of(saved?.moment())
   live id = saved?.id else day.sheet.next_id
-  live typed =
-    @draft.value().map(moment => Item { id: @id, owner: day.my_seat, plan: :moment(moment) })
+  live typed = @draft.value().map(moment => Item {
+    id: @id,
+    owner: day.my_seat,
+    plan: :moment(moment),
+    report: saved?.report,
+  })
+
   live title = if saved is none { "New fixed moment" } else { "Edit fixed moment" }
 
   <dialog.AlertDialog class="item-dialog" aria-label={@title} on.close={on.close()}>

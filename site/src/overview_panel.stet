@@ -35,7 +35,7 @@ pub view OverviewPanel(day: Day, planned: Timetable, on.select: ItemId) {
 
 fn tightest_of_others(day: Day, tasks: [Slot]) -> List<Slot> {
   day.team.filter(seat => seat.id != day.my_seat).filter_map(seat => {
-    theirs = tasks.filter(slot => slot.item.owner == seat.id)
+    theirs = tasks.filter(slot => slot.item.owner == seat.id and not slot.item.is_done())
     copy theirs.min_by(slot => slot.spare() else Int.max_value())
   })
 }

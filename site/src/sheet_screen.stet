@@ -5,9 +5,9 @@ import extra/data_table { column }
 import ../../share/item { ItemId }
 import ../../share/timetable { Slot, Timetable }
 import ../../src/weddings { Day }
-import ./labels { VerdictBadge, hue, owner_name }
+import ./labels { ReportMark, VerdictBadge, hue, owner_name }
 import ./wedding_layout { WeddingHeader, WeddingLayout }
-import ./wording { span }
+import ./wording { planned_span, span }
 
 // These fields are what the table sorts, filters and searches by.
 data Line {
@@ -40,6 +40,7 @@ fn Line.new(day: Day, planned: Timetable, slot: Slot) -> Line {
 view SheetScreen(wedding_id: Text) at "/weddings/{wedding_id}/sheet" in WeddingLayout {
   live day = await Server.weddings.day(wedding_id)
   live planned = Timetable(@day.sheet)
+  live original = Timetable(@day.sheet.without_reports())
   live lines = @planned.slots.map(slot => Line(@day, @planned, slot))
   live columns = [
     column("title", "What", cell_class: "wrap", also_shows: ["notes"]),
@@ -61,7 +62,7 @@ view SheetScreen(wedding_id: Text) at "/weddings/{wedding_id}/sheet" in WeddingL
     <data_table.Table table={@table} label="Run sheet" empty="Nothing has been planned yet.">
       view cell(line, field) {
         if field is "title" | "start" | "who" | "spare" and @planned.get(line.id) is some(slot) {
-          <Cell day={@day} planned={@planned} slot={slot} field={field}/>
+          <Cell day={@day} planned={@planned} original={@original} slot={slot} field={field}/>
         } else {
           {@table.cell_text(line, field)}
         }
@@ -70,7 +71,7 @@ view SheetScreen(wedding_id: Text) at "/weddings/{wedding_id}/sheet" in WeddingL
   </div>
 }
 
-view Cell(day: Day, planned: Timetable, slot: Slot, field: Str) {
+view Cell(day: Day, planned: Timetable, original: Timetable, slot: Slot, field: Str) {
   live item = slot.item
 
   match field {
@@ -78,11 +79,15 @@ view Cell(day: Day, planned: Timetable, slot: Slot, field: Str) {
       <a href="/weddings/{day.id}?item={@item.id}">{@item.title()}</a>
       if not @item.notes().is_blank() { <small>{@item.notes()}</small> }
     </span>
-    "start" => <span class="when">{span(slot)}</span>
+    "start" => <span class="when">
+      {span(slot)}
+      if planned_span(slot, original) is some(times) { <small>"planned {times}"</small> }
+      <ReportMark item={@item}/>
+    </span>
     "who" => <span class="who seat-{hue(@item.owner)}">{owner_name(day, @item)}</span>
     else => <span class="spare">
       <VerdictBadge slot={slot}/>
-      if not @item.is_fixed() and slot.deadline is some(deadline) {
+      if @item.can_be_pushed() and slot.deadline is some(deadline) {
         <small>"for {planned.title_of(deadline.moment)}"</small>
       }
     </span>

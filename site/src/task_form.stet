@@ -17,7 +17,8 @@ pub view TaskDialog(day: Day, saved: Item?, on.close) {
   var draft = Draft.of(saved?.task())
   var owner = saved?.owner else day.my_seat
   live id = saved?.id else day.sheet.next_id
-  live typed = @draft.value().map(task => Item { id: @id, owner: @owner, plan: :task(task) })
+  live typed = @draft.value()
+    .map(task => Item { id: @id, owner: @owner, plan: :task(task), report: saved?.report })
   live title = if saved is none { "New task" } else { "Edit task" }
 
   <dialog.AlertDialog class="item-dialog" aria-label={@title} on.close={on.close()}>

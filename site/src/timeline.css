@@ -23,7 +23,7 @@
 
 .lines { position: relative }
 .track { grid-area: track; position: relative; height: 100% }
-.result { grid-area: result; justify-self: end; white-space: nowrap }
+.result { grid-area: result; display: grid; justify-items: end; white-space: nowrap }
 .start { grid-area: start; font-variant-numeric: tabular-nums; white-space: nowrap }
 
 .name { grid-area: name; display: grid; line-height: 1.25 }
@@ -66,6 +66,10 @@ button.line.missed { --mark: var(--destructive); background: var(--destructive-s
   background: repeating-linear-gradient(135deg, var(--primary-text) 0 2px, var(--card) 2px 5px);
 }
 .pushed .start { color: var(--primary-text); font-weight: 700 }
+
+/* A done task is a dot at its end. */
+.done .start { max-width: 4rem; font-size: 0.85em; line-height: 1.2; white-space: normal; color: var(--muted-foreground) }
+.done .bar { height: 0.7rem; min-width: 0.7rem; translate: -50% -50%; border-radius: 50% }
 
 /* A fixed moment starts with a diamond, which shows even if it has no length. */
 .fixed .bar { height: 0.45rem; min-width: 0 }

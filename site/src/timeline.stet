@@ -3,9 +3,9 @@ import icons { Icon }
 import ../../share/item { ItemId, is_named_link }
 import ../../share/timetable { Slot, Timetable }
 import ../../src/weddings { Day }
-import ./labels { VerdictBadge, hue, owner_name }
+import ./labels { ReportMark, VerdictBadge, hue, owner_name }
 import ./scale { Scale }
-import ./wording { clock }
+import ./wording { clock, span }
 
 // `tried` is the day with any delay that's being tried.
 pub view Timeline(
@@ -52,10 +52,13 @@ view TimelineRow(day: Day, slot: Slot, planned: Slot, scale: Scale, ...button) {
     class="plain line seat-{hue(@item.owner)}"
     class.fixed={@item.is_fixed()}
     class.missed={slot.missed_by() > 0}
+    class.done={@item.is_done_task()}
     class.pushed={slot.start != planned.start}
     ...
   >
-    <span class="start">{clock(slot.start)}</span>
+    <span class="start">
+      {if @item.is_done_task() { span(slot) } else { clock(slot.start) }}
+    </span>
     <span class="name">
       <strong>{@item.title()}</strong>
       <small>
@@ -65,12 +68,12 @@ view TimelineRow(day: Day, slot: Slot, planned: Slot, scale: Scale, ...button) {
       </small>
     </span>
     <span class="track"><Bars slot={slot} planned={planned} scale={scale}/></span>
-    <span class="result"><VerdictBadge slot={slot}/></span>
+    <span class="result"><VerdictBadge slot={slot}/><ReportMark item={@item}/></span>
   </button>
 }
 
 view Bars(slot: Slot, planned: Slot, scale: Scale) {
-  live length = slot.item.minutes()
+  live length = planned.end - planned.start
   live overrun = slot.end - slot.start - @length
 
   if slot.start != planned.start {

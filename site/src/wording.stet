@@ -1,6 +1,6 @@
 // How times and spare minutes are put into words.
-import ../../share/item { minutes_per_day }
-import ../../share/timetable { Slot }
+import ../../share/item { Report, minutes_per_day }
+import ../../share/timetable { Slot, Timetable }
 
 // A time on a later day says so, as in "00:30 +1".
 pub fn clock(time: Int) -> Text {
@@ -10,7 +10,22 @@ pub fn clock(time: Int) -> Text {
 }
 
 pub fn span(slot: Slot) -> Text {
+  if slot.item.is_done_task() { return "Done {clock(slot.end)}" }
   if slot.end == slot.start { clock(slot.start) } else { "{clock(slot.start)}–{clock(slot.end)}" }
+}
+
+// The item's times in `original`, the day with no reports, unless it still shows just those.
+pub fn planned_span(slot: Slot, original: Timetable) -> Text? {
+  was = original.get(slot.item.id) else panic("reports add no items")
+  is_as_planned = slot.end == was.end and (slot.start == was.start or slot.item.is_done_task())
+  if is_as_planned { none } else { span(was) }
+}
+
+pub fn mark(report: Report) -> Text {
+  match report {
+    :late(minutes) => "{duration(minutes)} late"
+    :done(end) => "Done {clock(end)}"
+  }
 }
 
 pub fn duration(minutes: Int) -> Text {
@@ -44,6 +59,7 @@ pub fn verdict(slot: Slot) -> Verdict {
   }
 
   if slot.item.is_fixed() { return Verdict { text: "On time", tone: "success" } }
+  if slot.item.is_done() { return Verdict { text: "Done", tone: "muted" } }
 
   spare = slot.spare() else return Verdict { text: "No deadline", tone: "muted" }
   if spare < 0 {
