@@ -35,6 +35,23 @@ pub proof fn missed_by_is_exact(sheet: Sheet, delay: Delay, slot: Slot) {
   prove every work in slots { day.has(work) }
 }
 
+// The planner always has someone to chase for a missed moment, and is never sent after anyone else.
+pub proof fn missed_moment_lists_its_late_work(sheet: Sheet, slot: Slot, work: Slot) {
+  require Timetable(sheet).slots.has(slot)
+
+  spec listed = Timetable(sheet).overdue_for(slot)
+  claim listed.is_empty() == (slot.missed_by() == 0)
+  claim listed.has(work)
+    == (Timetable(sheet).slots.has(work)
+      and slot.item.plan is :moment(fixed)
+      and precedes(work.item, slot.item)
+      and work.end > fixed.start())
+
+  missed_by_is_exact(sheet, no_delay, slot)
+  day = slots_of(sheet, no_delay)
+  task_starts_when_ready(day, sheet.items, no_delay, day.find(slot) else never)
+}
+
 // Whatever is still going on when the day ends, and however it's linked, the day's end is listed as
 // missed, and by at least that much.
 pub proof fn nothing_outlasts_the_day_unremarked(

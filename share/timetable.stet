@@ -1,6 +1,6 @@
 // The day as the screens show it: each item with its times and its spare minutes.
 import ./deadlines { Deadline, are_deadlines, deadlines_of }
-import ./item { Item, ItemId }
+import ./item { Item, ItemId, precedes }
 import ./sheet { Sheet }
 import ./timing { Delay, are_ends, length, no_delay }
 
@@ -75,4 +75,10 @@ pub fn Timetable.missed(self) -> List<Slot> {
   }
 
   @slots.filter(slot => slot.missed_by() > 0)
+}
+
+// Everything that `moment` waits for, by any kind of link, and that ends after it has begun.
+pub fn Timetable.overdue_for(self, moment: Slot) -> List<Slot> {
+  if not moment.item.is_fixed() { return [] }
+  @slots.filter(slot => slot.end > moment.start and precedes(slot.item, moment.item))
 }

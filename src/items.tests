@@ -13,6 +13,7 @@ with scenarios
 // The ids in `planned_day`.
 pub const opening: ItemId = 1
 pub const ceremony: ItemId = 2
+pub const closing: ItemId = 3
 pub const tables: ItemId = 4
 pub const lights: ItemId = 5
 pub const room_photos: ItemId = 6

@@ -30,6 +30,13 @@ pub view ItemPanel(day: Day, planned: Timetable, slot: Slot, on.select: ItemId?,
     </header>
     if not @item.notes().is_blank() { <p class="notes">{@item.notes()}</p> }
     <p class="outlook">{outlook(planned, slot)}</p>
+    <SlotList
+      figure={Times}
+      title="Ends too late"
+      day={day}
+      slots={planned.overdue_for(slot)}
+      on.select={on.select(value)}
+    />
     children()
     <SlotList
       figure={Times}

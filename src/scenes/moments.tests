@@ -2,21 +2,22 @@
 import test_tabs { BrowserTab, css }
 import server/scenarios { TestClient }
 import ../../share/item { ItemId }
-import ../items { ceremony, dinner, planned_day }
+import ../items { ceremony, closing, dinner, lights, planned_day, reporting }
 import ../main { play }
 import ../team { Crew }
 import ./editing { pick }
+import ./report_calls { at }
 import ./too_late { edit_form, messages, save, trial }
 
 with scenarios
 
 const first_added: ItemId = 8
 
-fn moment_form(planner: TestClient, id: Str, title: Str, at: Str, minutes: Int) -> BrowserTab {
+fn moment_form(planner: TestClient, id: Str, title: Str, time: Str, minutes: Int) -> BrowserTab {
   tab = planner.open_tab("/weddings/{id}")
   tab.click("Add a fixed moment")
   tab.type("Moment", title)
-  tab.type("Time", at)
+  tab.type("Time", time)
   tab.type("Minutes", "{minutes}")
   tab
 }
@@ -57,6 +58,26 @@ test "the day's end waits only for the moments that start before it" with test_t
     expect headline(pia, id) == "The plan keeps every fixed moment."
     edit_form(pia, id, first_added + 1, "Time", "00:29").click("Save")
     expect headline(pia, id) == "The plan misses “Hall closes” by 14 min."
+  })
+}
+
+test "a missed moment's panel lists just what it waits for that ends too late" with test_tabs {
+  play(() => {
+    Crew { id, pia, cal, flo } = planned_day()
+    overdue = css("[aria-label='Ends too late'] :is(b, small, .figure)")
+    cal.send(reporting(cal, id, dinner, :done(at(24, 45))))
+    expect pia.open_tab("/weddings/{id}?item={closing}").texts(overdue)
+      == ["Dinner", "Caterer", "Done 00:45 +1"]
+    expect pia.open_tab("/weddings/{id}?item={each(ceremony, dinner)}").texts(overdue) == []
+
+    // The lights end on the very minute, which is in time, but they push the photos past it.
+    flo.send(reporting(flo, id, lights, :done(at(24, 30))))
+    moment_form(pia, id, "Fireworks", "23:50", 60).click("Save")
+    expect pia.open_tab("/weddings/{id}?item={closing}")
+        .texts(css("[aria-label='Ends too late'] b"))
+      == ["Fireworks", "Room photos", "Dinner"]
+    expect pia.open_tab("/weddings/{id}?item={ceremony}").texts(overdue)
+      == ["Room photos", "Photographer", "00:30 +1–01:10 +1"]
   })
 }
 
