@@ -117,8 +117,13 @@ main.wedding { max-width: 90rem }
 .item-dialog form > :not(.stack, .preview) { grid-column: 1 / -1 }
 .field-pair { display: grid; grid-template-columns: minmax(0, 1fr) 7rem; gap: 0.75rem }
 .link-picker { display: grid; gap: 0.35rem }
-.item-dialog .preview { display: grid; gap: 0.6rem; align-content: start; padding: 1rem; border: 0; border-radius: var(--radius); background: var(--sidebar) }
+:is(.item-dialog, .report-dialog) .preview { display: grid; gap: 0.6rem; align-content: start; padding: 1rem; border: 0; border-radius: var(--radius); background: var(--sidebar) }
 .preview strong { font-size: 1.15rem }
+
+/* Save stays in reach, however long the preview is. */
+.report-dialog { width: 28rem }
+.report-dialog footer { position: sticky; bottom: 0; background: var(--card) }
+.report-dialog footer > button { flex: 1; min-height: 2.75rem }
 
 @media (width < 44rem) {
   .item-dialog form { grid-template-columns: 100% }

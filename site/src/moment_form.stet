@@ -9,9 +9,7 @@ import ../../src/weddings { Day }
 import ./layout { Field }
 import ./link_picker { LinkPicker }
 import ./preview { Preview }
-
-// A time before this hour is taken to be after midnight, until the planner says otherwise.
-const first_morning_hour = 5
+import ./time_fields { TimeFields }
 
 // `saved` is none for a new moment.
 pub view MomentDialog(day: Day, saved: Item?, on.close) {
@@ -61,31 +59,12 @@ pub view MomentDialog(day: Day, saved: Item?, on.close) {
 }
 
 view MomentFields(day: Day, id: ItemId, edit moment: Draft<FixedMoment?>) {
-  var is_day_chosen = false
   live others = Timetable(day.sheet).slots.filter(slot => slot.item.id != id)
-  live seems_next_day = @moment.at.value() is some(at) and at.hour < first_morning_hour
-
-  // The planner may have overruled the guess before this form was opened.
-  fn notice_an_earlier_choice() {
-    if @moment.is_next_day.value() != @seems_next_day { @is_day_chosen = true }
-  }
 
   <Field label="Moment" value={edit @moment.title} placeholder="Ceremony" required autofocus/>
-  <div class="field-pair">
-    <Field
-      label="Time"
-      type="time"
-      value={edit @moment.at}
-      on.focus={notice_an_earlier_choice()}
-      on.change={if not @is_day_chosen { @moment.is_next_day.set(@seems_next_day) }}
-      required
-    />
+  <TimeFields at={edit @moment.at} is_next_day={edit @moment.is_next_day}>
     <Field label="Minutes" type="number" value={edit @moment.minutes} required/>
-  </div>
-  <label>
-    <input type="checkbox" checked={edit @moment.is_next_day} on.change={@is_day_chosen = true}/>
-    "After midnight, on the next day"
-  </label>
+  </TimeFields>
   <label>
     <input type="checkbox" checked={edit @moment.ends_day}/>
     "Every task, and every fixed moment that starts earlier, must be over by then"

@@ -11,6 +11,7 @@ import ./delay_trial { DelayTrial }
 import ./item_buttons { AddButtons, ChangeButtons }
 import ./item_panel { ItemPanel }
 import ./overview_panel { OverviewPanel }
+import ./report_forms { OpenForm, ReportButtons, ReportDialog }
 import ./timeline { Timeline }
 import ./wedding_layout { WeddingHeader, WeddingLayout }
 import ./wording { duration }
@@ -40,6 +41,7 @@ view TimelineScreen(
 }
 
 view Board(day: Day, edit selected: ItemId?, edit minutes: DelayLength) {
+  var opened: OpenForm? = none
   live planned = Timetable(day.sheet)
   live slot = if @selected is some(id) { @planned.get(id) } else { none }
   live delay = if @slot is some(slot) and can_run_over(slot.item) {
@@ -75,6 +77,7 @@ view Board(day: Day, edit selected: ItemId?, edit minutes: DelayLength) {
         on.select={select(value)}
       >
         <ChangeButtons day={day} item={slot.item}/>
+        <ReportButtons day={day} item={slot.item} opened={edit @opened}/>
         if can_run_over(slot.item) {
           <DelayTrial
             day={day}
@@ -88,6 +91,7 @@ view Board(day: Day, edit selected: ItemId?, edit minutes: DelayLength) {
       <OverviewPanel day={day} planned={@planned} on.select={select(value)}/>
     }
   </div>
+  <ReportDialog day={day} opened={edit @opened}/>
 }
 
 // To delay a fixed moment that has no length would be to move it.
