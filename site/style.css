@@ -19,6 +19,11 @@ h2 { font: 700 1.4rem/1.25 var(--font-heading) }
 main.wedding { max-width: 90rem }
 .shell:has(> .wedding) > header { padding-inline: max(1rem, min(3vw, 2.5rem), 50% - 42.5rem) }
 
+/* Just before the sections move to the bottom, the bar has room only for their words. */
+@media (48rem <= width < 56rem) {
+  .shell > header nav svg { display: none }
+}
+
 /* A seat's bars are drawn in its --mark, and its name in its --ink. None is red, which means late. */
 .seat-1 { --mark: #9b6bb5; --ink: light-dark(#70408b, #d3b1e6) }
 .seat-2 { --mark: #cf9236; --ink: light-dark(#83560c, #ecc383) }
@@ -122,7 +127,7 @@ main.wedding { max-width: 90rem }
 
 /* Save stays in reach, however long the preview is. */
 .report-dialog { width: 28rem }
-.report-dialog footer { position: sticky; bottom: 0; background: var(--card) }
+.report-dialog .preview { max-height: 35dvh; overflow-y: auto }
 .report-dialog footer > button { flex: 1; min-height: 2.75rem }
 
 @media (width < 44rem) {

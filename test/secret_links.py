@@ -23,7 +23,7 @@ def compressed_text(path, body=None, headers={}):
 
 def compressed_replies(wedding):
     """Yields each screen's document, each query's reply, and a live update that has them all."""
-    for screen in ["", "/sheet", "/changes", "/team"]:
+    for screen in ["", "/day", "/sheet", "/changes", "/team"]:
         yield screen, compressed_text(f"/weddings/{wedding}{screen}", headers=FROM_A_BOOKMARK)
 
     arguments = json.dumps({"wedding_id": wedding})

@@ -3,6 +3,7 @@ small { display: block; color: var(--muted-foreground); font-weight: 400; white-
 .what a { color: inherit; font-weight: 500; text-decoration: none }
 .what.fixed a { font: 700 1.1em var(--font-heading) }
 .when { display: inline-block; min-width: 5.6em; text-align: start }
+.run-sheet:has(.when > small) .when { min-width: 9em }
 .when :global(.report-mark) { display: block }
 .who { color: var(--ink) }
 

@@ -68,7 +68,7 @@ button.line.missed { --mark: var(--destructive); background: var(--destructive-s
 .pushed .start { color: var(--primary-text); font-weight: 700 }
 
 /* A done task is a dot at its end. */
-.done .start { max-width: 4rem; font-size: 0.85em; line-height: 1.2; white-space: normal; color: var(--muted-foreground) }
+.done .start { display: grid; line-height: 1.15; color: var(--muted-foreground) }
 .done .bar { height: 0.7rem; min-width: 0.7rem; translate: -50% -50%; border-radius: 50% }
 
 /* A fixed moment starts with a diamond, which shows even if it has no length. */

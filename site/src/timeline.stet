@@ -5,7 +5,7 @@ import ../../share/timetable { Slot, Timetable }
 import ../../src/weddings { Day }
 import ./labels { ReportMark, VerdictBadge, hue, owner_name }
 import ./scale { Scale }
-import ./wording { clock, span }
+import ./wording { clock }
 
 // `tried` is the day with any delay that's being tried.
 pub view Timeline(
@@ -57,7 +57,8 @@ view TimelineRow(day: Day, slot: Slot, planned: Slot, scale: Scale, ...button) {
     ...
   >
     <span class="start">
-      {if @item.is_done_task() { span(slot) } else { clock(slot.start) }}
+      if @item.is_done_task() { <small>"Done "</small> }
+      {clock(slot.start)}
     </span>
     <span class="name">
       <strong>{@item.title()}</strong>

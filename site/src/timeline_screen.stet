@@ -97,7 +97,7 @@ view Board(day: Day, edit selected: ItemId?, edit minutes: DelayLength) {
 // To delay a fixed moment that has no length would be to move it.
 fn can_run_over(item: Item) -> Bool { not item.is_done() and item.expected_minutes() > 0 }
 
-view Headline(planned: Timetable, delay: Delay) {
+pub view Headline(planned: Timetable, delay: Delay) {
   live missed =
     planned.missed().map(slot => "“{slot.item.title()}” by {duration(slot.missed_by())}")
 

@@ -20,6 +20,9 @@ pub view WeddingLayout(wedding_id: Text, children: view()) at "/weddings/{weddin
         <a href="/weddings/{wedding_id}" aria-current={if @section == "" { "page" }}>
           <Icon name={icons.chart_gantt}/>"Timeline"
         </a>
+        <a href="/weddings/{wedding_id}/day" aria-current={if @section == "day" { "page" }}>
+          <Icon name={icons.list_checks}/>"On the day"
+        </a>
         <a href="/weddings/{wedding_id}/sheet" aria-current={if @section == "sheet" { "page" }}>
           <Icon name={icons.scroll_text}/>"Run sheet"
         </a>
