@@ -2,8 +2,8 @@
 """Fills a sheet on the built server, with each task following all that came before it.
 
 It then closes the longest possible loop, adds one task too many, and restarts the server.
-Last, it has the longest possible chain miss a fixed moment, and fills another sheet with moments
-that each end the day.
+It has the longest possible chain miss a fixed moment, and reports on every item in that chain.
+Last, it fills another sheet with moments that each end the day.
 """
 import tempfile
 
@@ -50,6 +50,24 @@ def miss_the_closing(wedding, last_item):
         assert latest_misses(wedding) == misses
 
 
+def report_on_everything(wedding):
+    tasks = range(2, MAX_ITEMS)
+    late, done = {"late": 1440}, {"done": 2879}
+    planned = call("weddings/day", wedding_id=wedding)
+    for task in tasks:
+        call("items/report", wedding_id=wedding, seen={"id": task}, new_report=late)
+    assert latest_misses(wedding) == [{"title": "Closes", "minutes": len(tasks) * 2880}]
+
+    call("items/report", wedding_id=wedding, seen={"id": 2, "report": late}, new_report=done)
+    shifts = call("history/latest", wedding_id=wedding)[0]["shifts"]
+    assert [shift["minutes"] for shift in shifts] == [2879 - (9 * 60 + 2880)] * (len(tasks) - 1)
+
+    for task in tasks:
+        seen = {"id": task, "report": done if task == 2 else late}
+        call("items/take_back", wedding_id=wedding, seen=seen)
+    assert call("weddings/day", wedding_id=wedding) == planned
+
+
 def end_the_day_at_every_minute():
     """Each moment is earlier than those before it, so it has to go in front of them all."""
     details = {"couple": "Bea & Tom", "date": "2027-06-12", "venue": ""}
@@ -77,4 +95,5 @@ with tempfile.TemporaryDirectory() as folder:
     with server(f"{folder}/data"):
         assert call("weddings/day", wedding_id=wedding_id) == day
         miss_the_closing(wedding_id, day["sheet"]["items"][-1])
+        report_on_everything(wedding_id)
         end_the_day_at_every_minute()

@@ -1,22 +1,27 @@
 // Today's server on the data of one that saved its sheets as version 1. That server's admin planned
 // two weddings. "Ada & Sam" is the day in items.tests, and then an hour of fireworks at 23:50. In
 // "Bea & Tom", hand-made calls had "Signing" at 14:50 wait for "Ceremony", twice, and for
-// "Coaches", which waits for "Hall closes".
+// "Coaches", which waits for "Hall closes". The last test has the data of the release just before
+// reports, with only the day in items.tests.
 import test_tabs { css }
 import server/scenarios { TestClient, anonymous, checkpoint, kill, start }
 import ../../share/item { ItemId }
-import ../account { mailed_code, signed_in }
+import ../account { joined, mailed_code, signed_in }
+import ../invitations { link_for }
 import ../items { dinner, sheet_of }
 import ../main { play_with_files }
 import ../reset
+import ../team { Crew, caterer, photographer }
 import ../weddings
+import ./reported_times { check_late_tables }
 import ./too_late { edit_form, save }
 
 with scenarios
 
-const journal: [u8] = embed "../fixtures/sheet_v1.journal"
+const sheet_v1: [u8] = embed "../fixtures/sheet_v1.journal"
+const before_reports: [u8] = embed "../fixtures/before_reports.journal"
 
-fn play_on_old_data(couple: Str, scene: fn(TestClient, Text)) {
+fn play_on_old_data(journal: [u8], couple: Str, scene: fn(TestClient, Text)) {
   play_with_files([("data/state.1", journal)], () => {
     // A scene can't check a password that was saved outside it.
     since = checkpoint()
@@ -30,7 +35,7 @@ fn play_on_old_data(couple: Str, scene: fn(TestClient, Text)) {
 }
 
 test "an old wedding opens, shows what it misses, and can be edited" with test_tabs {
-  play_on_old_data("Ada & Sam", (planner, id) => {
+  play_on_old_data(sheet_v1, "Ada & Sam", (planner, id) => {
     tab = planner.open_tab("/weddings/{id}")
     expect tab.is_visible("The plan misses “Hall closes” by 20 min.")
     expect tab.texts(css(".start"))
@@ -57,10 +62,35 @@ const coaches: ItemId = 3
 const signing: ItemId = 4
 
 test "an old link that would now close a loop is dropped, and the others stay" with test_tabs {
-  play_on_old_data("Bea & Tom", (planner, id) => {
+  play_on_old_data(sheet_v1, "Bea & Tom", (planner, id) => {
     sheet = sheet_of(planner, id)
     expect sheet.get(signing)?.moment()?.waits_for == [1, 1]
     expect sheet.get(coaches)?.moment()?.waits_for == [2]
     expect save(edit_form(planner, id, signing, "Minutes", "10"), id) == ["Admin edited Signing"]
+  })
+}
+
+test "a wedding from before reports opens as it was, and then takes them" with test_tabs {
+  play_on_old_data(before_reports, "Ada & Sam", (planner, id) => {
+    tab = planner.open_tab("/weddings/{id}")
+    expect tab.texts(css(".start"))
+      == ["11:00", "11:00", "11:00", "13:00", "14:00", "14:45", "00:30 +1"]
+    expect tab.texts(css(".result")) == [
+      "On time", "20 min spare", "1 h 50 min spare", "20 min spare", "On time", "6 h 45 min spare",
+      "On time",
+    ]
+    expect sheet_of(planner, id).items.all(item => item.report is none)
+
+    tab.click("Changes")
+    expect tab.texts(css(".history li > div"))
+      == [
+        "Dinner", "Room photos", "Set up lights", "Lay tables", "Hall closes", "Ceremony",
+        "Venue opens",
+      ].map(title => "Planner Admin added {title}")
+
+    (cal, flo) = (joined("cal"), joined("flo"))
+    _ = cal.send(Server.invitations.accept(link_for(planner, id, caterer)))
+    _ = flo.send(Server.invitations.accept(link_for(planner, id, photographer)))
+    check_late_tables(Crew { id, pia: planner, cal, flo })
   })
 }
