@@ -17,8 +17,11 @@ pub proof fn missed_by_is_exact(sheet: Sheet, delay: Delay, slot: Slot) {
   spec slots = Timetable(sheet, delay).slots
 
   // Nothing that a moment waits for ends later than the figure admits, so "On time" can be trusted.
+  // Only a done task waits for nothing.
   claim every work in slots {
-    if precedes(work.item, slot.item) { work.end <= slot.start + slot.missed_by() }
+    if precedes(work.item, slot.item) and (slot.item.is_fixed() or not slot.item.is_done()) {
+      work.end <= slot.start + slot.missed_by()
+    }
   }
 
   // There's no false alarm. Only a fixed moment is missed, and by work that ends just that late.
@@ -53,7 +56,7 @@ pub proof fn missed_moment_lists_its_late_work(sheet: Sheet, slot: Slot, work: S
 }
 
 // Whatever is still going on when the day ends, and however it's linked, the day's end is listed as
-// missed, and by at least that much.
+// missed, and by at least that much. That covers every task, done or not.
 pub proof fn nothing_outlasts_the_day_unremarked(
   sheet: Sheet,
   delay: Delay,
@@ -62,7 +65,7 @@ pub proof fn nothing_outlasts_the_day_unremarked(
 ) {
   require Timetable(sheet, delay).slots.has(closing) and Timetable(sheet, delay).slots.has(other)
   require closing.item.plan is :moment(fixed) and fixed.ends_day
-  require other.start < closing.start < other.end
+  require closing.start < other.end and (other.start < closing.start or not other.item.is_fixed())
   claim Timetable(sheet, delay).missed().has(closing)
   claim closing.missed_by() >= other.end - closing.start
 
@@ -81,7 +84,7 @@ pub proof fn trial_shares_out_the_blame(
   trial: Impact,
   hit: Hit,
 ) {
-  require Timetable(sheet).get(delay.item) == panel
+  require Timetable(sheet).get(delay.item) == panel and not panel.item.is_done()
   require trial == Impact.of_trial(Timetable(sheet), Timetable(sheet, delay), delay.item)
   require trial.hit.has(hit) and Timetable(sheet).get(hit.moment.item.id) == planned
 
@@ -119,7 +122,7 @@ pub proof fn preview_gives_the_whole_miss(
 }
 
 proof fn late_item_ends_later(sheet: Sheet, delay: Delay, panel: Slot) {
-  require Timetable(sheet).get(delay.item) == panel
+  require Timetable(sheet).get(delay.item) == panel and not panel.item.is_done()
   claim Timetable(sheet, delay).get(delay.item) is some(tried)
     and tried.end == panel.end + delay.minutes
 
@@ -146,7 +149,7 @@ pub proof fn spare_and_missed_figures_agree(
   planned: Slot,
   tried: Slot,
 ) {
-  require Timetable(sheet).get(delay.item) == panel
+  require Timetable(sheet).get(delay.item) == panel and not panel.item.is_done()
   require Timetable(sheet).get(planned.item.id) == planned
   require Timetable(sheet, delay).get(planned.item.id) == tried
   claim if panel.spare() is some(spare) and delay.minutes > spare {

@@ -24,14 +24,15 @@ pub proof fn trial_lists_the_pushed_work(
   trial: Impact,
 ) {
   require Timetable(sheet).get(delay.item) == panel and Timetable(sheet).get(other.item.id) == other
+  require not panel.item.is_done()
   require trial == Impact.of_trial(Timetable(sheet), Timetable(sheet, delay), delay.item)
 
   spec push = overrun(other, panel.end + delay.minutes, chains_from(sheet, delay.item))
 
-  // A task is listed just if the late end, plus the longest chain of tasks between the two, is
-  // after its planned start. It's pushed by the difference.
+  // A task is listed just if it isn't done, and the late end, plus the longest chain of tasks
+  // between the two, is after its planned start. It's pushed by the difference.
   claim (any move in trial.moved { move.slot.item.id == other.item.id })
-    == (other.item.plan is :task(_) and push > 0)
+    == (other.item.plan is :task(_) and not other.item.is_done() and push > 0)
   claim every move in trial.moved {
     if move.slot.item.id == other.item.id {
       move.slot.item == other.item
@@ -55,9 +56,11 @@ pub proof fn nobody_is_pushed_further_than_the_delay(
   move: Move,
 ) {
   require Timetable(sheet).get(delay.item) == panel and trial.moved.has(move)
+  require not panel.item.is_done()
   require trial == Impact.of_trial(Timetable(sheet), Timetable(sheet, delay), delay.item)
   require chains_from(sheet, delay.item) returns _  // The trial has made this call.
   claim sheet.items.has(move.slot.item) and move.slot.item.plan is :task(_)
+  claim not move.slot.item.is_done()
   claim 0 < move.minutes <= delay.minutes
 
   prove trial.moved.map(listed => listed.slot).has(move.slot)
@@ -110,13 +113,14 @@ pub spec fn is_held_up(planned: Int?, tried: Int?, end: Int, minutes: Int, chain
 
 pub proof fn slot_in_a_trial(sheet: Sheet, delay: Delay, panel: Slot, other: Slot) {
   require Timetable(sheet).get(delay.item) == panel and Timetable(sheet).get(other.item.id) == other
+  require not panel.item.is_done()
 
   spec chain = chains_from(sheet, delay.item).get(other.item.id)
   claim Timetable(sheet, delay).get(other.item.id) is some(tried)
     and is_only_slot(tried, Timetable(sheet, delay))
     and tried.item == other.item
     and is_held_up(other.ready, tried.ready, panel.end, delay.minutes, chain)
-    and if other.item.is_fixed() {
+    and if not other.item.can_be_pushed() {
       tried.start == other.start
     } else {
       other.ready == other.start and tried.ready == tried.start
@@ -167,9 +171,10 @@ proof fn slot_is_alone(sheet: Sheet, delay: Delay, position: Size) {
 
 pub proof fn task_starts_when_ready(day: [Slot], items: [Item], delay: Delay, position: Size) {
   require are_slots(day, items, delay) and position < items.size
-  claim match items[position].plan {
-    :task(_) => day[position].ready == day[position].start
-    :moment(moment) => day[position].start == moment.start()
+  claim match (items[position].plan, items[position].report) {
+    (:task(_), some(:done(end))) => day[position].start == end
+    (:task(_), _) => day[position].ready == day[position].start
+    (:moment(moment), _) => day[position].start == moment.start()
   }
 }
 

@@ -138,7 +138,10 @@ pub fn Sheet.without(self, id: ItemId) -> Sheet fails Refusal {
     }
   }
 
-  claim if succeeds { result.next_id == @next_id }
+  claim if succeeds {
+    result.next_id == @next_id and every item in result.items { item.id != id }
+  }
+
   claim never panics
 
   if @is_done(id) { fail Refusal.done }

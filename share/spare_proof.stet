@@ -1,6 +1,6 @@
 // Proves that the spare minutes mean what a supplier takes them to mean. Each of the two theorems
 // compares the day as `planned` with the day as `tried`, in which the item at `late` runs over.
-// Nothing here is run.
+// That item isn't done, since a done one has no spare minutes. Nothing here is run.
 import ./deadlines { Deadline, are_deadlines }
 import ./item { Item, ItemId, precedes }
 import ./order { is_in_order }
@@ -17,6 +17,7 @@ pub proof fn spare_minutes_are_safe(
   tried: [Slot],
 ) {
   require late < sheet.items.size and delay.item == sheet.items[late].id
+  require not sheet.items[late].is_done()
   require are_slots(planned, sheet.items, no_delay) and are_slots(tried, sheet.items, delay)
   require is_in_time(planned[late].end + delay.minutes, planned[late].deadline)
   claim every i in 0..tried.size {
@@ -39,6 +40,7 @@ pub proof fn one_more_minute_misses(
   tried: [Slot],
 ) {
   require late < sheet.items.size and delay.item == sheet.items[late].id
+  require not sheet.items[late].is_done()
   require are_slots(planned, sheet.items, no_delay) and are_slots(tried, sheet.items, delay)
   claim if planned[late].deadline is some(deadline) {
     any i in 0..tried.size {
@@ -54,7 +56,9 @@ pub proof fn one_more_minute_misses(
 }
 
 pub spec fn delays_only(items: [Item], late: Size, delay: Delay) -> Bool {
-  late < items.size and every i in 0..items.size { (items[i].id == delay.item) == (i == late) }
+  late < items.size
+    and (delay.minutes == 0 or not items[late].is_done())
+    and every i in 0..items.size { (items[i].id == delay.item) == (i == late) }
 }
 
 pub proof fn nothing_earlier_moves(

@@ -1,5 +1,5 @@
 // Proves that a trial agrees with the spare minutes in the panel beside it, on any sheet, whatever
-// else is late. Nothing here is run.
+// else is late or reported. A done item has no trial. Nothing here is run.
 import ./chains { Chains, are_chains, chains_from, passed_on_by }
 import ./deadlines { Deadline, are_deadlines, set_by }
 import ./impact { Hit, Impact, are_hits }
@@ -11,7 +11,7 @@ import ./timetable { Slot, Timetable, are_slots, deadlines_in, ends_in, slots_of
 import ./timing { Delay, no_delay }
 
 pub proof fn trial_agrees_with_the_panel(sheet: Sheet, delay: Delay, panel: Slot, trial: Impact) {
-  require Timetable(sheet).get(delay.item) == panel
+  require Timetable(sheet).get(delay.item) == panel and not panel.item.is_done()
   require trial == Impact.of_trial(Timetable(sheet), Timetable(sheet, delay), delay.item)
 
   // If I try more than my spare minutes, the trial names the moment that my panel names.

@@ -122,6 +122,17 @@ fn set_report(
   new_report: Report?,
 ) {
   proved require db.holders.get((member.wedding_id(), member.seat)) == member.user_id
+  claim if succeeds {
+    is_untouched(old db, db) or keeps_the_rules(member, old db, db, tx.now)
+  }
+
+  claim if succeeds {
+    (old db).saved_sheet(member.wedding_id()) is some(was)
+      and was.get(seen.value.id) is some(item)
+      and item.report == seen.value.report
+      and db.saved_sheet(member.wedding_id()) is some(now)
+      and now.items.has(Item { ..item, report: new_report })
+  }
 
   saved = member.item_to_change(db, seen.value.id)
   seen.check_unchanged(
@@ -161,13 +172,7 @@ fn save(edit db: State, edit tx: Tx, member: Member, changed: Sheet, verb: Verb,
   claim succeeds
     and db.saved_sheet(member.wedding_id()) is some(saved)
     and identical(saved, changed)
-  claim db.sheets.row(member.wedding_id()) is some(saved) and member.may_save(old db, saved)
-
-  claim any added: EntryKey {
-    added.0 == member.wedding_id()
-      and gains_just(added, old db.history, db.history)
-      and member.is_told_by(added, old db, db, tx.now)
-  }
+  claim keeps_the_rules(member, old db, db, tx.now)
 
   id = member.wedding_id()
   impact = Impact.of_save(Timetable(member.sheet(db)), Timetable(changed), item.id)
@@ -176,6 +181,22 @@ fn save(edit db: State, edit tx: Tx, member: Member, changed: Sheet, verb: Verb,
   entry_id = tx.new_id()
   db.save_sheet(id, changed, item, entry_id, change)
   prove member.is_told_by((id, entry_id), old db, db, tx.now)
+}
+
+// Whether the member has saved a sheet that they may, with one true entry, and no other sheet.
+spec fn keeps_the_rules(member: Member, before: State, after: State, at: Moment) -> Bool {
+  after.sheets.differs_only_at(before.sheets, member.wedding_id())
+    and after.sheets.row(member.wedding_id()) is some(saved)
+    and member.may_save(before, saved)
+    and any added: EntryKey {
+      added.0 == member.wedding_id()
+        and gains_just(added, before.history, after.history)
+        and member.is_told_by(added, before, after, at)
+    }
+}
+
+spec fn is_untouched(before: State, after: State) -> Bool {
+  identical(after.sheets, before.sheets) and identical(after.history, before.history)
 }
 
 fn explained(refusal: Refusal) -> CallError { calls.invalid(refusal.message()) }

@@ -2,11 +2,11 @@
 // that refused them all would keep every rule in `State.rules`. Nothing here is run.
 import calls { Edit, Seen }
 import server/backend { Tx, User }
-import ../share/item { FixedMoment, Item, ItemId, Task }
+import ../share/item { FixedMoment, Item, ItemId, Report, Task }
 import ../share/sheet { Sheet }
 import ../share/wedding { SeatId, planner_seat }
 import ./access
-import ./items
+import ./items { Standing }
 import ./state { State }
 
 pub type Request =
@@ -41,7 +41,7 @@ fn Request.send(self, user: User, edit db: State, edit tx: Tx, wedding_id: Text)
   }
 }
 
-// These two return true at once unless the change is valid. share/sheet.stet says just which ones
+// These three return true at once unless the change is valid. share/sheet.stet says just which ones
 // a sheet accepts.
 pub fn valid_item_is_accepted(
   user: User,
@@ -77,10 +77,46 @@ pub fn valid_removal_is_accepted(
   sheet = member.sheet(db) catch _ { return true }
   saved = sheet.get(seen.value.id) else return true
   seen.check_unchanged(saved) catch _ { return true }
-  if sheet.items.any(other => other.named_ids().has(saved.id)) { return true }
+  if saved.is_done() or sheet.items.any(other => other.named_ids().has(saved.id)) { return true }
   if not db.may_change(user.id, wedding_id, saved) { return true }
 
   items.remove(user, edit db, edit tx, wedding_id, seen) catch _ { return false }
+  true
+}
+
+// No report takes the last one back.
+fn send_report(
+  user: User,
+  edit db: State,
+  edit tx: Tx,
+  wedding_id: Text,
+  seen: Seen<Standing>,
+  report: Report?,
+) {
+  match report {
+    some(made) => items.report(user, edit db, edit tx, wedding_id, seen, made)
+    none => items.take_back(user, edit db, edit tx, wedding_id, seen)
+  }
+}
+
+pub fn valid_report_is_accepted(
+  user: User,
+  edit db: State,
+  edit tx: Tx,
+  wedding_id: Text,
+  seen: Seen<Standing>,
+  report: Report?,
+) -> Bool fails nothing {
+  claim result
+
+  member = access.member(db, user, wedding_id) catch _ { return true }
+  sheet = member.sheet(db) catch _ { return true }
+  saved = sheet.get(seen.value.id) else return true
+  seen.check_unchanged(Standing { id: saved.id, report: saved.report }) catch _ { return true }
+  if not db.may_change(user.id, wedding_id, saved) { return true }
+  _ = sheet.with_report(saved.id, report) catch _ { return true }
+
+  send_report(user, edit db, edit tx, wedding_id, seen, report) catch _ { return false }
   true
 }
 
@@ -112,7 +148,35 @@ pub fn accepted_removal_is_saved(
   claim result
 
   items.remove(user, edit db, edit tx, wedding_id, seen) catch _ { return proof_only(true) }
+  prove (old db).saved_sheet(wedding_id) is some(was)
+    and was.get(seen.value.id) is some(item)
+    and item.id == seen.value.id
+  prove (old db).saved_sheet(wedding_id) is some(was)
+    and was.without(seen.value.id) returns changed
+    and db.saved_sheet(wedding_id) is some(now)
+    and identical(now, changed)
   proof_only(
     db.saved_sheet(wedding_id) is some(now) and every item in now.items { item.id != seen.value.id }
+  )
+}
+
+// It also only ever replaces the report that the screen showed.
+pub fn accepted_report_is_saved(
+  user: User,
+  edit db: State,
+  edit tx: Tx,
+  wedding_id: Text,
+  seen: Seen<Standing>,
+  report: Report?,
+) -> ProofOnly<Bool> fails nothing {
+  claim result
+
+  send_report(user, edit db, edit tx, wedding_id, seen, report) catch _ { return proof_only(true) }
+  proof_only(
+    (old db).saved_sheet(wedding_id) is some(was)
+      and was.get(seen.value.id) is some(item)
+      and item.report == seen.value.report
+      and db.saved_sheet(wedding_id) is some(now)
+      and now.items.has(Item { ..item, report })
   )
 }
