@@ -153,6 +153,13 @@ fn set_report(
 fn put(edit db: State, edit tx: Tx, member: Member, item: Item) {
   proved require db.holders.get((member.wedding_id(), member.seat)) == member.user_id
   proved require if member.sheet(db) returns was { item.report == was.get(item.id)?.report }
+  claim if succeeds {
+    is_untouched(old db, db) or keeps_the_rules(member, old db, db, tx.now)
+  }
+
+  claim if succeeds {
+    db.saved_sheet(member.wedding_id()) is some(now) and now.items.has(item)
+  }
 
   member.check_may_change(db, item)
   current = member.sheet(db)
