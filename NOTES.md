@@ -77,11 +77,11 @@ Reports:
 ## Other rules about reports
 - A task or a fixed moment has at most one report. A new one replaces it, and "Take back" removes it. Reports stay when a seat changes hands.
 - "Running late" is 1 to 1,440 whole minutes on top of the planned length, and not on top of an earlier report. A trial adds to it, and an edit keeps it. A fixed moment with no length can be reported late too, which holds up what follows it.
-- "Done" is a time on the day or the next. The field starts at the device's time, and the day is guessed as for a moment. The item ends then, even if what it follows isn't done. The clock alone never changes or refuses anything.
+- "Done" is a time on the day or the next. The field starts at the device's time, and the day is guessed as for a moment. A time that was typed and left in an earlier minute is offered with "Continue here". The item ends then, even if what it follows isn't done. The clock alone never changes or refuses anything.
 - A report, or taking one back, is refused with the reason if the item's report isn't the one that the screen showed, or changed while the form was open. An edit in between doesn't matter, and nor does a report that the screen never saw come and go.
 - Every time, figure and warning goes by the reports. The planned times are those with no reports at all. An item's panel and the run sheet give them where they differ, which for a done task means that its end does. Edit forms hold the planned length.
-- A fixed moment can't be done before its start. One that's done keeps its start, and can still be missed.
+- A fixed moment can't be done before its start. One that's done keeps its start, and can still be missed, so unfinished work before it keeps that deadline.
 - A done task shows just its end, as "Done 12:30", and is ordered by that time. It has no spare minutes, and nothing pushes it. It's never listed as moved, even when its report is taken back. It can still be too late for a moment.
 - A done item has no trial, and its links still count for loops and removals. Editing or removing it is refused with "Take back its report first."
-- A report is previewed as an edit is, and taking one back is a single press. Each has an entry in Changes, which says what was reported. Sending the same report again adds none.
+- The buttons are in "On the day" and in an item's panel. A report is previewed as an edit is, and taking one back is a single press. Each has an entry in Changes, which says what was reported. Sending the same report again adds none.
 - "On the day" lists the items that I may report on, or everyone's, in order of time and with the done ones below. Each that's unfinished names the unfinished tasks that it waits for, by any kind of link, and whose they are.

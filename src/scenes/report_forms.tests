@@ -167,6 +167,20 @@ test "a report's form keeps its typing until that's saved or canceled" with test
   })
 }
 
+test "a time that was typed earlier is offered, and doesn't replace the device's" with test_tabs {
+  play(() => {
+    Crew { id, cal, .. } = planned_day()
+    tab = open_form(cal, id, dinner, "Done")
+    tab.type("Time", "17:30")
+    tab.press("escape")
+    wait(5m)
+    tab.click(button("Done"))
+    expect tab.value("Time") == "09:05"
+    tab.click("Continue here")
+    expect save(tab, id) == ["cal reported Dinner done at 17:30"]
+  })
+}
+
 test "nobody is offered a report on what isn't theirs" with test_tabs {
   play(() => {
     Crew { id, cal, flo, .. } = planned_day()
