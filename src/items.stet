@@ -161,6 +161,14 @@ fn put(edit db: State, edit tx: Tx, member: Member, item: Item) {
     db.saved_sheet(member.wedding_id()) is some(now) and now.items.has(item)
   }
 
+  claim if (old db).saved_sheet(member.wedding_id()) is some(was)
+      and (old db).may_change(member.user_id, member.wedding_id(), item)
+      and (was.get(item.id) is not some(replaced)
+        or (old db).may_change(member.user_id, member.wedding_id(), replaced))
+      and was.with_item(item) returns _ {
+    succeeds
+  }
+
   member.check_may_change(db, item)
   current = member.sheet(db)
   previous = current.get(item.id)
