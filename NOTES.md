@@ -1,7 +1,8 @@
 # Notes
 
 ## Open questions
-None.
+- Should Remove relink another supplier's task? The ticket on removing from a chain makes no exception, but the brief and rule 11 say that suppliers edit only their own tasks. The rule was kept, so that removal is refused, even for the planner while someone holds that seat.
+- Should Remove relink a task that's done? That ticket only speaks of one that's running late, and a done item can't be edited. So that removal is refused until the report is taken back.
 
 ## Rules that always hold
 The timetable:
@@ -37,6 +38,12 @@ Reports:
 18. Only its own report changes when a done item ended. No trial, edit or other report does.
 19. Reports never alter the plan. With all of them taken back, every time is what it would have been had none been made.
 
+Removals:
+
+20. Removing a task never makes anything start later.
+21. If one task had to wait for another, directly or through a chain of tasks, it still does once a third is removed.
+22. A removal is saved whole, or not at all.
+
 ## Other rules
 - Anyone with an account can start a wedding, and is then its planner, who can have tasks too.
 - The 200 weddings include samples and past ones, and not those that someone only supplies. The next is refused with "You can plan up to 200 weddings. Delete one to make room." An account that already has more keeps them all.
@@ -65,7 +72,6 @@ Reports:
 - Times are on the 24-hour clock, with "+1" after midnight. The form takes a time before 05:00 to be on the next day, until the person ticks or unticks that box themselves. A moment that's saved against that guess keeps its day when its time is changed.
 - Times are the venue's wall clock, and every hour has 60 minutes, even if the clocks change during the night.
 - What's typed in a dialog stays on the device until it's saved, canceled or discarded, or the person signs out. Escape and a reload keep all of it but the choice of "Whose task".
-- Something can't be removed while a task or a moment names it. The refusal says which. The day's end doesn't name what it waits for only by ending the day.
 - When a supplier leaves, or the planner takes them off the team, their tasks stay. The planner looks after them until someone else takes the seat.
 - A person has one seat in a wedding. A seat can be deleted once it has no holder and no tasks.
 - The team can see the latest 50 changes to the sheet, with who made each and what it moved. It's recent news and not a full record, so 50 edits by one person push out everyone else's.
@@ -73,6 +79,14 @@ Reports:
 - A link lasts until it's used or the planner cancels it.
 - A wedding whose date has passed is listed apart, and can still be read and changed.
 - A wedding has up to 200 tasks and moments, and 30 seats. A task or a moment lasts up to 24 hours.
+
+## Other rules about removals
+- Removing a task relinks each task that followed it. That one keeps its other links, and after them gains everything that the removed one followed, each once. The rest of it stays as it was, a late report included.
+- The removed task's "Must be over by" goes with it, so earlier work can lose that deadline.
+- A fixed moment can't be removed while anything names it. A task can't be removed while a moment names it, or a task that's done or that the person may not edit follows it. The refusal names all of those, and nothing is relinked. The day's end doesn't name what it waits for only by ending the day.
+- The confirmation names each task that will be relinked and all that it will start after, and shows the work that will move. If the removal will be refused, it gives the reason instead.
+- A removal is refused if its item, or the relinking, isn't what the confirmation showed. Other changes in between don't matter, even if they alter the times.
+- A removal's one entry in Changes names the relinked tasks, whether or not they moved.
 
 ## Other rules about reports
 - A task or a fixed moment has at most one report. A new one replaces it, and "Take back" removes it. Reports stay when a seat changes hands.
