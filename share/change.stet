@@ -15,12 +15,14 @@ pub data Miss { title: Text, minutes: Int, by_other_work: Int? = none }
 
 // This keeps names and titles as they were, so that it still reads well once they're gone.
 // `seat` is the name of the author's own seat, and is none in an entry from before that was kept.
+// `relinked` has the titles of the tasks that had followed a removed one.
 pub data Change {
   at: Moment,
   author: Text,
   seat: Text? = none,
   verb: Verb,
   title: Text,
+  relinked: List<Text> = [],
   shifts: List<Shift>,
   misses: List<Miss>,
 }

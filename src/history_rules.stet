@@ -2,7 +2,7 @@
 // these functions, so a slip there can't change the rules too.
 import server/private_rows { Private, Reader }
 import ../share/change { Change, Verb }
-import ../share/item { Item }
+import ../share/item { Item, Task }
 import ../share/sheet { Sheet }
 import ./state { History }
 
@@ -41,8 +41,9 @@ pub fn new_keys(wedding_id: Str, before: History, after: History) -> List<EntryK
   after.keys_in(:under(wedding_id)).filter(key => not before.has(key))
 }
 
-// Whether `verb` is what happened to `item`, and nothing happened to any other. No verb changes
-// both a plan and a report, and none edits or removes what's done.
+// Whether `verb` is what happened to `item`, and nothing happened to any other, apart from the
+// relinking that a removal brings. No verb changes both a plan and a report, and none edits,
+// relinks or removes what's done.
 pub fn is_whole_story(verb: Verb, item: Item, was: Sheet, now: Sheet) -> Bool {
   previous = was.items.first_where(other => other.id == item.id)
   has_happened = match verb {
@@ -60,8 +61,23 @@ pub fn is_whole_story(verb: Verb, item: Item, was: Sheet, now: Sheet) -> Bool {
   }
 
   has_happened
-    and was.items.all(other => other.id == item.id or now.items.has(other))
-    and now.items.all(other => other.id == item.id or was.items.has(other))
+    and was.items.all(other => other.id == item.id
+      or now.items.has(other)
+      or (verb is :removed and now.items.any(relinked => is_relink(other, relinked, item))))
+    and now.items.all(other => other.id == item.id
+      or was.items.has(other)
+      or (verb is :removed and was.items.any(follower => is_relink(follower, other, item))))
+}
+
+// Whether a task that followed `removed` has swapped that link for all of its links, and no more.
+fn is_relink(was: Item, now: Item, removed: Item) -> Bool {
+  if now.id != was.id or now.owner != was.owner or not is_edit(was, now) { return false }
+  (:task(before), :task(after), :task(gone)) = (was.plan, now.plan, removed.plan) else return false
+  before.follows.has(removed.id)
+    and after == Task { ..before, follows: after.follows }
+    and before.follows.all(id => id == removed.id or after.follows.has(id))
+    and gone.follows.all(id => after.follows.has(id))
+    and after.follows.all(id => before.follows.has(id) or gone.follows.has(id))
 }
 
 fn is_edit(was: Item, now: Item) -> Bool {
@@ -80,10 +96,17 @@ pub fn is_truthful(
   entry = row.read(reader) else return false
   was = old_sheet.read(reader) else return false
   now = new_sheet.read(reader) else return false
-  entry.author == author and entry.at == at and describes(entry.verb, entry.title, was, now)
+  entry.author == author and entry.at == at and describes(entry, was, now)
 }
 
-fn describes(verb: Verb, title: Str, was: Sheet, now: Sheet) -> Bool {
-  items = if verb is :removed { was.items[..] } else { now.items[..] }
-  items.any(item => item.title() == title and is_whole_story(verb, item, was, now))
+fn describes(entry: Change, was: Sheet, now: Sheet) -> Bool {
+  items = if entry.verb is :removed { was.items[..] } else { now.items[..] }
+  items.any(item => item.title() == entry.title
+    and is_whole_story(entry.verb, item, was, now)
+    and names_the_relinked(entry, item, was))
+}
+
+pub fn names_the_relinked(entry: Change, item: Item, was: Sheet) -> Bool {
+  if entry.verb is not :removed { return entry.relinked.is_empty() }
+  entry.relinked == was.items.filter(it => it.follows().has(item.id)).map(it => Text(it.title()))
 }

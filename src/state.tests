@@ -52,16 +52,18 @@ fn sample_state(entry_count: Int, report: Report?) -> State {
 }
 
 // Returns whether the rules let `user_id` make this edit, starting from `sample_state` and with
-// `more_weddings` that they plan.
+// `more_weddings` that they plan. Any `first_items` take the place of its sheet.
 fn is_allowed(
   user_id: Str,
   role: Int = 0,
   entry_count: Int = 2,
   more_weddings: Int = 0,
   report: Report? = none,
+  first_items: [Item] = [],
   make_edit: fn(edit State),
 ) -> Bool {
   var before = sample_state(entry_count, report)
+  if not first_items.is_empty() { put_items(edit before, first_items) }
   for number in 0..more_weddings { before.seat_planner("{number}", user_id) }
 
   var after = copy before, tx = saved_state.fake_tx(user_id, Moment.epoch(), role)
@@ -204,6 +206,7 @@ test "an entry has to give the right person, seat, time, verb and title" {
     Change { ..honest, verb: :added },
     Change { ..honest, verb: :removed },
     Change { ..honest, title: "M1" },
+    Change { ..honest, relinked: ["T2"] },
   )
   expect is_allowed("cal", db => save(edit db, lengthened(), told)) == (told == honest)
 }
@@ -267,4 +270,45 @@ test "what's done isn't removed, and a new item has no report" {
 
   added = reported(10, none) + [Item { ..task(3, 10, [1]), report }]
   expect not is_allowed("cal", db => save(edit db, added, entry("cal", :added, "T3")))
+}
+
+fn four_moments() -> List<Item> { List.filled_by(4, i => moment(i + 1, "09:00")) }
+
+// Whether Cal may remove task 5, which follows moments 1 and 2, and turn `was` into `now` as he
+// does.
+fn may_relink(was: Item, now: Item, named: List<Text> = ["T6"]) -> Bool {
+  is_allowed("cal", first_items: four_moments() + [task(5, 10, [1, 2], due_by: 4), was], db => {
+    save(edit db, four_moments() + [now], Change {
+      ..entry("cal", :removed, "T5"),
+      relinked: named,
+    })
+  })
+}
+
+test "a removal hands all of its links to what followed it, and changes nothing else" {
+  honest = task(6, 10, [3, 1, 2])
+  now = each(
+    honest,
+    task(6, 10, [3, 1]),
+    task(6, 10, [1, 2]),
+    task(6, 10, [3, 1, 2, 4]),
+    task(6, 10, [3, 1, 2], due_by: 4),
+    task(6, 99, [3, 1, 2]),
+    Item { ..honest, report: :late(5) },
+  )
+  expect may_relink(task(6, 10, [5, 3]), now) == (now == honest)
+  expect not may_relink(task(6, 10, [3]), honest, named: [])
+}
+
+test "a removal doesn't relink another supplier's task, a done one or a fixed moment" {
+  (owner, report) = (each(0, 1, 2), each(none, some(Report.late(5)), some(Report.done(600))))
+  (was, now) = (task(6, 10, [5]), task(6, 10, [1, 2]))
+  expect may_relink(Item { ..was, owner, report }, Item { ..now, owner, report })
+    == (owner == 1 and report is not some(:done(_)))
+  expect not may_relink(moment(6, "12:00", 0, [5]), moment(6, "12:00", 0, [1, 2]), named: ["M6"])
+}
+
+test "a removal's entry names just the tasks that it relinked" {
+  named: List<Text> = each([], ["T6"], ["T5"], ["T6", "M1"])
+  expect may_relink(task(6, 10, [5]), task(6, 10, [1, 2]), named: named) == (named == ["T6"])
 }

@@ -5,7 +5,7 @@ part of state
 
 import ../share/impact { Impact }
 import ../share/timetable { Timetable }
-import ./history_rules { gains_just, is_truthful, is_whole_story }
+import ./history_rules { gains_just, is_truthful, is_whole_story, names_the_relinked }
 
 // ## The seats
 
@@ -51,6 +51,7 @@ pub fn State.save_sheet(
   proved require @saved_sheet(wedding_id) is some(was)
     and entry.title == item.title()
     and is_whole_story(entry.verb, item, was, changed)
+    and names_the_relinked(entry, item, was)
     and entry.lists(Impact.of_save(Timetable(was), Timetable(changed), item.id))
 
   claim gains_just((wedding_id, entry_id), old @history, @history)
