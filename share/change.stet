@@ -53,6 +53,7 @@ pub fn Change.new(
   seat: Str,
   verb: Verb,
   title: Str,
+  take relinked: List<Text>,
   impact: Impact,
 ) -> Change {
   claim result.at == at
@@ -60,6 +61,7 @@ pub fn Change.new(
     and result.seat == some(seat)
     and result.verb == verb
     and result.title == title
+    and result.relinked == relinked
   claim result.lists(impact)
 
   shifts = impact.moved.map(move => Shift {
@@ -75,5 +77,5 @@ pub fn Change.new(
     by_other_work: hit.by_other_work(),
   })
 
-  Change { at, author, seat: Text(seat), verb, title, shifts, misses }
+  Change { at, author, seat: Text(seat), verb, title, relinked, shifts, misses }
 }

@@ -2,7 +2,7 @@
 // can be saved.
 import bytes { Bytes, InStore }
 import json { Json }
-import ./item { Item, ItemId, Report, max_items }
+import ./item { Item, ItemId, Report, is_carried_over, max_items }
 import ./order { is_in_order, is_loop }
 import ./sheet_v1 { SheetV1 }
 
@@ -41,12 +41,14 @@ pub fn links_resolve(item: Item, items: [Item]) -> Bool {
   item.named_ids().all(id => items.any(other => other.id == id))
 }
 
-// Each item in a `circular` list waits for the next, and the last for the first.
+// Each item in a `circular` list waits for the next, and the last for the first. A fixed moment
+// is `named_by` what stops its removal, and a task's removal lists what it `cant_relink`.
 pub type Refusal =
   | circular(List<Item>)
   | broken_link
   | full
   | named_by(List<Item>)
+  | cant_relink(List<Item>)
   | done
   | before_start
 
@@ -119,22 +121,47 @@ pub fn Sheet.with_item(self, item: Item) -> Sheet fails Refusal {
   }
 }
 
-// Dropping the links to an item would change other people's tasks, so they have to go first.
-pub fn Sheet.without(self, id: ItemId) -> Sheet fails Refusal {
+pub fn Sheet.followers_of(self, id: ItemId) -> List<Item> {
+  @items.filter(item => item.follows().has(id))
+}
+
+// Whether `item` has a link to `id` that a removal can't hand on. It can only do that from one task
+// to another, which isn't done, and which the person may change.
+pub spec fn Sheet.is_in_the_way(self, item: Item, id: ItemId, may_change: Bool) -> Bool {
+  item.names(id)
+    and not (@get(id)?.plan is some(:task(_))
+      and item.plan is :task(task)
+      and task.due_by != id
+      and item.report is not some(:done(_))
+      and may_change)
+}
+
+// Whether `now` is this sheet without `removed`, and with just its followers relinked.
+pub spec fn Sheet.closes_gap(self, removed: Item, now: Sheet) -> Bool {
+  kept = @items.filter(item => item.id != removed.id)
+  now.items.size == kept.size
+    and every i in 0..kept.size { is_carried_over(kept[i], now.items[i], removed) }
+}
+
+// Returns the sheet without the item. The tasks that followed it follow what it did instead.
+pub fn Sheet.without(self, id: ItemId, may_change: fn(Item) -> Bool) -> Sheet fails Refusal {
+  require @items.size <= max_items  // `with_item` makes no larger sheet.
   claim if succeeds {
-    every other: Item {
-      result.items.has(other) == (@items.has(other) and other.id != id)
-    }
+    if @get(id) is some(removed) { @closes_gap(removed, result) } else { result == self }
   }
 
-  // It's refused just if the item is done or something names it. Then it lists just those that do.
-  claim succeeds == (not @is_done(id) and every item in @items { not item.names(id) })
+  // It's refused just if the item is done or something is in the way. Then it lists just those.
+  claim succeeds
+    == (not @is_done(id)
+      and every item in @items { not @is_in_the_way(item, id, may_change(item)) })
+
   claim if fails refusal {
     if @is_done(id) {
       refusal is :done
     } else {
-      refusal is :named_by(listed)
-        and every item: Item { listed.has(item) == (@items.has(item) and item.names(id)) }
+      refusal is :named_by(listed) | :cant_relink(listed) and every item: Item {
+        listed.has(item) == (@items.has(item) and @is_in_the_way(item, id, may_change(item)))
+      }
     }
   }
 
@@ -144,10 +171,17 @@ pub fn Sheet.without(self, id: ItemId) -> Sheet fails Refusal {
 
   claim never panics
 
-  if @is_done(id) { fail Refusal.done }
+  removed = @get(id) else return self
+  if removed.is_done() { fail Refusal.done }
   naming = @items.filter(item => item.named_ids().has(id))
-  if not naming.is_empty() { fail Refusal.named_by(naming) }
-  Sheet { items: @items.filter(item => item.id != id), next_id: @next_id }
+  if removed.is_fixed() and not naming.is_empty() { fail Refusal.named_by(naming) }
+  stuck =
+    naming.filter(item => not (item.can_be_pushed() and item.due_by() != id and may_change(item)))
+  if not stuck.is_empty() { fail Refusal.cant_relink(stuck) }
+
+  // What the removed task followed is already ahead of its followers, so the order still holds.
+  items = @items.filter(item => item.id != id).map(item => item.bypassing(removed))
+  Sheet { items, next_id: @next_id }
 }
 
 // Returns the sheet with `report` in place of any that the item had. None takes that back.
@@ -190,13 +224,29 @@ pub fn Refusal.message(self) -> Text {
     :circular(items) => loop_message(items.map(quoted))
     :broken_link => "Something that this links to is no longer on the run sheet. Choose again."
     :full => "A run sheet can have up to {max_items} tasks and fixed moments."
-    :named_by(items) => {
-      names = items.map(quoted).join(", ")
-      "This can't be removed yet. Its link has to be taken off {names} first."
-    }
+    :named_by(items) => unlink_message(items)
+    :cant_relink(items) => unlink_message(items) + why_not_relinked(items)
     :done => "Take back its report first."
     :before_start => "A fixed moment can't be done before its start."
   }
+}
+
+fn unlink_message(items: [Item]) -> Text {
+  names = items.map(quoted).join(", ")
+  "This can't be removed yet. Its link has to be taken off {names} first."
+}
+
+fn why_not_relinked(items: [Item]) -> Text {
+  var reasons = ""
+  if items.any(item => item.can_be_pushed()) {
+    reasons.add(" You can't relink someone else's task.")
+  }
+
+  if items.any(item => item.is_done_task()) {
+    reasons.add(" A done task can't be relinked until its report is taken back.")
+  }
+
+  reasons
 }
 
 fn loop_message(names: [Text]) -> Text {

@@ -31,11 +31,38 @@ expect chain().with_item(moment(1, "09:00", waits_for: [4])) fails Refusal.circu
 expect chain().with_item(task(5, 5, [9])) fails Refusal.broken_link
 expect chain().with_item(task(5, 5, [1], due_by: each(2, 9))) fails Refusal.broken_link
 
-test "an item can't be removed while another names it, and its id isn't used again" {
-  expect chain().without(3) fails refusal and refusal == :named_by([task(4, 5, [3])])
+test "a moment can't be removed while something names it, and an id isn't used again" {
+  expect chain().without(1, _ => true) fails refusal and refusal == :named_by([task(2, 5, [1])])
   due = chain().with_item(moment(5, "14:00")).with_item(task(4, 5, [3], due_by: 5))
-  expect due.without(5) fails Refusal.named_by(_)
-  expect chain().without(4).next_id == 5
+  expect due.without(5, _ => true) fails Refusal.named_by(_)
+  expect chain().without(4, _ => true).next_id == 5
+}
+
+test "a removed task's followers gain its links, each once, and keep all else" {
+  late = Item { ..task(6, 7, [4, 1, 1, 4, 2], due_by: 5), report: :late(5) }
+  sheet = chain().with_item(moment(5, "14:00")).with_item(task(4, 5, [3, 2, 3])).with_item(late)
+  expect sheet.without(4, _ => true).items.filter(item => not sheet.items.has(item))
+    == [Item { ..task(6, 7, [1, 2, 3], due_by: 5), report: :late(5) }]
+}
+
+test "links that hand-made calls repeated don't overflow a relinked task" {
+  sheet = chain()
+    .with_item(task(3, 5, List.filled(max_items, ItemId(2))))
+    .with_item(task(4, 5, List.filled(max_items - 1, ItemId(1)) + [3]))
+  expect sheet.without(3, _ => true).get(4) == task(4, 5, [1, 2])
+}
+
+test "a refused removal names all that can't be relinked, and says why" {
+  sheet = chain()
+    .with_item(task(5, 5, [3]))
+    .with_item(task(6, 5, [3]))
+    .with_item(moment(7, "14:00", waits_for: [3]))
+    .with_report(6, :done(600))
+  expect sheet.without(3, item => item.id != 5) fails refusal
+    and refusal.message()
+      == "This can't be removed yet. Its link has to be taken off “T5”, “T6”, “M7” first."
+        + " You can't relink someone else's task."
+        + " A done task can't be relinked until its report is taken back."
 }
 
 test "a full sheet takes edits, but nothing new" {
@@ -61,8 +88,8 @@ test "a fixed moment can't be done before its start, but a task can" {
 test "a done item isn't edited or removed, and its links still count" {
   reported = chain().with_report(3, :done(500))
   expect reported.with_item(task(3, 10, [2])) fails Refusal.done
-  expect reported.without(3) fails Refusal.done
+  expect reported.without(3, _ => true) fails Refusal.done
   expect reported.with_item(task(2, 5, [3])) fails Refusal.circular(_)
-  expect reported.without(2) fails Refusal.named_by(_)
-  expect chain().with_report(4, :late(5)).without(4).items.size == 3
+  expect reported.without(2, _ => true) fails Refusal.cant_relink(_)
+  expect chain().with_report(4, :late(5)).without(4, _ => true).items.size == 3
 }

@@ -73,7 +73,7 @@ pub fn after_step(sheet: Sheet, step: Step) -> Sheet {
       waits: List<ItemId> = if waits_for is some(other) { [other] } else { [] }
       edited(sheet, moment(id, "1{hour}:00", minutes, waits, ends_day))
     }
-    :remove(id) => sheet.without(id)
+    :remove(id) => sheet.without(id, _ => true)
     :report_late(id, minutes) => sheet.with_report(id, :late(minutes))
     :report_done(id, hour, minutes) => sheet.with_report(id, :done((7 + hour) * 60 + minutes))
     :take_back(id) => sheet.with_report(id, none)
@@ -135,4 +135,31 @@ test "with every report taken back, the day is as if none had been made" (steps:
   expect reported.without_reports() == unreported
   for id in 1..=9 { reported = reported.with_report(id, none) }
   expect Timetable(reported) == Timetable(unreported)
+}
+
+// Whether a chain of tasks leads from `first` to `last`.
+fn model_waits_for(sheet: Sheet, last: ItemId, first: ItemId) -> Bool {
+  work = sheet.get(last)?.task() else return false
+  work.follows.any(id => id == first or model_waits_for(sheet, id, first))
+}
+
+test "on any sheet, a removal starts nothing later, and the rest wait for just what they did" (
+  steps: List<Step>,
+) {
+  var sheet = morning()
+  for step in steps {
+    sheet = after_step(sheet, step) catch _ { continue }
+  }
+
+  for removed in sheet.items {
+    changed = sheet.without(removed.id, _ => true) catch _ { continue }
+    expect changed.items.size == sheet.items.size - 1
+    for item in changed.items {
+      expect model_start(changed, item.id) <= model_start(sheet, item.id)
+      for other in changed.items {
+        expect model_waits_for(changed, item.id, other.id)
+          == model_waits_for(sheet, item.id, other.id)
+      }
+    }
+  }
 }

@@ -91,8 +91,12 @@ pub fn Member.looks_after(self, db: State, seat: SeatId) -> Bool {
   db.looks_after(@user_id, @wedding_id(), seat)
 }
 
+pub fn Member.may_change(self, db: State, item: Item) -> Bool {
+  db.may_change(@user_id, @wedding_id(), item)
+}
+
 pub fn Member.check_may_change(self, db: State, item: Item) {
-  if db.may_change(@user_id, @wedding_id(), item) { return }
+  if @may_change(db, item) { return }
   if item.is_fixed() {
     fail calls.forbidden("Only the planner can change the fixed moments.")
   }

@@ -61,12 +61,16 @@ pub fn is_whole_story(verb: Verb, item: Item, was: Sheet, now: Sheet) -> Bool {
   }
 
   has_happened
-    and was.items.all(other => other.id == item.id
-      or now.items.has(other)
-      or (verb is :removed and now.items.any(relinked => is_relink(other, relinked, item))))
-    and now.items.all(other => other.id == item.id
-      or was.items.has(other)
-      or (verb is :removed and was.items.any(follower => is_relink(follower, other, item))))
+    and was.items.all(
+      other => other.id == item.id
+        or now.items.has(other)
+        or (verb is :removed and now.items.any(relinked => is_relink(other, relinked, item)))
+    )
+    and now.items.all(
+      other => other.id == item.id
+        or was.items.has(other)
+        or (verb is :removed and was.items.any(follower => is_relink(follower, other, item)))
+    )
 }
 
 // Whether a task that followed `removed` has swapped that link for all of its links, and no more.
@@ -101,9 +105,11 @@ pub fn is_truthful(
 
 fn describes(entry: Change, was: Sheet, now: Sheet) -> Bool {
   items = if entry.verb is :removed { was.items[..] } else { now.items[..] }
-  items.any(item => item.title() == entry.title
-    and is_whole_story(entry.verb, item, was, now)
-    and names_the_relinked(entry, item, was))
+  items.any(
+    item => item.title() == entry.title
+      and is_whole_story(entry.verb, item, was, now)
+      and names_the_relinked(entry, item, was)
+  )
 }
 
 pub fn names_the_relinked(entry: Change, item: Item, was: Sheet) -> Bool {

@@ -86,7 +86,10 @@ export mutation remove(
   saved = member.item_to_change(db, seen.value.id)
   seen.check_unchanged(saved)
   current = member.sheet(db)
-  changed = current.without(saved.id) catch refusal { fail explained(refusal) }
+  changed = current.without(saved.id, other => member.may_change(db, other)) catch refusal {
+    fail explained(refusal)
+  }
+
   save(edit db, edit tx, member, changed, :removed, saved)
 }
 
@@ -190,9 +193,12 @@ fn save(edit db: State, edit tx: Tx, member: Member, changed: Sheet, verb: Verb,
   claim keeps_the_rules(member, old db, db, tx.now)
 
   id = member.wedding_id()
-  impact = Impact.of_save(Timetable(member.sheet(db)), Timetable(changed), item.id)
+  current = member.sheet(db)
+  impact = Impact.of_save(Timetable(current), Timetable(changed), item.id)
+  followers: List<Item> = if verb is :removed { current.followers_of(item.id) } else { [] }
+  relinked = followers.map(follower => Text(follower.title()))
   author = account.name_of(db, member.user_id)
-  change = Change(tx.now, author, member.seat_name(db), verb, item.title(), impact)
+  change = Change(tx.now, author, member.seat_name(db), verb, item.title(), relinked, impact)
   entry_id = tx.new_id()
   db.save_sheet(id, changed, item, entry_id, change)
   prove member.is_told_by((id, entry_id), old db, db, tx.now)

@@ -77,8 +77,10 @@ pub fn valid_removal_is_accepted(
   sheet = member.sheet(db) catch _ { return true }
   saved = sheet.get(seen.value.id) else return true
   seen.check_unchanged(saved) catch _ { return true }
-  if saved.is_done() or sheet.items.any(other => other.named_ids().has(saved.id)) { return true }
   if not db.may_change(user.id, wedding_id, saved) { return true }
+  _ = sheet.without(saved.id, other => db.may_change(user.id, wedding_id, other)) catch _ {
+    return true
+  }
 
   items.remove(user, edit db, edit tx, wedding_id, seen) catch _ { return false }
   true
@@ -151,12 +153,12 @@ pub fn accepted_removal_is_saved(
   prove (old db).saved_sheet(wedding_id) is some(was)
     and was.get(seen.value.id) is some(item)
     and item.id == seen.value.id
-  prove (old db).saved_sheet(wedding_id) is some(was)
-    and was.without(seen.value.id) returns changed
-    and db.saved_sheet(wedding_id) is some(now)
-    and identical(now, changed)
   proof_only(
-    db.saved_sheet(wedding_id) is some(now) and every item in now.items { item.id != seen.value.id }
+    (old db).saved_sheet(wedding_id) is some(was)
+      and was.get(seen.value.id) is some(removed)
+      and db.saved_sheet(wedding_id) is some(now)
+      and was.closes_gap(removed, now)
+      and every item in now.items { item.id != seen.value.id }
   )
 }
 

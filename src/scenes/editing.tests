@@ -135,7 +135,7 @@ test "a task is added once, whatever the network does" with test_tabs {
   })
 }
 
-test "a task can be removed only when nothing names it" with test_tabs {
+test "a task can't be removed while another supplier's follows it" with test_tabs {
   play(() => {
     Crew { id, cal, .. } = planned_day()
     tab = cal.open_tab("/weddings/{id}")

@@ -1,0 +1,166 @@
+// Removals from the middle of a chain, sent straight to the server.
+import calls
+import server/scenarios { TestClient, kill, start }
+import ../../share/item { FixedMoment, ItemId, clock }
+import ../history
+import ../items { editing, new_task, reporting, seen_item, sheet_of, taking_back }
+import ../main { play, race }
+import ../team { Crew, caterer, crew, photographer, seen_seat }
+import ./report_calls { at }
+
+with scenarios
+
+// The ids in `photo_day`.
+pub const ceremony: ItemId = 1
+pub const sunset: ItemId = 2
+pub const drinks: ItemId = 4
+pub const family_photos: ItemId = 5
+pub const group_shot: ItemId = 6
+pub const portraits: ItemId = 7
+
+// Worked out by hand, the day is:
+//   14:00–14:45  Ceremony
+//   14:45–15:45  Drinks (Cal)
+//   14:45–15:30  Family photos (Flo)
+//   15:30–15:50  Group shot (Flo)
+//   15:50–16:30  Portraits (Flo)      30 minutes to spare before sunset
+//   17:00        Sunset
+//   00:30        Hall closes
+pub fn photo_day() -> Crew {
+  everyone = crew()
+  Crew { id, pia, cal, flo } = everyone
+  for moment in [
+    FixedMoment { title: "Ceremony", at: clock("14:00"), minutes: 45 },
+    FixedMoment { title: "Sunset", at: clock("17:00") },
+    FixedMoment { title: "Hall closes", at: clock("00:30"), is_next_day: true, ends_day: true },
+  ] {
+    _ = pia.send(Server.items.add_moment(id, moment))
+  }
+
+  _ = cal.send(Server.items.add_task(id, caterer, new_task("Drinks", 60, [ceremony])))
+  for task in [
+    new_task("Family photos", 45, [ceremony]),
+    new_task("Group shot", 20, [family_photos]),
+    new_task("Portraits", 40, [group_shot], due_by: sunset),
+  ] {
+    _ = flo.send(Server.items.add_task(id, photographer, task))
+  }
+
+  everyone
+}
+
+// The call that removes an item, from a screen that's up to date.
+fn removing(client: TestClient, id: Str, item_id: ItemId) -> calls.ExportCall<()> {
+  Server.items.remove(id, seen_item(client, id, item_id))
+}
+
+pub fn links_of(client: TestClient, id: Str, item_id: ItemId) -> List<ItemId> {
+  seen_item(client, id, item_id).value.follows()
+}
+
+// Why the removal is refused. It has to leave the sheet and Changes as they were.
+fn refusal_of(client: TestClient, id: Str, item_id: ItemId) -> Text {
+  (sheet, changes) = (sheet_of(client, id), client.send(Server.history.latest(id)))
+  client.send(removing(client, id, item_id)) catch e {
+    expect sheet_of(client, id) == sheet and client.send(Server.history.latest(id)) == changes
+    return "{e.message}"
+  }
+
+  panic("it was removed")
+}
+
+fn unlink_first(title: Str) -> Text {
+  "This can't be removed yet. Its link has to be taken off “{title}” first."
+}
+
+test "a removal relinks nothing while another supplier's task follows, even for the planner" {
+  play(() => {
+    Crew { id, pia, cal, flo } = photo_day()
+    _ = cal.send(editing(cal, id, drinks, task => { task.follows = [group_shot] }))
+    reason = unlink_first("Drinks") + " You can't relink someone else's task."
+    expect refusal_of(flo, id, group_shot) == reason
+
+    pia.send(Server.team.vacate(id, seen_seat(pia, id, photographer)))
+    expect refusal_of(pia, id, group_shot) == reason
+
+    pia.send(Server.team.vacate(id, seen_seat(pia, id, caterer)))
+    pia.send(removing(pia, id, group_shot))
+    expect links_of(pia, id, each(drinks, portraits)) == [family_photos]
+    expect pia.send(Server.history.latest(id))[0].relinked.sorted() == ["Drinks", "Portraits"]
+  })
+}
+
+test "another supplier's task further down the chain just moves" {
+  play(() => {
+    Crew { id, cal, flo, .. } = photo_day()
+    _ = cal.send(editing(cal, id, drinks, task => { task.follows = [portraits] }))
+    flo.send(removing(flo, id, group_shot))
+    entry = cal.send(Server.history.latest(id))[0]
+    expect entry.relinked == ["Portraits"]
+    expect entry.shifts.map(it => (it.title, it.minutes)) == [("Portraits", -20), ("Drinks", -20)]
+  })
+}
+
+test "a done task isn't relinked until its report is taken back" {
+  play(() => {
+    Crew { id, flo, .. } = photo_day()
+    flo.send(reporting(flo, id, portraits, :done(at(16, 0))))
+    expect refusal_of(flo, id, group_shot)
+      == unlink_first("Portraits")
+        + " A done task can't be relinked until its report is taken back."
+
+    flo.send(taking_back(flo, id, portraits))
+    flo.send(removing(flo, id, group_shot))
+    expect links_of(flo, id, portraits) == [family_photos]
+  })
+}
+
+test "a done task, a task that a moment names and a named moment still can't be removed" {
+  play(() => {
+    Crew { id, pia, flo, .. } = photo_day()
+    flo.send(reporting(flo, id, group_shot, :done(at(15, 45))))
+    expect refusal_of(flo, id, group_shot) == "Take back its report first."
+
+    flo.send(taking_back(flo, id, group_shot))
+    was = seen_item(pia, id, sunset).value.moment() else never
+    waiting = calls.Edit.of(was, FixedMoment { ..was, waits_for: [group_shot] })
+    _ = pia.send(Server.items.edit_moment(id, sunset, waiting))
+    expect refusal_of(flo, id, group_shot) == unlink_first("Sunset")
+    expect refusal_of(pia, id, ceremony) == unlink_first("Drinks”, “Family photos")
+    expect links_of(flo, id, portraits) == [group_shot]
+  })
+}
+
+test "a removal is saved whole or not at all, even if the server crashes" {
+  play(() => {
+    Crew { id, flo, .. } = photo_day()
+    (same_call, removal) = (flo.with_header("idempotency-key", "k1"), removing(flo, id, group_shot))
+    _ = simulate(() => same_call.post_call(removal))
+    kill()
+    start([])
+    is_removed = sheet_of(flo, id).get(group_shot) is none
+    expect links_of(flo, id, portraits) == [if is_removed { family_photos } else { group_shot }]
+    expect flo.send(Server.history.latest(id)).size == if is_removed { 8 } else { 7 }
+
+    same_call.send(removal)
+    expect links_of(flo, id, portraits) == [family_photos]
+    expect flo.send(Server.history.latest(id)).size == 8
+  })
+}
+
+test "when a supplier links to a task as it's removed from a chain, just one succeeds" {
+  play(() => {
+    Crew { id, cal, flo, .. } = photo_day()
+    removal = removing(flo, id, group_shot)
+    linking = editing(cal, id, drinks, task => { task.follows = [group_shot] })
+    replies = race(2, i => if i == 0 { flo.post_call(removal) } else { cal.post_call(linking) })
+
+    expect replies.map(reply => reply.status()).sorted() == [200, 400]
+    expect (links_of(cal, id, drinks), links_of(cal, id, portraits))
+      == if replies[0].status() == 200 {
+        ([ceremony], [family_photos])
+      } else {
+        ([group_shot], [group_shot])
+      }
+  })
+}
