@@ -184,6 +184,14 @@ pub fn Sheet.without(self, id: ItemId, may_change: fn(Item) -> Bool) -> Sheet fa
   Sheet { items, next_id: @next_id }
 }
 
+// A task that a removal relinks, and all that it then follows.
+pub data Relink { key id: ItemId, follows: List<ItemId> }
+
+// `was` is the sheet before the removal.
+pub fn Sheet.relinks_since(self, was: Sheet) -> List<Relink> {
+  @items.filter(item => not was.items.has(item)).map(item => Relink { id: item.id, follows: item.follows() })
+}
+
 // Returns the sheet with `report` in place of any that the item had. None takes that back.
 pub fn Sheet.with_report(self, id: ItemId, report: Report?) -> Sheet fails Refusal {
   claim if succeeds {

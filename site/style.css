@@ -122,12 +122,13 @@ main.wedding { max-width: 90rem }
 .item-dialog form > :not(.stack, .preview) { grid-column: 1 / -1 }
 .field-pair { display: grid; grid-template-columns: minmax(0, 1fr) 7rem; gap: 0.75rem }
 .link-picker { display: grid; gap: 0.35rem }
-:is(.item-dialog, .report-dialog) .preview { display: grid; gap: 0.6rem; align-content: start; padding: 1rem; border: 0; border-radius: var(--radius); background: var(--sidebar) }
+:is(.item-dialog, .report-dialog, .remove-dialog) .preview { display: grid; gap: 0.6rem; align-content: start; padding: 1rem; border: 0; border-radius: var(--radius); background: var(--sidebar) }
 .preview strong { font-size: 1.15rem }
 
-/* Save stays in reach, however long the preview is. */
-.report-dialog { width: 28rem }
+/* The buttons stay in reach, however long the preview is. */
+.report-dialog, .remove-dialog { width: 28rem }
 .report-dialog .preview { max-height: 35dvh; overflow-y: auto }
+.remove-dialog .preview { max-height: 55dvh; overflow-y: auto }
 .report-dialog footer > button { flex: 1; min-height: 2.75rem }
 
 @media (width < 44rem) {

@@ -47,6 +47,9 @@ view Entry(change: Change, my_seat: SeatId) {
         <span class="badge seat">{seat}</span>
       }
       <p class="summary">"{change.author} {@words.0} " <strong>{change.title}</strong>{@words.1}</p>
+      if not change.relinked.is_empty() {
+        <p>"That relinked {change.relinked.map(title => "“{title}”").join(", ")}."</p>
+      }
       for i, miss in change.misses key i { <p class="danger">{warning(miss)}</p> }
       for i, shift in @mine key i { <p class="primary">"Your {described(shift)}"</p> }
       if not @others.is_empty() {

@@ -1,11 +1,11 @@
 // The buttons that add, edit and remove items, for those who may.
 import calls
 import icons { Icon }
-import widgets/dialog
 import ../../share/item { Item }
 import ../../src/items
 import ../../src/weddings { Day }
 import ./moment_form { MomentDialog }
+import ./remove_dialog { RemoveDialog }
 import ./task_form { TaskDialog }
 
 type Adding = nothing | task | moment
@@ -34,26 +34,24 @@ pub view AddButtons(day: Day) {
 
 pub view ChangeButtons(day: Day, item: Item) {
   var is_editing = false
+  var is_removing = false
   live decision = calls.deciding_on(item)
+
+  action remove() {
+    skip if running
+
+    @is_removing = false
+    await Server.items.remove(day.id, @decision.seen)
+  }
 
   if day.editable_seats.has(item.owner) {
     <div class="row">
       <button class="small" on.click={@is_editing = true}><Icon name={icons.pencil}/>"Edit"</button>
-      <button
-        class="ghost small"
-        on.click={
-          if await dialog.confirm(
-            "Remove “{item.title()}”?",
-            accept: "Remove it",
-            is_destructive: true,
-          ) {
-            await Server.items.remove(day.id, @decision.seen)
-          }
-        }
-      >
-        "Remove"
-      </button>
+      <button class="ghost small" on.click={@is_removing = true}>"Remove"</button>
     </div>
+  }
+  if @is_removing {
+    <RemoveDialog day={day} item={item} on.remove={remove()} on.close={@is_removing = false}/>
   }
   if @is_editing and item.is_fixed() {
     <MomentDialog day={day} saved={copy item} on.close={@is_editing = false}/>

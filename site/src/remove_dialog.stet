@@ -1,0 +1,47 @@
+// Asks before an item is removed, and shows what that would do to the day. The server still decides.
+import icons { Icon }
+import widgets/dialog
+import ../../share/impact { Impact }
+import ../../share/item { Item, ItemId }
+import ../../share/sheet { Relink }
+import ../../share/timetable { Timetable }
+import ../../src/weddings { Day }
+import ./delay_trial { ImpactReport }
+
+type Outcome = goes(relinks: List<Relink>, impact: Impact) | refused(reason: Text)
+
+fn outcome_of(day: Day, id: ItemId) -> Outcome {
+  changed = day.sheet.without(id, other => day.editable_seats.has(other.owner))
+    catch refusal { return :refused(refusal.message()) }
+  impact = Impact.of_preview(Timetable(day.sheet), Timetable(changed), id)
+  :goes(changed.relinks_since(day.sheet), impact)
+}
+
+pub view RemoveDialog(day: Day, item: Item, on.remove, on.close) {
+  live planned = Timetable(day.sheet)
+  live outcome = outcome_of(day, item.id)
+  live question: Text = "Remove “{item.title()}”?"
+
+  <dialog.AlertDialog class="remove-dialog" aria-label={@question} on.close={on.close()}>
+    <h2>{@question}</h2>
+    <section class="preview" aria-label="If you remove it">
+      <h3>"If you remove it"</h3>
+      match @outcome {
+        :refused(reason) => <p class="alert danger"><Icon name={icons.ban}/>{reason}</p>
+        :goes(relinks, impact) => {
+          for relink in relinks { <p>{described(@planned, relink)}</p> }
+          <ImpactReport day={day} impact={impact}/>
+        }
+      }
+    </section>
+    <footer>
+      <button autofocus on.click={on.close()}>"Cancel"</button>
+      <button class="danger" on.click={on.remove()}>"Remove it"</button>
+    </footer>
+  </dialog.AlertDialog>
+}
+
+fn described(planned: Timetable, relink: Relink) -> Text {
+  followed = relink.follows.map(id => "“{planned.title_of(id)}”").join(" and ")
+  "“{planned.title_of(relink.id)}” will start after {followed}."
+}

@@ -1,0 +1,199 @@
+// Removing a task from a chain through the page, on the day that removal_calls.tests works out.
+import test_tabs { BrowserTab, css }
+import server/scenarios { TestClient, kill, start }
+import ../../share/item { ItemId }
+import ../account { joined }
+import ../history
+import ../items { editing, reporting, sheet_of }
+import ../main { play }
+import ../sample
+import ../team { Crew }
+import ./removal_calls { drinks, family_photos, group_shot, photo_day, portraits, sunset }
+import ./reported_times { panel }
+
+with scenarios
+
+fn press_remove(client: TestClient, id: Str, item: ItemId) -> BrowserTab {
+  tab = client.open_tab("/weddings/{id}?item={item}")
+  tab.click("Remove")
+  tab
+}
+
+fn confirmation(tab: BrowserTab) -> List<Text> {
+  tab.texts(css(".remove-dialog :is(p, .slot-line b, .figure)"))
+}
+
+// Removes the item, and returns what the confirmation said.
+fn remove(client: TestClient, id: Str, item: ItemId) -> List<Text> {
+  tab = press_remove(client, id, item)
+  shown = confirmation(tab)
+  tab.click("Remove it")
+  shown
+}
+
+fn follows(client: TestClient, id: Str, item: ItemId) -> List<Text> {
+  client.open_tab("/weddings/{id}?item={item}").texts(css("[aria-label=Follows] b"))
+}
+
+fn latest_entry(client: TestClient, id: Str) -> List<Text> {
+  client.open_tab("/weddings/{id}/changes").texts(css(".history li:first-child p"))
+}
+
+const hits_nothing = "This hits no fixed moment."
+
+test "Remove shows how it will close the gap, and does so once it's confirmed" with test_tabs {
+  play(() => {
+    Crew { id, flo, .. } = photo_day()
+    at_first = sheet_of(flo, id)
+    tab = press_remove(flo, id, group_shot)
+    expect confirmation(tab) == [
+      "“Portraits” will start after “Family photos”.",
+      hits_nothing,
+      "Portraits",
+      "15:30 20 min earlier",
+    ]
+    tab.click("Cancel")
+    expect not tab.is_visible("Remove it") and sheet_of(flo, id) == at_first
+
+    tab.click("Remove")
+    tab.click("Remove it")
+    expect not tab.is_visible("Remove it") and not tab.is_visible("Group shot")
+    if each(false, true) {
+      kill()
+      start([])
+    }
+
+    expect follows(flo, id, portraits) == ["Family photos"]
+    expect panel(flo, id, portraits) == [
+      "Photographer · 15:30–16:10",
+      "This can run 50 min late, until 17:00, before “Sunset” is missed.",
+    ]
+    expect flo.send(Server.history.latest(id)).size == 8
+    expect latest_entry(flo, id) == [
+      "flo removed Group shot",
+      "That relinked “Portraits”.",
+      "Your “Portraits” moved 20 min earlier, to 15:30.",
+    ]
+  })
+}
+
+test "only the next task is relinked, though the whole chain moves" with test_tabs {
+  play(() => {
+    Crew { id, flo, .. } = photo_day()
+    expect remove(flo, id, family_photos) == [
+      "“Group shot” will start after “Ceremony”.",
+      hits_nothing,
+      "Group shot",
+      "14:45 45 min earlier",
+      "Portraits",
+      "15:05 45 min earlier",
+    ]
+    expect latest_entry(flo, id) == [
+      "flo removed Family photos",
+      "That relinked “Group shot”.",
+      "Your “Group shot” moved 45 min earlier, to 14:45.",
+      "Your “Portraits” moved 45 min earlier, to 15:05.",
+    ]
+
+    _ = remove(flo, id, group_shot)
+    expect follows(flo, id, portraits) == ["Ceremony"]
+    expect panel(flo, id, portraits) == [
+      "Photographer · 14:45–15:25",
+      "This can run 1 h 35 min late, until 17:00, before “Sunset” is missed.",
+    ]
+  })
+}
+
+test "a link that a relinked task would have twice shows once" with test_tabs {
+  play(() => {
+    Crew { id, flo, .. } = photo_day()
+    _ = flo.send(editing(flo, id, group_shot, task => task.follows.push(drinks)))
+    _ = flo.send(editing(flo, id, portraits, task => task.follows.push(family_photos)))
+    expect panel(flo, id, portraits)[0] == "Photographer · 16:05–16:45"
+
+    expect remove(flo, id, group_shot)[0]
+      == "“Portraits” will start after “Family photos” and “Drinks”."
+    expect follows(flo, id, portraits) == ["Drinks", "Family photos"]
+    expect flo.open_tab("/weddings/{id}/sheet").is_visible("Family photos, Drinks")
+    expect panel(flo, id, portraits) == [
+      "Photographer · 15:45–16:25",
+      "This can run 35 min late, until 17:00, before “Sunset” is missed.",
+    ]
+    expect panel(flo, id, drinks)[1]
+      == "This can run 35 min late, until 16:20, before “Sunset” is missed."
+  })
+}
+
+test "a relinked task keeps its report, and the removed one's goes with it" with test_tabs {
+  play(() => {
+    Crew { id, flo, .. } = photo_day()
+    flo.send(reporting(flo, id, group_shot, :late(40)))
+    flo.send(reporting(flo, id, portraits, :late(5)))
+    tab = press_remove(flo, id, group_shot)
+    expect tab.texts(css(".headline")) == ["The plan misses “Sunset” by 15 min."]
+
+    tab.click("Remove it")
+    expect tab.texts(css(".headline")) == ["The plan keeps every fixed moment."]
+    expect panel(flo, id, portraits)[..3]
+      == ["Photographer · 15:30–16:15", "Planned 15:30–16:10", "5 min late"]
+  })
+}
+
+test "a removed task's deadline isn't passed on" with test_tabs {
+  play(() => {
+    Crew { id, flo, .. } = photo_day()
+    _ = flo.send(editing(flo, id, group_shot, task => { task.due_by = sunset }))
+    _ = flo.send(editing(flo, id, portraits, task => { task.due_by = none }))
+    expect panel(flo, id, family_photos)[1]
+      == "This can run 1 h 10 min late, until 16:40, before “Sunset” is missed."
+
+    _ = remove(flo, id, group_shot)
+    expect sheet_of(flo, id).items.all(item => item.due_by() is none)
+    expect panel(flo, id, family_photos)[1]
+      == "This can run 8 h 20 min late, until 23:50, before “Hall closes” is missed."
+  })
+}
+
+test "a relinked task is named even if it doesn't move" with test_tabs {
+  play(() => {
+    Crew { id, cal, flo, .. } = photo_day()
+    _ = cal.send(editing(cal, id, drinks, task => { task.minutes = 70 }))
+    _ = flo.send(editing(flo, id, portraits, task => task.follows.push(drinks)))
+    expect remove(flo, id, group_shot)
+      == ["“Portraits” will start after “Drinks” and “Family photos”.", "No other work moves."]
+    expect latest_entry(flo, id) == ["flo removed Group shot", "That relinked “Portraits”."]
+  })
+}
+
+test "the confirmation says why a removal will be refused, as the server then does" with test_tabs {
+  play(() => {
+    Crew { id, cal, flo, .. } = photo_day()
+    _ = cal.send(editing(cal, id, drinks, task => { task.follows = [group_shot] }))
+    reason = "This can't be removed yet. Its link has to be taken off “Drinks” first."
+      + " You can't relink someone else's task."
+    tab = press_remove(flo, id, group_shot)
+    expect confirmation(tab) == [reason]
+
+    tab.click("Remove it")
+    expect not tab.is_visible("Remove it") and tab.has_text(css("body"), reason)
+    expect follows(flo, id, portraits) == ["Group shot"]
+  })
+}
+
+const speeches: ItemId = 14
+const clear_the_floor: ItemId = 15
+const sound_check: ItemId = 16
+
+test "in the sample wedding, the planner removes the speeches" with test_tabs {
+  play(() => {
+    pia = joined("pia")
+    id = pia.send(Server.sample.load())
+    expect remove(pia, id, speeches)[0] == "“Clear the floor” will start after “Dinner”."
+    expect follows(pia, id, clear_the_floor) == ["Dinner"]
+    expect panel(pia, id, clear_the_floor)[0] == "Caterer · 18:05–18:30 · Barn"
+    expect panel(pia, id, sound_check) == [
+      "Band · 18:30–19:05",
+      "This can run 55 min late, until 20:00, before “First dance” is missed.",
+    ]
+  })
+}
