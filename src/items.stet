@@ -7,7 +7,7 @@ import server/private_rows { Private }
 import ../share/change { Change, Verb }
 import ../share/impact { Impact }
 import ../share/item { FixedMoment, Item, ItemId, Report, Task }
-import ../share/sheet { Refusal, Sheet }
+import ../share/sheet { Refusal, Relink, Sheet }
 import ../share/timetable { Timetable }
 import ../share/wedding { SeatId, planner_seat }
 import ./access { Member }
@@ -75,12 +75,15 @@ export mutation edit_moment(
   moment
 }
 
+// `relinks` are those that the confirmation showed, so no task is changed without having been
+// named.
 export mutation remove(
   user: User,
   edit db: State,
   edit tx: Tx,
   wedding_id: Text,
   seen: Seen<Item>,
+  relinks: Seen<List<Relink>> = Seen.of([]),
 ) {
   member = access.member(db, user, wedding_id)
   saved = member.item_to_change(db, seen.value.id)
@@ -90,6 +93,10 @@ export mutation remove(
     fail explained(refusal)
   }
 
+  relinks.check_unchanged(
+    changed.relinks_since(current),
+    message: "The tasks that follow it have changed since your screen showed them. Try again.",
+  )
   save(edit db, edit tx, member, changed, :removed, saved)
 }
 

@@ -3,7 +3,7 @@
 import calls { Edit, Seen }
 import server/backend { Tx, User }
 import ../share/item { FixedMoment, Item, ItemId, Report, Task }
-import ../share/sheet { Sheet }
+import ../share/sheet { Relink, Sheet }
 import ../share/wedding { SeatId, planner_seat }
 import ./access
 import ./items { Standing }
@@ -70,6 +70,7 @@ pub fn valid_removal_is_accepted(
   edit tx: Tx,
   wedding_id: Text,
   seen: Seen<Item>,
+  relinks: Seen<List<Relink>>,
 ) -> Bool fails nothing {
   claim result
 
@@ -78,11 +79,12 @@ pub fn valid_removal_is_accepted(
   saved = sheet.get(seen.value.id) else return true
   seen.check_unchanged(saved) catch _ { return true }
   if not db.may_change(user.id, wedding_id, saved) { return true }
-  _ = sheet.without(saved.id, other => db.may_change(user.id, wedding_id, other)) catch _ {
+  changed = sheet.without(saved.id, other => db.may_change(user.id, wedding_id, other)) catch _ {
     return true
   }
+  relinks.check_unchanged(changed.relinks_since(sheet)) catch _ { return true }
 
-  items.remove(user, edit db, edit tx, wedding_id, seen) catch _ { return false }
+  items.remove(user, edit db, edit tx, wedding_id, seen, relinks) catch _ { return false }
   true
 }
 
@@ -140,16 +142,18 @@ pub fn accepted_item_is_saved(
   )
 }
 
+// It also relinks just what the confirmation showed.
 pub fn accepted_removal_is_saved(
   user: User,
   edit db: State,
   edit tx: Tx,
   wedding_id: Text,
   seen: Seen<Item>,
+  relinks: Seen<List<Relink>>,
 ) -> ProofOnly<Bool> fails nothing {
   claim result
 
-  items.remove(user, edit db, edit tx, wedding_id, seen) catch _ { return proof_only(true) }
+  items.remove(user, edit db, edit tx, wedding_id, seen, relinks) catch _ { return proof_only(true) }
   prove (old db).saved_sheet(wedding_id) is some(was)
     and was.get(seen.value.id) is some(item)
     and item.id == seen.value.id
@@ -158,6 +162,7 @@ pub fn accepted_removal_is_saved(
       and was.get(seen.value.id) is some(removed)
       and db.saved_sheet(wedding_id) is some(now)
       and was.closes_gap(removed, now)
+      and now.relinks_since(was) == relinks.value
       and every item in now.items { item.id != seen.value.id }
   )
 }

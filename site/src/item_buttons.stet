@@ -1,7 +1,8 @@
 // The buttons that add, edit and remove items, for those who may.
-import calls
+import calls { Seen }
 import icons { Icon }
 import ../../share/item { Item }
+import ../../share/sheet { Relink }
 import ../../src/items
 import ../../src/weddings { Day }
 import ./moment_form { MomentDialog }
@@ -37,11 +38,11 @@ pub view ChangeButtons(day: Day, item: Item) {
   var is_removing = false
   live decision = calls.deciding_on(item)
 
-  action remove() {
+  action remove(relinks: Seen<List<Relink>>) {
     skip if running
 
     @is_removing = false
-    await Server.items.remove(day.id, @decision.seen)
+    await Server.items.remove(day.id, @decision.seen, relinks)
   }
 
   if day.editable_seats.has(item.owner) {
@@ -51,7 +52,7 @@ pub view ChangeButtons(day: Day, item: Item) {
     </div>
   }
   if @is_removing {
-    <RemoveDialog day={day} item={item} on.remove={remove()} on.close={@is_removing = false}/>
+    <RemoveDialog day={day} item={item} on.remove={remove(value)} on.close={@is_removing = false}/>
   }
   if @is_editing and item.is_fixed() {
     <MomentDialog day={day} saved={copy item} on.close={@is_editing = false}/>

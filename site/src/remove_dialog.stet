@@ -1,4 +1,5 @@
 // Asks before an item is removed, and shows what that would do to the day. The server still decides.
+import calls { Seen }
 import icons { Icon }
 import widgets/dialog
 import ../../share/impact { Impact }
@@ -10,6 +11,8 @@ import ./delay_trial { ImpactReport }
 
 type Outcome = goes(relinks: List<Relink>, impact: Impact) | refused(reason: Text)
 
+fn Outcome.relinks(self) -> List<Relink> { if self is :goes(relinks, _) { relinks } else { [] } }
+
 fn outcome_of(day: Day, id: ItemId) -> Outcome {
   changed = day.sheet.without(id, other => day.editable_seats.has(other.owner))
     catch refusal { return :refused(refusal.message()) }
@@ -17,9 +20,10 @@ fn outcome_of(day: Day, id: ItemId) -> Outcome {
   :goes(changed.relinks_since(day.sheet), impact)
 }
 
-pub view RemoveDialog(day: Day, item: Item, on.remove, on.close) {
+pub view RemoveDialog(day: Day, item: Item, on.remove: Seen<List<Relink>>, on.close) {
   live planned = Timetable(day.sheet)
   live outcome = outcome_of(day, item.id)
+  live decision = calls.deciding_on(@outcome.relinks())
   live question: Text = "Remove “{item.title()}”?"
 
   <dialog.AlertDialog class="remove-dialog" aria-label={@question} on.close={on.close()}>
@@ -36,7 +40,7 @@ pub view RemoveDialog(day: Day, item: Item, on.remove, on.close) {
     </section>
     <footer>
       <button autofocus on.click={on.close()}>"Cancel"</button>
-      <button class="danger" on.click={on.remove()}>"Remove it"</button>
+      <button class="danger" on.click={on.remove(@decision.seen)}>"Remove it"</button>
     </footer>
   </dialog.AlertDialog>
 }

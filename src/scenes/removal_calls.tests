@@ -51,7 +51,13 @@ pub fn photo_day() -> Crew {
 
 // The call that removes an item, from a screen that's up to date.
 fn removing(client: TestClient, id: Str, item_id: ItemId) -> calls.ExportCall<()> {
-  Server.items.remove(id, seen_item(client, id, item_id))
+  sheet = sheet_of(client, id)
+  changed = sheet.without(item_id, _ => true) catch _ { copy sheet }
+  Server.items.remove(
+    id,
+    seen_item(client, id, item_id),
+    calls.Seen.of(changed.relinks_since(sheet)),
+  )
 }
 
 pub fn links_of(client: TestClient, id: Str, item_id: ItemId) -> List<ItemId> {
@@ -162,5 +168,44 @@ test "when a supplier links to a task as it's removed from a chain, just one suc
       } else {
         ([group_shot], [group_shot])
       }
+  })
+}
+
+test "a removal is refused if it would relink other than its screen showed" {
+  play(() => {
+    Crew { id, flo, .. } = photo_day()
+    removal = removing(flo, id, group_shot)
+    _ = flo.send(match each(0, 1, 2) {
+      0 => editing(flo, id, portraits, task => task.follows.push(drinks))
+      1 => editing(flo, id, portraits, task => { task.follows = [drinks] })
+      else => editing(flo, id, group_shot, task => task.follows.push(drinks))
+    })
+
+    expect flo.send(removal) fails e and e.code == "changed_elsewhere"
+    expect flo.send(Server.history.latest(id)).size == 8
+  })
+}
+
+test "a change that leaves the relinking as it was doesn't stop a removal, and isn't lost" {
+  play(() => {
+    Crew { id, flo, .. } = photo_day()
+    removal = removing(flo, id, group_shot)
+    _ = flo.send(editing(flo, id, portraits, task => { task.notes = "By the lake" }))
+    flo.send(removal)
+    expect seen_item(flo, id, portraits).value.notes() == "By the lake"
+  })
+}
+
+test "of two neighbors that are removed at once, one goes and the chain stays whole" {
+  play(() => {
+    Crew { id, flo, .. } = photo_day()
+    removals = [removing(flo, id, family_photos), removing(flo, id, group_shot)]
+    replies = race(2, i => flo.post_call(removals[i]))
+
+    expect replies.map(reply => reply.status()).sorted() == [200, 400]
+    expect replies.count(reply => reply.contains("changed_elsewhere")) == 1
+    left = if replies[0].status() == 200 { group_shot } else { family_photos }
+    expect links_of(flo, id, portraits) == [left] and links_of(flo, id, left) == [ceremony]
+    expect flo.send(Server.history.latest(id)).size == 8
   })
 }

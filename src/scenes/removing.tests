@@ -1,13 +1,13 @@
 // Removing a task from a chain through the page, on the day that removal_calls.tests works out.
 import test_tabs { BrowserTab, css }
-import server/scenarios { TestClient, kill, start }
+import server/scenarios { TestClient, kill, start, wait }
 import ../../share/item { ItemId }
 import ../account { joined }
 import ../history
-import ../items { editing, reporting, sheet_of }
+import ../items { editing, new_task, reporting, sheet_of }
 import ../main { play }
 import ../sample
-import ../team { Crew }
+import ../team { Crew, photographer }
 import ./removal_calls { drinks, family_photos, group_shot, photo_day, portraits, sunset }
 import ./reported_times { panel }
 
@@ -177,6 +177,27 @@ test "the confirmation says why a removal will be refused, as the server then do
     tab.click("Remove it")
     expect not tab.is_visible("Remove it") and tab.has_text(css("body"), reason)
     expect follows(flo, id, portraits) == ["Group shot"]
+  })
+}
+
+test "a follower that comes while the confirmation is open stops one press" with test_tabs {
+  play(() => {
+    Crew { id, flo, .. } = photo_day()
+    tab = press_remove(flo, id, group_shot)
+    _ = flo.send(Server.items.add_task(id, photographer, new_task("Confetti", 5, [group_shot])))
+    wait(2s)
+    tab.click("Remove it")
+    expect sheet_of(flo, id).get(group_shot) is not none
+    expect tab.has_text(css("body"), "this has changed since you opened it")
+
+    tab.click("Remove")
+    expect confirmation(tab)[..2] == [
+      "“Portraits” will start after “Family photos”.",
+      "“Confetti” will start after “Family photos”.",
+    ]
+    tab.click("Remove it")
+    expect latest_entry(flo, id)[..2]
+      == ["flo removed Group shot", "That relinked “Portraits”, “Confetti”."]
   })
 }
 
