@@ -3,7 +3,8 @@
 
 It then closes the longest possible loop, adds one task too many, and restarts the server.
 It has the longest possible chain miss a fixed moment, and reports on every item in that chain.
-Last, it fills another sheet with moments that each end the day.
+It fills another sheet with moments that each end the day.
+Last, it removes tasks from a third, which relinks the most tasks and links that it can.
 """
 import tempfile
 
@@ -83,6 +84,24 @@ def end_the_day_at_every_minute():
     assert cards[wedding]["missed_count"] == MAX_ITEMS - 1
 
 
+def remove_from_the_chain():
+    """Every task follows all before it, so each later one is relinked, and moves a day earlier."""
+    wedding = fill_a_wedding()
+    for removed in [2, MAX_ITEMS // 2]:
+        items = call("weddings/day", wedding_id=wedding)["sheet"]["items"]
+        kept = [item["id"] for item in items if item["id"] != removed]
+        relinks = [{"id": id, "follows": kept[:i]} for i, id in enumerate(kept) if id > removed]
+        seen = next(item for item in items if item["id"] == removed)
+        call("items/remove", wedding_id=wedding, seen=seen, relinks=relinks)
+
+        items = call("weddings/day", wedding_id=wedding)["sheet"]["items"]
+        links = [item["plan"]["task"]["follows"] for item in items[1:]]
+        assert links == [kept[:i] for i in range(1, len(kept))]
+        entry = call("history/latest", wedding_id=wedding)[0]
+        assert len(entry["relinked"]) == len(relinks)
+        assert [shift["minutes"] for shift in entry["shifts"]] == [-1440] * len(relinks)
+
+
 with tempfile.TemporaryDirectory() as folder:
     with server(f"{folder}/data"):
         sign_in()
@@ -97,3 +116,4 @@ with tempfile.TemporaryDirectory() as folder:
         miss_the_closing(wedding_id, day["sheet"]["items"][-1])
         report_on_everything(wedding_id)
         end_the_day_at_every_minute()
+        remove_from_the_chain()
