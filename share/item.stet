@@ -140,32 +140,6 @@ pub fn Item.named_ids(self) -> List<ItemId> {
   ids
 }
 
-// Whether `now` is what the removal of another item makes of `was`. A task that followed it gains
-// all that it followed, keeps its other links, has each once, and is otherwise as it was.
-pub spec fn is_carried_over(was: Item, now: Item, removed: Item) -> Bool {
-  if was.plan is :task(before) and before.follows.has(removed.id) {
-    now.plan is :task(after)
-      and now == Item { ..was, plan: :task(Task { ..before, follows: after.follows }) }
-      and after.follows.all_distinct(id => id)
-      and every id: ItemId {
-        after.follows.has(id)
-          == ((before.follows.has(id) and id != removed.id) or removed.follows().has(id))
-      }
-  } else {
-    now == was
-  }
-}
-
-// If this is a task that follows `removed`, it follows what that one did instead.
-pub fn Item.bypassing(self, removed: Item) -> Item {
-  claim is_carried_over(self, result, removed)
-
-  :task(task) = @plan else return self
-  if not task.follows.has(removed.id) { return self }
-  follows = Set.of(task.follows.filter(id => id != removed.id) + removed.follows()).into_list()
-  Item { ..self, plan: :task(Task { ..task, follows }) }
-}
-
 // Whether there's a link that says `first` has to be over before `second` starts. A task's
 // `due_by` only counts for a fixed moment, or a supplier could make another's task wait for theirs.
 pub fn precedes(first: Item, second: Item) -> Bool {

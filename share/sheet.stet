@@ -2,7 +2,7 @@
 // can be saved.
 import bytes { Bytes, InStore }
 import json { Json }
-import ./item { Item, ItemId, Report, is_carried_over, max_items }
+import ./item { Item, ItemId, Report, Task, max_items }
 import ./order { is_in_order, is_loop }
 import ./sheet_v1 { SheetV1 }
 
@@ -136,6 +136,22 @@ pub spec fn Sheet.is_in_the_way(self, item: Item, id: ItemId, may_change: Bool) 
       and may_change)
 }
 
+// Whether `now` is what the removal of another item makes of `was`. A task that followed it gains
+// all that it followed, keeps its other links, has each once, and is otherwise as it was.
+pub spec fn is_carried_over(was: Item, now: Item, removed: Item) -> Bool {
+  if was.plan is :task(before) and before.follows.has(removed.id) {
+    now.plan is :task(after)
+      and now == Item { ..was, plan: :task(Task { ..before, follows: after.follows }) }
+      and after.follows.all_distinct(id => id)
+      and every id: ItemId {
+        after.follows.has(id)
+          == ((before.follows.has(id) and id != removed.id) or removed.follows().has(id))
+      }
+  } else {
+    now == was
+  }
+}
+
 // Whether `now` is this sheet without `removed`, and with just its followers relinked.
 pub spec fn Sheet.closes_gap(self, removed: Item, now: Sheet) -> Bool {
   kept = @items.filter(item => item.id != removed.id)
@@ -178,10 +194,71 @@ pub fn Sheet.without(self, id: ItemId, may_change: fn(Item) -> Bool) -> Sheet fa
   stuck =
     naming.filter(item => not (item.can_be_pushed() and item.due_by() != id and may_change(item)))
   if not stuck.is_empty() { fail Refusal.cant_relink(stuck) }
+  @with_gap_closed(removed)
+}
+
+fn Sheet.with_gap_closed(self, removed: Item) -> Sheet {
+  proved require @items.size <= max_items and @items.has(removed)
+  proved require every item in @items { not @is_in_the_way(item, removed.id, true) }
+  claim @closes_gap(removed, result) and result.next_id == @next_id
+  claim never panics
+
+  kept = @items.filter(item => item.id != removed.id)
+  items = kept.map(item => @carried_over(item, removed))
 
   // What the removed task followed is already ahead of its followers, so the order still holds.
-  items = @items.filter(item => item.id != id).map(item => item.bypassing(removed))
+  prove is_in_order(kept) and has_unique_ids(kept)
+  prove every i in 0..kept.size { is_carried_over(kept[i], items[i], removed) }
+  prove every i in 0..kept.size { items[i].id == kept[i].id }
+  prove has_unique_ids(items)
+  prove is_in_order(items)
+  prove every i in 0..items.size { links_resolve(items[i], items) } by {
+    links_still_resolve(self, removed, items, i)
+  }
+
   Sheet { items, next_id: @next_id }
+}
+
+proof fn links_still_resolve(was: Sheet, removed: Item, items: [Item], position: Size) {
+  spec kept = was.items.filter(item => item.id != removed.id)
+
+  require was.items.has(removed) and items.size == kept.size and position < items.size
+  require every i in 0..kept.size { items[i].id == kept[i].id }
+  require is_carried_over(kept[position], items[position], removed)
+  require not was.is_in_the_way(kept[position], removed.id, true)
+
+  claim links_resolve(items[position], items)
+
+  prove not removed.follows().has(removed.id)
+  prove links_resolve(kept[position], was.items) and links_resolve(removed, was.items)
+  prove every id: ItemId {
+    if items[position].names(id) {
+      id != removed.id and (kept[position].names(id) or removed.names(id))
+    }
+  }
+
+  prove every id: ItemId {
+    if items[position].names(id) {
+      any other in kept { other.id == id }
+    }
+  }
+}
+
+// If `item` is a task that follows `removed`, it follows what that one did instead.
+fn Sheet.carried_over(self, item: Item, removed: Item) -> Item {
+  proved require @items.size <= max_items and @items.has(item) and @items.has(removed)
+  proved require not @is_in_the_way(item, removed.id, true)
+  claim is_carried_over(item, result, removed)
+  claim never panics
+
+  :task(task) = item.plan else return item
+  if not task.follows.has(removed.id) { return item }
+  follows = Set.of(task.follows.filter(id => id != removed.id) + removed.follows()).into_list()
+
+  // It has at least one link, and at most one to each item on the sheet.
+  prove follows.has(removed.follows()[0])
+  proof pigeonhole(follows, id => id, @items.map(other => other.id))
+  Item { ..item, plan: :task(Task { ..task, follows }) }
 }
 
 // A task that a removal relinks, and all that it then follows.
@@ -189,7 +266,14 @@ pub data Relink { key id: ItemId, follows: List<ItemId> }
 
 // `was` is the sheet before the removal.
 pub fn Sheet.relinks_since(self, was: Sheet) -> List<Relink> {
-  @items.filter(item => not was.items.has(item)).map(item => Relink { id: item.id, follows: item.follows() })
+  claim every item in @items {
+    was.items.has(item)
+      or any relink in result { relink.id == item.id and relink.follows == item.follows() }
+  }
+
+  @items
+    .filter(item => not was.items.has(item))
+    .map(item => Relink { id: item.id, follows: item.follows() })
 }
 
 // Returns the sheet with `report` in place of any that the item had. None takes that back.

@@ -5,7 +5,7 @@ import server/backend { User }
 import server/private_rows { Private, Reader }
 import ../share/change { Change }
 import ../share/item { Item, ItemId }
-import ../share/sheet { Sheet }
+import ../share/sheet { Refusal, Sheet }
 import ../share/wedding { Details, SeatId, planner_seat }
 import ./account
 import ./history_rules { EntryKey, is_truthful }
@@ -102,6 +102,13 @@ pub fn Member.check_may_change(self, db: State, item: Item) {
   }
 
   fail calls.forbidden("Only the supplier whose task it is can do that.")
+}
+
+// A removal relinks only the tasks that the member could have edited.
+pub fn Member.without(self, db: State, sheet: Sheet, id: ItemId) -> Sheet fails Refusal {
+  claim if succeeds and sheet.get(id) is some(removed) { sheet.closes_gap(removed, result) }
+
+  sheet.without(id, follower => @may_change(db, follower))
 }
 
 // Whether `State.rules` would let the member save this as their wedding's sheet.

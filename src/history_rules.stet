@@ -74,7 +74,7 @@ pub fn is_whole_story(verb: Verb, item: Item, was: Sheet, now: Sheet) -> Bool {
 }
 
 // Whether a task that followed `removed` has swapped that link for all of its links, and no more.
-fn is_relink(was: Item, now: Item, removed: Item) -> Bool {
+pub fn is_relink(was: Item, now: Item, removed: Item) -> Bool {
   if now.id != was.id or now.owner != was.owner or not is_edit(was, now) { return false }
   (:task(before), :task(after), :task(gone)) = (was.plan, now.plan, removed.plan) else return false
   before.follows.has(removed.id)

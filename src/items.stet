@@ -12,7 +12,7 @@ import ../share/timetable { Timetable }
 import ../share/wedding { SeatId, planner_seat }
 import ./access { Member }
 import ./account
-import ./history_rules { EntryKey, gains_just, is_whole_story }
+import ./history_rules { EntryKey, gains_just, is_relink, is_whole_story }
 import ./state { State }
 
 export mutation add_task(
@@ -83,21 +83,62 @@ export mutation remove(
   edit tx: Tx,
   wedding_id: Text,
   seen: Seen<Item>,
+  // allow(unchecked-edit): a caller that leaves this out has shown none, which is checked too.
   relinks: Seen<List<Relink>> = Seen.of([]),
 ) {
-  member = access.member(db, user, wedding_id)
+  take_off(edit db, edit tx, access.member(db, user, wedding_id), seen, relinks)
+}
+
+fn take_off(
+  edit db: State,
+  edit tx: Tx,
+  member: Member,
+  seen: Seen<Item>,
+  relinks: Seen<List<Relink>>,
+) {
+  proved require db.holders.get((member.wedding_id(), member.seat)) == member.user_id
+  claim if succeeds { keeps_the_rules(member, old db, db, tx.now) }
+  claim if succeeds {
+    (old db).saved_sheet(member.wedding_id()) is some(was)
+      and was.get(seen.value.id) is some(removed)
+      and db.saved_sheet(member.wedding_id()) is some(now)
+      and was.closes_gap(removed, now)
+      and now.relinks_since(was) == relinks.value
+      and every item in now.items { item.id != seen.value.id }
+  }
+
   saved = member.item_to_change(db, seen.value.id)
   seen.check_unchanged(saved)
   current = member.sheet(db)
-  changed = current.without(saved.id, other => member.may_change(db, other)) catch refusal {
-    fail explained(refusal)
-  }
-
+  changed = member.without(db, current, saved.id) catch refusal { fail explained(refusal) }
   relinks.check_unchanged(
     changed.relinks_since(current),
     message: "The tasks that follow it have changed since your screen showed them. Try again.",
   )
+  proof removal_keeps_the_rules(db, member, current, saved, changed)
   save(edit db, edit tx, member, changed, :removed, saved)
+}
+
+proof fn removal_keeps_the_rules(db: State, member: Member, was: Sheet, removed: Item, now: Sheet) {
+  require was.items.has(removed) and not removed.is_done() and was.closes_gap(removed, now)
+  require member.may_change(db, removed)
+  require every item in was.items {
+    not was.is_in_the_way(item, removed.id, member.may_change(db, item))
+  }
+
+  claim is_whole_story(:removed, removed, was, now)
+  claim every item in was.items { now.items.has(item) or member.may_change(db, item) }
+  claim every item in now.items { was.items.has(item) or member.may_change(db, item) }
+
+  prove every item in was.items {
+    item.id == removed.id
+      or now.items.has(item)
+      or any other in now.items { is_relink(item, other, removed) }
+  }
+
+  prove every item in now.items {
+    was.items.has(item) or any other in was.items { is_relink(other, item, removed) }
+  }
 }
 
 // An item's report as a screen shows it. The plan is left out, so an edit doesn't refuse a report.

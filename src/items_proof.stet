@@ -79,9 +79,11 @@ pub fn valid_removal_is_accepted(
   saved = sheet.get(seen.value.id) else return true
   seen.check_unchanged(saved) catch _ { return true }
   if not db.may_change(user.id, wedding_id, saved) { return true }
-  changed = sheet.without(saved.id, other => db.may_change(user.id, wedding_id, other)) catch _ {
+  _ = sheet.without(saved.id, other => db.may_change(user.id, wedding_id, other)) catch _ {
     return true
   }
+
+  changed = member.without(db, sheet, saved.id) catch _ { return false }
   relinks.check_unchanged(changed.relinks_since(sheet)) catch _ { return true }
 
   items.remove(user, edit db, edit tx, wedding_id, seen, relinks) catch _ { return false }
@@ -153,10 +155,10 @@ pub fn accepted_removal_is_saved(
 ) -> ProofOnly<Bool> fails nothing {
   claim result
 
-  items.remove(user, edit db, edit tx, wedding_id, seen, relinks) catch _ { return proof_only(true) }
-  prove (old db).saved_sheet(wedding_id) is some(was)
-    and was.get(seen.value.id) is some(item)
-    and item.id == seen.value.id
+  items.remove(user, edit db, edit tx, wedding_id, seen, relinks) catch _ {
+    return proof_only(true)
+  }
+
   proof_only(
     (old db).saved_sheet(wedding_id) is some(was)
       and was.get(seen.value.id) is some(removed)

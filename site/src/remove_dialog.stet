@@ -1,4 +1,5 @@
-// Asks before an item is removed, and shows what that would do to the day. The server still decides.
+// Asks before an item is removed, and shows what that would do to the day. The server still
+// decides.
 import calls { Seen }
 import icons { Icon }
 import widgets/dialog
@@ -11,11 +12,15 @@ import ./delay_trial { ImpactReport }
 
 type Outcome = goes(relinks: List<Relink>, impact: Impact) | refused(reason: Text)
 
-fn Outcome.relinks(self) -> List<Relink> { if self is :goes(relinks, _) { relinks } else { [] } }
+fn Outcome.relinks(self) -> List<Relink> {
+  if self is :goes(relinks, _) { relinks } else { [] }
+}
 
 fn outcome_of(day: Day, id: ItemId) -> Outcome {
-  changed = day.sheet.without(id, other => day.editable_seats.has(other.owner))
-    catch refusal { return :refused(refusal.message()) }
+  changed = day.sheet.without(id, other => day.editable_seats.has(other.owner)) catch refusal {
+    return :refused(refusal.message())
+  }
+
   impact = Impact.of_preview(Timetable(day.sheet), Timetable(changed), id)
   :goes(changed.relinks_since(day.sheet), impact)
 }
