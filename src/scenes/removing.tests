@@ -201,6 +201,33 @@ test "a follower that comes while the confirmation is open stops one press" with
   })
 }
 
+test "a removal is made once on a poor network, even if its panel is closed meanwhile"
+    with test_tabs {
+  play(() => {
+    Crew { id, flo, .. } = photo_day()
+    tab = press_remove(flo, id, group_shot)
+    tab.set_network(each(:lost_request(1), :lost_reply(1), :late_request(5s)))
+    tab.click("Remove it")
+    if tab.is_visible("Close") { tab.click("Close") }
+    wait(45s)
+    expect follows(flo, id, portraits) == ["Family photos"]
+    expect flo.send(Server.history.latest(id)).size == 8
+  })
+}
+
+test "a refusal is shown even if its panel is closed before it comes" with test_tabs {
+  play(() => {
+    Crew { id, cal, flo, .. } = photo_day()
+    tab = press_remove(flo, id, group_shot)
+    tab.set_network(:late_request(5s))
+    tab.click("Remove it")
+    tab.click("Close")
+    _ = cal.send(editing(cal, id, drinks, task => { task.follows = [group_shot] }))
+    wait(6s)
+    expect tab.has_text(css("body"), "Its link has to be taken off “Drinks” first.")
+  })
+}
+
 const speeches: ItemId = 14
 const clear_the_floor: ItemId = 15
 const sound_check: ItemId = 16
