@@ -2,6 +2,7 @@ import ../share/item { ItemId }
 import ../share/timetable { Timetable }
 
 // Some ids in the sample wedding, and the one that its next item gets.
+pub const first_dance: ItemId = 3
 pub const family_photos: ItemId = 10
 pub const couple_portraits: ItemId = 11
 pub const first_added: ItemId = 20
