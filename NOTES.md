@@ -44,6 +44,10 @@ Removals:
 21. If one task had to wait for another, directly or through a chain of tasks, it still does once a third is removed.
 22. A removal is saved whole, or not at all.
 
+Forms:
+
+23. A form never drops a link that I typed without telling me.
+
 ## Other rules
 - Anyone with an account can start a wedding, and is then its planner, who can have tasks too.
 - The 200 weddings include samples and past ones, and not those that someone only supplies. The next is refused with "You can plan up to 200 weddings. Delete one to make room." An account that already has more keeps them all.
@@ -71,7 +75,8 @@ Removals:
 - Only links are checked. One supplier's tasks may overlap, and so may two fixed moments that aren't linked.
 - Times are on the 24-hour clock, with "+1" after midnight. The form takes a time before 05:00 to be on the next day, until the person ticks or unticks that box themselves. A moment that's saved against that guess keeps its day when its time is changed.
 - Times are the venue's wall clock, and every hour has 60 minutes, even if the clocks change during the night.
-- What's typed in a dialog stays on the device until it's saved, canceled or discarded, or the person signs out. Escape and a reload keep all of it but the choice of "Whose task".
+- What's typed in a dialog stays on the device until it's saved, canceled or discarded, or the person signs out. Escape and a reload keep all of it but the choice of "Whose task", and a link that wasn't picked. The form quotes that link when it's next opened, until that field is typed in or the form is saved or canceled.
+- While a link field holds text that wasn't picked from its list, Save saves nothing, and the field says "Choose it from the list, or clear this field." Even a whole title has to be picked. Spaces alone count as empty.
 - When a supplier leaves, or the planner takes them off the team, their tasks stay. The planner looks after them until someone else takes the seat.
 - A person has one seat in a wedding. A seat can be deleted once it has no holder and no tasks.
 - The team can see the latest 50 changes to the sheet, with who made each and what it moved. It's recent news and not a full record, so 50 edits by one person push out everyone else's.

@@ -15,6 +15,7 @@ import ./time_fields { TimeFields }
 pub view MomentDialog(day: Day, saved: Item?, on.close) {
   var draft = Draft.of(saved?.moment())
   live id = saved?.id else day.sheet.next_id
+  live draft_name: Text = "moment {saved?.id else 0}"
   live typed = @draft.value().map(moment => Item {
     id: @id,
     owner: day.my_seat,
@@ -32,16 +33,18 @@ pub view MomentDialog(day: Day, saved: Item?, on.close) {
       on.submit={
         if saved is none {
           _ = await Server.items.add_moment(day.id, form)
-          form.reset()
         } else {
           await Server.items.edit_moment(day.id, @id, form)
         }
+        form.reset()
         on.close()
       }
     >
-      <div class="stack"><MomentFields day={day} id={@id} moment={edit @draft}/></div>
+      <div class="stack">
+        <MomentFields day={day} id={@id} draft_name={@draft_name} moment={edit @draft}/>
+      </div>
       <Preview day={day} item={@typed}/>
-      <drafts.Autosave name="moment {saved?.id else 0}"/>
+      <drafts.Autosave name={@draft_name}/>
       <footer>
         <button
           type="button"
@@ -58,7 +61,7 @@ pub view MomentDialog(day: Day, saved: Item?, on.close) {
   </dialog.AlertDialog>
 }
 
-view MomentFields(day: Day, id: ItemId, edit moment: Draft<FixedMoment?>) {
+view MomentFields(day: Day, id: ItemId, draft_name: Str, edit moment: Draft<FixedMoment?>) {
   live others = Timetable(day.sheet).slots.filter(slot => slot.item.id != id)
 
   <Field label="Moment" value={edit @moment.title} placeholder="Ceremony" required autofocus/>
@@ -72,6 +75,7 @@ view MomentFields(day: Day, id: ItemId, edit moment: Draft<FixedMoment?>) {
   <LinkPicker
     label="Needs these done first"
     day={day}
+    draft_name={draft_name}
     offered={@others}
     ids={edit @moment.waits_for}
   />

@@ -17,6 +17,7 @@ pub view TaskDialog(day: Day, saved: Item?, on.close) {
   var draft = Draft.of(saved?.task())
   var owner = saved?.owner else day.my_seat
   live id = saved?.id else day.sheet.next_id
+  live draft_name: Text = "task {saved?.id else 0}"
   live typed = @draft.value()
     .map(task => Item { id: @id, owner: @owner, plan: :task(task), report: saved?.report })
   live title = if saved is none { "New task" } else { "Edit task" }
@@ -29,15 +30,15 @@ pub view TaskDialog(day: Day, saved: Item?, on.close) {
       on.submit={
         if saved is none {
           _ = await Server.items.add_task(day.id, @owner, form)
-          form.reset()
         } else {
           await Server.items.edit_task(day.id, @id, form)
         }
+        form.reset()
         on.close()
       }
     >
       <div class="stack">
-        <TaskFields day={day} id={@id} task={edit @draft}/>
+        <TaskFields day={day} id={@id} draft_name={@draft_name} task={edit @draft}/>
         if saved is none and (day.editable_seats.size > 1 or @owner != day.my_seat) {
           <label>
             "Whose task"
@@ -50,7 +51,7 @@ pub view TaskDialog(day: Day, saved: Item?, on.close) {
         }
       </div>
       <Preview day={day} item={@typed}/>
-      <drafts.Autosave name="task {saved?.id else 0}"/>
+      <drafts.Autosave name={@draft_name}/>
       <footer>
         <button
           type="button"
@@ -67,14 +68,20 @@ pub view TaskDialog(day: Day, saved: Item?, on.close) {
   </dialog.AlertDialog>
 }
 
-view TaskFields(day: Day, id: ItemId, edit task: Draft<Task?>) {
+view TaskFields(day: Day, id: ItemId, draft_name: Str, edit task: Draft<Task?>) {
   live others = Timetable(day.sheet).slots.filter(slot => slot.item.id != id)
 
   <div class="field-pair">
     <Field label="Task" value={edit @task.title} required autofocus/>
     <Field label="Minutes" type="number" value={edit @task.minutes} required/>
   </div>
-  <LinkPicker label="Starts after" day={day} offered={@others} ids={edit @task.follows}/>
+  <LinkPicker
+    label="Starts after"
+    day={day}
+    draft_name={draft_name}
+    offered={@others}
+    ids={edit @task.follows}
+  />
   <label>
     "Must be over by"
     <select value={edit @task.due_by}>
