@@ -5,6 +5,7 @@ import ../share/timetable { Timetable }
 pub const first_dance: ItemId = 3
 pub const family_photos: ItemId = 10
 pub const couple_portraits: ItemId = 11
+pub const live_set: ItemId = 17
 pub const first_added: ItemId = 20
 
 test "the sample day fits, with 10 minutes to spare at its tightest" {

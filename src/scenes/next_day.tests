@@ -22,7 +22,7 @@ test "an early start stays on the wedding day when the planner changes its time"
   })
 }
 
-const next_day = "After midnight, on the next day"
+pub const next_day = "After midnight, on the next day"
 
 test "the form guesses the day from each time, until the planner has overruled it" with test_tabs {
   play(() => {

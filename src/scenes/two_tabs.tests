@@ -1,0 +1,84 @@
+// Two tabs that change one fixed moment's time or day, in the sample wedding.
+import test_tabs { BrowserTab, css }
+import server/scenarios { TestClient }
+import ../../share/item { FixedMoment, clock }
+import ../account { joined }
+import ../items
+import ../main { play }
+import ../sample { first_added, live_set }
+import ./next_day { next_day }
+
+with scenarios
+
+// Live set ends at 22:40.
+fn with_sparklers(planner: TestClient) -> Text {
+  id = planner.send(Server.sample.load())
+  sparklers = FixedMoment { title: "Sparklers", at: clock("23:30"), waits_for: [live_set] }
+  _ = planner.send(Server.items.add_moment(id, sparklers))
+  id
+}
+
+fn sparklers_form(planner: TestClient, id: Str) -> BrowserTab {
+  tab = planner.open_tab("/weddings/{id}?item={first_added}")
+  tab.click("Edit")
+  tab
+}
+
+fn save_time(tab: BrowserTab, time: Str) {
+  tab.type("Time", time)
+  tab.click("Save")
+}
+
+fn sparklers_in(tab: BrowserTab) -> List<Text> {
+  tab.texts(css("button.line[aria-pressed=true] :is(.start, .verdict)"))
+}
+
+test "when two tabs change a time across midnight, it's saved with its own day" with test_tabs {
+  play(() => {
+    pia = joined("pia")
+    id = with_sparklers(pia)
+    (first, second) = (sparklers_form(pia, id), sparklers_form(pia, id))
+    (mine, theirs) = each(("22:30", "00:15"), ("00:15", "22:30"))
+    first.type("Time", mine)
+    save_time(second, theirs)
+
+    first.click("Save")
+    (answer, kept) = each(("Keep mine", mine), ("Use theirs", theirs))
+    first.click(answer)
+    first.click("Save")
+    expect sparklers_in(first)
+      == if kept == "22:30" { ["22:30", "Missed by 10 min"] } else { ["00:15 +1", "On time"] }
+  })
+}
+
+test "a tab that changed only the day is asked about another's new time" with test_tabs {
+  play(() => {
+    pia = joined("pia")
+    id = with_sparklers(pia)
+    (first, second) = (sparklers_form(pia, id), sparklers_form(pia, id))
+    first.click(next_day)
+    save_time(second, "22:30")
+
+    first.click("Save")
+    (answer, saved) = each(("Keep mine", "23:30 +1"), ("Use theirs", "22:30"))
+    first.click(answer)
+    first.click("Save")
+    expect sparklers_in(first)[0] == saved
+  })
+}
+
+test "a tab that changed only the place takes another's time and day" with test_tabs {
+  play(() => {
+    pia = joined("pia")
+    id = with_sparklers(pia)
+    (first, second) = (sparklers_form(pia, id), sparklers_form(pia, id))
+    first.type("Place", "Lawn")
+    save_time(second, "00:15")
+
+    // The first press is stopped to show their change, but there's nothing to choose.
+    first.click("Save")
+    expect not first.is_visible("Keep mine")
+    first.click("Save")
+    expect first.texts(css(".item-panel .facts")) == ["Fixed moment · 00:15 +1 · Lawn"]
+  })
+}
