@@ -1,9 +1,9 @@
 // Two tabs that change one fixed moment's time or day, in the sample wedding.
 import test_tabs { BrowserTab, css }
-import server/scenarios { TestClient }
+import server/scenarios { TestClient, wait }
 import ../../share/item { FixedMoment, clock }
 import ../account { joined }
-import ../items
+import ../items { sheet_of }
 import ../main { play }
 import ../sample { first_added, live_set }
 import ./next_day { next_day }
@@ -80,5 +80,48 @@ test "a tab that changed only the place takes another's time and day" with test_
     expect not first.is_visible("Keep mine")
     first.click("Save")
     expect first.texts(css(".item-panel .facts")) == ["Fixed moment · 00:15 +1 · Lawn"]
+  })
+}
+
+// Each way to change 23:30: the time, the day, both by the form's guess, and a guess overruled.
+table Entry | time: Str | presses_day: Bool | hour: Int {
+  time_only | "21:30"   | false             | 21
+  day_only  | "23:30"   | true              | 47
+  guessed   | "01:30"   | false             | 25
+  overruled | "02:30"   | true              | 2
+}
+
+fn enter(tab: BrowserTab, entry: Entry) {
+  tab.type("Time", entry.time)
+  tab.focus("Minutes")
+  if entry.presses_day { tab.click(next_day) }
+}
+
+test "whatever two tabs enter, a moment gets the time and day of the one that's chosen"
+    with test_tabs {
+  set_time_limit(3m)
+  play(() => {
+    pia = joined("pia")
+    id = with_sparklers(pia)
+    (mine, theirs) = (each(Entry.all), each(Entry.all))
+    if mine == theirs { return }
+
+    (first, second) = (sparklers_form(pia, id), sparklers_form(pia, id))
+    enter(first, mine)
+    is_put_away = each(false, true)
+    if is_put_away { first.press("escape") }
+    enter(second, theirs)
+    second.click("Save")
+    wait(2s)
+    if is_put_away { first.click("Edit") }
+
+    first.click("Save")
+    expect first.count("Keep mine") == 1
+    (answer, kept) = each(("Keep mine", mine), ("Use theirs", theirs))
+    first.click(answer)
+    expect (first.value("Time"), first.is_checked(next_day)) == (kept.time, kept.hour >= 24)
+    first.click("Save")
+    expect not first.is_visible("Save")
+    expect sheet_of(pia, id).get(first_added)?.moment()?.start() == kept.hour * 60 + 30
   })
 }
