@@ -47,6 +47,7 @@ Removals:
 Forms:
 
 23. A form never drops a link that I typed without telling me.
+24. A fixed moment is only ever saved at a time and day that one person entered together.
 
 ## Other rules
 - Anyone with an account can start a wedding, and is then its planner, who can have tasks too.
@@ -74,6 +75,7 @@ Forms:
 - A link that a call lists more than once is accepted, and counts and shows as one.
 - Only links are checked. One supplier's tasks may overlap, and so may two fixed moments that aren't linked.
 - Times are on the 24-hour clock, with "+1" after midnight. The form takes a time before 05:00 to be on the next day, until the person ticks or unticks that box themselves. A moment that's saved against that guess keeps its day when its time is changed.
+- If two tabs each change a moment's time or its day, the second to save is asked. "Keep mine" keeps its time and its day, and "Use theirs" takes both of the other's.
 - Times are the venue's wall clock, and every hour has 60 minutes, even if the clocks change during the night.
 - What's typed in a dialog stays on the device until it's saved, canceled or discarded, or the person signs out. Escape and a reload keep all of it but the choice of "Whose task", and a link that wasn't picked. The form quotes that link when it's next opened, until that field is typed in or the form is saved or canceled.
 - While a link field holds text that wasn't picked from its list, Save saves nothing, and the field says "Choose it from the list, or clear this field." Even a whole title has to be picked. Spaces alone count as empty.

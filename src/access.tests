@@ -8,7 +8,8 @@ import ../share/wedding { Details }
 import ./account { joined, signed_in }
 import ./invitations { link_for }
 import ./items {
-  Standing, editing, new_task, opening, planned_day, reporting, sheet_of, tables, taking_back,
+  Standing, editing, moment_edit, new_task, opening, planned_day, reporting, sheet_of, tables,
+  taking_back,
 }
 import ./main { play }
 import ./people { invited }
@@ -61,7 +62,7 @@ test "nobody outside a wedding's team can tell what's on its sheet" with scenari
 fn try_other_writes(outsider: TestClient, id: Str) {
   opens = FixedMoment { title: "Venue opens", at: clock("11:00") }
   _ = outsider.post_call(Server.items.add_moment(id, opens))
-  _ = outsider.post_call(Server.items.edit_moment(id, opening, Edit.of(opens, FixedMoment {
+  _ = outsider.post_call(Server.items.edit_moment(id, opening, moment_edit(opens, FixedMoment {
     ..opens,
     minutes: 5,
   })))
@@ -135,7 +136,7 @@ fn change_the_team(planner: TestClient, id: Str, name: Str) {
 fn change_the_sheet(planner: TestClient, id: Str, name: Str) {
   vows = FixedMoment { title: "Vows of {name}", at: clock("14:00") }
   moment_id = planner.send(Server.items.add_moment(id, vows))
-  longer = Edit.of(vows, FixedMoment { ..vows, minutes: 30 })
+  longer = moment_edit(vows, FixedMoment { ..vows, minutes: 30 })
   _ = planner.send(Server.items.edit_moment(id, moment_id, longer))
   dance =
     planner.send(Server.items.add_moment(id, FixedMoment { title: "Dance", at: clock("20:00") }))

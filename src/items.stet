@@ -7,6 +7,7 @@ import server/private_rows { Private }
 import ../share/change { Change, Verb }
 import ../share/impact { Impact }
 import ../share/item { FixedMoment, Item, ItemId, Report, Task }
+import ../share/moment_entry { MomentEntry }
 import ../share/sheet { Refusal, Relink, Sheet }
 import ../share/timetable { Timetable }
 import ../share/wedding { SeatId, planner_seat }
@@ -65,14 +66,14 @@ export mutation edit_moment(
   edit tx: Tx,
   wedding_id: Text,
   id: ItemId,
-  change: Edit<FixedMoment>,
-) -> FixedMoment {
+  change: Edit<MomentEntry>,
+) -> MomentEntry {
   member = access.member(db, user, wedding_id)
   saved = member.item_to_change(db, id)
   :moment(was) = saved.plan else fail calls.invalid("That's a task, and not a fixed moment.")
-  moment = change.over(was)
-  put(edit db, edit tx, member, Item { ..saved, plan: :moment(moment) })
-  moment
+  entry = change.over(MomentEntry.of(was))
+  put(edit db, edit tx, member, Item { ..saved, plan: :moment(entry.moment()) })
+  entry
 }
 
 // `relinks` are those that the confirmation showed, so no task is changed without having been

@@ -74,6 +74,10 @@ pub fn editing(
   Server.items.edit_task(id, item_id, Edit.of(was, now))
 }
 
+pub fn moment_edit(was: FixedMoment, now: FixedMoment) -> Edit<MomentEntry> {
+  Edit.of(MomentEntry.of(was), MomentEntry.of(now))
+}
+
 fn seen_report(client: TestClient, id: Str, item_id: ItemId) -> Seen<Standing> {
   Seen.of(Standing { id: item_id, report: seen_item(client, id, item_id).value.report })
 }
@@ -114,7 +118,7 @@ test "a supplier can't add, move or remove a fixed moment" {
   play(() => {
     Crew { id, cal, .. } = planned_day()
     was = FixedMoment { title: "Venue opens", at: clock("11:00") }
-    move = Edit.of(was, FixedMoment { ..was, at: clock("09:00") })
+    move = moment_edit(was, FixedMoment { ..was, at: clock("09:00") })
     expect cal.send(Server.items.edit_moment(id, opening, move)) fails e
       and e.message == "Only the planner can change the fixed moments."
     expect cal.send(Server.items.add_moment(id, was)) fails e and e.kind is :forbidden

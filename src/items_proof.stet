@@ -3,6 +3,7 @@
 import calls { Edit, Seen }
 import server/backend { Tx, User }
 import ../share/item { FixedMoment, Item, ItemId, Report, Task }
+import ../share/moment_entry { MomentEntry }
 import ../share/sheet { Relink, Sheet }
 import ../share/wedding { SeatId, planner_seat }
 import ./access
@@ -13,7 +14,7 @@ pub type Request =
   | add_task(SeatId, Task)
   | add_moment(FixedMoment)
   | edit_task(ItemId, Edit<Task>)
-  | edit_moment(ItemId, Edit<FixedMoment>)
+  | edit_moment(ItemId, Edit<MomentEntry>)
 
 // This is none for an item that isn't there, and for a form that's out of date.
 fn Request.item(self, sheet: Sheet) -> Item? {
@@ -26,7 +27,8 @@ fn Request.item(self, sheet: Sheet) -> Item? {
     }
     :edit_moment(id, change) => {
       saved = try sheet.get(id)
-      Item { ..saved, plan: :moment(change.over(try saved.moment()) catch _ { return none }) }
+      entry = change.over(MomentEntry.of(try saved.moment())) catch _ { return none }
+      Item { ..saved, plan: :moment(entry.moment()) }
     }
   }
 }

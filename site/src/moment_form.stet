@@ -2,7 +2,8 @@
 import drafts
 import editing { Draft }
 import widgets/dialog
-import ../../share/item { FixedMoment, Item, ItemId }
+import ../../share/item { Item, ItemId }
+import ../../share/moment_entry { MomentEntry }
 import ../../share/timetable { Timetable }
 import ../../src/items
 import ../../src/weddings { Day }
@@ -13,17 +14,19 @@ import ./time_fields { TimeFields }
 
 // `saved` is none for a new moment.
 pub view MomentDialog(day: Day, saved: Item?, on.close) {
-  var draft = Draft.of(saved?.moment())
+  var draft = Draft.of(saved?.moment().map(moment => MomentEntry.of(moment)))
   live id = saved?.id else day.sheet.next_id
   live draft_name: Text = "moment {saved?.id else 0}"
-  live typed = @draft.value().map(moment => Item {
+  live typed = @draft.value().map(entry => Item {
     id: @id,
     owner: day.my_seat,
-    plan: :moment(moment),
+    plan: :moment(entry.moment()),
     report: saved?.report,
   })
 
   live title = if saved is none { "New fixed moment" } else { "Edit fixed moment" }
+
+  fn add(entry: MomentEntry) { _ = await Server.items.add_moment(day.id, entry.moment()) }
 
   <dialog.AlertDialog class="item-dialog" aria-label={@title} on.close={on.close()}>
     <h2>{@title}</h2>
@@ -32,7 +35,7 @@ pub view MomentDialog(day: Day, saved: Item?, on.close) {
       key={saved?.id else 0}
       on.submit={
         if saved is none {
-          _ = await Server.items.add_moment(day.id, form)
+          await add(form)
         } else {
           await Server.items.edit_moment(day.id, @id, form)
         }
@@ -61,11 +64,11 @@ pub view MomentDialog(day: Day, saved: Item?, on.close) {
   </dialog.AlertDialog>
 }
 
-view MomentFields(day: Day, id: ItemId, draft_name: Str, edit moment: Draft<FixedMoment?>) {
+view MomentFields(day: Day, id: ItemId, draft_name: Str, edit moment: Draft<MomentEntry?>) {
   live others = Timetable(day.sheet).slots.filter(slot => slot.item.id != id)
 
   <Field label="Moment" value={edit @moment.title} placeholder="Ceremony" required autofocus/>
-  <TimeFields at={edit @moment.at} is_next_day={edit @moment.is_next_day}>
+  <TimeFields when={edit @moment.start}>
     <Field label="Minutes" type="number" value={edit @moment.minutes} required/>
   </TimeFields>
   <label>

@@ -6,7 +6,8 @@ import icons { Icon }
 import locale
 import time
 import widgets/dialog
-import ../../share/item { Item, ItemId, Lateness, Report, minutes_per_day }
+import ../../share/item { Item, ItemId, Lateness, Report }
+import ../../share/moment_entry { DayTime }
 import ../../src/items { Standing }
 import ../../src/weddings { Day }
 import ./layout { Field }
@@ -92,27 +93,20 @@ view LateDialog(day: Day, item: Item, on.close) {
   </dialog.AlertDialog>
 }
 
-data Finish { at: time.TimeOfDay, is_next_day: Bool }
-
-fn Finish.report(self) -> Report {
-  :done((if @is_next_day { minutes_per_day } else { 0 }) + @at.hour * 60 + @at.minute)
-}
-
 // What the device's own clock shows, to the minute.
-fn Finish.now() -> Finish {
+fn time_now() -> DayTime {
   now = Clock.now()
-  shown = time.time_of_day(now + (locale.utc_offset(now) else panic("the device has a time zone")))
-  at = time.TimeOfDay { ..shown, second: 0, ms: 0 }
-  Finish { at, is_next_day: seems_next_day(at) }
+  at = time.time_of_day(now + (locale.utc_offset(now) else panic("the device has a time zone")))
+  DayTime(at, seems_next_day(at))
 }
 
 view DoneDialog(day: Day, item: Item, on.close) {
-  var suggested = Finish.now()
-  var draft = Draft<Finish>.blank().preset((edit new) => new.set(@suggested))
+  var suggested = time_now()
+  var draft = Draft<DayTime>.blank().preset((edit new) => new.set(@suggested))
   live decision = calls.deciding_on(standing(item))
 
-  fn send(finish: Finish) {
-    await Server.items.report(day.id, @decision.seen, finish.report())
+  fn send(end: DayTime) {
+    await Server.items.report(day.id, @decision.seen, :done(end.minutes))
   }
 
   <dialog.AlertDialog class="report-dialog" aria-label="Done" on.close={on.close()}>
@@ -126,8 +120,12 @@ view DoneDialog(day: Day, item: Item, on.close) {
         on.close()
       }
     >
-      <TimeFields at={edit @draft.at} is_next_day={edit @draft.is_next_day}/>
-      <ReportPreview day={day} id={item.id} report={@draft.value()?.report()}/>
+      <TimeFields when={edit @draft}/>
+      <ReportPreview
+        day={day}
+        id={item.id}
+        report={@draft.value().map(end => Report.done(end.minutes))}
+      />
       <drafts.Autosave name="done {item.id}"/>
       <footer>
         <button

@@ -135,6 +135,31 @@ test "a task is added once, whatever the network does" with test_tabs {
   })
 }
 
+test "an item is added once, even if its reply is lost and the page is reloaded" with test_tabs {
+  play(() => {
+    Crew { id, pia, .. } = planned_day()
+    tab = pia.open_tab("/weddings/{id}")
+    button = each("Add a task", "Add a fixed moment")
+    if button == "Add a task" {
+      fill_in_task(tab, "Toast", "5", "Dinner")
+    } else {
+      tab.click(button)
+      tab.type("Moment", "Toast")
+      tab.type("Time", "19:00")
+    }
+
+    tab.set_network(:lost_reply(10))
+    tab.click("Save")
+    expect tab.is_visible("Save")
+    tab.set_network(:ok)
+    tab.reload()
+    tab.click(button)
+    wait(5s)
+    tab.click("Save")
+    expect sheet_of(pia, id).items.count(item => item.title() == "Toast") == 1
+  })
+}
+
 test "a task can't be removed while another supplier's follows it" with test_tabs {
   play(() => {
     Crew { id, cal, .. } = planned_day()

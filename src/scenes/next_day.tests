@@ -48,3 +48,24 @@ test "the form guesses the day from each time, until the planner has overruled i
     }
   })
 }
+
+test "discarding a kept draft puts back the time and its day" with test_tabs {
+  play(() => {
+    pia = joined("pia")
+    id = start_wedding(pia)
+    _ = pia.send(Server.items.add_moment(id, FixedMoment {
+      title: "Coach",
+      at: clock("00:30"),
+      is_next_day: true,
+    }))
+
+    tab = pia.open_tab("/weddings/{id}?item=1")
+    tab.click("Edit")
+    tab.type("Time", "23:45")
+    tab.reload()
+    tab.click("Edit")
+    expect (tab.value("Time"), tab.is_checked(next_day)) == ("23:45", false)
+    tab.click("Discard")
+    expect (tab.value("Time"), tab.is_checked(next_day)) == ("00:30", true)
+  })
+}

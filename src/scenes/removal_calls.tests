@@ -3,7 +3,7 @@ import calls
 import server/scenarios { TestClient, kill, start }
 import ../../share/item { FixedMoment, ItemId, clock }
 import ../history
-import ../items { editing, new_task, reporting, seen_item, sheet_of, taking_back }
+import ../items { editing, moment_edit, new_task, reporting, seen_item, sheet_of, taking_back }
 import ../main { play, race }
 import ../team { Crew, caterer, crew, photographer, seen_seat }
 import ./report_calls { at }
@@ -129,7 +129,7 @@ test "a done task, a task that a moment names and a named moment still can't be 
 
     flo.send(taking_back(flo, id, group_shot))
     was = seen_item(pia, id, sunset).value.moment() else never
-    waiting = calls.Edit.of(was, FixedMoment { ..was, waits_for: [group_shot] })
+    waiting = moment_edit(was, FixedMoment { ..was, waits_for: [group_shot] })
     _ = pia.send(Server.items.edit_moment(id, sunset, waiting))
     expect refusal_of(flo, id, group_shot) == unlink_first("Sunset")
     expect refusal_of(pia, id, ceremony) == unlink_first("Drinks”, “Family photos")

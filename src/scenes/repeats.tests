@@ -4,7 +4,7 @@ import test_tabs { css }
 import server/scenarios { TestClient }
 import ../../share/item { FixedMoment, ItemId, Task, clock }
 import ../../share/wedding { planner_seat }
-import ../items { ceremony, dinner, new_task, planned_day }
+import ../items { ceremony, dinner, moment_edit, new_task, planned_day }
 import ../main { play }
 import ../team { Crew, caterer }
 
@@ -60,7 +60,7 @@ test "no screen can tell how often a link is listed, whichever kind of item list
       moment = FixedMoment { title: "Toast", at: clock("18:00"), waits_for: once }
       item = pia.send(Server.items.add_moment(id, moment))
       shown = screens(pia, id, item)
-      change = Edit.of(moment, FixedMoment { ..moment, waits_for: repeated })
+      change = moment_edit(moment, FixedMoment { ..moment, waits_for: repeated })
       _ = pia.send(Server.items.edit_moment(id, item, change))
       expect screens(pia, id, item) == shown
     }

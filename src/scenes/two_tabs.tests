@@ -1,11 +1,12 @@
-// Two tabs that change one fixed moment's time or day, in the sample wedding.
+// Two tabs that change one fixed moment's time or day.
 import test_tabs { BrowserTab, css }
 import server/scenarios { TestClient, wait }
-import ../../share/item { FixedMoment, clock }
+import ../../share/item { FixedMoment, ItemId, clock }
 import ../account { joined }
 import ../items { sheet_of }
 import ../main { play }
 import ../sample { first_added, live_set }
+import ../team { start_wedding }
 import ./next_day { next_day }
 
 with scenarios
@@ -18,8 +19,8 @@ fn with_sparklers(planner: TestClient) -> Text {
   id
 }
 
-fn sparklers_form(planner: TestClient, id: Str) -> BrowserTab {
-  tab = planner.open_tab("/weddings/{id}?item={first_added}")
+fn sparklers_form(planner: TestClient, id: Str, item: ItemId = first_added) -> BrowserTab {
+  tab = planner.open_tab("/weddings/{id}?item={item}")
   tab.click("Edit")
   tab
 }
@@ -101,12 +102,13 @@ test "whatever two tabs enter, a moment gets the time and day of the one that's 
     with test_tabs {
   set_time_limit(3m)
   play(() => {
-    pia = joined("pia")
-    id = with_sparklers(pia)
     (mine, theirs) = (each(Entry.all), each(Entry.all))
     if mine == theirs { return }
 
-    (first, second) = (sparklers_form(pia, id), sparklers_form(pia, id))
+    pia = joined("pia")
+    id = start_wedding(pia)
+    item = pia.send(Server.items.add_moment(id, FixedMoment { title: "Toast", at: clock("23:30") }))
+    (first, second) = (sparklers_form(pia, id, item), sparklers_form(pia, id, item))
     enter(first, mine)
     is_put_away = each(false, true)
     if is_put_away { first.press("escape") }
@@ -122,6 +124,6 @@ test "whatever two tabs enter, a moment gets the time and day of the one that's 
     expect (first.value("Time"), first.is_checked(next_day)) == (kept.time, kept.hour >= 24)
     first.click("Save")
     expect not first.is_visible("Save")
-    expect sheet_of(pia, id).get(first_added)?.moment()?.start() == kept.hour * 60 + 30
+    expect sheet_of(pia, id).get(item)?.moment()?.start() == kept.hour * 60 + 30
   })
 }
