@@ -1,8 +1,10 @@
 // The table, read back against the day that items.tests works out by hand.
-import test_tabs { css }
+import test_tabs { BrowserTab, css }
 import server/scenarios
-import ../items { planned_day }
+import ../account { joined }
+import ../items { editing, planned_day }
 import ../main { play }
+import ../sample { couple_portraits }
 import ../team { Crew, crew }
 
 with scenarios
@@ -28,5 +30,55 @@ test "an empty run sheet says so" with test_tabs {
   play(() => {
     Crew { id, flo, .. } = crew()
     expect flo.open_tab("/weddings/{id}/sheet").is_visible("Nothing has been planned yet.")
+  })
+}
+
+// The width in pixels, which for upright A4 is what's left inside its margins.
+table Medium | width: Int {
+  paper      | 680
+  desktop    | 1280
+  tablet     | 800
+  phone      | 360
+}
+
+// The window is tall, since a screen draws only the rows that are in view.
+fn show_on(tab: BrowserTab, medium: Medium) {
+  tab.resize(medium.width, 6000)
+  tab.set_printing(medium is :paper)
+}
+
+// Nothing is cut off or runs into another cell, and only a tablet may have to scroll the table.
+fn expect_whole(tab: BrowserTab, medium: Medium) {
+  expect not tab.overflows_horizontally(css("html, .run-sheet :is(th, td, td *)"))
+  if medium is not :tablet {
+    expect tab.bounding_boxes(css("td")).all(cell => cell.x + cell.width <= F64(medium.width))
+  }
+}
+
+test "web addresses are whole, and leave room for every column" with test_tabs {
+  play(() => {
+    pia = joined("pia")
+    id = pia.send(Server.sample.load())
+    map = "https://maps.example.com/place/Larkfield+Barn/@51.2884,0.4342,17z"
+    shots = "Shot list: https://docs.example.com/document/d/"
+      + "1BxiMVs0XRA5nFMdKvBdBZjgmUUqptlbs74OgvE2upms/edit"
+    _ = pia.send(editing(pia, id, couple_portraits, task => {
+      task.place = map
+      task.notes = shots
+    }))
+
+    tab = pia.open_tab("/weddings/{id}/sheet")
+    medium = each(Medium.paper, :desktop)
+    show_on(tab, medium)
+    expect tab.count(css("tbody td")) == 19 * 6
+    expect tab.texts(css("tr:has(a[href$='={couple_portraits}']) td")) == [
+      "Couple portraits {shots}",
+      "15:25–16:05",
+      "Photographer",
+      map,
+      "Family photos",
+      "20 min spare for First dance",
+    ]
+    expect_whole(tab, medium)
   })
 }
