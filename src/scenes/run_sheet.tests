@@ -1,11 +1,16 @@
 // The table, read back against the day that items.tests works out by hand.
+import calls { Edit }
 import test_tabs { BrowserTab, css }
+import unicode
 import server/scenarios
+import ../../share/item { FixedMoment, ItemId, Task, clock }
+import ../../share/wedding { Details }
 import ../account { joined }
-import ../items { editing, planned_day }
+import ../items { editing, planned_day, reporting }
 import ../main { play }
 import ../sample { couple_portraits }
-import ../team { Crew, crew }
+import ../team { Crew, crew, start_wedding }
+import ../weddings
 
 with scenarios
 
@@ -49,7 +54,7 @@ fn show_on(tab: BrowserTab, medium: Medium) {
 
 // Nothing is cut off or runs into another cell, and only a tablet may have to scroll the table.
 fn expect_whole(tab: BrowserTab, medium: Medium) {
-  expect not tab.overflows_horizontally(css("html, .run-sheet :is(th, td, td *)"))
+  expect not tab.overflows_horizontally(css("html, .run-sheet :is(th span, td, td *)"))
   if medium is not :tablet {
     expect tab.bounding_boxes(css("td")).all(cell => cell.x + cell.width <= F64(medium.width))
   }
@@ -81,4 +86,53 @@ test "web addresses are whole, and leave room for every column" with test_tabs {
     ]
     expect_whole(tab, medium)
   })
+}
+
+test "any text within its limits is whole and in its own cell, whichever columns are chosen"
+    with test_tabs {
+  set_time_limit(3m)
+  play(() => {
+    pattern = each("W", "Wide words ", "婚")
+    (name, title, notes) = (filled(pattern, 40), filled(pattern, 80), filled(pattern, 500))
+    pia = joined("pia")
+    id = start_wedding(pia)
+    details = pia.send(Server.weddings.day(id)).details
+    renaming = Edit.of(details, Details { ..details, couple: title, venue: title })
+    _ = pia.send(Server.weddings.edit_details(id, renaming))
+    seat = pia.send(Server.team.add_seat(id, name))
+
+    // These also give the longest kinds of time and figure, with a plan and a report under them.
+    opens = FixedMoment { title, at: clock("23:59"), place: title, notes }
+    var ids: List<ItemId> = [pia.send(Server.items.add_moment(id, opens))]
+    _ = pia.send(Server.items.add_moment(id, FixedMoment {
+      ..opens,
+      is_next_day: true,
+      ends_day: true,
+    }))
+
+    for _ in 0..3 {
+      task = Task { title, minutes: 1439, follows: ids, place: title, notes }
+      added = pia.send(Server.items.add_task(id, seat, task))
+      pia.send(reporting(pia, id, added, :late(1439)))
+      ids.push(added)
+    }
+
+    tab = pia.open_tab("/weddings/{id}/sheet")
+    toggles: List<List<Text>> = [[], ["Where", "After"], ["When", "Who", "Where", "Spare"]]
+    for toggled in toggles {
+      show_on(tab, :desktop)
+      tab.click("Columns")
+      for column in toggled { tab.click(css(".table-choices span", text: column)) }
+      tab.press("escape")
+      for medium in Medium.all {
+        show_on(tab, medium)
+        expect tab.texts(css(".what a")) == List.filled(5, Text(title.trim()))
+        expect_whole(tab, medium)
+      }
+    }
+  })
+}
+
+fn filled(pattern: Str, length: Size) -> Text {
+  unicode.first_graphemes(pattern.repeat(length), length)
 }
