@@ -11,7 +11,8 @@
   html, body { background: var(--sidebar) }
 }
 
-h1 { font-size: 2.1rem; overflow-wrap: anywhere }
+h1 { font-size: 2.1rem }
+h1, hgroup { overflow-wrap: anywhere }
 h2 { font: 700 1.4rem/1.25 var(--font-heading) }
 .alert { max-width: none }
 .brand { font: 700 1.2rem var(--font-heading); color: var(--primary-text) }
