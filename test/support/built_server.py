@@ -1,5 +1,6 @@
 """Starts the built server for a script, and calls it as a browser would."""
 import contextlib
+import http.cookiejar
 import json
 import os
 import subprocess
@@ -11,8 +12,9 @@ import uuid
 URL = os.environ["URL"]
 EMAIL, PASSWORD = "pia@example.com", "a-long-test-password"
 
+cookies = http.cookiejar.CookieJar()
 browser = urllib.request.build_opener(
-    urllib.request.ProxyHandler({}), urllib.request.HTTPCookieProcessor()
+    urllib.request.ProxyHandler({}), urllib.request.HTTPCookieProcessor(cookies)
 )
 
 
