@@ -3,6 +3,7 @@ import contextlib
 import http.cookiejar
 import json
 import os
+import re
 import subprocess
 import time
 import urllib.error
@@ -35,8 +36,20 @@ def call(export, status=200, **arguments):
     return json.loads(body)
 
 
-def sign_in():
-    call("account/sign_in", email=EMAIL, password=PASSWORD)
+def sign_in(email=EMAIL):
+    call("account/sign_in", email=email, password=PASSWORD)
+
+
+def join(name, email, log_path):
+    """Creates an account with the code from the server's log, and signs in to it."""
+    account = {"name": name, "email": email, "password": PASSWORD}
+    call("account/join", **account)
+    for _ in range(300):
+        mail = re.search(rf'to "{email}".*?mail: +(\S+)\n', log_path.read_text(), re.DOTALL)
+        if mail:
+            return call("account/join", code=mail[1], **account)
+        time.sleep(0.1)
+    raise SystemExit("No code was mailed.")
 
 
 def wait_until_up():
@@ -48,9 +61,11 @@ def wait_until_up():
 
 
 @contextlib.contextmanager
-def server(data):
+def server(data, log=None):
+    """Its mail is only logged. `log` is a file for that, in place of standard error."""
     settings = {"DATA": data, "ADMIN_EMAIL": EMAIL, "ADMIN_PASSWORD": PASSWORD}
-    process = subprocess.Popen([os.environ["PROGRAM"]], env=os.environ | settings)
+    settings |= {"SMTP": "log", "MAIL_FROM": "app@example.com", "SITE_URL": URL}
+    process = subprocess.Popen([os.environ["PROGRAM"]], env=os.environ | settings, stderr=log)
     try:
         wait_until_up()
         yield

@@ -15,13 +15,18 @@ class Tab:
         self.session = {}
         target = self.send("Target.createTarget", url="about:blank")
         self.session = self.send("Target.attachToTarget", flatten=True, **target)
+        self.send("Page.enable")
 
-    def send(self, method, **params):
-        """Makes a call of the DevTools protocol, and returns its result."""
+    def post(self, method, **params):
         self.count += 1
         message = {"id": self.count, "method": method, "params": params} | self.session
         self.commands.write(json.dumps(message).encode() + b"\0")
         self.commands.flush()
+        return self.count
+
+    def send(self, method, **params):
+        """Makes a call of the DevTools protocol, and returns its result."""
+        id = self.post(method, **params)
         while True:
             while b"\0" not in self.unread:
                 more = self.replies.read1()
@@ -29,9 +34,12 @@ class Tab:
                 self.unread += more
             text, self.unread = self.unread.split(b"\0", 1)
             reply = json.loads(text)
-            if reply.get("id") == self.count:
+            if reply.get("id") == id:
                 assert "result" in reply, reply
                 return reply["result"]
+            # The page may ask before it's left.
+            if reply.get("method") == "Page.javascriptDialogOpening":
+                self.post("Page.handleJavaScriptDialog", accept=True)
 
     def run(self, script):
         reply = self.send("Runtime.evaluate", expression=script, returnByValue=True)
@@ -43,9 +51,11 @@ class Tab:
             self.send("Network.setCookie", url=address, name=cookie.name, value=cookie.value)
 
     def visit(self, address):
+        """The server draws a screen first, and it's busy until its script has taken over."""
         self.run("window.isOld = true")
         self.send("Page.navigate", url=address)
         self.wait_until("!window.isOld && document.readyState == 'complete'")
+        self.wait_for("body:not([aria-busy])")
 
     def wait_until(self, script):
         for _ in range(1200):
@@ -57,10 +67,15 @@ class Tab:
     def wait_for(self, selector, text=""):
         self.wait_until(f"!!{shown(selector, text)}")
 
-    def click(self, selector, text="", until="body"):
-        """Clicks until that shows, since the server draws a screen before its script has come."""
+    def click(self, selector, text=""):
+        """Clicks with the mouse, once the element has stopped moving."""
         self.wait_for(selector, text)
-        self.wait_until(f"{shown(selector, text)}?.click(), !!{shown(until)}")
+        self.wait_until("document.getAnimations().every(it => it.playState != 'running')")
+        self.run(f"{shown(selector, text)}.scrollIntoView({{block: 'nearest'}})")
+        box = self.run(f"{shown(selector, text)}.getBoundingClientRect().toJSON()")
+        point = {"x": box["x"] + box["width"] / 2, "y": box["y"] + box["height"] / 2}
+        for step in ["mousePressed", "mouseReleased"]:
+            self.send("Input.dispatchMouseEvent", type=step, button="left", clickCount=1, **point)
 
     def type(self, selector, text):
         self.wait_for(selector)
