@@ -80,6 +80,7 @@ Forms:
 - What's typed in a dialog stays on the device until it's saved, canceled or discarded, or the person signs out. Escape and a reload keep all of it but the choice of "Whose task", and a link that wasn't picked. The form quotes that link when it's next opened, until that field is typed in or the form is saved or canceled.
 - While a link field holds text that wasn't picked from its list, Save saves nothing, and the field says "Choose it from the list, or clear this field." Even a whole title has to be picked. Spaces alone count as empty.
 - Every chosen column of the run sheet fits upright A4. Any text within its limits is whole and stays in its own cell, on paper and on the screen, so a long word or address is broken across lines.
+- A name, a title or a place reads in its own direction, which its first letter sets, and leaves the words and figures around it in order, on every screen and on paper. Each line of a note has its own direction.
 - When a supplier leaves, or the planner takes them off the team, their tasks stay. The planner looks after them until someone else takes the seat.
 - A person has one seat in a wedding. A seat can be deleted once it has no holder and no tasks.
 - The team can see the latest 50 changes to the sheet, with who made each and what it moved. It's recent news and not a full record, so 50 edits by one person push out everyone else's.

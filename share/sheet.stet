@@ -2,6 +2,7 @@
 // can be saved.
 import bytes { Bytes, InStore }
 import json { Json }
+import ./direction
 import ./item { Item, ItemId, Report, Task, max_items }
 import ./order { is_in_order, is_loop }
 import ./sheet_v1 { SheetV1 }
@@ -347,4 +348,4 @@ fn loop_message(names: [Text]) -> Text {
   "That would make a loop: {first} waits for {chain}, which waits for {first}."
 }
 
-fn quoted(item: Item) -> Text { "“{item.title()}”" }
+fn quoted(item: Item) -> Text { direction.quoted(item.title()) }

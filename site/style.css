@@ -25,6 +25,10 @@ main.wedding { max-width: 90rem }
   .shell > header nav svg { display: none }
 }
 
+/* Each line of these has its own direction. A kept draft's text is quoted in a dd. */
+input, textarea, dd, .notes { unicode-bidi: plaintext }
+dd { text-align: left }
+
 /* A seat's bars are drawn in its --mark, and its name in its --ink. None is red, which means late. */
 .seat-1 { --mark: #9b6bb5; --ink: light-dark(#70408b, #d3b1e6) }
 .seat-2 { --mark: #cf9236; --ink: light-dark(#83560c, #ecc383) }

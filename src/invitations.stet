@@ -3,6 +3,7 @@
 import calls
 import server/backend { Tx, User }
 import server/private_rows { Private }
+import ../share/direction { isolated }
 import ../share/wedding { SeatId }
 import ./access { Link, Offer }
 import ./state { State }
@@ -17,7 +18,7 @@ export mutation create(user: User, edit db: State, edit tx: Tx, wedding_id: Text
   seat = access.planner(db, user, wedding_id).wedding(db).seat(seat_id)
   key = (wedding_id, seat_id)
   if db.holders.has(key) {
-    fail calls.invalid("Someone has already joined as {seat.name}.")
+    fail calls.invalid("Someone has already joined as {isolated(seat.name)}.")
   }
 
   if not db.invitations.has(key) { db.invitations.insert(key, Private(wedding_id, tx.new_id())) }

@@ -4,6 +4,7 @@ import sha256
 import unicode
 import server/backend { User }
 import server/private_rows { Private }
+import ../share/direction { isolated }
 import ../share/wedding { Seat, SeatId, SeatName, max_seats, planner_seat }
 import ./access { Member }
 import ./account
@@ -72,11 +73,11 @@ export mutation delete_seat(user: User, edit db: State, wedding_id: Text, seat_i
   var saved = planner.wedding(db)
   seat = saved.seat(seat_id)
   if db.holders.has((wedding_id, seat_id)) {
-    fail calls.invalid("Someone has joined as {seat.name}. Take them off the team first.")
+    fail calls.invalid("Someone has joined as {isolated(seat.name)}. Take them off the team first.")
   }
 
   if planner.sheet(db).items.any(item => item.owner == seat_id) {
-    fail calls.invalid("{seat.name} still has tasks. Remove those first.")
+    fail calls.invalid("{isolated(seat.name)} still has tasks. Remove those first.")
   }
 
   saved.seats.retain(other => other.id != seat_id)

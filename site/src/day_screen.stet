@@ -1,5 +1,6 @@
 // What's left to do, and the buttons that report on it, for a phone in one hand.
 import locale
+import ../../share/direction { isolated }
 import ../../share/item { precedes }
 import ../../share/timetable { Slot, Timetable }
 import ../../share/timing { no_delay }
@@ -24,11 +25,11 @@ view DayScreen(
   live unfinished = @shown.filter(slot => not slot.item.is_done())
   live finished = @shown.filter(slot => slot.item.is_done())
 
-  <title>"On the day for {@day.details.couple}"</title>
+  <title>"On the day for {isolated(@day.details.couple)}"</title>
   <div class="stack on-the-day">
     <Headline planned={@planned} delay={no_delay}/>
     <div class="row">
-      <hgroup><h1>"On the day"</h1><p>{@day.details.couple}</p></hgroup>
+      <hgroup><h1>"On the day"</h1><p><bdi>{@day.details.couple}</bdi></p></hgroup>
       <div class="segmented end" role="group" aria-label="Whose items">
         <button aria-pressed={@whose is :mine} on.click={@whose = :mine}>"Mine"</button>
         <button aria-pressed={@whose is :everyone} on.click={@whose = :everyone}>
@@ -66,13 +67,13 @@ view ItemCard(day: Day, planned: Timetable, slot: Slot, edit opened: OpenForm?) 
     aria-label={@item.title()}
   >
     <header>
-      <h3>{@item.title()}</h3>
+      <h3><bdi>{@item.title()}</bdi></h3>
       <VerdictBadge slot={slot}/>
     </header>
     <p class="row">
       <strong class="when">{span(slot)}</strong>
       <ReportMark item={@item}/>
-      <span class="facts end">{owner_name(day, @item)}</span>
+      <span class="facts end"><bdi>{owner_name(day, @item)}</bdi></span>
     </p>
     if not @awaited.is_empty() {
       <p class="facts waiting">"Waiting for {locale.list(@awaited)}"</p>
@@ -93,6 +94,6 @@ fn awaited_by(day: Day, planned: Timetable, slot: Slot) -> List<Text> {
         owner_name(day, other.item)
       }
 
-      "{other.item.title()} ({owner})"
+      "{isolated(other.item.title())} ({isolated(owner)})"
     })
 }

@@ -1,5 +1,6 @@
 // Trying a delay. It's worked out in the page, and nothing is sent to the server.
 import icons { Icon }
+import ../../share/direction { quoted }
 import ../../share/impact { Hit, Impact }
 import ../../share/item { minutes_per_day }
 import ../../share/timetable { Slot }
@@ -63,7 +64,7 @@ pub view ImpactReport(day: Day, impact: Impact) {
 }
 
 fn warning(hit: Hit) -> Text {
-  moment: Text = "“{hit.moment.item.title()}” at {clock(hit.moment.start)}"
+  moment: Text = "{quoted(hit.moment.item.title())} at {clock(hit.moment.start)}"
   other = hit.by_other_work() else return "{moment} is missed by {duration(hit.minutes)}."
   "This is {duration(hit.minutes)} too late for {moment}, which other work misses by {duration(other)}."
 }

@@ -3,6 +3,7 @@ import avatar { Avatar }
 import icons { Icon }
 import widgets/relative_time { RelativeTime }
 import ../../share/change { Change, Miss, Shift, Verb }
+import ../../share/direction { isolated, quoted }
 import ../../share/item { Report }
 import ../../share/wedding { SeatId }
 import ../../src/history
@@ -14,7 +15,7 @@ view HistoryScreen(wedding_id: Text) at "/weddings/{wedding_id}/changes" in Wedd
   live day = await Server.weddings.day(wedding_id)
   live changes = await Server.history.latest(wedding_id)
 
-  <title>"Changes for {@day.details.couple}"</title>
+  <title>"Changes for {isolated(@day.details.couple)}"</title>
   <WeddingHeader day={@day}/>
   if @changes.is_empty() {
     <div class="card empty">
@@ -44,11 +45,13 @@ view Entry(change: Change, my_seat: SeatId) {
     <div>
       // The seat has a line and a shape of its own, which nothing in a name can give it.
       if change.seat is some(seat) {
-        <span class="badge seat">{seat}</span>
+        <span class="badge seat"><bdi>{seat}</bdi></span>
       }
-      <p class="summary">"{change.author} {@words.0} " <strong>{change.title}</strong>{@words.1}</p>
+      <p class="summary">
+        "{isolated(change.author)} {@words.0} " <strong>{isolated(change.title)}</strong>{@words.1}
+      </p>
       if not change.relinked.is_empty() {
-        <p>"That relinked {change.relinked.map(title => "“{title}”").join(", ")}."</p>
+        <p>"That relinked {change.relinked.map(title => quoted(title)).join(", ")}."</p>
       }
       for i, miss in change.misses key i { <p class="danger">{warning(miss)}</p> }
       for i, shift in @mine key i { <p class="primary">"Your {described(shift)}"</p> }
@@ -82,10 +85,10 @@ fn reported_as(report: Report) -> Text {
 
 fn warning(miss: Miss) -> Text {
   lateness = duration(miss.minutes)
-  other = miss.by_other_work else return "That left “{miss.title}” missed by {lateness}."
-  "That was {lateness} too late for “{miss.title}”, which other work missed by {duration(other)}."
+  other = miss.by_other_work else return "That left {quoted(miss.title)} missed by {lateness}."
+  "That was {lateness} too late for {quoted(miss.title)}, which other work missed by {duration(other)}."
 }
 
 fn described(shift: Shift) -> Text {
-  "“{shift.title}” moved {wording.shift(shift.minutes)}, to {clock(shift.start)}."
+  "{quoted(shift.title)} moved {wording.shift(shift.minutes)}, to {clock(shift.start)}."
 }

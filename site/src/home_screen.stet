@@ -74,10 +74,10 @@ view WeddingCard(summary: Summary) {
       <small>"{@date.year}"</small>
     </span>
     <div>
-      <h3>{summary.details.couple}</h3>
-      <p class="muted">{summary.details.venue}</p>
+      <h3><bdi>{summary.details.couple}</bdi></h3>
+      <p class="muted"><bdi>{summary.details.venue}</bdi></p>
       <p class="row">
-        <span class="badge">{summary.seat_name}</span>
+        <span class="badge"><bdi>{summary.seat_name}</bdi></span>
         if summary.missed_count > 0 {
           <span class="badge danger">
             "{summary.missed_count.with_noun("moment", "moments")} missed"

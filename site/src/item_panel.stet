@@ -1,5 +1,6 @@
 // The panel beside the timeline, which explains the selected item.
 import icons { Icon }
+import ../../share/direction { isolated, quoted }
 import ../../share/item { ItemId, is_named_link }
 import ../../share/timetable { Slot, Timetable }
 import ../../src/weddings { Day }
@@ -16,10 +17,10 @@ pub view ItemPanel(day: Day, planned: Timetable, slot: Slot, on.select: ItemId?,
   <aside class="card panel item-panel seat-{hue(@item.owner)}" aria-label="Selected item">
     <header>
       <hgroup>
-        <h2>{@item.title()}</h2>
+        <h2><bdi>{@item.title()}</bdi></h2>
         <p class="facts">
-          "{owner_name(day, @item)} · {span(slot)}"
-          if not @item.place().is_blank() { " · {@item.place()}" }
+          "{isolated(owner_name(day, @item))} · {span(slot)}"
+          if not @item.place().is_blank() { " · {isolated(@item.place())}" }
         </p>
         if planned_span(slot, @original) is some(times) { <p class="facts">"Planned {times}"</p> }
         <ReportMark item={@item}/>
@@ -65,20 +66,20 @@ fn outlook(planned: Timetable, slot: Slot) -> Text {
 
   moment = planned.title_of(deadline.moment)
   if spare < 0 {
-    return "This ends {duration(-spare)} too late for “{moment}”."
+    return "This ends {duration(-spare)} too late for {quoted(moment)}."
   }
 
   if spare == 0 {
-    return "This has no time to spare. Any delay misses “{moment}”."
+    return "This has no time to spare. Any delay misses {quoted(moment)}."
   }
 
-  "This can run {duration(spare)} late, until {clock(deadline.time)}, before “{moment}” is missed."
+  "This can run {duration(spare)} late, until {clock(deadline.time)}, before {quoted(moment)} is missed."
 }
 
 fn done_outlook(planned: Timetable, slot: Slot) -> Text {
   if slot.deadline is some(deadline) and slot.end > deadline.time {
     moment = planned.title_of(deadline.moment)
-    return "This ended {duration(slot.end - deadline.time)} too late for “{moment}”."
+    return "This ended {duration(slot.end - deadline.time)} too late for {quoted(moment)}."
   }
 
   "This is done."

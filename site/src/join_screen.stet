@@ -1,6 +1,7 @@
 // Where an invitation's link leads, which is /join#CODE.
 import locale
 import router
+import ../../share/direction { isolated }
 import ../../src/account
 import ../../src/invitations
 import ./layout { Layout, TopBar }
@@ -21,10 +22,10 @@ view JoinScreen() at "/join" in Layout {
           <a href="/">"Go to your weddings"</a>
         </div>
         some(some(offer)) => <div class="card invitation">
-          <p>"{offer.planner_name} invites you to the run sheet for"</p>
-          <h1>{offer.details.couple}</h1>
+          <p>"{isolated(offer.planner_name)} invites you to the run sheet for"</p>
+          <h1><bdi>{offer.details.couple}</bdi></h1>
           <p class="muted">
-            {locale.date(offer.details.date, style: :full)}<br/>{offer.details.venue}
+            {locale.date(offer.details.date, style: :full)}<br/><bdi>{offer.details.venue}</bdi>
           </p>
           <button
             class="primary"
@@ -33,7 +34,7 @@ view JoinScreen() at "/join" in Layout {
               router.replace("/weddings/{id}")
             }
           >
-            "Join as {offer.seat_name}"
+            "Join as {isolated(offer.seat_name)}"
           </button>
         </div>
       }

@@ -33,7 +33,9 @@ pub view ReportMark(item: Item) {
 // An item's title and whose it is, with `children` at the end of the line.
 pub view SlotLine(day: Day, slot: Slot, children: view()) {
   <span class="slot-line seat-{hue(slot.item.owner)}" class.fixed={slot.item.is_fixed()}>
-    <span><b>{slot.item.title()}</b><small>{owner_name(day, slot.item)}</small></span>
+    <span>
+      <b><bdi>{slot.item.title()}</bdi></b><small><bdi>{owner_name(day, slot.item)}</bdi></small>
+    </span>
     <span class="figure">children()</span>
   </span>
 }

@@ -3,6 +3,7 @@ import editing { Draft }
 import text_search
 import unicode
 import widgets/combobox { MultiSelect, Option }
+import ../../share/direction { quoted }
 import ../../share/item { ItemId }
 import ../../share/timetable { Slot }
 import ../../src/weddings { Day }
@@ -50,6 +51,7 @@ pub view LinkPicker(
       form-part={edit @ids}
       form-problem={if @unpicked is not none { "Choose it from the list, or clear this field." }}
     >
+      view chip(option) { <bdi>{option.label}</bdi> }
       view row(option) {
         if offered.first_where(slot => id_in(option) == slot.item.id) is some(slot) {
           <SlotLine day={day} slot={slot}><small>"ends {clock(slot.end)}"</small></SlotLine>
@@ -58,7 +60,7 @@ pub view LinkPicker(
     </MultiSelect>
     if @left_behind is some(text) {
       <small class="warning">
-        "“{text}” was typed here earlier, but wasn't chosen from the list."
+        "{quoted(text)} was typed here earlier, but wasn't chosen from the list."
       </small>
     }
   </div>

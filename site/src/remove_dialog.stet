@@ -3,6 +3,7 @@
 import calls { Seen }
 import icons { Icon }
 import widgets/dialog
+import ../../share/direction { quoted }
 import ../../share/impact { Impact }
 import ../../share/item { Item, ItemId }
 import ../../share/sheet { Relink }
@@ -29,7 +30,7 @@ pub view RemoveDialog(day: Day, item: Item, on.remove: Seen<List<Relink>>, on.cl
   live planned = Timetable(day.sheet)
   live outcome = outcome_of(day, item.id)
   live decision = calls.deciding_on(@outcome.relinks())
-  live question: Text = "Remove “{item.title()}”?"
+  live question: Text = "Remove {quoted(item.title())}?"
 
   <dialog.AlertDialog class="remove-dialog" aria-label={@question} on.close={on.close()}>
     <h2>{@question}</h2>
@@ -51,6 +52,6 @@ pub view RemoveDialog(day: Day, item: Item, on.remove: Seen<List<Relink>>, on.cl
 }
 
 fn described(planned: Timetable, relink: Relink) -> Text {
-  followed = relink.follows.map(id => "“{planned.title_of(id)}”").join(" and ")
-  "“{planned.title_of(relink.id)}” will start after {followed}."
+  followed = relink.follows.map(id => quoted(planned.title_of(id))).join(" and ")
+  "{quoted(planned.title_of(relink.id))} will start after {followed}."
 }

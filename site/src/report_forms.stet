@@ -6,6 +6,7 @@ import icons { Icon }
 import locale
 import time
 import widgets/dialog
+import ../../share/direction { isolated }
 import ../../share/item { Item, ItemId, Lateness, Report }
 import ../../share/moment_entry { DayTime }
 import ../../src/items { Standing }
@@ -146,7 +147,7 @@ view DoneDialog(day: Day, item: Item, on.close) {
 
 view Heading(title: Str, item: Item) {
   <hgroup>
-    <h2>"{title}: {item.title()}"</h2>
+    <h2>"{title}: {isolated(item.title())}"</h2>
     if item.report is some(report) { <p>"This replaces “{mark(report)}”."</p> }
   </hgroup>
 }

@@ -7,6 +7,7 @@ import router
 import widgets/dialog
 import widgets/menus
 import widgets/toasts
+import ../../share/direction { isolated }
 import ../../src/invitations
 import ../../src/team { Teammate }
 import ../../src/weddings { Day }
@@ -36,7 +37,7 @@ pub view SeatCard(day: Day, seat: Teammate, code: Text?) {
       if @is_renaming {
         <RenameForm wedding_id={day.id} seat={seat} on.close={@is_renaming = false}/>
       } else {
-        <h2>{seat.name}</h2>
+        <h2><bdi>{seat.name}</bdi></h2>
       }
       if day.is_planner and not @is_renaming {
         <menus.Menu class="ghost icon" aria-label="More for {seat.name}">
@@ -47,7 +48,7 @@ pub view SeatCard(day: Day, seat: Teammate, code: Text?) {
               "Delete"
             </menus.MenuItem>
           } else if seat.holder is some(holder) and not @is_mine {
-            <menus.MenuItem on.click={vacate("Take {holder} off the team?")}>
+            <menus.MenuItem on.click={vacate("Take {isolated(holder)} off the team?")}>
               "Take off the team"
             </menus.MenuItem>
           }
@@ -55,7 +56,7 @@ pub view SeatCard(day: Day, seat: Teammate, code: Text?) {
       }
     </header>
     <p class="holder">
-      {seat.holder else "Not joined yet"}
+      {isolated(seat.holder else "Not joined yet")}
       if @is_mine { " (you)" }
       <span class="muted">" · {@task_count.with_noun("task", "tasks")}"</span>
     </p>

@@ -1,5 +1,6 @@
 small { display: block; color: var(--muted-foreground); font-weight: 400; white-space: pre-line }
 .what { display: block; max-width: 22rem }
+.what small, .run-sheet :global(.table-choices span) { unicode-bidi: plaintext }
 .what a { color: inherit; font-weight: 500; text-decoration: none }
 .what.fixed a { font: 700 1.1em var(--font-heading) }
 .when { display: inline-block; min-width: min(5.6em, 100%); text-align: start }

@@ -2,6 +2,7 @@
 import fields
 import icons { Icon }
 import extra/data_table { column }
+import ../../share/direction { isolated }
 import ../../share/item { ItemId }
 import ../../share/timetable { Slot, Timetable }
 import ../../src/weddings { Day }
@@ -31,7 +32,7 @@ fn Line.new(day: Day, planned: Timetable, slot: Slot) -> Line {
     title: item.title(),
     who: owner_name(day, item),
     place: item.place(),
-    after: Set.of(item.follows()).map(id => planned.title_of(id)).join(", "),
+    after: Set.of(item.follows()).map(id => isolated(planned.title_of(id))).join(", "),
     spare: if item.is_fixed() { none } else { slot.spare() },
     notes: item.notes(),
   }
@@ -53,7 +54,7 @@ view SheetScreen(wedding_id: Text) at "/weddings/{wedding_id}/sheet" in WeddingL
   live table =
     data_table.table(@lines, line => "{line.id}", @columns, default_sort: "start", is_paged: false)
 
-  <title>"Run sheet for {@day.details.couple}"</title>
+  <title>"Run sheet for {isolated(@day.details.couple)}"</title>
   <WeddingHeader day={@day}>
     <button class="primary" on.click={Window.print()}><Icon name={icons.printer}/>"Print"</button>
   </WeddingHeader>
@@ -63,6 +64,8 @@ view SheetScreen(wedding_id: Text) at "/weddings/{wedding_id}/sheet" in WeddingL
       view cell(line, field) {
         if field is "title" | "start" | "who" | "spare" and @planned.get(line.id) is some(slot) {
           <Cell day={@day} planned={@planned} original={@original} slot={slot} field={field}/>
+        } else if field == "place" and line.place != "" {
+          <bdi>{line.place}</bdi>
         } else {
           {@table.cell_text(line, field)}
         }
@@ -76,7 +79,7 @@ view Cell(day: Day, planned: Timetable, original: Timetable, slot: Slot, field: 
 
   match field {
     "title" => <span class="what" class.fixed={@item.is_fixed()}>
-      <a href="/weddings/{day.id}?item={@item.id}">{@item.title()}</a>
+      <a href="/weddings/{day.id}?item={@item.id}"><bdi>{@item.title()}</bdi></a>
       if not @item.notes().is_blank() { <small>{@item.notes()}</small> }
     </span>
     "start" => <span class="when">
@@ -84,11 +87,11 @@ view Cell(day: Day, planned: Timetable, original: Timetable, slot: Slot, field: 
       if planned_span(slot, original) is some(times) { <small>"planned {times}"</small> }
       <ReportMark item={@item}/>
     </span>
-    "who" => <span class="who seat-{hue(@item.owner)}">{owner_name(day, @item)}</span>
+    "who" => <span class="who seat-{hue(@item.owner)}"><bdi>{owner_name(day, @item)}</bdi></span>
     else => <span class="spare">
       <VerdictBadge slot={slot}/>
       if @item.can_be_pushed() and slot.deadline is some(deadline) {
-        <small>"for {planned.title_of(deadline.moment)}"</small>
+        <small>"for {isolated(planned.title_of(deadline.moment))}"</small>
       }
     </span>
   }

@@ -2,6 +2,7 @@
 import drafts
 import editing { Draft }
 import widgets/dialog
+import ../../share/direction { isolated }
 import ../../share/item { Item, ItemId, Task }
 import ../../share/timetable { Timetable }
 import ../../src/items
@@ -44,7 +45,7 @@ pub view TaskDialog(day: Day, saved: Item?, on.close) {
             "Whose task"
             <select value={edit @owner}>
               for seat in day.editable_seats {
-                <option value={seat}>{seat_name(day, seat)}</option>
+                <option value={seat}>{isolated(seat_name(day, seat))}</option>
               }
             </select>
           </label>
@@ -87,7 +88,7 @@ view TaskFields(day: Day, id: ItemId, draft_name: Str, edit task: Draft<Task?>) 
     <select value={edit @task.due_by}>
       <option value="">"No particular moment"</option>
       for slot in @others if slot.item.is_fixed() key slot.item.id {
-        <option value={slot.item.id}>"{slot.item.title()} ({clock(slot.start)})"</option>
+        <option value={slot.item.id}>"{isolated(slot.item.title())} ({clock(slot.start)})"</option>
       }
     </select>
   </label>

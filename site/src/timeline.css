@@ -28,7 +28,7 @@
 
 .name { grid-area: name; display: grid; line-height: 1.25 }
 .name > * { overflow: hidden; text-overflow: ellipsis; white-space: nowrap }
-.name strong { font-weight: 500 }
+.name strong { justify-self: start; max-width: 100%; font-weight: 500 }
 .name small { color: var(--ink) }
 .name :global(svg) { width: 0.9em; height: 0.9em; margin-inline-end: 0.2em }
 

@@ -1,5 +1,6 @@
 // The day as a chart, with a row for each task and fixed moment.
 import icons { Icon }
+import ../../share/direction { isolated }
 import ../../share/item { ItemId, is_named_link }
 import ../../share/timetable { Slot, Timetable }
 import ../../src/weddings { Day }
@@ -61,10 +62,10 @@ view TimelineRow(day: Day, slot: Slot, planned: Slot, scale: Scale, ...button) {
       {clock(slot.start)}
     </span>
     <span class="name">
-      <strong>{@item.title()}</strong>
+      <strong dir="auto">{@item.title()}</strong>
       <small>
         if @item.is_fixed() { <Icon name={icons.pin}/> }
-        {owner_name(day, @item)}
+        {isolated(owner_name(day, @item))}
         if not @item.is_fixed() and @item.owner == day.my_seat { " · you" }
       </small>
     </span>

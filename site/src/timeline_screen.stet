@@ -1,6 +1,7 @@
 // A wedding's main screen.
 import icons { Icon }
 import router
+import ../../share/direction { quoted }
 import ../../share/impact { Impact }
 import ../../share/item { Item, ItemId }
 import ../../share/timetable { Timetable }
@@ -99,12 +100,12 @@ fn can_run_over(item: Item) -> Bool { not item.is_done() and item.expected_minut
 
 pub view Headline(planned: Timetable, delay: Delay) {
   live missed =
-    planned.missed().map(slot => "“{slot.item.title()}” by {duration(slot.missed_by())}")
+    planned.missed().map(slot => "{quoted(slot.item.title())} by {duration(slot.missed_by())}")
 
   if delay.minutes > 0 {
     <p class="headline alert primary">
       <Icon name={icons.flask_conical}/>
-      "Trying “{planned.title_of(delay.item)}” {duration(delay.minutes)} late. The plan hasn't changed."
+      "Trying {quoted(planned.title_of(delay.item))} {duration(delay.minutes)} late. The plan hasn't changed."
     </p>
   } else if @missed.is_empty() {
     <p class="headline alert success">

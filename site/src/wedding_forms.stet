@@ -4,6 +4,7 @@ import drafts
 import editing { Draft }
 import router
 import widgets/dialog
+import ../../share/direction { isolated }
 import ../../share/wedding { Details }
 import ../../src/weddings
 import ./layout { Field }
@@ -49,7 +50,7 @@ pub view EditWeddingDialog(wedding_id: Text, details: Details, on.close) {
 
     detail = "Its run sheet is deleted for the whole team. This can't be undone."
     if await dialog.confirm(
-      "Delete the wedding of {details.couple}?",
+      "Delete the wedding of {isolated(details.couple)}?",
       detail: detail,
       accept: "Delete it",
       is_destructive: true,

@@ -3,6 +3,7 @@ import drafts
 import icons { Icon }
 import locale
 import router
+import ../../share/direction { isolated }
 import ../../src/account
 import ../../src/weddings { Day }
 import ./layout { Layout, TopBar }
@@ -47,11 +48,11 @@ pub view WeddingHeader(day: Day, children: view()) {
 
   <header>
     <hgroup>
-      <h1>{day.details.couple}</h1>
+      <h1><bdi>{day.details.couple}</bdi></h1>
       <p class="row">
         <span>
           {locale.date(day.details.date, style: :full)}
-          if not day.details.venue.is_blank() { " · {day.details.venue}" }
+          if not day.details.venue.is_blank() { " · {isolated(day.details.venue)}" }
         </span>
         if day.is_planner {
           <button class="link screen-only" on.click={@is_editing = true}>"Edit details"</button>
