@@ -1,12 +1,12 @@
 // Removing a task from a chain through the page, on the day that removal_calls.tests works out.
 import test_tabs { BrowserTab, css }
 import server/scenarios { TestClient, kill, start, wait }
-import ../../share/item { ItemId }
+import ../../share/item { ItemId, Title }
 import ../account { joined }
 import ../history
-import ../items { editing, new_task, reporting, sheet_of }
+import ../items { editing, new_task, reporting, seen_item, sheet_of }
 import ../main { play }
-import ../sample
+import ../sample { couple_portraits, first_added }
 import ../team { Crew, photographer }
 import ./removal_calls { drinks, family_photos, group_shot, photo_day, portraits, sunset }
 import ./reported_times { panel }
@@ -243,5 +243,57 @@ test "in the sample wedding, the planner removes the speeches" with test_tabs {
       "Band · 18:30–19:05",
       "This can run 55 min late, until 20:00, before “First dance” is missed.",
     ]
+  })
+}
+
+// Couple portraits already follows it.
+fn add_after_family_photos(planner: TestClient, id: Str, title: Title) {
+  task = new_task(title, 5, [sample.family_photos])
+  _ = planner.send(Server.items.add_task(id, photographer, task))
+}
+
+test "a follower's new notes don't stop a removal, but a third follower does" with test_tabs {
+  play(() => {
+    pia = joined("pia")
+    id = pia.send(Server.sample.load())
+    add_after_family_photos(pia, id, "Confetti")
+    tab = press_remove(pia, id, sample.family_photos)
+    _ = pia.send(editing(pia, id, couple_portraits, task => { task.notes = "By the lake" }))
+    has_third = each(false, true)
+    if has_third { add_after_family_photos(pia, id, "Rings") }
+    wait(2s)
+    before = sheet_of(pia, id)
+    tab.click("Remove it")
+
+    if has_third {
+      expect sheet_of(pia, id) == before
+      expect tab.has_text(css("body"), "this has changed since you opened it")
+    } else {
+      expect panel(pia, id, couple_portraits)[0] == "Photographer · 14:40–15:20"
+      expect panel(pia, id, first_added)[0] == "Photographer · 14:40–14:45"
+      expect seen_item(pia, id, couple_portraits).value.notes() == "By the lake"
+    }
+  })
+}
+
+test "a report stops a removal only if it comes while the confirmation is open" with test_tabs {
+  play(() => {
+    pia = joined("pia")
+    id = pia.send(Server.sample.load())
+    tab = pia.open_tab("/weddings/{id}?item={speeches}")
+    is_open = each(false, true)
+    if is_open { tab.click("Remove") }
+    pia.send(reporting(pia, id, speeches, :late(5)))
+    wait(1m)
+    expect tab.texts(css(".item-panel .report-mark")) == ["5 min late"]
+    if not is_open { tab.click("Remove") }
+    tab.click("Remove it")
+
+    if is_open {
+      expect sheet_of(pia, id).get(speeches) is not none
+      expect tab.has_text(css("body"), "this has changed since you opened it")
+    } else {
+      expect panel(pia, id, clear_the_floor)[0] == "Caterer · 18:05–18:30 · Barn"
+    }
   })
 }
