@@ -5,6 +5,37 @@ import ./sheet { Sheet, is_carried_over }
 import ./timetable { Slot, Timetable, are_slots, ends_in, slots_of }
 import ./timing { are_ends, is_start, length, no_delay }
 
+// Whether `follower` would be relinked, and would then start after `link`.
+spec fn would_follow(sheet: Sheet, removed: Item, follower: ItemId, link: ItemId) -> Bool {
+  any item in sheet.items {
+    item.id == follower
+      and item.plan is :task(task)
+      and task.follows.has(removed.id)
+      and ((task.follows.has(link) and link != removed.id) or removed.follows().has(link))
+  }
+}
+
+// The server compares the relinks of the sheet that a confirmation `showed` with those of the one
+// that's `saved`. They're equal if the same tasks would follow the same things, whatever else
+// differs.
+pub proof fn same_relinking_is_up_to_date(
+  removed: Item,
+  showed: Sheet,
+  showed_after: Sheet,
+  saved: Sheet,
+  saved_after: Sheet,
+) {
+  require showed.items.has(removed) and showed.closes_gap(removed, showed_after)
+  require saved.items.has(removed) and saved.closes_gap(removed, saved_after)
+  require every follower: ItemId {
+    every link: ItemId {
+      would_follow(showed, removed, follower, link) == would_follow(saved, removed, follower, link)
+    }
+  }
+
+  claim showed_after.relinks_since(showed) == saved_after.relinks_since(saved)
+}
+
 pub proof fn nothing_starts_later(
   was: Sheet,
   removed: Item,

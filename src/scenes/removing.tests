@@ -4,11 +4,11 @@ import server/scenarios { TestClient, kill, start, wait }
 import ../../share/item { ItemId, Title }
 import ../account { joined }
 import ../history
-import ../items { editing, new_task, reporting, seen_item, sheet_of }
+import ../items { editing, new_task, reporting, seen_item, sheet_of, taking_back }
 import ../main { play }
 import ../sample { couple_portraits, first_added }
-import ../team { Crew, photographer }
-import ./removal_calls { drinks, family_photos, group_shot, photo_day, portraits, sunset }
+import ../team { Crew, caterer, photographer }
+import ./removal_calls { ceremony, drinks, family_photos, group_shot, photo_day, portraits, sunset }
 import ./reported_times { panel }
 
 with scenarios
@@ -225,6 +225,89 @@ test "a refusal is shown even if its panel is closed before it comes" with test_
     _ = cal.send(editing(cal, id, drinks, task => { task.follows = [group_shot] }))
     wait(6s)
     expect tab.has_text(css("body"), "Its link has to be taken off “Drinks” first.")
+  })
+}
+
+// What another tab may do, once Confetti follows Group shot, and Portraits also follows Drinks and
+// Sunset.
+table Meanwhile     | alters_the_removal: Bool {
+  follower_notes    | false
+  follower_late     | false
+  links_reordered   | false
+  link_it_would_get | false
+  other_link_edited | false
+  earlier_edited    | false
+  unrelated_added   | false
+  late_and_back     | false
+  follower_and_back | false
+  task_notes        | true
+  task_late         | true
+  task_link_added   | true
+  link_added        | true
+  link_dropped      | true
+  follower_left     | true
+}
+
+fn relink(client: TestClient, id: Str, item: ItemId, links: List<ItemId>) {
+  _ = client.send(editing(client, id, item, task => { task.follows = links }))
+}
+
+fn add_notes(client: TestClient, id: Str, item: ItemId) {
+  _ = client.send(editing(client, id, item, task => { task.notes = "By the lake" }))
+}
+
+fn act(everyone: Crew, meanwhile: Meanwhile) {
+  Crew { id, cal, flo, .. } = everyone
+  match meanwhile {
+    :follower_notes => add_notes(flo, id, portraits)
+    :follower_late => flo.send(reporting(flo, id, portraits, :late(5)))
+    :links_reordered => relink(flo, id, portraits, [sunset, group_shot, drinks])
+    :link_it_would_get => relink(flo, id, portraits, [family_photos, group_shot, drinks, sunset])
+    :other_link_edited => add_notes(cal, id, drinks)
+    :earlier_edited => add_notes(flo, id, family_photos)
+    :unrelated_added =>
+      _ = cal.send(Server.items.add_task(id, caterer, new_task("Tea", 5, [drinks])))
+    :late_and_back => {
+      flo.send(reporting(flo, id, group_shot, :late(5)))
+      wait(2s)
+      flo.send(taking_back(flo, id, group_shot))
+    }
+    :follower_and_back => {
+      relink(flo, id, portraits, [drinks])
+      wait(2s)
+      relink(flo, id, portraits, [group_shot, drinks, sunset])
+    }
+    :task_notes => add_notes(flo, id, group_shot)
+    :task_late => flo.send(reporting(flo, id, group_shot, :late(5)))
+    :task_link_added => relink(flo, id, group_shot, [family_photos, ceremony])
+    :link_added => relink(flo, id, portraits, [group_shot, drinks, sunset, ceremony])
+    :link_dropped => relink(flo, id, portraits, [group_shot, drinks])
+    :follower_left => relink(flo, id, portraits, [drinks, sunset])
+  }
+}
+
+test "a removal is refused just if its task or relinking isn't what its confirmation opened with"
+    with test_tabs {
+  set_time_limit(3m)
+  play(() => {
+    everyone = photo_day()
+    Crew { id, flo, .. } = everyone
+    _ = flo.send(editing(flo, id, portraits, task => {
+      task.follows = [group_shot, drinks, sunset]
+      task.due_by = none
+    }))
+
+    _ = flo.send(Server.items.add_task(id, photographer, new_task("Confetti", 5, [group_shot])))
+    (meanwhile, is_open) = (each(Meanwhile.all), each(false, true))
+    tab = flo.open_tab("/weddings/{id}?item={group_shot}")
+    if is_open { tab.click("Remove") }
+    act(everyone, meanwhile)
+    wait(2s)
+    if not is_open { tab.click("Remove") }
+    tab.click("Remove it")
+
+    is_refused = sheet_of(flo, id).get(group_shot) is not none
+    expect is_refused == (is_open and meanwhile.alters_the_removal)
   })
 }
 
