@@ -43,11 +43,12 @@ Removals:
 20. Removing a task never makes anything start later.
 21. If one task had to wait for another, directly or through a chain of tasks, it still does once a third is removed.
 22. A removal is saved whole, or not at all.
+23. A removal whose task and relinking are what its confirmation showed is never refused as out of date.
 
 Forms:
 
-23. A form never drops a link that I typed without telling me.
-24. A fixed moment is only ever saved at a time and day that one person entered together.
+24. A form never drops a link that I typed without telling me.
+25. A fixed moment is only ever saved at a time and day that one person entered together.
 
 ## Other rules
 - Anyone with an account can start a wedding, and is then its planner, who can have tasks too.
@@ -94,7 +95,7 @@ Forms:
 - The removed task's "Must be over by" goes with it, so earlier work can lose that deadline.
 - A fixed moment can't be removed while anything names it. A task can't be removed while a moment names it, or a task that's done or that the person may not edit follows it. The refusal names all of those, and nothing is relinked. The day's end doesn't name what it waits for only by ending the day.
 - The confirmation names each task that will be relinked and all that it will start after, and shows the work that will move. If the removal will be refused, it gives the reason instead.
-- A removal is refused if its item, or the relinking, isn't what the confirmation showed. Other changes in between don't matter, even if they alter the times.
+- A removal is refused if its item, or the relinking, isn't what the confirmation showed when it opened. The item includes its report, and the relinking is which tasks would follow what, in any order. Other changes don't matter, even if they alter the times, and nor does one that came before the confirmation or has been undone.
 - A removal's one entry in Changes names the relinked tasks, whether or not they moved.
 
 ## Other rules about reports

@@ -1,7 +1,7 @@
 // Proves that a removal holds nobody up, and breaks no chain. `Sheet.without` claims `closes_gap`
 // of each sheet that it returns. Nothing here is run.
 import ./item { Item, ItemId, precedes }
-import ./sheet { Sheet, is_carried_over }
+import ./sheet { Relink, Sheet, has_link, is_carried_over, is_same_relinking }
 import ./timetable { Slot, Timetable, are_slots, ends_in, slots_of }
 import ./timing { are_ends, is_start, length, no_delay }
 
@@ -15,9 +15,8 @@ spec fn would_follow(sheet: Sheet, removed: Item, follower: ItemId, link: ItemId
   }
 }
 
-// The server compares the relinks of the sheet that a confirmation `showed` with those of the one
-// that's `saved`. They're equal if the same tasks would follow the same things, whatever else
-// differs.
+// The page and the server compare the relinks of the sheet that a confirmation `showed` with those
+// of the one that's `saved`. They pass just if the same tasks would follow the same things.
 pub proof fn same_relinking_is_up_to_date(
   removed: Item,
   showed: Sheet,
@@ -25,15 +24,95 @@ pub proof fn same_relinking_is_up_to_date(
   saved: Sheet,
   saved_after: Sheet,
 ) {
-  require showed.items.has(removed) and showed.closes_gap(removed, showed_after)
-  require saved.items.has(removed) and saved.closes_gap(removed, saved_after)
-  require every follower: ItemId {
+  spec shown = showed_after.relinks_since(showed)
+  spec current = saved_after.relinks_since(saved)
+  spec is_alike = every follower: ItemId {
     every link: ItemId {
       would_follow(showed, removed, follower, link) == would_follow(saved, removed, follower, link)
     }
   }
 
-  claim showed_after.relinks_since(showed) == saved_after.relinks_since(saved)
+  require showed.items.has(removed) and showed.closes_gap(removed, showed_after)
+  require saved.items.has(removed) and saved.closes_gap(removed, saved_after)
+
+  claim if is_alike { is_same_relinking(shown, current) }
+  claim if is_same_relinking(shown, current) { is_alike }
+
+  relinks_are_listed(showed, removed, showed_after)
+  relinks_are_listed(saved, removed, saved_after)
+  prove every follower: ItemId {
+    every link: ItemId {
+      would_follow(showed, removed, follower, link) == has_link(shown, follower, link)
+        and would_follow(saved, removed, follower, link) == has_link(current, follower, link)
+    }
+  }
+
+  if is_alike {
+    prove every relink in shown {
+      any twin in current { is_part_of(relink, twin) }
+    } by {
+      has_a_twin(removed, saved, saved_after, relink)
+    }
+
+    prove every relink in current {
+      any twin in shown { is_part_of(relink, twin) }
+    } by {
+      has_a_twin(removed, showed, showed_after, relink)
+    }
+  }
+}
+
+spec fn is_part_of(relink: Relink, twin: Relink) -> Bool {
+  twin.id == relink.id and every id in relink.follows { twin.follows.has(id) }
+}
+
+proof fn has_a_twin(removed: Item, other: Sheet, other_after: Sheet, relink: Relink) {
+  require other.items.has(removed) and other.closes_gap(removed, other_after)
+  require relink.follows.size > 0
+  require every link in relink.follows { would_follow(other, removed, relink.id, link) }
+  claim any twin in other_after.relinks_since(other) { is_part_of(relink, twin) }
+
+  relinks_are_listed(other, removed, other_after)
+  prove would_follow(other, removed, relink.id, relink.follows[0])
+  twin = other_after.relinks_since(other).first_where(it => it.id == relink.id) else never
+  prove is_part_of(relink, twin)
+}
+
+proof fn relinks_are_listed(was: Sheet, removed: Item, now: Sheet) {
+  spec relinks = now.relinks_since(was)
+
+  require was.items.has(removed) and was.closes_gap(removed, now)
+
+  claim every relink in relinks {
+    relink.follows.size > 0 and every link: ItemId {
+      relink.follows.has(link) == would_follow(was, removed, relink.id, link)
+    }
+  }
+
+  claim every item in was.items {
+    if item.plan is :task(task) and task.follows.has(removed.id) {
+      any relink in relinks { relink.id == item.id }
+    }
+  }
+
+  prove every item in now.items {
+    was.items.has(item) or every link: ItemId {
+      item.follows().has(link) == would_follow(was, removed, item.id, link)
+    }
+  } by {
+    if not was.items.has(item) { follows_as_foreseen(was, removed, now, item) }
+  }
+}
+
+proof fn follows_as_foreseen(was: Sheet, removed: Item, now: Sheet, item: Item) {
+  require was.closes_gap(removed, now) and now.items.has(item) and not was.items.has(item)
+  claim item.follows().size > 0 and every link: ItemId {
+    item.follows().has(link) == would_follow(was, removed, item.id, link)
+  }
+
+  before = was.items.first_where(other => other.id == item.id) else never
+  prove is_carried_over(before, item, removed)
+  prove before.plan is :task(task) and task.follows.has(removed.id)
 }
 
 pub proof fn nothing_starts_later(

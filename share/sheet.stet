@@ -277,6 +277,32 @@ pub fn Sheet.relinks_since(self, was: Sheet) -> List<Relink> {
     .map(item => Relink { id: item.id, follows: item.follows() })
 }
 
+pub spec fn has_link(relinks: [Relink], follower: ItemId, link: ItemId) -> Bool {
+  any relink in relinks { relink.id == follower and relink.follows.has(link) }
+}
+
+// Whether the same tasks would follow the same things. Order doesn't count, since any edit can
+// reorder a sheet.
+pub fn is_same_relinking(first: [Relink], second: [Relink]) -> Bool {
+  is_within(first, second) and is_within(second, first)
+}
+
+fn is_within(part: [Relink], whole: [Relink]) -> Bool {
+  claim if result {
+    every follower: ItemId {
+      every link: ItemId {
+        if has_link(part, follower, link) { has_link(whole, follower, link) }
+      }
+    }
+  }
+
+  part.all(
+    relink => whole.any(
+      other => other.id == relink.id and relink.follows.all(id => other.follows.has(id))
+    )
+  )
+}
+
 // Returns the sheet with `report` in place of any that the item had. None takes that back.
 pub fn Sheet.with_report(self, id: ItemId, report: Report?) -> Sheet fails Refusal {
   claim if succeeds {

@@ -8,7 +8,7 @@ import ../share/change { Change, Verb }
 import ../share/impact { Impact }
 import ../share/item { FixedMoment, Item, ItemId, Report, Task }
 import ../share/moment_entry { MomentEntry }
-import ../share/sheet { Refusal, Relink, Sheet }
+import ../share/sheet { Refusal, Relink, Sheet, is_same_relinking }
 import ../share/timetable { Timetable }
 import ../share/wedding { SeatId, planner_seat }
 import ./access { Member }
@@ -104,7 +104,7 @@ fn take_off(
       and was.get(seen.value.id) is some(removed)
       and db.saved_sheet(member.wedding_id()) is some(now)
       and was.closes_gap(removed, now)
-      and now.relinks_since(was) == relinks.value
+      and is_same_relinking(now.relinks_since(was), relinks.value)
       and every item in now.items { item.id != seen.value.id }
   }
 
@@ -112,10 +112,14 @@ fn take_off(
   seen.check_unchanged(saved)
   current = member.sheet(db)
   changed = member.without(db, current, saved.id) catch refusal { fail explained(refusal) }
-  relinks.check_unchanged(
-    changed.relinks_since(current),
-    message: "The tasks that follow it have changed since your screen showed them. Try again.",
-  )
+  relinking = changed.relinks_since(current)
+  if not is_same_relinking(relinking, relinks.value) {
+    relinks.check_unchanged(
+      relinking,
+      message: "The tasks that follow it have changed since your screen showed them. Try again.",
+    )
+  }
+
   proof removal_keeps_the_rules(db, member, current, saved, changed)
   save(edit db, edit tx, member, changed, :removed, saved)
 }

@@ -4,7 +4,7 @@ import calls { Edit, Seen }
 import server/backend { Tx, User }
 import ../share/item { FixedMoment, Item, ItemId, Report, Task }
 import ../share/moment_entry { MomentEntry }
-import ../share/sheet { Relink, Sheet }
+import ../share/sheet { Relink, Sheet, is_same_relinking }
 import ../share/wedding { SeatId, planner_seat }
 import ./access
 import ./items { Standing }
@@ -79,14 +79,14 @@ pub fn valid_removal_is_accepted(
   member = access.member(db, user, wedding_id) catch _ { return true }
   sheet = member.sheet(db) catch _ { return true }
   saved = sheet.get(seen.value.id) else return true
-  seen.check_unchanged(saved) catch _ { return true }
+  if seen.value != saved { return true }
   if not db.may_change(user.id, wedding_id, saved) { return true }
   _ = sheet.without(saved.id, other => db.may_change(user.id, wedding_id, other)) catch _ {
     return true
   }
 
   changed = member.without(db, sheet, saved.id) catch _ { return false }
-  relinks.check_unchanged(changed.relinks_since(sheet)) catch _ { return true }
+  if not is_same_relinking(changed.relinks_since(sheet), relinks.value) { return true }
 
   items.remove(user, edit db, edit tx, wedding_id, seen, relinks) catch _ { return false }
   true
@@ -166,7 +166,7 @@ pub fn accepted_removal_is_saved(
       and was.get(seen.value.id) is some(removed)
       and db.saved_sheet(wedding_id) is some(now)
       and was.closes_gap(removed, now)
-      and now.relinks_since(was) == relinks.value
+      and is_same_relinking(now.relinks_since(was), relinks.value)
       and every item in now.items { item.id != seen.value.id }
   )
 }

@@ -2,11 +2,10 @@
 import calls { Seen }
 import icons { Icon }
 import ../../share/item { Item }
-import ../../share/sheet { Relink }
 import ../../src/items
 import ../../src/weddings { Day }
 import ./moment_form { MomentDialog }
-import ./remove_dialog { RemoveDialog }
+import ./remove_dialog { Removal, RemoveDialog }
 import ./task_form { TaskDialog }
 
 type Adding = nothing | task | moment
@@ -36,13 +35,14 @@ pub view AddButtons(day: Day) {
 pub view ChangeButtons(day: Day, item: Item) {
   var is_editing = false
   var is_removing = false
-  live decision = calls.deciding_on(item)
 
-  action remove(relinks: Seen<List<Relink>>) {
+  action remove(removal: Removal) {
     skip if running
 
     @is_removing = false
-    await Server.items.remove(day.id, @decision.seen, relinks)
+
+    // allow(unchecked-edit): the dialog has checked that it's what it opened with.
+    await Server.items.remove(day.id, Seen.of(removal.item), Seen.of(removal.relinks))
   }
 
   if day.editable_seats.has(item.owner) {
@@ -52,7 +52,13 @@ pub view ChangeButtons(day: Day, item: Item) {
     </div>
   }
   if @is_removing {
-    <RemoveDialog day={day} item={item} on.remove={remove(value)} on.close={@is_removing = false}/>
+    <RemoveDialog
+      key={item.id}
+      day={day}
+      item={item}
+      on.remove={remove(value)}
+      on.close={@is_removing = false}
+    />
   }
   if @is_editing and item.is_fixed() {
     <MomentDialog day={day} saved={copy item} on.close={@is_editing = false}/>

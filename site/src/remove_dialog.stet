@@ -1,12 +1,12 @@
 // Asks before an item is removed, and shows what that would do to the day. The server still
 // decides.
-import calls { Seen }
+import calls
 import icons { Icon }
 import widgets/dialog
 import ../../share/direction { quoted }
 import ../../share/impact { Impact }
 import ../../share/item { Item, ItemId }
-import ../../share/sheet { Relink }
+import ../../share/sheet { Relink, is_same_relinking }
 import ../../share/timetable { Timetable }
 import ../../src/weddings { Day }
 import ./delay_trial { ImpactReport }
@@ -26,11 +26,29 @@ fn outcome_of(day: Day, id: ItemId) -> Outcome {
   :goes(changed.relinks_since(day.sheet), impact)
 }
 
-pub view RemoveDialog(day: Day, item: Item, on.remove: Seen<List<Relink>>, on.close) {
+// All that the person agrees to. The times may change meanwhile.
+pub data Removal { item: Item, relinks: List<Relink> }
+
+fn Removal.is_same_as(self, other: Removal) -> Bool {
+  @item == other.item and is_same_relinking(@relinks, other.relinks)
+}
+
+pub view RemoveDialog(day: Day, item: Item, on.remove: Removal, on.close) {
   live planned = Timetable(day.sheet)
   live outcome = outcome_of(day, item.id)
-  live decision = calls.deciding_on(@outcome.relinks())
+  live removal = Removal { item, relinks: @outcome.relinks() }
   live question: Text = "Remove {quoted(item.title())}?"
+
+  // `calls.deciding_on` would also stop the press after a reordering, or a change that was undone.
+  var opened_with = @removal
+
+  fn confirm() {
+    if @removal.is_same_as(@opened_with) { return on.remove(@removal) }
+    on.close()
+    fail calls.invalid(
+      "That wasn't saved, because this has changed since you opened it. Please check it and try again."
+    )
+  }
 
   <dialog.AlertDialog class="remove-dialog" aria-label={@question} on.close={on.close()}>
     <h2>{@question}</h2>
@@ -46,7 +64,7 @@ pub view RemoveDialog(day: Day, item: Item, on.remove: Seen<List<Relink>>, on.cl
     </section>
     <footer>
       <button autofocus on.click={on.close()}>"Cancel"</button>
-      <button class="danger" on.click={on.remove(@decision.seen)}>"Remove it"</button>
+      <button class="danger" on.click={confirm()}>"Remove it"</button>
     </footer>
   </dialog.AlertDialog>
 }

@@ -196,6 +196,22 @@ test "a change that leaves the relinking as it was doesn't stop a removal, and i
   })
 }
 
+test "a removal that's on its way isn't refused for the order of its tasks or their links" {
+  play(() => {
+    Crew { id, flo, .. } = photo_day()
+    _ = flo.send(editing(flo, id, portraits, task => task.follows.push(drinks)))
+    confetti = new_task("Confetti", 5, [group_shot])
+    _ = flo.send(Server.items.add_task(id, photographer, confetti))
+    removal = removing(flo, id, group_shot)
+    _ = flo.send(editing(flo, id, portraits, task => {
+      task.follows = [family_photos, drinks, group_shot]
+    }))
+
+    flo.send(removal)
+    expect links_of(flo, id, portraits) == [family_photos, drinks]
+  })
+}
+
 test "of two neighbors that are removed at once, one goes and the chain stays whole" {
   play(() => {
     Crew { id, flo, .. } = photo_day()
