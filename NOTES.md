@@ -1,8 +1,7 @@
 # Notes
 
 ## Open questions
-- Should Remove relink another supplier's task? The ticket on removing from a chain makes no exception, but the brief and rule 11 say that suppliers edit only their own tasks. The rule was kept, so that removal is refused, even for the planner while someone holds that seat.
-- Should Remove relink a task that's done? That ticket only speaks of one that's running late, and a done item can't be edited. So that removal is refused until the report is taken back.
+None.
 
 ## Rules that always hold
 The timetable:
@@ -93,7 +92,7 @@ Forms:
 ## Other rules about removals
 - Removing a task relinks each task that followed it. That one keeps its other links, and after them gains everything that the removed one followed, each once. The rest of it stays as it was, a late report included.
 - The removed task's "Must be over by" goes with it, so earlier work can lose that deadline.
-- A fixed moment can't be removed while anything names it. A task can't be removed while a moment names it, or a task that's done or that the person may not edit follows it. The refusal names all of those, and nothing is relinked. The day's end doesn't name what it waits for only by ending the day.
+- A fixed moment can't be removed while anything names it. A task can't be removed while a moment names it, or a task that's done or that the person may not edit follows it. So Remove never relinks a done task, or one in a seat that someone else holds, even for the planner. The refusal names all of those, and nothing is relinked. The day's end doesn't name what it waits for only by ending the day.
 - The confirmation names each task that will be relinked and all that it will start after, and shows the work that will move. If the removal will be refused, it gives the reason instead.
 - A removal is refused if its item, or the relinking, isn't what the confirmation showed when it opened. The item includes its report, and the relinking is which tasks would follow what, in any order. Other changes don't matter, even if they alter the times, and nor does one that came before the confirmation or has been undone.
 - A removal's one entry in Changes names the relinked tasks, whether or not they moved.

@@ -1,4 +1,5 @@
 # Reviews
+All five bugs below have been fixed, and the owner has settled every question as built. NOTES.md has today's rules.
 
 ## 2027-01-08, second review, of commit fa648fd
 Three more bugs, all in the page. The first two can hide a missed moment. The code is the same as in the review below, so its bugs and questions are still open.
