@@ -121,6 +121,14 @@ def check_every_screen(tab, names, people, log_path):
     visit(day, ".panel")
     check("main", "hasn't been saved")
 
+    # The form quotes a title that someone else has saved meanwhile. That sentence is Stet's, so it
+    # can be given marks around the title, but a stray one can't be taken out of it.
+    visit(f"{day}?item=9", ".item-panel")
+    press(".item-panel button", "Edit", "dialog")
+    tab.type("dialog input", names[0])
+    edit_task(wedding, 9, title=names[1].replace("\u2069", ""))
+    press("dialog button", "Save", ".field-error")
+
     visit(f"{day}/day?whose=everyone", "article")
     visit(f"{day}/changes", ".history")
     press("summary", "", "details[open]")
