@@ -1,7 +1,7 @@
 # Notes
 
 ## Open questions
-None.
+- Should a change that's made and undone while Remove's confirmation is open refuse the removal? The ticket on the five faults refuses one if its task changes meanwhile, but never if the task and its relinking are what the confirmation showed. Rule 23 was kept, so it goes through.
 
 ## Rules that always hold
 The timetable:
