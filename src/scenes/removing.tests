@@ -6,7 +6,7 @@ import ../account { joined }
 import ../history
 import ../items { editing, new_task, reporting, seen_item, sheet_of, taking_back }
 import ../main { play }
-import ../sample { couple_portraits, first_added }
+import ../sample { clear_the_floor, couple_portraits, first_added, sound_check, speeches }
 import ../team { Crew, caterer, photographer }
 import ./removal_calls { ceremony, drinks, family_photos, group_shot, photo_day, portraits, sunset }
 import ./reported_times { panel }
@@ -310,10 +310,6 @@ test "a removal is refused just if its task or relinking isn't what its confirma
     expect is_refused == (is_open and meanwhile.alters_the_removal)
   })
 }
-
-const speeches: ItemId = 14
-const clear_the_floor: ItemId = 15
-const sound_check: ItemId = 16
 
 test "in the sample wedding, the planner removes the speeches" with test_tabs {
   play(() => {

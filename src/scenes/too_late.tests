@@ -83,11 +83,11 @@ test "a trial that pushes nothing is only green if it's in time" with test_tabs 
 
 test "a trial is too late even while the next task waits for something later" with test_tabs {
   play(() => {
-    (pia, sample_arch, sample_tables) = (joined("pia"), 5, 6)
+    pia = joined("pia")
     id = pia.send(Server.sample.load())
-    _ = pia.send(editing(pia, id, sample_arch, task => { task.minutes = 190 }))
-    expect messages(trial(pia, id, sample_tables, 60)) == ["No other work moves."]
-    tab = trial(pia, id, sample_tables, 70)
+    _ = pia.send(editing(pia, id, sample.arch, task => { task.minutes = 190 }))
+    expect messages(trial(pia, id, sample.tables, 60)) == ["No other work moves."]
+    tab = trial(pia, id, sample.tables, 70)
     expect messages(tab) == [behind_the_arch("10 min")]
     expect tab.count(css(".impact .slot-line")) == 0
   })
