@@ -2,9 +2,9 @@
 // can be saved.
 import bytes { Bytes, InStore }
 import json { Json }
-import ./direction
 import ./item { Item, ItemId, Report, Task, max_items }
 import ./order { is_in_order, is_loop }
+import ./refusal { Refusal }
 import ./sheet_v1 { SheetV1 }
 
 pub data Sheet { items: List<Item> = [], next_id: ItemId = 1 }
@@ -41,17 +41,6 @@ pub fn links_resolve(item: Item, items: [Item]) -> Bool {
 
   item.named_ids().all(id => items.any(other => other.id == id))
 }
-
-// Each item in a `circular` list waits for the next, and the last for the first. A fixed moment
-// is `named_by` what stops its removal, and a task's removal lists what it `cant_relink`.
-pub type Refusal =
-  | circular(List<Item>)
-  | broken_link
-  | full
-  | named_by(List<Item>)
-  | cant_relink(List<Item>)
-  | done
-  | before_start
 
 pub fn Sheet.get(self, id: ItemId) -> Item? {
   claim every item in @items { (item.id == id) == (result == item) }
@@ -176,7 +165,7 @@ pub fn Sheet.without(self, id: ItemId, may_change: fn(Item) -> Bool) -> Sheet fa
     if @is_done(id) {
       refusal is :done
     } else {
-      refusal is :named_by(listed) | :cant_relink(listed) and every item: Item {
+      refusal is :in_the_way(target, listed) and @get(id) == target and every item: Item {
         listed.has(item) == (@items.has(item) and @is_in_the_way(item, id, may_change(item)))
       }
     }
@@ -191,11 +180,13 @@ pub fn Sheet.without(self, id: ItemId, may_change: fn(Item) -> Bool) -> Sheet fa
   removed = @get(id) else return self
   if removed.is_done() { fail Refusal.done }
   naming = @items.filter(item => item.named_ids().has(id))
-  if removed.is_fixed() and not naming.is_empty() { fail Refusal.named_by(naming) }
-  stuck =
-    naming.filter(item => not (item.can_be_pushed() and item.due_by() != id and may_change(item)))
-  if not stuck.is_empty() { fail Refusal.cant_relink(stuck) }
+  in_the_way = naming.filter(item => not (can_relink(item, removed) and may_change(item)))
+  if not in_the_way.is_empty() { fail Refusal.in_the_way(removed, in_the_way) }
   @with_gap_closed(removed)
+}
+
+fn can_relink(item: Item, removed: Item) -> Bool {
+  not removed.is_fixed() and item.can_be_pushed() and item.due_by() != removed.id
 }
 
 fn Sheet.with_gap_closed(self, removed: Item) -> Sheet {
@@ -337,41 +328,3 @@ pub fn Sheet.without_reports(self) -> Sheet {
 
   Sheet { items: @items.map(item => Item { ..item, report: none }), next_id: @next_id }
 }
-
-pub fn Refusal.message(self) -> Text {
-  match self {
-    :circular(items) => loop_message(items.map(quoted))
-    :broken_link => "Something that this links to is no longer on the run sheet. Choose again."
-    :full => "A run sheet can have up to {max_items} tasks and fixed moments."
-    :named_by(items) => unlink_message(items)
-    :cant_relink(items) => unlink_message(items) + why_not_relinked(items)
-    :done => "Take back its report first."
-    :before_start => "A fixed moment can't be done before its start."
-  }
-}
-
-fn unlink_message(items: [Item]) -> Text {
-  names = items.map(quoted).join(", ")
-  "This can't be removed yet. Its link has to be taken off {names} first."
-}
-
-fn why_not_relinked(items: [Item]) -> Text {
-  var reasons = ""
-  if items.any(item => item.can_be_pushed()) {
-    reasons.add(" You can't relink someone else's task.")
-  }
-
-  if items.any(item => item.is_done_task()) {
-    reasons.add(" A done task can't be relinked until its report is taken back.")
-  }
-
-  reasons
-}
-
-fn loop_message(names: [Text]) -> Text {
-  [first, _, ..] = names else return "That would make a loop, since nothing can wait for itself."
-  chain = names[1..].join(", which waits for ")
-  "That would make a loop: {first} waits for {chain}, which waits for {first}."
-}
-
-fn quoted(item: Item) -> Text { direction.quoted(item.title()) }

@@ -32,9 +32,11 @@ expect chain().with_item(task(5, 5, [9])) fails Refusal.broken_link
 expect chain().with_item(task(5, 5, [1], due_by: each(2, 9))) fails Refusal.broken_link
 
 test "a moment can't be removed while something names it, and an id isn't used again" {
-  expect chain().without(1, _ => true) fails refusal and refusal == :named_by([task(2, 5, [1])])
+  expect chain().without(1, _ => true) fails refusal
+    and refusal == :in_the_way(moment(1, "09:00"), [task(2, 5, [1])])
+    and refusal.message() == "This can't be removed yet. Its link has to be taken off “T2” first."
   due = chain().with_item(moment(5, "14:00")).with_item(task(4, 5, [3], due_by: 5))
-  expect due.without(5, _ => true) fails Refusal.named_by(_)
+  expect due.without(5, _ => true) fails Refusal.in_the_way(removed, _) and removed.is_fixed()
   expect chain().without(4, _ => true).next_id == 5
 }
 
@@ -90,6 +92,6 @@ test "a done item isn't edited or removed, and its links still count" {
   expect reported.with_item(task(3, 10, [2])) fails Refusal.done
   expect reported.without(3, _ => true) fails Refusal.done
   expect reported.with_item(task(2, 5, [3])) fails Refusal.circular(_)
-  expect reported.without(2, _ => true) fails Refusal.cant_relink(_)
+  expect reported.without(2, _ => true) fails Refusal.in_the_way(removed, _) and removed.id == 2
   expect chain().with_report(4, :late(5)).without(4, _ => true).items.size == 3
 }

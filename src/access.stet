@@ -5,7 +5,8 @@ import server/backend { User }
 import server/private_rows { Private, Reader }
 import ../share/change { Change }
 import ../share/item { Item, ItemId }
-import ../share/sheet { Refusal, Sheet }
+import ../share/refusal { Refusal }
+import ../share/sheet { Sheet }
 import ../share/wedding { Details, SeatId, planner_seat }
 import ./account
 import ./history_rules { EntryKey, is_truthful }

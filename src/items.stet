@@ -8,7 +8,8 @@ import ../share/change { Change, Verb }
 import ../share/impact { Impact }
 import ../share/item { FixedMoment, Item, ItemId, Report, Task }
 import ../share/moment_entry { MomentEntry }
-import ../share/sheet { Refusal, Relink, Sheet, is_same_relinking }
+import ../share/refusal { Refusal }
+import ../share/sheet { Relink, Sheet, is_same_relinking }
 import ../share/timetable { Timetable }
 import ../share/wedding { SeatId, planner_seat }
 import ./access { Member }
