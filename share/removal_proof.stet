@@ -1,7 +1,8 @@
 // Proves that a removal holds nobody up, and breaks no chain. `Sheet.without` claims `closes_gap`
 // of each sheet that it returns. Nothing here is run.
 import ./item { Item, ItemId, precedes }
-import ./sheet { Relink, Sheet, has_link, is_carried_over, is_same_relinking }
+import ./relinking { Relink, has_link, is_same_relinking, relinks_between }
+import ./sheet { Sheet, is_carried_over }
 import ./timetable { Slot, Timetable, are_slots, ends_in, slots_of }
 import ./timing { are_ends, is_start, length, no_delay }
 
@@ -24,8 +25,8 @@ pub proof fn same_relinking_is_up_to_date(
   saved: Sheet,
   saved_after: Sheet,
 ) {
-  spec shown = showed_after.relinks_since(showed)
-  spec current = saved_after.relinks_since(saved)
+  spec shown = relinks_between(showed, showed_after)
+  spec current = relinks_between(saved, saved_after)
   spec is_alike = every follower: ItemId {
     every link: ItemId {
       would_follow(showed, removed, follower, link) == would_follow(saved, removed, follower, link)
@@ -70,16 +71,16 @@ proof fn has_a_twin(removed: Item, other: Sheet, other_after: Sheet, relink: Rel
   require other.items.has(removed) and other.closes_gap(removed, other_after)
   require relink.follows.size > 0
   require every link in relink.follows { would_follow(other, removed, relink.id, link) }
-  claim any twin in other_after.relinks_since(other) { is_part_of(relink, twin) }
+  claim any twin in relinks_between(other, other_after) { is_part_of(relink, twin) }
 
   relinks_are_listed(other, removed, other_after)
   prove would_follow(other, removed, relink.id, relink.follows[0])
-  twin = other_after.relinks_since(other).first_where(it => it.id == relink.id) else never
+  twin = relinks_between(other, other_after).first_where(it => it.id == relink.id) else never
   prove is_part_of(relink, twin)
 }
 
 proof fn relinks_are_listed(was: Sheet, removed: Item, now: Sheet) {
-  spec relinks = now.relinks_since(was)
+  spec relinks = relinks_between(was, now)
 
   require was.items.has(removed) and was.closes_gap(removed, now)
 

@@ -9,7 +9,8 @@ import ../share/impact { Impact }
 import ../share/item { FixedMoment, Item, ItemId, Report, Task }
 import ../share/moment_entry { MomentEntry }
 import ../share/refusal { Refusal }
-import ../share/sheet { Relink, Sheet, is_same_relinking }
+import ../share/relinking { Relink, is_same_relinking, relinks_between }
+import ../share/sheet { Sheet }
 import ../share/timetable { Timetable }
 import ../share/wedding { SeatId, planner_seat }
 import ./access { Member }
@@ -105,7 +106,7 @@ fn take_off(
       and was.get(seen.value.id) is some(removed)
       and db.saved_sheet(member.wedding_id()) is some(now)
       and was.closes_gap(removed, now)
-      and is_same_relinking(now.relinks_since(was), relinks.value)
+      and is_same_relinking(relinks_between(was, now), relinks.value)
       and every item in now.items { item.id != seen.value.id }
   }
 
@@ -113,7 +114,7 @@ fn take_off(
   seen.check_unchanged(saved)
   current = member.sheet(db)
   changed = member.without(db, current, saved.id) catch refusal { fail explained(refusal) }
-  relinking = changed.relinks_since(current)
+  relinking = relinks_between(current, changed)
   if not is_same_relinking(relinking, relinks.value) {
     relinks.check_unchanged(
       relinking,

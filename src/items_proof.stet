@@ -4,7 +4,8 @@ import calls { Edit, Seen }
 import server/backend { Tx, User }
 import ../share/item { FixedMoment, Item, ItemId, Report, Task }
 import ../share/moment_entry { MomentEntry }
-import ../share/sheet { Relink, Sheet, is_same_relinking }
+import ../share/relinking { Relink, is_same_relinking, relinks_between }
+import ../share/sheet { Sheet }
 import ../share/wedding { SeatId, planner_seat }
 import ./access
 import ./items { Standing }
@@ -86,7 +87,7 @@ pub fn valid_removal_is_accepted(
   }
 
   changed = member.without(db, sheet, saved.id) catch _ { return false }
-  if not is_same_relinking(changed.relinks_since(sheet), relinks.value) { return true }
+  if not is_same_relinking(relinks_between(sheet, changed), relinks.value) { return true }
 
   items.remove(user, edit db, edit tx, wedding_id, seen, relinks) catch _ { return false }
   true
@@ -166,7 +167,7 @@ pub fn accepted_removal_is_saved(
       and was.get(seen.value.id) is some(removed)
       and db.saved_sheet(wedding_id) is some(now)
       and was.closes_gap(removed, now)
-      and is_same_relinking(now.relinks_since(was), relinks.value)
+      and is_same_relinking(relinks_between(was, now), relinks.value)
       and every item in now.items { item.id != seen.value.id }
   )
 }

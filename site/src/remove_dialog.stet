@@ -6,7 +6,7 @@ import widgets/dialog
 import ../../share/direction { quoted }
 import ../../share/impact { Impact }
 import ../../share/item { Item, ItemId }
-import ../../share/sheet { Relink, is_same_relinking }
+import ../../share/relinking { Relink, is_same_relinking, relinks_between }
 import ../../share/timetable { Timetable }
 import ../../src/weddings { Day }
 import ./delay_trial { ImpactReport }
@@ -23,7 +23,7 @@ fn outcome_of(day: Day, id: ItemId) -> Outcome {
   }
 
   impact = Impact.of_preview(Timetable(day.sheet), Timetable(changed), id)
-  :goes(changed.relinks_since(day.sheet), impact)
+  :goes(relinks_between(day.sheet, changed), impact)
 }
 
 // All that the person agrees to. The times may change meanwhile.

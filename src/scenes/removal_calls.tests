@@ -2,6 +2,7 @@
 import calls
 import server/scenarios { TestClient, kill, start }
 import ../../share/item { FixedMoment, ItemId, clock }
+import ../../share/relinking { relinks_between }
 import ../history
 import ../items { editing, moment_edit, new_task, reporting, seen_item, sheet_of, taking_back }
 import ../main { play, race }
@@ -56,7 +57,7 @@ fn removing(client: TestClient, id: Str, item_id: ItemId) -> calls.ExportCall<()
   Server.items.remove(
     id,
     seen_item(client, id, item_id),
-    calls.Seen.of(changed.relinks_since(sheet)),
+    calls.Seen.of(relinks_between(sheet, changed)),
   )
 }
 
