@@ -89,10 +89,10 @@ export mutation remove(
   // allow(unchecked-edit): a caller that leaves this out has shown none, which is checked too.
   relinks: Seen<List<Relink>> = Seen.of([]),
 ) {
-  take_off(edit db, edit tx, access.member(db, user, wedding_id), seen, relinks)
+  remove_item(edit db, edit tx, access.member(db, user, wedding_id), seen, relinks)
 }
 
-fn take_off(
+fn remove_item(
   edit db: State,
   edit tx: Tx,
   member: Member,
@@ -114,16 +114,17 @@ fn take_off(
   seen.check_unchanged(saved)
   current = member.sheet(db)
   changed = member.without(db, current, saved.id) catch refusal { fail explained(refusal) }
-  relinking = relinks_between(current, changed)
-  if not is_same_relinking(relinking, relinks.value) {
-    relinks.check_unchanged(
-      relinking,
-      message: "The tasks that follow it have changed since your screen showed them. Try again.",
-    )
-  }
+  check_relinking(relinks.value, relinks_between(current, changed))
 
   proof removal_keeps_the_rules(db, member, current, saved, changed)
   save(edit db, edit tx, member, changed, :removed, saved)
+}
+
+// This refuses with the same code as `Seen.check_unchanged`, which would also refuse a new order.
+fn check_relinking(shown: [Relink], current: [Relink]) {
+  if is_same_relinking(current, shown) { return }
+  message = "The tasks that follow it have changed since your screen showed them. Try again."
+  fail calls.invalid(message).with_code("changed_elsewhere")
 }
 
 proof fn removal_keeps_the_rules(db: State, member: Member, was: Sheet, removed: Item, now: Sheet) {
