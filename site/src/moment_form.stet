@@ -7,6 +7,7 @@ import ../../share/moment_entry { MomentEntry }
 import ../../share/timetable { Timetable }
 import ../../src/items
 import ../../src/weddings { Day }
+import ./cancel_button { CancelButton }
 import ./layout { Field }
 import ./link_picker { LinkPicker }
 import ./preview { Preview }
@@ -49,15 +50,7 @@ pub view MomentDialog(day: Day, saved: Item?, on.close) {
       <Preview day={day} item={@typed}/>
       <drafts.Autosave name={@draft_name}/>
       <footer>
-        <button
-          type="button"
-          on.click={
-            form.reset()
-            on.close()
-          }
-        >
-          "Cancel"
-        </button>
+        <CancelButton on.close={on.close()}/>
         <button class="primary">"Save"</button>
       </footer>
     </form>

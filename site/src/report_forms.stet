@@ -11,6 +11,7 @@ import ../../share/item { Item, ItemId, Lateness, Report }
 import ../../share/moment_entry { DayTime }
 import ../../src/items { Standing }
 import ../../src/weddings { Day }
+import ./cancel_button { CancelButton }
 import ./layout { Field }
 import ./preview { ReportPreview }
 import ./time_fields { TimeFields, seems_next_day }
@@ -79,15 +80,7 @@ view LateDialog(day: Day, item: Item, on.close) {
       />
       <drafts.Autosave name="late {item.id}"/>
       <footer>
-        <button
-          type="button"
-          on.click={
-            form.reset()
-            on.close()
-          }
-        >
-          "Cancel"
-        </button>
+        <CancelButton on.close={on.close()}/>
         <button class="primary">"Save"</button>
       </footer>
     </form>
@@ -129,15 +122,7 @@ view DoneDialog(day: Day, item: Item, on.close) {
       />
       <drafts.Autosave name="done {item.id}"/>
       <footer>
-        <button
-          type="button"
-          on.click={
-            form.reset()
-            on.close()
-          }
-        >
-          "Cancel"
-        </button>
+        <CancelButton on.close={on.close()}/>
         // The time is usually right, and focusing its field would bring up a phone's picker.
         <button class="primary" autofocus>"Save"</button>
       </footer>

@@ -7,6 +7,7 @@ import ../../share/item { Item, ItemId, Task }
 import ../../share/timetable { Timetable }
 import ../../src/items
 import ../../src/weddings { Day }
+import ./cancel_button { CancelButton }
 import ./labels { seat_name }
 import ./layout { Field }
 import ./link_picker { LinkPicker }
@@ -54,15 +55,7 @@ pub view TaskDialog(day: Day, saved: Item?, on.close) {
       <Preview day={day} item={@typed}/>
       <drafts.Autosave name={@draft_name}/>
       <footer>
-        <button
-          type="button"
-          on.click={
-            form.reset()
-            on.close()
-          }
-        >
-          "Cancel"
-        </button>
+        <CancelButton on.close={on.close()}/>
         <button class="primary">"Save"</button>
       </footer>
     </form>

@@ -7,6 +7,7 @@ import widgets/dialog
 import ../../share/direction { isolated }
 import ../../share/wedding { Details }
 import ../../src/weddings
+import ./cancel_button { CancelButton }
 import ./layout { Field }
 
 pub view NewWeddingDialog(on.close) {
@@ -26,15 +27,7 @@ pub view NewWeddingDialog(on.close) {
       <DetailsFields details={edit @draft}/>
       <drafts.Autosave name="new wedding"/>
       <footer>
-        <button
-          type="button"
-          on.click={
-            form.reset()
-            on.close()
-          }
-        >
-          "Cancel"
-        </button>
+        <CancelButton on.close={on.close()}/>
         <button class="primary">"Start planning"</button>
       </footer>
     </form>
@@ -74,16 +67,7 @@ pub view EditWeddingDialog(wedding_id: Text, details: Details, on.close) {
       <drafts.Autosave name="details"/>
       <footer>
         <button type="button" class="ghost danger" on.click={delete()}>"Delete wedding"</button>
-        <button
-          type="button"
-          class="end"
-          on.click={
-            form.reset()
-            on.close()
-          }
-        >
-          "Cancel"
-        </button>
+        <CancelButton class="end" on.close={on.close()}/>
         <button class="primary">"Save"</button>
       </footer>
     </form>
