@@ -5,9 +5,9 @@ import ../../share/item { precedes }
 import ../../share/timetable { Slot, Timetable }
 import ../../share/timing { no_delay }
 import ../../src/weddings { Day }
+import ./headline { Headline }
 import ./labels { ReportMark, VerdictBadge, hue, owner_name }
 import ./report_forms { OpenForm, ReportButtons, ReportDialog }
-import ./timeline_screen { Headline }
 import ./wedding_layout { WeddingLayout }
 import ./wording { span }
 

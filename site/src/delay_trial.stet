@@ -1,14 +1,12 @@
 // Trying a delay. It's worked out in the page, and nothing is sent to the server.
-import icons { Icon }
-import ../../share/direction { quoted }
-import ../../share/impact { Hit, Impact }
+import ../../share/impact { Impact }
 import ../../share/item { minutes_per_day }
 import ../../share/timetable { Slot }
 import ../../share/timing { DelayLength }
 import ../../src/weddings { Day }
 import ./delay_field { DelayField }
-import ./labels { SlotLine }
-import ./wording { clock, duration, shift }
+import ./impact_report { ImpactReport }
+import ./wording { duration }
 
 const usual_delays: List<DelayLength> = [10, 20, 30, 60]
 
@@ -42,29 +40,4 @@ pub view DelayTrial(day: Day, slot: Slot, impact: Impact, edit minutes: DelayLen
       if @minutes > 0 { <ImpactReport day={day} impact={impact}/> }
     </div>
   </section>
-}
-
-pub view ImpactReport(day: Day, impact: Impact) {
-  <div class="impact">
-    for hit in impact.hit key hit.moment.item.id {
-      <p class="alert danger"><Icon name={icons.triangle_alert}/>{warning(hit)}</p>
-    }
-    if impact.hit.is_empty() {
-      <p class="alert success">
-        <Icon name={icons.check}/>
-        if impact.moved.is_empty() { "No other work moves." } else { "This hits no fixed moment." }
-      </p>
-    }
-    for move in impact.moved key move.slot.item.id {
-      <SlotLine day={day} slot={move.slot}>
-        {clock(move.slot.start)} <small>{shift(move.minutes)}</small>
-      </SlotLine>
-    }
-  </div>
-}
-
-fn warning(hit: Hit) -> Text {
-  moment: Text = "{quoted(hit.moment.item.title())} at {clock(hit.moment.start)}"
-  other = hit.by_other_work() else return "{moment} is missed by {duration(hit.minutes)}."
-  "This is {duration(hit.minutes)} too late for {moment}, which other work misses by {duration(other)}."
 }

@@ -5,7 +5,7 @@ import ../../share/item { Item, ItemId, Report }
 import ../../share/sheet { Sheet }
 import ../../share/timetable { Slot, Timetable }
 import ../../src/weddings { Day }
-import ./delay_trial { ImpactReport }
+import ./impact_report { ImpactReport }
 import ./labels { VerdictBadge }
 import ./wording { span }
 

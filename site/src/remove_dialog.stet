@@ -9,7 +9,7 @@ import ../../share/item { Item, ItemId }
 import ../../share/relinking { Relink, is_same_relinking, relinks_between }
 import ../../share/timetable { Timetable }
 import ../../src/weddings { Day }
-import ./delay_trial { ImpactReport }
+import ./impact_report { ImpactReport }
 
 type Outcome = goes(relinks: List<Relink>, impact: Impact) | refused(reason: Text)
 

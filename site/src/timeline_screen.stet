@@ -1,7 +1,6 @@
 // A wedding's main screen.
 import icons { Icon }
 import router
-import ../../share/direction { quoted }
 import ../../share/impact { Impact }
 import ../../share/item { Item, ItemId }
 import ../../share/timetable { Timetable }
@@ -9,13 +8,13 @@ import ../../share/timing { Delay, DelayLength, no_delay }
 import ../../src/weddings { Day }
 import ./delay_field { read_delay }
 import ./delay_trial { DelayTrial }
+import ./headline { Headline }
 import ./item_buttons { AddButtons, ChangeButtons }
 import ./item_panel { ItemPanel }
 import ./overview_panel { OverviewPanel }
 import ./report_forms { OpenForm, ReportButtons, ReportDialog }
 import ./timeline { Timeline }
 import ./wedding_layout { WeddingHeader, WeddingLayout }
-import ./wording { duration }
 
 // The selected item and its delay are in the address, so a trial can be sent to a teammate.
 view TimelineScreen(
@@ -97,26 +96,6 @@ view Board(day: Day, edit selected: ItemId?, edit minutes: DelayLength) {
 
 // To delay a fixed moment that has no length would be to move it.
 fn can_run_over(item: Item) -> Bool { not item.is_done() and item.expected_minutes() > 0 }
-
-pub view Headline(planned: Timetable, delay: Delay) {
-  live missed =
-    planned.missed().map(slot => "{quoted(slot.item.title())} by {duration(slot.missed_by())}")
-
-  if delay.minutes > 0 {
-    <p class="headline alert primary">
-      <Icon name={icons.flask_conical}/>
-      "Trying {quoted(planned.title_of(delay.item))} {duration(delay.minutes)} late. The plan hasn't changed."
-    </p>
-  } else if @missed.is_empty() {
-    <p class="headline alert success">
-      <Icon name={icons.check}/>"The plan keeps every fixed moment."
-    </p>
-  } else {
-    <p class="headline alert danger">
-      <Icon name={icons.triangle_alert}/>"The plan misses {@missed.join(", and ")}."
-    </p>
-  }
-}
 
 view EmptyDay(is_planner: Bool) {
   <div class="card empty">
