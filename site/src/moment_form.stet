@@ -47,7 +47,7 @@ pub view MomentDialog(day: Day, saved: Item?, on.close) {
       <div class="stack">
         <MomentFields day={day} id={@id} draft_name={@draft_name} moment={edit @draft}/>
       </div>
-      <Preview day={day} item={@typed}/>
+      <Preview day={day} id={@id} item={@typed}/>
       <drafts.Autosave name={@draft_name}/>
       <footer>
         <CancelButton on.close={on.close()}/>

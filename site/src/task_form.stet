@@ -52,7 +52,7 @@ pub view TaskDialog(day: Day, saved: Item?, on.close) {
           </label>
         }
       </div>
-      <Preview day={day} item={@typed}/>
+      <Preview day={day} id={@id} item={@typed}/>
       <drafts.Autosave name={@draft_name}/>
       <footer>
         <CancelButton on.close={on.close()}/>
