@@ -6,16 +6,15 @@ import server/two_worlds
 import ../share/item { FixedMoment, Item, clock }
 import ../share/wedding { Details }
 import ./account { joined, signed_in }
+import ./helpers/item_calls { editing, moment_edit, new_task, reporting, sheet_of, taking_back }
+import ./helpers/planned_day { first_added, opening, planned_day, tables }
 import ./invitations { link_for }
-import ./items {
-  Standing, editing, moment_edit, new_task, opening, planned_day, reporting, sheet_of, tables,
-  taking_back,
-}
+import ./items { Standing }
 import ./main { play }
 import ./people { invited }
+import ./reset
 import ./team { Crew, caterer, hire, photographer, seen_seat, start_wedding }
 import ./weddings
-import ./reset
 
 // This fails if a user can see or change what's another's, or use what's only for staff. It finds
 // each export by itself.
@@ -46,9 +45,9 @@ test "nobody outside a wedding's team can tell what's on its sheet" with scenari
     // An exact guess at the secret gets the same answer whether or not it's right.
     guess = new_task("Surprise", 5, [opening])
     for outsider in [mal, flo, anonymous()] {
-      _ = outsider.post_call(Server.items.edit_task(id, 8, Edit.of(guess, guess)))
+      _ = outsider.post_call(Server.items.edit_task(id, first_added, Edit.of(guess, guess)))
       _ = outsider.post_call(Server.items.remove(id, Seen.of(Item {
-        id: 8,
+        id: first_added,
         owner: caterer,
         plan: :task(guess),
       })))

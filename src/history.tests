@@ -2,8 +2,9 @@ import calls { Edit }
 import test_tabs { css }
 import server/scenarios { kill, move_clock, start, wait }
 import ./account { joined }
+import ./helpers/item_calls { editing }
+import ./helpers/planned_day { dinner, planned_day, tables }
 import ./invitations { link_for }
-import ./items { dinner, editing, planned_day, tables }
 import ./main { play }
 import ./people { invited }
 import ./team { Crew, caterer, seen_seat }

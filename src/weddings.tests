@@ -2,8 +2,9 @@ import test_tabs { css, open_tab }
 import time
 import server/scenarios { TestClient }
 import ./account { join_by_form, joined }
+import ./helpers/item_calls { editing }
+import ./helpers/planned_day { planned_day, tables }
 import ./invitations { link_for }
-import ./items { editing, planned_day, tables }
 import ./main { play, race }
 import ./sample
 import ./team { Crew, start_wedding }

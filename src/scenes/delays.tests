@@ -1,7 +1,8 @@
-// The panels and the delays, read back against the day that items.tests works out by hand.
+// The panels and the delays, read back against `planned_day`.
 import test_tabs { BrowserTab, css }
 import server/scenarios
-import ../items { ceremony, lights, opening, planned_day, room_photos, sheet_of, tables }
+import ../helpers/item_calls { sheet_of }
+import ../helpers/planned_day { ceremony, lights, opening, planned_day, room_photos, tables }
 import ../main { play }
 import ../team { Crew }
 

@@ -1,7 +1,8 @@
 // Adding, editing and removing items through the page.
 import test_tabs { BrowserTab, css }
-import server/scenarios { becomes_true, wait }
-import ../items { ceremony, editing, lights, planned_day, sheet_of, tables }
+import server/scenarios { wait }
+import ../helpers/item_calls { editing, sheet_of }
+import ../helpers/planned_day { ceremony, lights, opening, planned_day, tables }
 import ../main { play }
 import ../team { Crew, crew }
 
@@ -118,7 +119,7 @@ test "a supplier whose half of a loop arrives second is told why it's refused" w
     _ = cal.send(editing(cal, id, tables, task => { task.follows = [lights] }))
     wait(10s)
     expect tab.has_text(css(".form-error"), "That would make a loop")
-    expect sheet_of(cal, id).get(lights)?.follows() == [1]
+    expect sheet_of(cal, id).get(lights)?.follows() == [opening]
   })
 }
 

@@ -2,8 +2,8 @@
 import test_tabs { BrowserTab, css, open_tab }
 import server/scenarios { becomes_true }
 import ../account { join_by_form, joined }
+import ../helpers/planned_day { planned_day }
 import ../invitations { link_for }
-import ../items { planned_day }
 import ../main { play }
 import ../team { Crew, caterer, start_wedding }
 

@@ -1,17 +1,14 @@
-// One fixed moment being too late for another, on the day that items.tests works out by hand.
+// One fixed moment being too late for another, on `planned_day`.
 import test_tabs { BrowserTab, css }
 import server/scenarios { TestClient }
-import ../../share/item { ItemId }
-import ../items { ceremony, closing, dinner, lights, planned_day, reporting }
+import ../helpers/item_calls { at, reporting }
+import ../helpers/planned_day { ceremony, closing, dinner, first_added, lights, planned_day }
 import ../main { play }
 import ../team { Crew }
 import ./editing { pick }
-import ./report_calls { at }
 import ./too_late { edit_form, messages, save, trial }
 
 with scenarios
-
-const first_added: ItemId = 8
 
 fn moment_form(planner: TestClient, id: Str, title: Str, time: Str, minutes: Int) -> BrowserTab {
   tab = planner.open_tab("/weddings/{id}")

@@ -1,14 +1,15 @@
 // Today's server on the data of one that saved its sheets as version 1. That server's admin planned
-// two weddings. "Ada & Sam" is the day in items.tests, and then an hour of fireworks at 23:50. In
+// two weddings. "Ada & Sam" is `planned_day`, and then an hour of fireworks at 23:50. In
 // "Bea & Tom", hand-made calls had "Signing" at 14:50 wait for "Ceremony", twice, and for
 // "Coaches", which waits for "Hall closes". The last test has the data of the release just before
-// reports, with only the day in items.tests.
+// reports, with only `planned_day`.
 import test_tabs { css }
 import server/scenarios { TestClient, anonymous, checkpoint, kill, start }
 import ../../share/item { ItemId }
 import ../account { joined, mailed_code, signed_in }
+import ../helpers/item_calls { sheet_of }
+import ../helpers/planned_day { dinner }
 import ../invitations { link_for }
-import ../items { dinner, sheet_of }
 import ../main { play_with_files }
 import ../reset
 import ../team { Crew, caterer, photographer }

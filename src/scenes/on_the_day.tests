@@ -1,10 +1,10 @@
-// The section for the day, on the day that items.tests works out by hand.
+// The section "On the day", read back against `planned_day`.
 import test_tabs { BrowserTab, css }
 import server/scenarios { becomes_true, wait }
-import ../items { ceremony, dinner, planned_day, reporting, tables }
+import ../helpers/item_calls { at, reporting }
+import ../helpers/planned_day { ceremony, dinner, planned_day, tables }
 import ../main { play }
 import ../team { Crew, caterer, crew, seen_seat }
-import ./report_calls { at }
 
 with scenarios
 

@@ -1,69 +1,19 @@
 // Removals from the middle of a chain, sent straight to the server.
-import calls
 import server/scenarios { TestClient, kill, start }
-import ../../share/item { FixedMoment, ItemId, clock }
-import ../../share/relinking { relinks_between }
+import ../../share/item { FixedMoment, ItemId }
+import ../helpers/item_calls {
+  at, editing, links_of, moment_edit, new_task, removing, reporting, seen_item, sheet_of,
+  taking_back,
+}
+import ../helpers/photo_day {
+  ceremony, drinks, family_photos, group_shot, photo_day, portraits, sunset,
+}
 import ../history
-import ../items { editing, moment_edit, new_task, reporting, seen_item, sheet_of, taking_back }
+import ../items
 import ../main { play, race }
-import ../team { Crew, caterer, crew, photographer, seen_seat }
-import ./report_calls { at }
+import ../team { Crew, caterer, photographer, seen_seat }
 
 with scenarios
-
-// The ids in `photo_day`.
-pub const ceremony: ItemId = 1
-pub const sunset: ItemId = 2
-pub const drinks: ItemId = 4
-pub const family_photos: ItemId = 5
-pub const group_shot: ItemId = 6
-pub const portraits: ItemId = 7
-
-// Worked out by hand, the day is:
-//   14:00–14:45  Ceremony
-//   14:45–15:45  Drinks (Cal)
-//   14:45–15:30  Family photos (Flo)
-//   15:30–15:50  Group shot (Flo)
-//   15:50–16:30  Portraits (Flo)      30 minutes to spare before sunset
-//   17:00        Sunset
-//   00:30        Hall closes
-pub fn photo_day() -> Crew {
-  everyone = crew()
-  Crew { id, pia, cal, flo } = everyone
-  for moment in [
-    FixedMoment { title: "Ceremony", at: clock("14:00"), minutes: 45 },
-    FixedMoment { title: "Sunset", at: clock("17:00") },
-    FixedMoment { title: "Hall closes", at: clock("00:30"), is_next_day: true, ends_day: true },
-  ] {
-    _ = pia.send(Server.items.add_moment(id, moment))
-  }
-
-  _ = cal.send(Server.items.add_task(id, caterer, new_task("Drinks", 60, [ceremony])))
-  for task in [
-    new_task("Family photos", 45, [ceremony]),
-    new_task("Group shot", 20, [family_photos]),
-    new_task("Portraits", 40, [group_shot], due_by: sunset),
-  ] {
-    _ = flo.send(Server.items.add_task(id, photographer, task))
-  }
-
-  everyone
-}
-
-// The call that removes an item, from a screen that's up to date.
-fn removing(client: TestClient, id: Str, item_id: ItemId) -> calls.ExportCall<()> {
-  sheet = sheet_of(client, id)
-  changed = sheet.without(item_id, _ => true) catch _ { copy sheet }
-  Server.items.remove(
-    id,
-    seen_item(client, id, item_id),
-    calls.Seen.of(relinks_between(sheet, changed)),
-  )
-}
-
-pub fn links_of(client: TestClient, id: Str, item_id: ItemId) -> List<ItemId> {
-  seen_item(client, id, item_id).value.follows()
-}
 
 // Why the removal is refused. It has to leave the sheet and Changes as they were.
 fn refusal_of(client: TestClient, id: Str, item_id: ItemId) -> Text {

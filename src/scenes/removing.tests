@@ -1,14 +1,17 @@
-// Removing a task from a chain through the page, on the day that removal_calls.tests works out.
+// Removing a task from a chain through the page, on `photo_day`.
 import test_tabs { BrowserTab, css }
 import server/scenarios { TestClient, kill, start, wait }
 import ../../share/item { ItemId, Title }
 import ../account { joined }
+import ../helpers/item_calls { editing, new_task, reporting, seen_item, sheet_of, taking_back }
+import ../helpers/photo_day {
+  ceremony, drinks, family_photos, group_shot, photo_day, portraits, sunset,
+}
 import ../history
-import ../items { editing, new_task, reporting, seen_item, sheet_of, taking_back }
+import ../items
 import ../main { play }
 import ../sample { clear_the_floor, couple_portraits, first_added, sound_check, speeches }
 import ../team { Crew, caterer, photographer }
-import ./removal_calls { ceremony, drinks, family_photos, group_shot, photo_day, portraits, sunset }
 import ./reported_times { panel }
 
 with scenarios

@@ -4,7 +4,9 @@ import test_tabs { css }
 import server/scenarios { TestClient }
 import ../../share/item { FixedMoment, ItemId, Task, clock }
 import ../../share/wedding { planner_seat }
-import ../items { ceremony, dinner, moment_edit, new_task, planned_day }
+import ../helpers/item_calls { moment_edit, new_task }
+import ../helpers/planned_day { ceremony, dinner, planned_day }
+import ../items
 import ../main { play }
 import ../team { Crew, caterer }
 

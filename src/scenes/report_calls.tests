@@ -1,20 +1,16 @@
-// Reports sent straight to the server, on the day that items.tests works out by hand.
-import calls { Seen }
+// Reports sent straight to the server, on `planned_day`.
 import test_tabs { css }
 import server/scenarios { TestClient, kill, move_clock, start }
 import ../../share/item { ItemId }
 import ../../share/timetable { Timetable }
+import ../helpers/item_calls { at, editing, reporting, seen_item, sheet_of, taking_back }
+import ../helpers/planned_day { ceremony, dinner, planned_day, room_photos, tables }
 import ../history
-import ../items {
-  Standing, ceremony, dinner, editing, planned_day, reporting, room_photos, seen_item, sheet_of,
-  tables, taking_back,
-}
+import ../items
 import ../main { play, race }
 import ../team { Crew, caterer, seen_seat }
 
 with scenarios
-
-pub fn at(hour: Int, minute: Int) -> item.DoneTime { hour * 60 + minute }
 
 fn end_of(client: TestClient, id: Str, item_id: ItemId) -> Int? {
   Timetable(sheet_of(client, id)).get(item_id)?.end
@@ -47,8 +43,9 @@ test "a hand-made report is refused unless it's whole minutes in range" {
       ("done", "2880", 400),
       ("done", "2879", 200),
     )
-    body = `{"wedding_id":"ID","seen":{"id":7},"new_report":{"KIND":NUMBER}}`
+    body = `{"wedding_id":"ID","seen":{"id":ITEM},"new_report":{"KIND":NUMBER}}`
       .replace("ID", id)
+      .replace("ITEM", "{dinner}")
       .replace("KIND", kind)
       .replace("NUMBER", number)
     expect cal.with_header("idempotency-key", "k1").post("/_calls/items/report", body).status()

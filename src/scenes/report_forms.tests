@@ -1,12 +1,12 @@
-// Making reports through the page, on the day that items.tests works out by hand.
+// Making reports through the page, on `planned_day`.
 import test_tabs { BrowserTab, css, open_blank_tab }
 import server/scenarios { TestClient, wait }
 import ../../share/item { ItemId }
+import ../helpers/item_calls { at, reporting, sheet_of }
+import ../helpers/planned_day { ceremony, dinner, lights, planned_day, tables }
 import ../history
-import ../items { ceremony, dinner, lights, planned_day, reporting, sheet_of, tables }
 import ../main { play }
 import ../team { Crew }
-import ./report_calls { at }
 import ./too_late { messages, save }
 
 with scenarios

@@ -1,15 +1,15 @@
-// What the screens show once there are reports, on the day that items.tests works out by hand.
-import test_tabs { BrowserTab, css }
+// What the screens show once there are reports, on `planned_day`.
+import test_tabs { css }
 import server/scenarios { TestClient }
 import ../../share/item { ItemId }
-import ../history
-import ../items {
-  ceremony, dinner, lights, opening, planned_day, reporting, room_photos, tables, taking_back,
+import ../helpers/item_calls { at, reporting, taking_back }
+import ../helpers/planned_day {
+  ceremony, dinner, lights, opening, planned_day, room_photos, tables,
 }
+import ../history
 import ../main { play }
 import ../team { Crew }
 import ./editing { pick }
-import ./report_calls { at }
 import ./too_late { edit_form, messages, trial }
 
 with scenarios

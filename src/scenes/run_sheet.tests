@@ -1,4 +1,4 @@
-// The table, read back against the day that items.tests works out by hand.
+// The table, read back against `planned_day`.
 import calls { Edit }
 import test_tabs { BrowserTab, css }
 import unicode
@@ -6,7 +6,9 @@ import server/scenarios
 import ../../share/item { FixedMoment, ItemId, Task, clock }
 import ../../share/wedding { Details }
 import ../account { joined }
-import ../items { editing, planned_day, reporting }
+import ../helpers/item_calls { editing, reporting }
+import ../helpers/planned_day { planned_day }
+import ../items
 import ../main { play }
 import ../sample { couple_portraits }
 import ../team { Crew, crew, start_wedding }

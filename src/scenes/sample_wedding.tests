@@ -1,13 +1,12 @@
 // Reports, removals and the dialogs, as a planner first meets them in the sample wedding.
-import test_tabs { BrowserTab, css }
+import test_tabs { css }
 import server/scenarios { TestClient, wait }
-import ../../share/item { ItemId }
 import ../account { joined, sign_in_by_form }
+import ../helpers/item_calls { reporting, seen_item }
 import ../invitations { link_for }
-import ../items { reporting, seen_item, sheet_of }
 import ../main { play }
 import ../sample {
-  arch, dinner, evening_food, hall_closes, live_set, pack_down, room_photos, sound_check, speeches,
+  arch, dinner, evening_food, hall_closes, live_set, pack_down, room_photos, sound_check,
 }
 import ./editing { pick }
 import ./report_forms { button }

@@ -1,8 +1,9 @@
-// The timeline, read back against the day that items.tests works out by hand.
+// The timeline, read back against `planned_day`.
 import test_tabs { css }
 import server/scenarios { becomes_true }
 import ../account { joined }
-import ../items { editing, planned_day, tables }
+import ../helpers/item_calls { editing }
+import ../helpers/planned_day { planned_day, tables }
 import ../main { play }
 import ../team { Crew, crew }
 

@@ -4,14 +4,18 @@ import server/scenarios { TestClient }
 import ../../share/item { ItemId }
 import ../../share/wedding { planner_seat }
 import ../account { joined }
-import ../items { ceremony, dinner, editing, new_task, opening, planned_day, room_photos, tables }
+import ../helpers/item_calls { editing, new_task }
+import ../helpers/planned_day {
+  ceremony, dinner, first_added, opening, planned_day, room_photos, tables,
+}
+import ../items
 import ../main { play }
 import ../sample
 import ../team { Crew }
 
 with scenarios
 
-const arch: ItemId = 8
+const arch = first_added
 
 // This is `planned_day`, with an arch that misses the ceremony by 30 minutes.
 fn late_day() -> Crew {

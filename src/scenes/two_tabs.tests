@@ -3,7 +3,8 @@ import test_tabs { BrowserTab, css }
 import server/scenarios { TestClient, wait }
 import ../../share/item { FixedMoment, ItemId, clock }
 import ../account { joined }
-import ../items { sheet_of }
+import ../helpers/item_calls { sheet_of }
+import ../items
 import ../main { play }
 import ../sample { first_added, live_set }
 import ../team { start_wedding }

@@ -3,8 +3,8 @@ import test_tabs { BrowserTab, css }
 import server/scenarios { TestClient }
 import ../../share/item { ItemId }
 import ../account { joined }
+import ../helpers/item_calls { sheet_of }
 import ../history
-import ../items { sheet_of }
 import ../main { play }
 import ../sample { couple_portraits, family_photos, first_added, first_dance }
 import ./editing { pick }

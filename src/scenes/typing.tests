@@ -1,7 +1,8 @@
 // What becomes of a dialog's unsaved typing.
 import test_tabs { css }
 import server/scenarios
-import ../items { ceremony, lights, opening, planned_day, sheet_of, tables }
+import ../helpers/item_calls { sheet_of }
+import ../helpers/planned_day { ceremony, lights, opening, planned_day, tables }
 import ../main { play }
 import ../team { Crew }
 
