@@ -1,10 +1,10 @@
 // The field for a delay, with the slider and the address that it has to agree with.
 import test_tabs { BrowserTab, css }
 import server/scenarios
+import ../helpers/page { messages }
 import ../helpers/planned_day { planned_day, tables }
 import ../main { play }
 import ../team { Crew }
-import ./too_late { messages }
 
 with scenarios
 

@@ -2,17 +2,12 @@
 import test_tabs { BrowserTab, css }
 import server/scenarios { wait }
 import ../helpers/item_calls { editing, sheet_of }
+import ../helpers/page { open_dialog, pick, waits_for_field }
 import ../helpers/planned_day { ceremony, lights, opening, planned_day, tables }
 import ../main { play }
 import ../team { Crew, crew }
 
 with scenarios
-
-pub fn pick(tab: BrowserTab, field: Str, title: Str) {
-  tab.type(field, title)
-  tab.click(css("[role=option] b", text: title))
-  tab.click("Place")
-}
 
 fn fill_in_task(tab: BrowserTab, title: Str, minutes: Str, follows: Str) {
   tab.click("Add a task")
@@ -72,8 +67,7 @@ test "mistakes in a task are explained, and what was typed stays" with test_tabs
 test "an edit shows whose work it moves before it's saved" with test_tabs {
   play(() => {
     Crew { id, cal, .. } = planned_day()
-    tab = cal.open_tab("/weddings/{id}?item={tables}")
-    tab.click("Edit")
+    tab = open_dialog(cal, id, tables, "Edit")
     tab.type("Minutes", "145")
     expect tab.texts(css(".preview :is(.alert, b, small)"))
       == ["“Ceremony” at 14:00 is missed by 5 min.", "Room photos", "Photographer", "25 min later"]
@@ -86,10 +80,9 @@ test "an edit shows whose work it moves before it's saved" with test_tabs {
 test "the planner gives the ceremony a new time, and what follows it moves" with test_tabs {
   play(() => {
     Crew { id, pia, .. } = planned_day()
-    tab = pia.open_tab("/weddings/{id}?item={ceremony}")
-    tab.click("Edit")
+    tab = open_dialog(pia, id, ceremony, "Edit")
     tab.type("Time", "15:00")
-    pick(tab, "Needs these done first", "Set up lights")
+    pick(tab, waits_for_field, "Set up lights")
     tab.click("Save")
     expect tab.texts(css(".start"))[4..6] == ["15:00", "15:45"]
     expect tab.texts(css("[aria-label='Waits for'] b")) == ["Set up lights", "Room photos"]
@@ -111,8 +104,7 @@ test "the planner enters a task for a supplier who hasn't joined" with test_tabs
 test "a supplier whose half of a loop arrives second is told why it's refused" with test_tabs {
   play(() => {
     Crew { id, cal, flo, .. } = planned_day()
-    tab = flo.open_tab("/weddings/{id}?item={lights}")
-    tab.click("Edit")
+    tab = open_dialog(flo, id, lights, "Edit")
     pick(tab, "Starts after", "Lay tables")
     tab.set_network(:late_request(2s))
     tab.click("Save")

@@ -2,11 +2,12 @@
 import test_tabs { BrowserTab, css }
 import server/scenarios { TestClient }
 import ../helpers/item_calls { at, reporting }
+import ../helpers/page {
+  edit_form, headline, latest_summary, messages, pick, trial, waits_for_field,
+}
 import ../helpers/planned_day { ceremony, closing, dinner, first_added, lights, planned_day }
 import ../main { play }
 import ../team { Crew }
-import ./editing { pick }
-import ./too_late { edit_form, messages, save, trial }
 
 with scenarios
 
@@ -19,16 +20,14 @@ fn moment_form(planner: TestClient, id: Str, title: Str, time: Str, minutes: Int
   tab
 }
 
-fn headline(client: TestClient, id: Str) -> Text {
-  client.open_tab("/weddings/{id}").texts(css(".headline")).join(" ")
-}
-
 test "fireworks that outlast the hall miss its closing, on every screen" with test_tabs {
   play(() => {
     Crew { id, pia, cal, .. } = planned_day()
     tab = moment_form(pia, id, "Fireworks", "23:50", 60)
     expect messages(tab) == ["“Hall closes” at 00:30 +1 is missed by 20 min."]
-    expect save(tab, id) == ["pia added Fireworks", "That left “Hall closes” missed by 20 min."]
+    tab.click("Save")
+    expect latest_summary(pia, id)
+      == ["pia added Fireworks", "That left “Hall closes” missed by 20 min."]
     expect headline(cal, id) == "The plan misses “Hall closes” by 20 min."
     expect cal.open_tab("/").is_visible("1 moment missed")
     expect messages(trial(cal, id, dinner, 415)) == [
@@ -78,13 +77,11 @@ test "a missed moment's panel lists just what it waits for that ends too late" w
   })
 }
 
-const needs = "Needs these done first"
-
 // This is `planned_day`, with a signing that waits for the ceremony.
 fn signing_day() -> Crew {
   everyone = planned_day()
   tab = moment_form(everyone.pia, everyone.id, "Signing", "14:50", 10)
-  pick(tab, needs, "Ceremony")
+  pick(tab, waits_for_field, "Ceremony")
   tab.click("Save")
   everyone
 }
@@ -110,10 +107,10 @@ test "a moment's form offers all but itself, and a loop of moments is refused" w
       (ceremony, "Ceremony", "Signing", "Ceremony", "Signing"),
       (first_added, "Signing", "Hall closes", "Hall closes", "Signing"),
     )
-    tab = edit_form(pia, id, item, needs, title)
+    tab = edit_form(pia, id, item, waits_for_field, title)
     expect tab.count(css("[role=option]")) == 0
 
-    pick(tab, needs, other)
+    pick(tab, waits_for_field, other)
     tab.click("Save")
     refusal: Text =
       "That would make a loop: “{first}” waits for “{second}”, which waits for “{first}”."

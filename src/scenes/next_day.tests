@@ -3,6 +3,7 @@ import test_tabs { css }
 import server/scenarios
 import ../../share/item { FixedMoment, clock }
 import ../account { joined }
+import ../helpers/page { next_day_box, open_dialog }
 import ../items
 import ../main { play }
 import ../team { start_wedding }
@@ -13,16 +14,14 @@ test "an early start stays on the wedding day when the planner changes its time"
   play(() => {
     pia = joined("pia")
     id = start_wedding(pia)
-    _ = pia.send(Server.items.add_moment(id, FixedMoment { title: "Make-up", at: clock("04:30") }))
-    tab = pia.open_tab("/weddings/{id}?item=1")
-    tab.click("Edit")
+    item =
+      pia.send(Server.items.add_moment(id, FixedMoment { title: "Make-up", at: clock("04:30") }))
+    tab = open_dialog(pia, id, item, "Edit")
     tab.type("Time", "04:45")
     tab.click("Save")
     expect tab.texts(css(".start")) == ["04:45"]
   })
 }
-
-pub const next_day = "After midnight, on the next day"
 
 test "the form guesses the day from each time, until the planner has overruled it" with test_tabs {
   play(() => {
@@ -35,7 +34,7 @@ test "the form guesses the day from each time, until the planner has overruled i
     if first_time != "" { tab.type("Time", first_time) }
 
     is_overruled = each(false, true)
-    if is_overruled { tab.click(next_day) }
+    if is_overruled { tab.click(next_day_box) }
 
     if first_time != "" and each(false, true) {
       tab.click("Save")
@@ -44,7 +43,7 @@ test "the form guesses the day from each time, until the planner has overruled i
 
     for (at, guess) in [("04:59", true), ("05:00", false), ("00:00", true), ("23:59", false)] {
       tab.type("Time", at)
-      expect tab.is_checked(next_day) == if is_overruled { not first_guess } else { guess }
+      expect tab.is_checked(next_day_box) == if is_overruled { not first_guess } else { guess }
     }
   })
 }
@@ -53,19 +52,18 @@ test "discarding a kept draft puts back the time and its day" with test_tabs {
   play(() => {
     pia = joined("pia")
     id = start_wedding(pia)
-    _ = pia.send(Server.items.add_moment(id, FixedMoment {
+    item = pia.send(Server.items.add_moment(id, FixedMoment {
       title: "Coach",
       at: clock("00:30"),
       is_next_day: true,
     }))
 
-    tab = pia.open_tab("/weddings/{id}?item=1")
-    tab.click("Edit")
+    tab = open_dialog(pia, id, item, "Edit")
     tab.type("Time", "23:45")
     tab.reload()
     tab.click("Edit")
-    expect (tab.value("Time"), tab.is_checked(next_day)) == ("23:45", false)
+    expect (tab.value("Time"), tab.is_checked(next_day_box)) == ("23:45", false)
     tab.click("Discard")
-    expect (tab.value("Time"), tab.is_checked(next_day)) == ("00:30", true)
+    expect (tab.value("Time"), tab.is_checked(next_day_box)) == ("00:30", true)
   })
 }

@@ -8,6 +8,7 @@ import server/scenarios { TestClient, anonymous, checkpoint, kill, start }
 import ../../share/item { ItemId }
 import ../account { joined, mailed_code, signed_in }
 import ../helpers/item_calls { sheet_of }
+import ../helpers/page { edit_form, latest_summary }
 import ../helpers/planned_day { dinner }
 import ../invitations { link_for }
 import ../main { play_with_files }
@@ -15,7 +16,6 @@ import ../reset
 import ../team { Crew, caterer, photographer }
 import ../weddings
 import ./reported_times { check_late_tables }
-import ./too_late { edit_form, save }
 
 with scenarios
 
@@ -49,9 +49,9 @@ test "an old wedding opens, shows what it misses, and can be edited" with test_t
         "Ceremony", "Venue opens",
       ].map(title => "Admin added {title}")
 
-    form = edit_form(planner, id, dinner, "Minutes", "170")
-    expect save(form, id) == ["Admin edited Dinner"]
-    expect form.texts(css(".history .seat")) == ["Planner"]
+    edit_form(planner, id, dinner, "Minutes", "170").click("Save")
+    expect latest_summary(planner, id) == ["Admin edited Dinner"]
+    expect planner.open_tab("/weddings/{id}/changes").texts(css(".history .seat")) == ["Planner"]
     edited = sheet_of(planner, id)
     kill()
     start([])
@@ -67,7 +67,8 @@ test "an old link that would now close a loop is dropped, and the others stay" w
     sheet = sheet_of(planner, id)
     expect sheet.get(signing)?.moment()?.waits_for == [1, 1]
     expect sheet.get(coaches)?.moment()?.waits_for == [2]
-    expect save(edit_form(planner, id, signing, "Minutes", "10"), id) == ["Admin edited Signing"]
+    edit_form(planner, id, signing, "Minutes", "10").click("Save")
+    expect latest_summary(planner, id) == ["Admin edited Signing"]
   })
 }
 

@@ -2,6 +2,7 @@
 import test_tabs { BrowserTab, css }
 import server/scenarios { becomes_true, wait }
 import ../helpers/item_calls { at, reporting }
+import ../helpers/page { late_field }
 import ../helpers/planned_day { ceremony, dinner, planned_day, tables }
 import ../main { play }
 import ../team { Crew, caterer, crew, seen_seat }
@@ -102,7 +103,7 @@ test "a form stays open, and says why it's refused, if another tab finishes its 
     Crew { id, cal, .. } = planned_day()
     tab = cal.open_tab("/weddings/{id}/day")
     tab.click(buttons_of("Dinner", "Running late"))
-    tab.type("Minutes longer than planned", "10")
+    tab.type(late_field, "10")
     cal.send(reporting(cal, id, dinner, :done(at(17, 0))))
     wait(2s)
     tab.click("Save")

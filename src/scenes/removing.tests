@@ -2,25 +2,20 @@
 import test_tabs { BrowserTab, css }
 import server/scenarios { TestClient, kill, start, wait }
 import ../../share/item { ItemId, Title }
-import ../account { joined }
 import ../helpers/item_calls { editing, new_task, reporting, seen_item, sheet_of, taking_back }
+import ../helpers/page { latest_entry, open_dialog, panel }
 import ../helpers/photo_day {
   ceremony, drinks, family_photos, group_shot, photo_day, portraits, sunset,
+}
+import ../helpers/sample_wedding {
+  clear_the_floor, couple_portraits, first_added, sample_wedding, sound_check, speeches,
 }
 import ../history
 import ../items
 import ../main { play }
-import ../sample { clear_the_floor, couple_portraits, first_added, sound_check, speeches }
 import ../team { Crew, caterer, photographer }
-import ./reported_times { panel }
 
 with scenarios
-
-fn press_remove(client: TestClient, id: Str, item: ItemId) -> BrowserTab {
-  tab = client.open_tab("/weddings/{id}?item={item}")
-  tab.click("Remove")
-  tab
-}
 
 fn confirmation(tab: BrowserTab) -> List<Text> {
   tab.texts(css(".remove-dialog :is(p, .slot-line b, .figure)"))
@@ -28,7 +23,7 @@ fn confirmation(tab: BrowserTab) -> List<Text> {
 
 // Removes the item, and returns what the confirmation said.
 fn remove(client: TestClient, id: Str, item: ItemId) -> List<Text> {
-  tab = press_remove(client, id, item)
+  tab = open_dialog(client, id, item, "Remove")
   shown = confirmation(tab)
   tab.click("Remove it")
   shown
@@ -38,17 +33,13 @@ fn follows(client: TestClient, id: Str, item: ItemId) -> List<Text> {
   client.open_tab("/weddings/{id}?item={item}").texts(css("[aria-label=Follows] b"))
 }
 
-fn latest_entry(client: TestClient, id: Str) -> List<Text> {
-  client.open_tab("/weddings/{id}/changes").texts(css(".history li:first-child p"))
-}
-
 const hits_nothing = "This hits no fixed moment."
 
 test "Remove shows how it will close the gap, and does so once it's confirmed" with test_tabs {
   play(() => {
     Crew { id, flo, .. } = photo_day()
     at_first = sheet_of(flo, id)
-    tab = press_remove(flo, id, group_shot)
+    tab = open_dialog(flo, id, group_shot, "Remove")
     expect confirmation(tab) == [
       "“Portraits” will start after “Family photos”.",
       hits_nothing,
@@ -132,7 +123,7 @@ test "a relinked task keeps its report, and the removed one's goes with it" with
     Crew { id, flo, .. } = photo_day()
     flo.send(reporting(flo, id, group_shot, :late(40)))
     flo.send(reporting(flo, id, portraits, :late(5)))
-    tab = press_remove(flo, id, group_shot)
+    tab = open_dialog(flo, id, group_shot, "Remove")
     expect tab.texts(css(".headline")) == ["The plan misses “Sunset” by 15 min."]
 
     tab.click("Remove it")
@@ -174,7 +165,7 @@ test "the confirmation says why a removal will be refused, as the server then do
     _ = cal.send(editing(cal, id, drinks, task => { task.follows = [group_shot] }))
     reason = "This can't be removed yet. Its link has to be taken off “Drinks” first."
       + " You can't relink someone else's task."
-    tab = press_remove(flo, id, group_shot)
+    tab = open_dialog(flo, id, group_shot, "Remove")
     expect confirmation(tab) == [reason]
 
     tab.click("Remove it")
@@ -186,7 +177,7 @@ test "the confirmation says why a removal will be refused, as the server then do
 test "a follower that comes while the confirmation is open stops one press" with test_tabs {
   play(() => {
     Crew { id, flo, .. } = photo_day()
-    tab = press_remove(flo, id, group_shot)
+    tab = open_dialog(flo, id, group_shot, "Remove")
     _ = flo.send(Server.items.add_task(id, photographer, new_task("Confetti", 5, [group_shot])))
     wait(2s)
     tab.click("Remove it")
@@ -208,7 +199,7 @@ test "a removal is made once on a poor network, even if its panel is closed mean
     with test_tabs {
   play(() => {
     Crew { id, flo, .. } = photo_day()
-    tab = press_remove(flo, id, group_shot)
+    tab = open_dialog(flo, id, group_shot, "Remove")
     tab.set_network(each(:lost_request(1), :lost_reply(1), :late_request(5s)))
     tab.click("Remove it")
     if tab.is_visible("Close") { tab.click("Close") }
@@ -221,7 +212,7 @@ test "a removal is made once on a poor network, even if its panel is closed mean
 test "a refusal is shown even if its panel is closed before it comes" with test_tabs {
   play(() => {
     Crew { id, cal, flo, .. } = photo_day()
-    tab = press_remove(flo, id, group_shot)
+    tab = open_dialog(flo, id, group_shot, "Remove")
     tab.set_network(:late_request(5s))
     tab.click("Remove it")
     tab.click("Close")
@@ -316,8 +307,7 @@ test "a removal is refused just if its task or relinking isn't what its confirma
 
 test "in the sample wedding, the planner removes the speeches" with test_tabs {
   play(() => {
-    pia = joined("pia")
-    id = pia.send(Server.sample.load())
+    (pia, id) = sample_wedding()
     expect remove(pia, id, speeches)[0] == "“Clear the floor” will start after “Dinner”."
     expect follows(pia, id, clear_the_floor) == ["Dinner"]
     expect panel(pia, id, clear_the_floor)[0] == "Caterer · 18:05–18:30 · Barn"
@@ -330,16 +320,15 @@ test "in the sample wedding, the planner removes the speeches" with test_tabs {
 
 // Couple portraits already follows it.
 fn add_after_family_photos(planner: TestClient, id: Str, title: Title) {
-  task = new_task(title, 5, [sample.family_photos])
+  task = new_task(title, 5, [sample_wedding.family_photos])
   _ = planner.send(Server.items.add_task(id, photographer, task))
 }
 
 test "a follower's new notes don't stop a removal, but a third follower does" with test_tabs {
   play(() => {
-    pia = joined("pia")
-    id = pia.send(Server.sample.load())
+    (pia, id) = sample_wedding()
     add_after_family_photos(pia, id, "Confetti")
-    tab = press_remove(pia, id, sample.family_photos)
+    tab = open_dialog(pia, id, sample_wedding.family_photos, "Remove")
     _ = pia.send(editing(pia, id, couple_portraits, task => { task.notes = "By the lake" }))
     has_third = each(false, true)
     if has_third { add_after_family_photos(pia, id, "Rings") }
@@ -360,8 +349,7 @@ test "a follower's new notes don't stop a removal, but a third follower does" wi
 
 test "a report stops a removal only if it comes while the confirmation is open" with test_tabs {
   play(() => {
-    pia = joined("pia")
-    id = pia.send(Server.sample.load())
+    (pia, id) = sample_wedding()
     tab = pia.open_tab("/weddings/{id}?item={speeches}")
     is_open = each(false, true)
     if is_open { tab.click("Remove") }

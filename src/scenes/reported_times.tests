@@ -1,24 +1,16 @@
 // What the screens show once there are reports, on `planned_day`.
 import test_tabs { css }
 import server/scenarios { TestClient }
-import ../../share/item { ItemId }
 import ../helpers/item_calls { at, reporting, taking_back }
+import ../helpers/page { edit_form, latest_entry, messages, open_dialog, panel, pick, trial }
 import ../helpers/planned_day {
   ceremony, dinner, lights, opening, planned_day, room_photos, tables,
 }
 import ../history
 import ../main { play }
 import ../team { Crew }
-import ./editing { pick }
-import ./too_late { edit_form, messages, trial }
 
 with scenarios
-
-// The times at the top of an item's panel, its report, and what the panel says of it.
-pub fn panel(client: TestClient, id: Str, item: ItemId) -> List<Text> {
-  client.open_tab("/weddings/{id}?item={item}")
-    .texts(css(".item-panel :is(.facts, .report-mark, .outlook)"))
-}
 
 fn rows(client: TestClient, id: Str) -> List<Text> {
   client.open_tab("/weddings/{id}").texts(css("button.line :is(.start, strong, .result > *)"))
@@ -28,6 +20,7 @@ test "a late report moves what follows it, until it's taken back" with test_tabs
   play(() => check_late_tables(planned_day()))
 }
 
+// old_data.tests plays this too, on a wedding that was saved before there were reports.
 pub fn check_late_tables(everyone: Crew) {
   Crew { id, cal, flo, .. } = everyone
   at_first = rows(flo, id)
@@ -42,13 +35,12 @@ pub fn check_late_tables(everyone: Crew) {
   expect messages(trial(cal, id, tables, 6)) == ["“Ceremony” at 14:00 is missed by 1 min."]
 
   cal.send(reporting(cal, id, tables, :late(30)))
-  expect flo.open_tab("/weddings/{id}/changes").texts(css(".history li:first-child p")) == [
+  expect latest_entry(flo, id) == [
     "cal reported Lay tables 30 min late",
     "That left “Ceremony” missed by 10 min.",
     "Your “Room photos” moved 15 min later, to 13:30.",
   ]
-  tab = cal.open_tab("/weddings/{id}?item={tables}")
-  tab.click("Edit")
+  tab = open_dialog(cal, id, tables, "Edit")
   expect tab.value("Minutes") == "120"
 
   cal.send(taking_back(cal, id, tables))
@@ -100,8 +92,7 @@ test "a done task stops a chain of delays, has no trial, and keeps its links" wi
     expect not untried.is_visible("Minutes late")
     expect untried.is_visible("The plan keeps every fixed moment.")
 
-    tab = cal.open_tab("/weddings/{id}?item={tables}")
-    tab.click("Edit")
+    tab = open_dialog(cal, id, tables, "Edit")
     pick(tab, "Starts after", "Room photos")
     tab.click("Save")
     expect tab.has_text(css(".form-error"), "That would make a loop")

@@ -8,9 +8,9 @@ import ../../share/wedding { Details }
 import ../account { joined }
 import ../helpers/item_calls { editing, reporting }
 import ../helpers/planned_day { planned_day }
+import ../helpers/sample_wedding { couple_portraits, sample_wedding }
 import ../items
 import ../main { play }
-import ../sample { couple_portraits }
 import ../team { Crew, crew, start_wedding }
 import ../weddings
 
@@ -64,8 +64,7 @@ fn expect_whole(tab: BrowserTab, medium: Medium) {
 
 test "web addresses are whole, and leave room for every column" with test_tabs {
   play(() => {
-    pia = joined("pia")
-    id = pia.send(Server.sample.load())
+    (pia, id) = sample_wedding()
     map = "https://maps.example.com/place/Larkfield+Barn/@51.2884,0.4342,17z"
     shots = "Shot list: https://docs.example.com/document/d/"
       + "1BxiMVs0XRA5nFMdKvBdBZjgmUUqptlbs74OgvE2upms/edit"

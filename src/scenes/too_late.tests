@@ -1,16 +1,15 @@
 // What a trial, a preview and Changes say on a day that already doesn't fit.
-import test_tabs { BrowserTab, css }
-import server/scenarios { TestClient }
-import ../../share/item { ItemId }
+import test_tabs { css }
+import server/scenarios
 import ../../share/wedding { planner_seat }
-import ../account { joined }
 import ../helpers/item_calls { editing, new_task }
+import ../helpers/page { edit_form, latest_summary, messages, trial }
 import ../helpers/planned_day {
   ceremony, dinner, first_added, opening, planned_day, room_photos, tables,
 }
+import ../helpers/sample_wedding { sample_wedding }
 import ../items
 import ../main { play }
-import ../sample
 import ../team { Crew }
 
 with scenarios
@@ -23,27 +22,6 @@ fn late_day() -> Crew {
   building = new_task("Build the arch", 210, [opening], due_by: ceremony)
   _ = everyone.pia.send(Server.items.add_task(everyone.id, planner_seat, building))
   everyone
-}
-
-pub fn trial(client: TestClient, id: Str, item: ItemId, minutes: Int) -> BrowserTab {
-  client.open_tab("/weddings/{id}?item={item}&delay={minutes}")
-}
-
-pub fn edit_form(client: TestClient, id: Str, item: ItemId, field: Str, typed: Str) -> BrowserTab {
-  tab = client.open_tab("/weddings/{id}?item={item}")
-  tab.click("Edit")
-  tab.type(field, typed)
-  tab
-}
-
-// Every message of the trial or the preview, red or green.
-pub fn messages(tab: BrowserTab) -> List<Text> { tab.texts(css(".impact .alert")) }
-
-// Saves the open form, and returns the heading and the misses of its entry in Changes.
-pub fn save(tab: BrowserTab, id: Str) -> List<Text> {
-  tab.click("Save")
-  tab.visit("/weddings/{id}/changes")
-  tab.texts(css(".history li:first-child :is(.summary, .danger)"))
 }
 
 fn behind_the_arch(lateness: Str) -> Text {
@@ -87,11 +65,10 @@ test "a trial that pushes nothing is only green if it's in time" with test_tabs 
 
 test "a trial is too late even while the next task waits for something later" with test_tabs {
   play(() => {
-    pia = joined("pia")
-    id = pia.send(Server.sample.load())
-    _ = pia.send(editing(pia, id, sample.arch, task => { task.minutes = 190 }))
-    expect messages(trial(pia, id, sample.tables, 60)) == ["No other work moves."]
-    tab = trial(pia, id, sample.tables, 70)
+    (pia, id) = sample_wedding()
+    _ = pia.send(editing(pia, id, sample_wedding.arch, task => { task.minutes = 190 }))
+    expect messages(trial(pia, id, sample_wedding.tables, 60)) == ["No other work moves."]
+    tab = trial(pia, id, sample_wedding.tables, 70)
     expect messages(tab) == [behind_the_arch("10 min")]
     expect tab.count(css(".impact .slot-line")) == 0
   })
@@ -103,14 +80,16 @@ test "a preview names what an edit is too late for, and Changes does if it's lat
     Crew { id, cal, .. } = late_day()
     longer = edit_form(cal, id, tables, "Minutes", "150")
     expect messages(longer) == [behind_the_arch("10 min")]
-    expect save(longer, id) == [
+    longer.click("Save")
+    expect latest_summary(cal, id) == [
       "cal edited Lay tables",
       "That was 10 min too late for “Ceremony”, which other work missed by 30 min.",
     ]
 
     shorter = edit_form(cal, id, tables, "Minutes", "145")
     expect messages(shorter) == [behind_the_arch("5 min")]
-    expect save(shorter, id) == ["cal edited Lay tables"]
+    shorter.click("Save")
+    expect latest_summary(cal, id) == ["cal edited Lay tables"]
   })
 }
 
@@ -120,7 +99,8 @@ test "an edit that's in time isn't blamed for other work" with test_tabs {
     _ = cal.send(editing(cal, id, tables, task => { task.minutes = 150 }))
     tab = edit_form(pia, id, arch, "Minutes", "180")
     expect messages(tab) == ["No other work moves."]
-    expect save(tab, id) == ["pia edited Build the arch"]
+    tab.click("Save")
+    expect latest_summary(pia, id) == ["pia edited Build the arch"]
     tab.visit("/weddings/{id}")
     expect tab.is_visible("The plan misses “Ceremony” by 10 min.")
   })
@@ -133,9 +113,12 @@ test "a missed moment is named by its own form, and not by its own trial" with t
 
     later = edit_form(pia, id, ceremony, "Time", "14:10")
     expect messages(later) == ["“Ceremony” at 14:10 is missed by 20 min."]
-    expect save(later, id) == ["pia edited Ceremony"]
+    later.click("Save")
+    expect latest_summary(pia, id) == ["pia edited Ceremony"]
 
     earlier = edit_form(pia, id, ceremony, "Time", "14:05")
-    expect save(earlier, id) == ["pia edited Ceremony", "That left “Ceremony” missed by 25 min."]
+    earlier.click("Save")
+    expect latest_summary(pia, id)
+      == ["pia edited Ceremony", "That left “Ceremony” missed by 25 min."]
   })
 }

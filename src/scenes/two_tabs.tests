@@ -4,26 +4,24 @@ import server/scenarios { TestClient, wait }
 import ../../share/item { FixedMoment, ItemId, clock }
 import ../account { joined }
 import ../helpers/item_calls { sheet_of }
+import ../helpers/page { next_day_box, open_dialog }
+import ../helpers/sample_wedding { first_added, live_set, sample_wedding }
 import ../items
 import ../main { play }
-import ../sample { first_added, live_set }
 import ../team { start_wedding }
-import ./next_day { next_day }
 
 with scenarios
 
 // Live set ends at 22:40.
-fn with_sparklers(planner: TestClient) -> Text {
-  id = planner.send(Server.sample.load())
+fn with_sparklers() -> (TestClient, Text) {
+  (planner, id) = sample_wedding()
   sparklers = FixedMoment { title: "Sparklers", at: clock("23:30"), waits_for: [live_set] }
   _ = planner.send(Server.items.add_moment(id, sparklers))
-  id
+  (planner, id)
 }
 
-fn sparklers_form(planner: TestClient, id: Str, item: ItemId = first_added) -> BrowserTab {
-  tab = planner.open_tab("/weddings/{id}?item={item}")
-  tab.click("Edit")
-  tab
+fn two_forms(planner: TestClient, id: Str, item: ItemId) -> (BrowserTab, BrowserTab) {
+  (open_dialog(planner, id, item, "Edit"), open_dialog(planner, id, item, "Edit"))
 }
 
 fn save_time(tab: BrowserTab, time: Str) {
@@ -37,9 +35,8 @@ fn sparklers_in(tab: BrowserTab) -> List<Text> {
 
 test "when two tabs change a time across midnight, it's saved with its own day" with test_tabs {
   play(() => {
-    pia = joined("pia")
-    id = with_sparklers(pia)
-    (first, second) = (sparklers_form(pia, id), sparklers_form(pia, id))
+    (pia, id) = with_sparklers()
+    (first, second) = two_forms(pia, id, first_added)
     (mine, theirs) = each(("22:30", "00:15"), ("00:15", "22:30"))
     first.type("Time", mine)
     save_time(second, theirs)
@@ -55,10 +52,9 @@ test "when two tabs change a time across midnight, it's saved with its own day" 
 
 test "a tab that changed only the day is asked about another's new time" with test_tabs {
   play(() => {
-    pia = joined("pia")
-    id = with_sparklers(pia)
-    (first, second) = (sparklers_form(pia, id), sparklers_form(pia, id))
-    first.click(next_day)
+    (pia, id) = with_sparklers()
+    (first, second) = two_forms(pia, id, first_added)
+    first.click(next_day_box)
     save_time(second, "22:30")
 
     first.click("Save")
@@ -71,9 +67,8 @@ test "a tab that changed only the day is asked about another's new time" with te
 
 test "a tab that changed only the place takes another's time and day" with test_tabs {
   play(() => {
-    pia = joined("pia")
-    id = with_sparklers(pia)
-    (first, second) = (sparklers_form(pia, id), sparklers_form(pia, id))
+    (pia, id) = with_sparklers()
+    (first, second) = two_forms(pia, id, first_added)
     first.type("Place", "Lawn")
     save_time(second, "00:15")
 
@@ -96,7 +91,7 @@ table Entry | time: Str | presses_day: Bool | hour: Int {
 fn enter(tab: BrowserTab, entry: Entry) {
   tab.type("Time", entry.time)
   tab.focus("Minutes")
-  if entry.presses_day { tab.click(next_day) }
+  if entry.presses_day { tab.click(next_day_box) }
 }
 
 test "whatever two tabs enter, a moment gets the time and day of the one that's chosen"
@@ -109,7 +104,7 @@ test "whatever two tabs enter, a moment gets the time and day of the one that's 
     pia = joined("pia")
     id = start_wedding(pia)
     item = pia.send(Server.items.add_moment(id, FixedMoment { title: "Toast", at: clock("23:30") }))
-    (first, second) = (sparklers_form(pia, id, item), sparklers_form(pia, id, item))
+    (first, second) = two_forms(pia, id, item)
     enter(first, mine)
     is_put_away = each(false, true)
     if is_put_away { first.press("escape") }
@@ -122,7 +117,7 @@ test "whatever two tabs enter, a moment gets the time and day of the one that's 
     expect first.count("Keep mine") == 1
     (answer, kept) = each(("Keep mine", mine), ("Use theirs", theirs))
     first.click(answer)
-    expect (first.value("Time"), first.is_checked(next_day)) == (kept.time, kept.hour >= 24)
+    expect (first.value("Time"), first.is_checked(next_day_box)) == (kept.time, kept.hour >= 24)
     first.click("Save")
     expect not first.is_visible("Save")
     expect sheet_of(pia, id).get(item)?.moment()?.start() == kept.hour * 60 + 30

@@ -2,17 +2,16 @@
 import test_tabs { BrowserTab, css }
 import server/scenarios { TestClient }
 import ../../share/item { ItemId }
-import ../account { joined }
 import ../helpers/item_calls { sheet_of }
+import ../helpers/page { open_dialog, panel, pick, waits_for_field }
+import ../helpers/sample_wedding {
+  couple_portraits, family_photos, first_added, first_dance, sample_wedding,
+}
 import ../history
 import ../main { play }
-import ../sample { couple_portraits, family_photos, first_added, first_dance }
-import ./editing { pick }
-import ./reported_times { panel }
 
 with scenarios
 
-const waits_for = "Needs these done first"
 const choose_it = "Choose it from the list, or clear this field."
 
 fn field_errors(tab: BrowserTab) -> List<Text> { tab.texts(css(".link-picker .field-error")) }
@@ -22,22 +21,21 @@ fn kitchen_closes(planner: TestClient, id: Str, link: Str) -> BrowserTab {
   tab.click("Add a fixed moment")
   tab.type("Moment", "Kitchen closes")
   tab.type("Time", "21:00")
-  tab.type(waits_for, link)
+  tab.type(waits_for_field, link)
   tab.press("tab")
   tab
 }
 
 test "a moment isn't saved until the link that was typed is picked" with test_tabs {
   play(() => {
-    pia = joined("pia")
-    id = pia.send(Server.sample.load())
+    (pia, id) = sample_wedding()
     tab = kitchen_closes(pia, id, "Evening food")
     tab.click("Save")
     expect field_errors(tab) == [choose_it]
-    expect tab.value("Moment") == "Kitchen closes" and tab.value(waits_for) == "Evening food"
+    expect tab.value("Moment") == "Kitchen closes" and tab.value(waits_for_field) == "Evening food"
     expect pia.send(Server.history.latest(id)).is_empty()
 
-    pick(tab, waits_for, "Evening food")
+    pick(tab, waits_for_field, "Evening food")
     tab.click("Save")
     expect tab.texts(css(".headline")) == ["The plan misses “Kitchen closes” by 40 min."]
   })
@@ -45,13 +43,12 @@ test "a moment isn't saved until the link that was typed is picked" with test_ta
 
 test "a moment isn't saved until text that names nothing is cleared" with test_tabs {
   play(() => {
-    pia = joined("pia")
-    id = pia.send(Server.sample.load())
+    (pia, id) = sample_wedding()
     tab = kitchen_closes(pia, id, "zzz")
     tab.click("Save")
     expect field_errors(tab) == [choose_it]
 
-    tab.type(waits_for, "")
+    tab.type(waits_for_field, "")
     tab.click("Place")
     tab.click("Save")
     expect panel(pia, id, first_added)
@@ -61,10 +58,8 @@ test "a moment isn't saved until text that names nothing is cleared" with test_t
 
 test "a task that has a link isn't saved until its second one is picked" with test_tabs {
   play(() => {
-    pia = joined("pia")
-    id = pia.send(Server.sample.load())
-    tab = pia.open_tab("/weddings/{id}?item={couple_portraits}")
-    tab.click("Edit")
+    (pia, id) = sample_wedding()
+    tab = open_dialog(pia, id, couple_portraits, "Edit")
     tab.type("Starts after", "Drinks and canapés")
     tab.click("Place")
     tab.click("Save")
@@ -80,10 +75,8 @@ test "a task that has a link isn't saved until its second one is picked" with te
 
 test "spaces alone in a link field don't stop a save" with test_tabs {
   play(() => {
-    pia = joined("pia")
-    id = pia.send(Server.sample.load())
-    tab = pia.open_tab("/weddings/{id}?item={couple_portraits}")
-    tab.click("Edit")
+    (pia, id) = sample_wedding()
+    tab = open_dialog(pia, id, couple_portraits, "Edit")
     tab.type("Starts after", each("  ", "\u{a0}\u{3000}"))
     tab.press("tab")
     tab.type("Place", "Lake")
@@ -92,11 +85,11 @@ test "spaces alone in a link field don't stop a save" with test_tabs {
   })
 }
 
-table Form   | button: Str          | field: Str     | item: ItemId {
-  new_task   | "Add a task"         | "Starts after" | first_added
-  old_task   | "Edit"               | "Starts after" | couple_portraits
-  new_moment | "Add a fixed moment" | waits_for      | first_added
-  old_moment | "Edit"               | waits_for      | first_dance
+table Form   | button: Str          | field: Str      | item: ItemId {
+  new_task   | "Add a task"         | "Starts after"  | first_added
+  old_task   | "Edit"               | "Starts after"  | couple_portraits
+  new_moment | "Add a fixed moment" | waits_for_field | first_added
+  old_moment | "Edit"               | waits_for_field | first_dance
 }
 
 // Opens the form, and fills in all that it needs. Returns the titles of the links that it has.
@@ -122,8 +115,7 @@ fn fill_in(tab: BrowserTab, form: Form) -> List<Text> {
 test "every form saves just the links that it shows, or else nothing" with test_tabs {
   set_time_limit(3m)
   play(() => {
-    pia = joined("pia")
-    id = pia.send(Server.sample.load())
+    (pia, id) = sample_wedding()
     (form, at_first) = (each(Form.all), sheet_of(pia, id))
     tab = pia.open_tab("/weddings/{id}?item={form.item}")
     had = fill_in(tab, form)
@@ -154,9 +146,9 @@ test "every form saves just the links that it shows, or else nothing" with test_
 test "a form that comes back without the link that was typed in it says so" with test_tabs {
   set_time_limit(3m)
   play(() => {
-    pia = joined("pia")
+    (pia, id) = sample_wedding()
     form = each(Form.all)
-    tab = pia.open_tab("/weddings/{pia.send(Server.sample.load())}?item={form.item}")
+    tab = pia.open_tab("/weddings/{id}?item={form.item}")
     _ = fill_in(tab, form)
     tab.type(form.field, "Lay the tables")
     tab.focus("Place")

@@ -2,6 +2,7 @@
 import test_tabs { css }
 import server/scenarios
 import ../helpers/item_calls { sheet_of }
+import ../helpers/page { open_dialog }
 import ../helpers/planned_day { ceremony, lights, opening, planned_day, tables }
 import ../main { play }
 import ../team { Crew }
@@ -52,8 +53,7 @@ test "each dialog keeps its typing until that's saved or canceled" with test_tab
 test "an edit that has come back is saved with its links, and then isn't kept" with test_tabs {
   play(() => {
     Crew { id, cal, .. } = planned_day()
-    tab = cal.open_tab("/weddings/{id}?item={tables}")
-    tab.click("Edit")
+    tab = open_dialog(cal, id, tables, "Edit")
     tab.type("Starts after", "lights")
     tab.click(css("[role=option] b"))
     tab.reload()

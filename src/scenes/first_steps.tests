@@ -1,27 +1,17 @@
 // Reports, removals and the dialogs, as a planner first meets them in the sample wedding.
 import test_tabs { css }
-import server/scenarios { TestClient, wait }
+import server/scenarios { wait }
 import ../account { joined, sign_in_by_form }
 import ../helpers/item_calls { reporting, seen_item }
+import ../helpers/page { button, headline, late_field, messages, open_dialog, panel, pick, trial }
+import ../helpers/sample_wedding {
+  arch, band, dinner, evening_food, hall_closes, live_set, pack_down, room_photos, sample_wedding,
+  sound_check,
+}
 import ../invitations { link_for }
 import ../main { play }
-import ../sample {
-  arch, dinner, evening_food, hall_closes, live_set, pack_down, room_photos, sound_check,
-}
-import ./editing { pick }
-import ./report_forms { button }
-import ./reported_times { panel }
-import ./too_late { messages, trial }
 
 with scenarios
-
-const late_field = "Minutes longer than planned"
-
-fn sample_wedding() -> (TestClient, Text) {
-  pia = joined("pia")
-  id = pia.send(Server.sample.load())
-  (pia, id)
-}
 
 test "a report that uses up the spare minutes misses nothing" with test_tabs {
   play(() => {
@@ -32,8 +22,7 @@ test "a report that uses up the spare minutes misses nothing" with test_tabs {
       "Planned 13:30–13:50",
       "This has no time to spare. Any delay misses “Ceremony”.",
     ]
-    expect pia.open_tab("/weddings/{id}").texts(css(".headline"))
-      == ["The plan keeps every fixed moment."]
+    expect headline(pia, id) == "The plan keeps every fixed moment."
   })
 }
 
@@ -68,8 +57,7 @@ test "a task that's pushed past the next day says which days it's on" with test_
 test "once the day's end is removed, the last tasks have no deadline" with test_tabs {
   play(() => {
     (pia, id) = sample_wedding()
-    tab = pia.open_tab("/weddings/{id}?item={hall_closes}")
-    tab.click("Remove")
+    tab = open_dialog(pia, id, hall_closes, "Remove")
     expect tab.texts(css(".remove-dialog p")) == ["No other work moves."]
 
     tab.click("Remove it")
@@ -84,13 +72,11 @@ test "a form isn't saved with a link to what another tab has removed, and keeps 
     with test_tabs {
   play(() => {
     (pia, id) = sample_wedding()
-    tab = pia.open_tab("/weddings/{id}?item={pack_down}")
-    tab.click("Edit")
+    tab = open_dialog(pia, id, pack_down, "Edit")
     pick(tab, "Starts after", "Evening food")
     tab.type("Notes", "Van at the side gate")
 
-    other = pia.open_tab("/weddings/{id}?item={evening_food}")
-    other.click("Remove")
+    other = open_dialog(pia, id, evening_food, "Remove")
     other.click("Remove it")
     wait(2s)
     refusal = "Something that this links to is no longer on the run sheet. Choose again."
@@ -109,8 +95,7 @@ test "a form isn't saved with a link to what another tab has removed, and keeps 
 test "a report's typing outlasts Cancel in other dialogs, but not signing out" with test_tabs {
   play(() => {
     (pia, id) = sample_wedding()
-    tab = pia.open_tab("/weddings/{id}?item={dinner}")
-    tab.click(button("Running late"))
+    tab = open_dialog(pia, id, dinner, "Running late")
     tab.type(late_field, "25")
     tab.press("escape")
 
@@ -138,8 +123,7 @@ test "each dialog opens with the focus where it's wanted first" with test_tabs {
   play(() => {
     (pia, id) = sample_wedding()
     (label, focused) = each(("Done", "Save"), ("Running late", late_field), ("Remove", "Cancel"))
-    tab = pia.open_tab("/weddings/{id}?item={dinner}")
-    tab.click(button(label))
+    tab = open_dialog(pia, id, dinner, label)
     expect tab.is_focused(focused)
   })
 }
@@ -148,10 +132,9 @@ test "a supplier who has reported all of their tasks done is told so" with test_
   play(() => {
     (pia, id) = sample_wedding()
     ben = joined("ben")
-    _ = ben.send(Server.invitations.accept(link_for(pia, id, sample.band_seat)))
+    _ = ben.send(Server.invitations.accept(link_for(pia, id, band)))
     for (task, end) in [(sound_check, "19:40"), (live_set, "22:40"), (pack_down, "23:25")] {
-      form = ben.open_tab("/weddings/{id}?item={task}")
-      form.click(button("Done"))
+      form = open_dialog(ben, id, task, "Done")
       form.type("Time", end)
       form.click("Save")
     }
