@@ -1,18 +1,20 @@
 // The two kinds of thing on a run sheet, tasks and fixed moments, and the links between them.
 import time
+import ./day_time { DayMinute, day_minute, minutes_per_day }
 import ./wedding { Place, SeatId }
 
 // An item's number within its wedding. It's never used again.
 pub type ItemId = Size
 
-pub const minutes_per_day = 24 * 60
 pub const max_items = 200
 
 pub type Title = Text
   where not it.is_blank() and it.char_count() <= 80, "Enter a name of up to 80 characters."
 
 pub type Notes = Text where it.char_count() <= 500, "Keep the notes to 500 characters."
+
 pub type TaskLength = Int where 1 <= it <= minutes_per_day, "Enter from 1 to 1,440 minutes."
+
 pub type MomentLength = Int where 0 <= it <= minutes_per_day, "Enter from 0 to 1,440 minutes."
 
 // `due_by` is a fixed moment that the task has to be over by.
@@ -41,20 +43,18 @@ pub data FixedMoment {
 pub type Plan = task(Task) | moment(FixedMoment)
 
 pub type Lateness = Int where 1 <= it <= minutes_per_day, "Enter whole minutes from 1 to 1,440."
-pub type DoneTime = Int where 0 <= it < 2 * minutes_per_day, "Enter a time on the day or the next."
 
 // How an item is going on the day. It takes that much longer than planned, or it ended then.
-pub type Report = late(Lateness) | done(DoneTime)
+pub type Report = late(Lateness) | done(DayMinute)
 
 pub data Item { key id: ItemId, owner: SeatId, plan: Plan, report: Report? = none }
 
-// Every time is a number of minutes since the midnight that begins the wedding day.
 pub fn FixedMoment.start(self) -> Int {
   // The day, the hour and the minute that the planner gave can all be read back.
   claim result / 60 / 24 == (if @is_next_day { 1 } else { 0 })
   claim result / 60 % 24 == @at.hour and result % 60 == @at.minute
 
-  (if @is_next_day { minutes_per_day } else { 0 }) + @at.hour * 60 + @at.minute
+  day_minute(@at, @is_next_day)
 }
 
 pub fn Item.is_fixed(self) -> Bool { @plan is :moment(_) }

@@ -16,14 +16,16 @@ pub fn moment(
   waits_for: List<ItemId> = [],
   ends_day: Bool = false,
 ) -> Item {
-  plan = FixedMoment { title: "M{id}", at: clock(at), minutes, waits_for, ends_day }
+  plan = FixedMoment { title: "M{id}", at: parse_time(at), minutes, waits_for, ends_day }
   Item { id, owner: wedding.planner_seat, plan: :moment(plan) }
 }
 
-pub fn clock(text: Str) -> time.TimeOfDay { time.TimeOfDay.parse(text) else panic("not a time") }
+pub fn parse_time(text: Str) -> time.TimeOfDay {
+  time.TimeOfDay.parse(text) else panic("not a time")
+}
 
-expect FixedMoment { title: "Ceremony", at: clock("14:30") }.start() == 870
-expect FixedMoment { title: "Close", at: clock("00:30"), is_next_day: true }.start() == 1470
+expect FixedMoment { title: "Ceremony", at: parse_time("14:30") }.start() == 870
+expect FixedMoment { title: "Close", at: parse_time("00:30"), is_next_day: true }.start() == 1470
 
 test "each kind of link counts, and only in its own direction" {
   (first, second) = each(

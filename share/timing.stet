@@ -1,5 +1,6 @@
 // Works out when everything ends, going forward from the fixed moments.
-import ./item { Item, ItemId, minutes_per_day, precedes }
+import ./day_time { minutes_per_day }
+import ./item { Item, ItemId, precedes }
 import ./sheet { Sheet }
 
 pub type DelayLength = Int where 0 <= it <= minutes_per_day

@@ -3,7 +3,7 @@ import time
 import server/access_test { Customer }
 import server/scenarios { TestClient, anonymous }
 import server/two_worlds
-import ../share/item { FixedMoment, Item, clock }
+import ../share/item { FixedMoment, Item, parse_time }
 import ../share/wedding { Details }
 import ./account { joined, signed_in }
 import ./helpers/item_calls { editing, moment_edit, new_task, reporting, sheet_of, taking_back }
@@ -59,7 +59,7 @@ test "nobody outside a wedding's team can tell what's on its sheet" with scenari
 
 // two_worlds can't make up arguments for these. They fit the wedding in `planned_day`.
 fn try_other_writes(outsider: TestClient, id: Str) {
-  opens = FixedMoment { title: "Venue opens", at: clock("11:00") }
+  opens = FixedMoment { title: "Venue opens", at: parse_time("11:00") }
   _ = outsider.post_call(Server.items.add_moment(id, opens))
   _ = outsider.post_call(Server.items.edit_moment(id, opening, moment_edit(opens, FixedMoment {
     ..opens,
@@ -133,12 +133,14 @@ fn change_the_team(planner: TestClient, id: Str, name: Str) {
 }
 
 fn change_the_sheet(planner: TestClient, id: Str, name: Str) {
-  vows = FixedMoment { title: "Vows of {name}", at: clock("14:00") }
+  vows = FixedMoment { title: "Vows of {name}", at: parse_time("14:00") }
   moment_id = planner.send(Server.items.add_moment(id, vows))
   longer = moment_edit(vows, FixedMoment { ..vows, minutes: 30 })
   _ = planner.send(Server.items.edit_moment(id, moment_id, longer))
-  dance =
-    planner.send(Server.items.add_moment(id, FixedMoment { title: "Dance", at: clock("20:00") }))
+  dance = planner.send(Server.items.add_moment(id, FixedMoment {
+    title: "Dance",
+    at: parse_time("20:00"),
+  }))
 
   adding = Server.items.add_task(id, 0, new_task("Toast to {name}", 10, [moment_id], dance))
   (kept, removed) = (planner.send(adding), planner.send(adding))

@@ -1,6 +1,6 @@
 // These scenes call the server directly, as anyone could.
 import server/scenarios { anonymous, kill, start }
-import ../share/item { clock }
+import ../share/item { parse_time }
 import ./account { joined, signed_in }
 import ./helpers/item_calls { editing, moment_edit, new_task, seen_item, sheet_of }
 import ./helpers/planned_day { closing, dinner, first_added, lights, opening, planned_day, tables }
@@ -33,8 +33,8 @@ test "neither another supplier nor the planner can add, edit or remove a supplie
 test "a supplier can't add, move or remove a fixed moment" {
   play(() => {
     Crew { id, cal, .. } = planned_day()
-    was = FixedMoment { title: "Venue opens", at: clock("11:00") }
-    move = moment_edit(was, FixedMoment { ..was, at: clock("09:00") })
+    was = FixedMoment { title: "Venue opens", at: parse_time("11:00") }
+    move = moment_edit(was, FixedMoment { ..was, at: parse_time("09:00") })
     expect cal.send(Server.items.edit_moment(id, opening, move)) fails e
       and e.message == "Only the planner can change the fixed moments."
     expect cal.send(Server.items.add_moment(id, was)) fails e and e.kind is :forbidden

@@ -44,12 +44,12 @@ fn sheet() -> Sheet {
 
 fn moments() -> List<Item> {
   [
-    fixed(1, FixedMoment { title: "Barn opens", at: clock(10, 30) }),
-    fixed(2, FixedMoment { title: "Ceremony", at: clock(14, 0), minutes: 40, place: "Orchard" }),
-    fixed(3, FixedMoment { title: "First dance", at: clock(20, 0), minutes: 10, place: "Barn" }),
+    fixed(1, FixedMoment { title: "Barn opens", at: time_at(10, 30) }),
+    fixed(2, FixedMoment { title: "Ceremony", at: time_at(14, 0), minutes: 40, place: "Orchard" }),
+    fixed(3, FixedMoment { title: "First dance", at: time_at(20, 0), minutes: 10, place: "Barn" }),
     fixed(4, FixedMoment {
       title: "Hall closes",
-      at: clock(0, 0),
+      at: time_at(0, 0),
       is_next_day: true,
       ends_day: true,
     }),
@@ -109,6 +109,6 @@ fn fixed(id: Size, plan: FixedMoment) -> Item {
 
 fn task(id: Size, owner: SeatId, plan: Task) -> Item { Item { id, owner, plan: :task(plan) } }
 
-fn clock(hour: Int, minute: Int) -> time.TimeOfDay {
+fn time_at(hour: Int, minute: Int) -> time.TimeOfDay {
   time.TimeOfDay.of(hour, minute, 0) else panic("not a time of day")
 }

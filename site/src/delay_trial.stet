@@ -1,6 +1,6 @@
 // Trying a delay. It's worked out in the page, and nothing is sent to the server.
+import ../../share/day_time { minutes_per_day }
 import ../../share/impact { Impact }
-import ../../share/item { minutes_per_day }
 import ../../share/timetable { Slot }
 import ../../share/timing { DelayLength }
 import ../../src/weddings { Day }

@@ -3,13 +3,14 @@ import avatar { Avatar }
 import icons { Icon }
 import widgets/relative_time { RelativeTime }
 import ../../share/change { Change, Miss, Shift, Verb }
+import ../../share/day_time { clock }
 import ../../share/direction { isolated, quoted }
 import ../../share/item { Report }
 import ../../share/wedding { SeatId }
 import ../../src/history
 import ../../src/weddings
 import ./wedding_layout { WeddingHeader, WeddingLayout }
-import ./wording { clock, duration }
+import ./wording { duration }
 
 view HistoryScreen(wedding_id: Text) at "/weddings/{wedding_id}/changes" in WeddingLayout {
   live day = await Server.weddings.day(wedding_id)

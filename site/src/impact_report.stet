@@ -1,10 +1,11 @@
 // The moments that a trial or a change hits, and the work that it moves.
 import icons { Icon }
+import ../../share/day_time { clock }
 import ../../share/direction { quoted }
 import ../../share/impact { Hit, Impact }
 import ../../src/weddings { Day }
 import ./labels { SlotLine }
-import ./wording { clock, duration, shift }
+import ./wording { duration, shift }
 
 pub view ImpactReport(day: Day, impact: Impact) {
   <div class="impact">

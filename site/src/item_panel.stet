@@ -1,11 +1,12 @@
 // The panel beside the timeline, which explains the selected item.
 import icons { Icon }
+import ../../share/day_time { clock }
 import ../../share/direction { isolated, quoted }
 import ../../share/item { ItemId, is_named_link }
 import ../../share/timetable { Slot, Timetable }
 import ../../src/weddings { Day }
 import ./labels { ReportMark, SlotList, hue, owner_name }
-import ./wording { clock, duration, planned_span, span }
+import ./wording { duration, planned_span, span }
 
 // `children` goes between the summary and the links.
 pub view ItemPanel(day: Day, planned: Timetable, slot: Slot, on.select: ItemId?, children: view()) {

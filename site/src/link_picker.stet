@@ -3,12 +3,12 @@ import editing { Draft }
 import text_search
 import unicode
 import widgets/combobox { MultiSelect, Option }
+import ../../share/day_time { clock }
 import ../../share/direction { quoted }
 import ../../share/item { ItemId }
 import ../../share/timetable { Slot }
 import ../../src/weddings { Day }
 import ./labels { SlotLine, owner_name }
-import ./wording { clock }
 
 // `draft_name` tells its form from the wedding's others.
 pub view LinkPicker(

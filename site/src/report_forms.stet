@@ -6,9 +6,9 @@ import icons { Icon }
 import locale
 import time
 import widgets/dialog
+import ../../share/day_time { DayTime }
 import ../../share/direction { isolated }
 import ../../share/item { Item, ItemId, Lateness, Report }
-import ../../share/moment_entry { DayTime }
 import ../../src/items { Standing }
 import ../../src/weddings { Day }
 import ./cancel_button { CancelButton }

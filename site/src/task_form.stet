@@ -2,6 +2,7 @@
 import drafts
 import editing { Draft }
 import widgets/dialog
+import ../../share/day_time { clock }
 import ../../share/direction { isolated }
 import ../../share/item { Item, ItemId, Task }
 import ../../share/timetable { Timetable }
@@ -12,7 +13,6 @@ import ./labels { seat_name }
 import ./layout { Field }
 import ./link_picker { LinkPicker }
 import ./preview { Preview }
-import ./wording { clock }
 
 // `saved` is none for a new task.
 pub view TaskDialog(day: Day, saved: Item?, on.close) {

@@ -1,7 +1,7 @@
 // The fields for a time on the wedding day or the next.
 import editing { Draft }
 import time
-import ../../share/moment_entry { DayTime, next_day_mark }
+import ../../share/day_time { DayTime, next_day_mark }
 import ./layout { Field }
 
 // A time before this hour is taken to be after midnight, until the person says otherwise.

@@ -1,12 +1,12 @@
 // The day as a chart, with a row for each task and fixed moment.
 import icons { Icon }
+import ../../share/day_time { clock }
 import ../../share/direction { isolated }
 import ../../share/item { ItemId, is_named_link }
 import ../../share/timetable { Slot, Timetable }
 import ../../src/weddings { Day }
 import ./labels { ReportMark, VerdictBadge, hue, owner_name }
 import ./scale { Scale }
-import ./wording { clock }
 
 // `tried` is the day with any delay that's being tried.
 pub view Timeline(

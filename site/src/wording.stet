@@ -1,13 +1,7 @@
-// How times and spare minutes are put into words.
-import ../../share/item { Report, minutes_per_day }
+// How spans of time and spare minutes are put into words.
+import ../../share/day_time { clock }
+import ../../share/item { Report }
 import ../../share/timetable { Slot, Timetable }
-
-// A time on a later day says so, as in "00:30 +1".
-pub fn clock(time: Int) -> Text {
-  (days, minutes) = (time.floor_div(minutes_per_day), time.floor_mod(minutes_per_day))
-  text: Text = "{(minutes / 60).zero_pad(2)}:{(minutes % 60).zero_pad(2)}"
-  if days > 0 { "{text} +{days}" } else { text }
-}
 
 pub fn span(slot: Slot) -> Text {
   if slot.item.is_done_task() { return "Done {clock(slot.end)}" }
@@ -72,5 +66,4 @@ pub fn verdict(slot: Slot) -> Verdict {
   }
 }
 
-expect [0, 545, 1439, 1440, 2910].map(clock) == ["00:00", "09:05", "23:59", "00:00 +1", "00:30 +2"]
 expect [0, 59, 60, 125].map(duration) == ["0 min", "59 min", "1 h", "2 h 5 min"]

@@ -1,7 +1,8 @@
 // Reads a wedding's sheet, and makes the calls that change it, without going through the page.
 import calls { Edit, Seen }
 import server/scenarios { TestClient }
-import ../../share/item { DoneTime, FixedMoment, Item, ItemId, Report, Task, TaskLength, Title }
+import ../../share/day_time { DayMinute }
+import ../../share/item { FixedMoment, Item, ItemId, Report, Task, TaskLength, Title }
 import ../../share/moment_entry { MomentEntry }
 import ../../share/relinking { relinks_between }
 import ../../share/sheet { Sheet }
@@ -18,7 +19,7 @@ pub fn new_task(
 }
 
 // The hours go on past 24 for the next day.
-pub fn at(hour: Int, minute: Int) -> DoneTime { hour * 60 + minute }
+pub fn at(hour: Int, minute: Int) -> DayMinute { hour * 60 + minute }
 
 pub fn sheet_of(client: TestClient, id: Str) -> Sheet { client.send(Server.weddings.day(id)).sheet }
 

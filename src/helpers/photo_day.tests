@@ -1,5 +1,5 @@
 // A wedding with a chain of one supplier's tasks, for the scenes about removals.
-import ../../share/item { FixedMoment, ItemId, clock }
+import ../../share/item { FixedMoment, ItemId, parse_time }
 import ../items
 import ../team { Crew, caterer, crew, photographer }
 import ./item_calls { new_task }
@@ -16,9 +16,14 @@ pub fn photo_day() -> Crew {
   everyone = crew()
   Crew { id, pia, cal, flo } = everyone
   for moment in [
-    FixedMoment { title: "Ceremony", at: clock("14:00"), minutes: 45 },
-    FixedMoment { title: "Sunset", at: clock("17:00") },
-    FixedMoment { title: "Hall closes", at: clock("00:30"), is_next_day: true, ends_day: true },
+    FixedMoment { title: "Ceremony", at: parse_time("14:00"), minutes: 45 },
+    FixedMoment { title: "Sunset", at: parse_time("17:00") },
+    FixedMoment {
+      title: "Hall closes",
+      at: parse_time("00:30"),
+      is_next_day: true,
+      ends_day: true,
+    },
   ] {
     _ = pia.send(Server.items.add_moment(id, moment))
   }

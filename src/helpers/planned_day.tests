@@ -1,5 +1,5 @@
 // The wedding that most scenes start from.
-import ../../share/item { FixedMoment, ItemId, clock }
+import ../../share/item { FixedMoment, ItemId, parse_time }
 import ../items
 import ../team { Crew, caterer, crew, photographer }
 import ./item_calls { new_task }
@@ -16,9 +16,14 @@ pub fn planned_day() -> Crew {
   everyone = crew()
   Crew { id, pia, cal, flo } = everyone
   for moment in [
-    FixedMoment { title: "Venue opens", at: clock("11:00") },
-    FixedMoment { title: "Ceremony", at: clock("14:00"), minutes: 45 },
-    FixedMoment { title: "Hall closes", at: clock("00:30"), is_next_day: true, ends_day: true },
+    FixedMoment { title: "Venue opens", at: parse_time("11:00") },
+    FixedMoment { title: "Ceremony", at: parse_time("14:00"), minutes: 45 },
+    FixedMoment {
+      title: "Hall closes",
+      at: parse_time("00:30"),
+      is_next_day: true,
+      ends_day: true,
+    },
   ] {
     _ = pia.send(Server.items.add_moment(id, moment))
   }

@@ -1,7 +1,7 @@
 // Which day the form puts a fixed moment on.
 import test_tabs { css }
 import server/scenarios
-import ../../share/item { FixedMoment, clock }
+import ../../share/item { FixedMoment, parse_time }
 import ../account { joined }
 import ../helpers/page { next_day_box, open_dialog }
 import ../items
@@ -14,8 +14,11 @@ test "an early start stays on the wedding day when the planner changes its time"
   play(() => {
     pia = joined("pia")
     id = start_wedding(pia)
-    item =
-      pia.send(Server.items.add_moment(id, FixedMoment { title: "Make-up", at: clock("04:30") }))
+    item = pia.send(Server.items.add_moment(id, FixedMoment {
+      title: "Make-up",
+      at: parse_time("04:30"),
+    }))
+
     tab = open_dialog(pia, id, item, "Edit")
     tab.type("Time", "04:45")
     tab.click("Save")
@@ -54,7 +57,7 @@ test "discarding a kept draft puts back the time and its day" with test_tabs {
     id = start_wedding(pia)
     item = pia.send(Server.items.add_moment(id, FixedMoment {
       title: "Coach",
-      at: clock("00:30"),
+      at: parse_time("00:30"),
       is_next_day: true,
     }))
 

@@ -2,7 +2,7 @@
 import calls { Edit }
 import test_tabs { css }
 import server/scenarios { TestClient }
-import ../../share/item { FixedMoment, ItemId, Task, clock }
+import ../../share/item { FixedMoment, ItemId, Task, parse_time }
 import ../../share/wedding { planner_seat }
 import ../helpers/item_calls { moment_edit, new_task }
 import ../helpers/planned_day { ceremony, dinner, planned_day }
@@ -59,7 +59,7 @@ test "no screen can tell how often a link is listed, whichever kind of item list
 
       expect screens(pia, id, item) == shown
     } else {
-      moment = FixedMoment { title: "Toast", at: clock("18:00"), waits_for: once }
+      moment = FixedMoment { title: "Toast", at: parse_time("18:00"), waits_for: once }
       item = pia.send(Server.items.add_moment(id, moment))
       shown = screens(pia, id, item)
       change = moment_edit(moment, FixedMoment { ..moment, waits_for: repeated })

@@ -3,7 +3,7 @@ import calls { Edit }
 import test_tabs { BrowserTab, css }
 import unicode
 import server/scenarios
-import ../../share/item { FixedMoment, ItemId, Task, clock }
+import ../../share/item { FixedMoment, ItemId, Task, parse_time }
 import ../../share/wedding { Details }
 import ../account { joined }
 import ../helpers/item_calls { editing, reporting }
@@ -103,7 +103,7 @@ test "any text within its limits is whole and in its own cell, whichever columns
     seat = pia.send(Server.team.add_seat(id, name))
 
     // These also give the longest kinds of time and figure, with a plan and a report under them.
-    opens = FixedMoment { title, at: clock("23:59"), place: title, notes }
+    opens = FixedMoment { title, at: parse_time("23:59"), place: title, notes }
     var ids: List<ItemId> = [pia.send(Server.items.add_moment(id, opens))]
     _ = pia.send(Server.items.add_moment(id, FixedMoment {
       ..opens,

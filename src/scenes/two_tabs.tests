@@ -1,7 +1,7 @@
 // Two tabs that change one fixed moment's time or day.
 import test_tabs { BrowserTab, css }
 import server/scenarios { TestClient, wait }
-import ../../share/item { FixedMoment, ItemId, clock }
+import ../../share/item { FixedMoment, ItemId, parse_time }
 import ../account { joined }
 import ../helpers/item_calls { sheet_of }
 import ../helpers/page { next_day_box, open_dialog }
@@ -15,7 +15,7 @@ with scenarios
 // Live set ends at 22:40.
 fn with_sparklers() -> (TestClient, Text) {
   (planner, id) = sample_wedding()
-  sparklers = FixedMoment { title: "Sparklers", at: clock("23:30"), waits_for: [live_set] }
+  sparklers = FixedMoment { title: "Sparklers", at: parse_time("23:30"), waits_for: [live_set] }
   _ = planner.send(Server.items.add_moment(id, sparklers))
   (planner, id)
 }
@@ -103,7 +103,8 @@ test "whatever two tabs enter, a moment gets the time and day of the one that's 
 
     pia = joined("pia")
     id = start_wedding(pia)
-    item = pia.send(Server.items.add_moment(id, FixedMoment { title: "Toast", at: clock("23:30") }))
+    item =
+      pia.send(Server.items.add_moment(id, FixedMoment { title: "Toast", at: parse_time("23:30") }))
     (first, second) = two_forms(pia, id, item)
     enter(first, mine)
     is_put_away = each(false, true)
