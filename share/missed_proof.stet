@@ -1,16 +1,15 @@
 // Proves the figures that say how much a fixed moment is missed by. Nothing here is run.
-import ./chains { chains_from }
+import ./delay_lemmas { chain_fits_in_the_plan, nothing_earlier_moves, slot_in_a_trial }
 import ./impact { Hit, Impact }
 import ./item { ItemId, precedes }
-import ./push_proof {
-  chain_fits_in_the_plan, slot_in_a_trial, slot_is_on_the_sheet, task_starts_when_ready,
-}
 import ./sheet { Sheet }
-import ./spare_proof { nothing_earlier_moves, one_more_minute_misses, spare_minutes_are_safe }
+import ./slot_lemmas { slot_is_found, slot_is_on_the_sheet, task_starts_when_ready }
 import ./timetable { Slot, Timetable, ends_in, slots_of }
 import ./timing { Delay, no_delay }
-import ./trial_proof { slot_is_found }
 
+// ## Theorems
+
+// "Missed by" is how late the last thing that a moment waits for ends.
 pub proof fn missed_by_is_exact(sheet: Sheet, delay: Delay, slot: Slot) {
   require Timetable(sheet, delay).slots.has(slot)
 
@@ -75,6 +74,7 @@ pub proof fn nothing_outlasts_the_day_unremarked(
   missed_by_is_exact(sheet, delay, closing)
 }
 
+// A trial's warning says truly how much of a miss is the delay's, and how much is other work's.
 // `planned` is the moment's slot in the plan, and `panel` is the late item's.
 pub proof fn trial_shares_out_the_blame(
   sheet: Sheet,
@@ -121,6 +121,8 @@ pub proof fn preview_gives_the_whole_miss(
   }
 }
 
+// ## A step towards them
+
 proof fn late_item_ends_later(sheet: Sheet, delay: Delay, panel: Slot) {
   require Timetable(sheet).get(delay.item) == panel and not panel.item.is_done()
   claim Timetable(sheet, delay).get(delay.item) is some(tried)
@@ -138,38 +140,4 @@ proof fn late_item_ends_later(sheet: Sheet, delay: Delay, panel: Slot) {
     ends_in(slots_of(sheet, delay)),
     late,
   )
-}
-
-// spare_proof.stet's two theorems, in the figures that the screens show. `planned` and `tried` are
-// one item's slots, without the delay and with it.
-pub proof fn spare_and_missed_figures_agree(
-  sheet: Sheet,
-  delay: Delay,
-  panel: Slot,
-  planned: Slot,
-  tried: Slot,
-) {
-  require Timetable(sheet).get(delay.item) == panel and not panel.item.is_done()
-  require Timetable(sheet).get(planned.item.id) == planned
-  require Timetable(sheet, delay).get(planned.item.id) == tried
-  claim if panel.spare() is some(spare) and delay.minutes > spare {
-    if panel.deadline?.moment == planned.item.id { tried.missed_by() >= delay.minutes - spare }
-  } else {
-    tried.missed_by() <= planned.missed_by()
-  }
-
-  (before, after) = (slots_of(sheet, no_delay), slots_of(sheet, delay))
-  slot_is_on_the_sheet(sheet, no_delay, panel)
-  slot_is_on_the_sheet(sheet, no_delay, planned)
-  late = sheet.items.find(panel.item) else never
-  position = sheet.items.find(planned.item) else never
-  slot_is_found(sheet, no_delay, late)
-  slot_is_found(sheet, no_delay, position)
-  slot_is_found(sheet, delay, position)
-  task_starts_when_ready(after, sheet.items, delay, position)
-  if panel.spare() is some(minutes) and delay.minutes > minutes {
-    one_more_minute_misses(sheet, late, delay, before, after)
-  } else {
-    spare_minutes_are_safe(sheet, late, delay, before, after)
-  }
 }

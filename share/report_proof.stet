@@ -1,9 +1,11 @@
 // Proves what reports do to the day, and what they leave alone. Nothing here is run.
 import ./item { ItemId, Report }
-import ./push_proof { task_starts_when_ready }
 import ./sheet { Sheet }
+import ./slot_lemmas { task_starts_when_ready }
 import ./timetable { Slot, Timetable, slots_of }
 import ./timing { Delay }
+
+// ## Theorems
 
 // This holds on any sheet and in any trial, so only the item's own report can change that end.
 pub proof fn done_item_ends_as_reported(sheet: Sheet, delay: Delay, slot: Slot) {

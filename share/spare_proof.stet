@@ -1,12 +1,18 @@
-// Proves that the spare minutes mean what a supplier takes them to mean. Each of the two theorems
-// compares the day as `planned` with the day as `tried`, in which the item at `late` runs over.
-// That item isn't done, since a done one has no spare minutes. Nothing here is run.
+// Proves that the spare minutes mean what a supplier takes them to mean. The item that runs over
+// isn't done, since a done one has no spare minutes. Nothing here is run.
 import ./deadlines { Deadline, are_deadlines }
+import ./delay_lemmas { delays_only, nothing_earlier_moves }
 import ./item { Item, ItemId, precedes }
 import ./order { is_in_order }
 import ./sheet { Sheet }
-import ./timetable { Slot, are_slots, deadlines_in, ends_in }
+import ./slot_lemmas { slot_is_found, slot_is_on_the_sheet, task_starts_when_ready }
+import ./timetable { Slot, Timetable, are_slots, deadlines_in, ends_in, slots_of }
 import ./timing { Delay, are_ends, no_delay }
+
+// ## Theorems
+
+// The first two compare the day as `planned` with the day as `tried`, in which the item at `late`
+// runs over.
 
 // Running over by no more than the spare minutes makes nothing be missed, or missed by more.
 pub proof fn spare_minutes_are_safe(
@@ -55,30 +61,41 @@ pub proof fn one_more_minute_misses(
   lateness_reaches_the_moment(sheet.items, delay, ends_in(tried), deadlines_in(planned), late)
 }
 
-pub spec fn delays_only(items: [Item], late: Size, delay: Delay) -> Bool {
-  late < items.size
-    and (delay.minutes == 0 or not items[late].is_done())
-    and every i in 0..items.size { (items[i].id == delay.item) == (i == late) }
-}
-
-pub proof fn nothing_earlier_moves(
-  items: [Item],
-  late: Size,
+// The same two, in the figures that the screens show. `planned` and `tried` are
+// one item's slots, without the delay and with it.
+pub proof fn spare_and_missed_figures_agree(
+  sheet: Sheet,
   delay: Delay,
-  planned: [Int],
-  tried: [Int],
-  through: Size,
+  panel: Slot,
+  planned: Slot,
+  tried: Slot,
 ) {
-  require is_in_order(items) and delays_only(items, late, delay) and through <= late
-  require are_ends(planned, items, no_delay) and are_ends(tried, items, delay)
-  claim every i in 0..=through {
-    tried[i] == planned[i] + (if i == late { delay.minutes } else { 0 })
+  require Timetable(sheet).get(delay.item) == panel and not panel.item.is_done()
+  require Timetable(sheet).get(planned.item.id) == planned
+  require Timetable(sheet, delay).get(planned.item.id) == tried
+  claim if panel.spare() is some(spare) and delay.minutes > spare {
+    if panel.deadline?.moment == planned.item.id { tried.missed_by() >= delay.minutes - spare }
+  } else {
+    tried.missed_by() <= planned.missed_by()
   }
 
-  if through > 0 {
-    nothing_earlier_moves(items, late, delay, planned, tried, through - 1)
+  (before, after) = (slots_of(sheet, no_delay), slots_of(sheet, delay))
+  slot_is_on_the_sheet(sheet, no_delay, panel)
+  slot_is_on_the_sheet(sheet, no_delay, planned)
+  late = sheet.items.find(panel.item) else never
+  position = sheet.items.find(planned.item) else never
+  slot_is_found(sheet, no_delay, late)
+  slot_is_found(sheet, no_delay, position)
+  slot_is_found(sheet, delay, position)
+  task_starts_when_ready(after, sheet.items, delay, position)
+  if panel.spare() is some(minutes) and delay.minutes > minutes {
+    one_more_minute_misses(sheet, late, delay, before, after)
+  } else {
+    spare_minutes_are_safe(sheet, late, delay, before, after)
   }
 }
+
+// ## Steps towards them
 
 spec fn is_in_time(end: Int, due: Deadline?) -> Bool {
   if due is some(deadline) { end <= deadline.time } else { true }

@@ -2,14 +2,18 @@
 // else is late or reported. A done item has no trial. Nothing here is run.
 import ./chains { Chains, are_chains, chains_from, passed_on_by }
 import ./deadlines { Deadline, are_deadlines, set_by }
+import ./delay_lemmas { nothing_earlier_moves }
 import ./impact { Hit, Impact, are_hits }
-import ./item { Item, ItemId }
+import ./item { Item }
 import ./order { is_in_order }
 import ./sheet { Sheet }
-import ./spare_proof { nothing_earlier_moves }
+import ./slot_lemmas { slot_is_found }
 import ./timetable { Slot, Timetable, are_slots, deadlines_in, ends_in, slots_of }
 import ./timing { Delay, no_delay }
 
+// ## The theorem
+
+// `panel` is the late item's slot in the plan.
 pub proof fn trial_agrees_with_the_panel(sheet: Sheet, delay: Delay, panel: Slot, trial: Impact) {
   require Timetable(sheet).get(delay.item) == panel and not panel.item.is_done()
   require trial == Impact.of_trial(Timetable(sheet), Timetable(sheet, delay), delay.item)
@@ -41,10 +45,7 @@ pub proof fn trial_agrees_with_the_panel(sheet: Sheet, delay: Delay, panel: Slot
   )
 }
 
-pub proof fn slot_is_found(sheet: Sheet, delay: Delay, position: Size) {
-  require position < sheet.items.size
-  claim Timetable(sheet, delay).get(sheet.items[position].id) == slots_of(sheet, delay)[position]
-}
+// ## Steps towards it
 
 // `sorted` has the slots of `tried` in order of time.
 proof fn hits_agree_with_the_deadline(
