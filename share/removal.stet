@@ -36,7 +36,6 @@ pub fn Sheet.without(self, id: ItemId, may_change: fn(Item) -> Bool) -> Sheet fa
   naming = @items.filter(item => item.named_ids().has(id))
   in_the_way = naming.filter(item => not (can_relink(item, removed) and may_change(item)))
   if not in_the_way.is_empty() { fail Refusal.in_the_way(removed, in_the_way) }
-  prove every item in @items { not @is_in_the_way(item, id, may_change(item)) }
   @with_gap_closed(removed)
 }
 

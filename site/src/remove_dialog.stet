@@ -2,8 +2,9 @@
 import calls
 import widgets/dialog
 import ../../share/direction { quoted }
-import ../../share/item { Item }
+import ../../share/item { Item, ItemId }
 import ../../share/relinking { Relink, is_same_relinking, relinks_between }
+import ../../share/sheet { Sheet }
 import ../../share/timetable { Timetable }
 import ../../src/weddings { Day }
 import ./outcome { Outcome, OutcomeSection }
@@ -17,10 +18,7 @@ fn Removal.is_same_as(self, other: Removal) -> Bool {
 
 pub view RemoveDialog(day: Day, item: Item, on.remove: Removal, on.close) {
   live planned = Timetable(day.sheet)
-  live outcome = Outcome.of(day.sheet, item.id, () => {
-    day.sheet.without(item.id, other => day.editable_seats.has(other.owner))
-  })
-
+  live outcome = Outcome.of(day.sheet, item.id, () => sheet_without(day, item.id))
   live relinks: List<Relink> = if @outcome is :allowed(after, _) {
     relinks_between(day.sheet, after.sheet)
   } else {
@@ -51,6 +49,11 @@ pub view RemoveDialog(day: Day, item: Item, on.remove: Removal, on.close) {
       <button class="danger" on.click={confirm()}>"Remove it"</button>
     </footer>
   </dialog.AlertDialog>
+}
+
+// This is outside the view, since `Sheet.without` can't be proved for a closure that a view makes.
+fn sheet_without(day: Day, id: ItemId) -> Sheet {
+  day.sheet.without(id, other => day.editable_seats.has(other.owner))
 }
 
 fn described(planned: Timetable, relink: Relink) -> Text {
