@@ -10,10 +10,9 @@ import ../share/change { Change }
 import ../share/item { Item }
 import ../share/sheet { Sheet }
 import ../share/wedding { Details, Seat, SeatId, planner_seat }
-import ./history_rules { is_crowded_out, is_truthful, new_keys }
 import ./roles { Role }
 
-part writes
+part rules, writes
 
 // A form shows the message that follows each `where`.
 pub type UserName = Text
@@ -167,145 +166,18 @@ pub State is saved_state.Stored {
   // This runs after every change, whichever mutation, job or sign-up made it. If a rule is broken,
   // nothing is saved.
   fn rules(before: State, after: State, edit tx: saved_state.Tx) {
-    State { names, weddings, sheets, history, holders, invitations } = after
+    // A new table won't compile until it's listed here, so give it its rules in rules.stet.
+    State { names: _, weddings: _, sheets: _, history: _, holders: _, invitations: _ } = after
 
-    only_own_name = names.all_changes(before.names, (member_id, _, _) => member_id == tx.user_id)
-    tx.guard_rule(
-      "only staff can set someone else's name",
-      only_own_name or tx.role >= Role.staff.rank(),
-    )
+    name_rules(before, after, edit tx)
+    wedding_rules(before, after, edit tx)
+    sheet_rules(before, after, edit tx)
+    entry_rules(before, after, edit tx)
+    invitation_rules(before, after, edit tx)
+    seat_rules(before, after, edit tx)
 
-    only_planner = weddings.all_changes(before.weddings, (id, old_wedding, _) => {
-      if old_wedding is none {
-        after.is_planner(tx.user_id, id)
-      } else {
-        before.is_planner(tx.user_id, id)
-      }
-    })
-
-    kept_only_planner = tx.keeps_rule("only its planner changes a wedding", only_planner)
-    proved require kept_only_planner
-
-    goes_whole = weddings.all_changes(before.weddings, (id, _, new_wedding) => {
-      new_wedding is not none
-        or (not sheets.has(id)
-          and history.count_under(id) == 0
-          and holders.count_under(id) == 0
-          and invitations.count_under(id) == 0)
-    })
-
-    kept_whole = tx.keeps_rule("a deleted wedding leaves nothing behind", goes_whole)
-    proved require kept_whole
-
-    // The next two rules let a whole sheet come or go, which would otherwise be a way round them.
-    sheet_stays = sheets.all_changes(before.sheets, (id, _, new_row) => {
-      new_row is not none or not weddings.has(id)
-    })
-
-    kept_sheet = tx.keeps_rule("a sheet goes only with its wedding", sheet_stays)
-    proved require kept_sheet
-
-    only_own_items = sheets.all_changes(before.sheets, (id, old_row, new_row) => {
-      old_sheet = old_row else return after.is_planner(tx.user_id, id)
-      new_sheet = new_row else return before.is_planner(tx.user_id, id)
-      before.may_replace(tx.user_id, private_rows.read_as(id), old_sheet, new_sheet)
-    })
-
-    kept_own_items = tx.keeps_rule("everyone changes only their own items", only_own_items)
-    proved require kept_own_items
-
-    is_recorded = sheets.all_changes(before.sheets, (id, old_row, new_row) => {
-      old_row is none or new_row is none or not new_keys(id, before.history, history).is_empty()
-    })
-
-    kept_recording = tx.keeps_rule("each change to a sheet goes in its history", is_recorded)
-    proved require kept_recording
-
-    nothing_forged = history.all_changes(before.history, (key, _, new_entry) => {
-      entry = new_entry else return true
-      old_sheet = before.sheets.get(key.0) else return false
-      new_sheet = sheets.get(key.0) else return false
-      (reader, author) = (private_rows.read_as(key.0), before.names.get(tx.user_id) else "")
-      is_truthful(entry, reader, author, tx.now, old_sheet, new_sheet)
-        and new_keys(key.0, before.history, history).all(other => other == key)
-    })
-
-    kept_truth =
-      tx.keeps_rule("a new entry in the history says what happened, once", nothing_forged)
-    proved require kept_truth
-
-    gives_own_seat = history.all_changes(before.history, (key, _, new_entry) => {
-      entry = new_entry else return true
-      reader = private_rows.read_as(key.0)
-      entry.read(reader)?.seat is some(name) and before.has_seat_named(tx.user_id, reader, name)
-    })
-
-    kept_seat = tx.keeps_rule("a new entry in the history gives its author's seat", gives_own_seat)
-    proved require kept_seat
-
-    // This rests on the order of the store's ids, which a proof doesn't know.
-    goes_last = history.all_changes(before.history, (key, _, new_entry) => {
-      new_entry is none or history.keys_in(:under(key.0)).last() == key
-    })
-
-    tx.guard_rule("a new entry in the history comes after the others", goes_last)
-
-    entries_last = history.all_changes(before.history, (key, old_entry, new_entry) => {
-      if old_entry is none { return true }
-      new_entry is none
-        and (not weddings.has(key.0) or is_crowded_out(key, before.history, history))
-    })
-
-    kept_entries =
-      tx.keeps_rule("an entry in the history is never edited, or dropped early", entries_last)
-    proved require kept_entries
-
-    only_planner_invites = invitations.all_changes(before.invitations, (seat, _, code) => {
-      code is none or before.is_planner(tx.user_id, seat.0)
-    })
-
-    kept_invitations = tx.keeps_rule("only the planner makes a link", only_planner_invites)
-    proved require kept_invitations
-
-    link_lasts = invitations.all_changes(before.invitations, (seat, _, _) => {
-      is_used = holders.has(seat) and not before.holders.has(seat)
-      is_used or before.is_planner(tx.user_id, seat.0)
-    })
-
-    kept_links = tx.keeps_rule("a link lasts until it's used or the planner cancels it", link_lasts)
-    proved require kept_links
-
-    joins_by_link = holders.all_changes(before.holders, (seat, _, new_holder) => {
-      holder = new_holder else return true
-      uses_link = before.invitations.has(seat) and not invitations.has(seat)
-      holder == tx.user_id and (uses_link or not before.weddings.has(seat.0))
-    })
-
-    kept_joining = tx.keeps_rule("joining a team uses up a link", joins_by_link)
-    proved require kept_joining
-
-    leaves_fairly = holders.all_changes(before.holders, (seat, old_holder, _) => {
-      holder = old_holder else return true
-      holder == tx.user_id or before.is_planner(tx.user_id, seat.0)
-    })
-
-    kept_leaving = tx.keeps_rule("only the planner takes someone else off a team", leaves_fairly)
-    proved require kept_leaving
-
-    planner_stays = holders.all_changes(before.holders, (seat, old_holder, _) => {
-      old_holder is none or seat.1 != planner_seat or not weddings.has(seat.0)
-    })
-
-    kept_planner = tx.keeps_rule("a wedding keeps its planner", planner_stays)
-    proved require kept_planner
-
-    // Someone who had more before there was a limit keeps them.
-    within_limit = holders.all_changes(before.holders, (seat, _, new_holder) => {
-      holder = new_holder else return true
-      seat.1 != planner_seat or holders.count_by(it => it.planner, holder) <= 200
-    })
-
-    kept_limit = tx.keeps_rule("nobody gets past 200 weddings", within_limit)
-    proved require kept_limit
+    // Only a function that has such a line passes on those of the functions that it calls. This one
+    // makes every mutation and job prove the rules above.
+    proved require true
   }
 }
