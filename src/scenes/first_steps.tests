@@ -1,4 +1,4 @@
-// Reports, removals and the dialogs, as a planner first meets them in the sample wedding.
+// A trial, reports, removals and the dialogs, as a planner first meets them in the sample wedding.
 import test_tabs { css }
 import server/scenarios { wait }
 import ../account { joined, sign_in_by_form }
@@ -12,6 +12,25 @@ import ../invitations { link_for }
 import ../main { play }
 
 with scenarios
+
+test "the example in README.md gives the answers that it shows" with test_tabs {
+  play(() => {
+    tab = joined("pia").open_tab("/")
+    tab.click("Explore a sample wedding")
+    tab.click(css(".name strong", text: "Build the arch"))
+    expect tab.is_visible("This can run 10 min late, until 13:10, before “Ceremony” is missed.")
+
+    tab.click("+30")
+    expect messages(tab) == ["“Ceremony” at 14:00 is missed by 20 min."]
+    expect tab.texts(css(".impact :is(b, small)"))
+      == ["Table flowers", "Florist", "30 min later", "Room photos", "Photographer", "30 min later"]
+    expect tab.texts(css(".impact .figure")).map(it => Text(it.first_bytes(5)))
+      == ["13:30", "14:00"]
+
+    tab.click("+10")
+    expect messages(tab) == ["This hits no fixed moment."]
+  })
+}
 
 test "a report that uses up the spare minutes misses nothing" with test_tabs {
   play(() => {
