@@ -1,5 +1,5 @@
-// Proves that a removal's confirmation is out of date just if its relinking has changed. Nothing
-// here is run.
+// Proves when the relinking that a removal's confirmation showed is out of date, which is just if
+// some task would now follow something else. Nothing here is run.
 import ./item { Item, ItemId }
 import ./relinking { Relink, has_link, is_same_relinking, relinks_between }
 import ./sheet { Sheet, is_carried_over }

@@ -44,8 +44,8 @@ fn Request.send(self, user: User, edit db: State, edit tx: Tx, wedding_id: Text)
   }
 }
 
-// These three return true at once unless the change is valid. share/sheet.stet says just which ones
-// a sheet accepts.
+// These three return true at once unless the change is valid. share/sheet.stet and removal.stet say
+// just which ones a sheet accepts.
 pub fn valid_item_is_accepted(
   user: User,
   edit db: State,
